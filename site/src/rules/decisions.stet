@@ -1,0 +1,62 @@
+// What the clerk has decided about each scan, as opposed to what her marks suggest. Scans are known
+// by their position in the box, counting from 0.
+import json { Json }
+
+// Her word on the gap just before a scan. An open gap is left to the marks.
+pub type Ruling = open | cut | joined
+
+// A scan that's filed with another goes into whichever document has that one.
+pub type Place = in_run | unplaced | filed_with(Int)
+
+pub data Decision { ruling: Ruling = :open, place: Place = :in_run }
+pub Decision is Json
+
+pub fn is_in_run(decisions: [Decision], scan: Int) -> Bool {
+  0 <= scan < decisions.size and decisions[scan].place is :in_run
+}
+
+// Whether she has confirmed a boundary anywhere between two scans.
+pub fn has_cut(decisions: [Decision], earlier: Size, later: Size) -> Bool {
+  require earlier < later < decisions.size
+  claim result == any gap in earlier + 1..later + 1 { decisions[gap].ruling is :cut }
+
+  decisions[earlier + 1..later + 1].any(decision => decision.ruling is :cut)
+}
+
+// Whether she has confirmed that there's no boundary between two scans.
+pub fn is_joined(decisions: [Decision], earlier: Size, later: Size) -> Bool {
+  require earlier < later < decisions.size
+  claim result == every gap in earlier + 1..later + 1 { decisions[gap].ruling is :joined }
+
+  decisions[earlier + 1..later + 1].all(decision => decision.ruling is :joined)
+}
+
+pub fn previous_in_run(decisions: [Decision], scan: Size) -> Size? {
+  require scan <= decisions.size
+
+  decisions[..scan].find_last_where(decision => decision.place is :in_run)
+}
+
+// The ruling between a scan and its neighbor in the run. If scans have been taken out from between
+// the two, their gaps count as one, so that a boundary outlasts the scan that it stood before.
+pub fn ruling_before(decisions: [Decision], scan: Size) -> Ruling {
+  require scan < decisions.size
+
+  previous = previous_in_run(decisions, scan) else return :cut
+  if has_cut(decisions, previous, scan) { return :cut }
+  if is_joined(decisions, previous, scan) { :joined } else { :open }
+}
+
+// Rules on the gap between a scan and its neighbor in the run. The first scan has no such gap.
+pub fn rule(edit decisions: [Decision], scan: Size, ruling: Ruling) {
+  require scan < decisions.size
+  claim every other in 0..decisions.size { decisions[other].place == old decisions[other].place }
+  claim every other in scan + 1..decisions.size { decisions[other] == old decisions[other] }
+
+  previous = previous_in_run(decisions, scan) else return
+  if ruling is :cut {
+    if not has_cut(decisions, previous, scan) { decisions[scan].ruling = :cut }
+  } else {
+    for gap in previous + 1..=scan { decisions[gap].ruling = ruling }
+  }
+}

@@ -1,0 +1,135 @@
+// Divides a run of scans into documents. The marks come in only as a list of proposed boundaries,
+// and the claims hold for every such list, so they hold whatever is marked later.
+import ./decisions { Decision, has_cut, is_in_run, is_joined, previous_in_run, ruling_before }
+
+// A document is known by `first`, the scan where it begins in the run. `scans` is in the order of
+// the box, and includes any that were filed with it from elsewhere.
+pub data Document { first: Size, scans: List<Size> }
+
+pub data Division { documents: List<Document>, unplaced: List<Size> }
+
+// Every scan is listed exactly once: in one document, or in the unplaced pile.
+pub spec fn places_each_once(division: Division, size: Int) -> Bool {
+  every scan in 0..size {
+    times_filed = division.documents.sum(document => document.scans.count(it => it == scan))
+    times_filed + division.unplaced.count(it => it == scan) == 1
+  }
+}
+
+// No document reaches across a confirmed boundary, or ends at a gap that's confirmed to have none.
+pub spec fn keeps_rulings(division: Division, decisions: [Decision]) -> Bool {
+  every document in division.documents {
+    every later in 0..decisions.size {
+      every earlier in 0..later {
+        if is_in_run(decisions, earlier) and is_in_run(decisions, later) {
+          (has_earlier, has_later) = (document.scans.has(earlier), document.scans.has(later))
+          (if has_cut(decisions, earlier, later) { not (has_earlier and has_later) })
+            and (if is_joined(decisions, earlier, later) { has_earlier == has_later })
+        }
+      }
+    }
+  }
+}
+
+// `proposed` says, for each scan, whether the marks suggest that a document begins there.
+pub fn divide(decisions: [Decision], proposed: [Bool]) -> Division {
+  require proposed.size == decisions.size
+  claim places_each_once(result, decisions.size)
+  claim keeps_rulings(result, decisions)
+  claim every scan in result.unplaced { not is_in_run(decisions, scan) }
+
+  firsts = first_scans(decisions, proposed)
+  gather(List.filled_by(decisions.size, scan => home_of(decisions, firsts, scan)))
+}
+
+pub fn begins_document(decisions: [Decision], scan: Size, is_proposed: Bool) -> Bool {
+  require scan < decisions.size
+
+  is_in_run(decisions, scan) and match ruling_before(decisions, scan) {
+    :cut => true
+    :joined => false
+    :open => is_proposed
+  }
+}
+
+// For each scan in the run, where its document begins.
+fn first_scans(decisions: [Decision], proposed: [Bool]) -> List<Size> {
+  require proposed.size == decisions.size
+  claim result.size == decisions.size and result.all(first => first < decisions.size)
+  claim follows_rulings(result, decisions)
+
+  var firsts = List<Size>(), first: Size = 0
+  for scan in 0..decisions.size {
+    invariant firsts.size == scan and follows_rulings(firsts, decisions)
+    invariant first <= max(scan - 1, 0) and firsts.all(it => it <= first)
+    invariant if previous_in_run(decisions, scan) is some(previous) { firsts[previous] == first }
+
+    if begins_document(decisions, scan, proposed[scan]) { first = scan }
+    firsts.push(first)
+  }
+
+  firsts
+}
+
+spec fn follows_rulings(firsts: [Size], decisions: [Decision]) -> Bool {
+  every later in 0..min(firsts.size, decisions.size) {
+    every earlier in 0..later {
+      if is_in_run(decisions, earlier) and is_in_run(decisions, later) {
+        (if has_cut(decisions, earlier, later) { firsts[earlier] < firsts[later] })
+          and (if is_joined(decisions, earlier, later) { firsts[earlier] == firsts[later] })
+      }
+    }
+  }
+}
+
+// Where a scan's document begins, or none if it's unplaced.
+fn home_of(decisions: [Decision], firsts: [Size], scan: Size) -> Size? {
+  match decisions[scan].place {
+    :in_run => firsts[scan]
+    :filed_with(other) if is_in_run(decisions, other) => firsts[other]
+    else => none
+  }
+}
+
+fn gather(homes: [Size?]) -> Division {
+  require homes.all(home => (home else 0) < homes.size)
+  claim places_each_once(result, homes.size)
+  claim every document in result.documents { are_at(document.scans, homes, document.first) }
+  claim are_at(result.unplaced, homes, none)
+
+  var documents = List<Document>()
+  for first in 0..homes.size {
+    invariant every document in documents { are_at(document.scans, homes, document.first) }
+    invariant every scan in 0..homes.size {
+      is_gathered = homes[scan] is some(home) and home < first
+      documents.sum(document => document.scans.count(it => it == scan)) == Int(is_gathered)
+    }
+
+    scans = scans_at(homes, first)
+    if not scans.is_empty() { documents.push(Document { first, scans }) }
+  }
+
+  Division { documents, unplaced: scans_at(homes, none) }
+}
+
+// Whether these are just the scans that have this home, once each.
+spec fn are_at(scans: [Size], homes: [Size?], home: Size?) -> Bool {
+  scans.all(scan => scan < homes.size and homes[scan] == home)
+    and every scan in 0..homes.size { scans.count(it => it == scan) == Int(homes[scan] == home) }
+}
+
+fn scans_at(homes: [Size?], home: Size?) -> List<Size> {
+  claim are_at(result, homes, home)
+
+  var scans = List<Size>()
+  for scan in 0..homes.size {
+    invariant scans.all(it => it < scan and homes[it] == home)
+    invariant every other in 0..homes.size {
+      scans.count(it => it == other) == Int(other < scan and homes[other] == home)
+    }
+
+    if homes[scan] == home { scans.push(scan) }
+  }
+
+  scans
+}
