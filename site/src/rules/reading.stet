@@ -1,0 +1,104 @@
+// Reads counters, dates and references out of the text that a clerk has boxed.
+import time
+import unicode
+
+pub type SheetNumber = Int where 1 <= it <= 999
+
+// "Page 2 of 4" has a total, and "- 2 -" doesn't.
+pub data Counter { number: SheetNumber, total: SheetNumber? = none }
+
+// This stands for a character that couldn't be made out. Nothing is read from text that has one,
+// since "Page ? of 4" would otherwise pass for page 4.
+pub const illegible = '?'
+
+const counter_words: List<Text> = ["page", "p", "sheet", "no", "of"]
+const reference_labels: List<Text> = ["our", "ref", "reference", "no", "file"]
+
+const months: List<Text> = [
+  "january", "february", "march", "april", "may", "june", "july", "august", "september", "october",
+  "november", "december",
+]
+
+pub fn Counter.label(self) -> Text {
+  if @total is some(total) { "{@number} of {total}" } else { "{@number}" }
+}
+
+pub fn read_counter(text: Str) -> Counter? {
+  if text.has(illegible) { return none }
+  match tokens(text).filter(token => not counter_words.has(token)) {
+    [number] => Counter { number: try read_sheet_number(number) }
+    [number, total] => counter_of(try read_sheet_number(number), try read_sheet_number(total))
+    else => none
+  }
+}
+
+fn read_sheet_number(token: Str) -> SheetNumber? { SheetNumber.of(try token.to_int()) }
+
+fn counter_of(number: SheetNumber, total: SheetNumber) -> Counter? {
+  if number <= total { Counter { number, total } } else { none }
+}
+
+// Finds the first date in the text. The day comes before the month, except in 1987-03-12.
+pub fn read_date(text: Str) -> time.Date? {
+  if text.has(illegible) { return none }
+  parts = tokens(text)
+  for at in 0..parts.size - 2 {
+    (first, month, last) = (parts[at], parts[at + 1], parts[at + 2])
+    date = if first.size == 4 { date_of(first, month, last) } else { date_of(last, month, first) }
+    if date is not none { return date }
+  }
+
+  none
+}
+
+fn date_of(year: Str, month: Str, day: Str) -> time.Date? {
+  time.Date.of(try read_year(year), try read_month(month), try day.to_int())
+}
+
+fn read_year(token: Str) -> Int? {
+  year = try token.to_int()
+  match token.size {
+    4 => year
+    2 => year + if year >= 30 { 1900 } else { 2000 }
+    else => none
+  }
+}
+
+fn read_month(token: Str) -> Int? {
+  if token.to_int() is some(number) { return number }
+  if token.size < 3 { return none }
+  1 + try months.find_where(name => name.starts_with(token))
+}
+
+// A reference without its label and in capitals, so that two can be compared as they are.
+pub fn read_reference(text: Str) -> Text? {
+  if text.has(illegible) { return none }
+  words = plain_words(text)
+  start = try words.find_where(word => not reference_labels.has(word))
+  unicode.upper(words[start..].join(" "))
+}
+
+// The words of a text in lower case, without the punctuation round them. What's inside a word
+// stays, so that a reference is one word.
+pub fn plain_words(text: Str) -> List<Text> {
+  lower = unicode.lower(text).replace(":", " ")
+  lower.words().list().map(trim_punctuation).filter(word => not word.is_empty())
+}
+
+fn trim_punctuation(word: [u8]) -> Text {
+  start = word.find_where(is_word_byte) else return ""
+  end = word.find_last_where(is_word_byte) else start
+  word[start..end + 1].utf8_lossy()
+}
+
+// The runs of letters and digits, in lower case.
+fn tokens(text: Str) -> List<Text> {
+  spaced = text.replace("–", " ").replace("—", " ").bytes.map(byte => {
+    if is_word_byte(byte) { byte } else { ' ' }
+  })
+
+  plain_words(spaced.utf8_lossy())
+}
+
+// Anything outside ASCII is taken to be part of a letter.
+fn is_word_byte(byte: u8) -> Bool { byte is 'a'..='z' | 'A'..='Z' | '0'..='9' or byte >= 128 }

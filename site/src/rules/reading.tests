@@ -1,0 +1,33 @@
+test "counters are read in the ways that typists write them" {
+  expect read_counter(each("Page 2 of 4", "2/4", "Sheet 2 of 4", "p.2 / 4"))
+    == Counter { number: 2, total: 4 }
+  expect read_counter(each("- 2 -", "– 2 –", "2", "(2)", "Sheet No. 2")) == Counter { number: 2 }
+}
+
+test "what isn't surely a counter isn't read as one" {
+  expect read_counter(each("", "Page ? of 4", "Page 5 of 4", "0", "1987", "12.03.87", "2 pumps"))
+    is none
+}
+
+test "any counter reads back from its label" (counter: Counter) {
+  is_possible = counter.number <= (counter.total else 999)
+  expect read_counter(counter.label()) == if is_possible { counter } else { none }
+}
+
+test "dates are read with the day first" {
+  text = each("4 March 1987", "Korvat, 4 MAR 1987", "Date: 04.03.1987", "4/3/87", "1987-03-04")
+  expect read_date(text) == time.Date.of(1987, 3, 4)
+  expect read_date("4.3.05") == time.Date.of(2005, 3, 4)
+  expect read_date(each("", "March 1987", "31 February 1987", "1? March 1987", "4 Ma 1987")) is none
+}
+
+test "a reference loses its label, and nothing else" {
+  expect read_reference(each("Our ref: ENG/87/114", "ref.:eng/87/114", "No. ENG/87/114."))
+    == "ENG/87/114"
+  expect read_reference("FIN  87/114") == "FIN 87/114"
+  expect read_reference(each("", "Our ref:", "ENG/87/1?4")) is none
+}
+
+test "any text can be read without a panic" (text: Text) {
+  _ = (read_counter(text), read_date(text), read_reference(text))
+}
