@@ -1,0 +1,100 @@
+// Works out which sheets of a document weren't scanned, from the counters of those that were.
+import ./reading { Counter, SheetNumber }
+
+// `count` of the sheets numbered `from` to `to` are absent. That's fewer than all of them if scans
+// without a counter lie in the gap, since nothing says which sheets those are.
+pub data Absence { from: SheetNumber, to: SheetNumber, count: Int }
+
+pub fn Absence.covers(self, number: Int) -> Bool { @from <= number <= @to }
+
+pub fn Absence.label(self) -> Text {
+  if @from == @to { return "Sheet {@from} is absent" }
+  if @count == @to - @from + 1 { return "Sheets {@from}–{@to} are absent" }
+  "{@count} of sheets {@from}–{@to} {if @count == 1 { "is" } else { "are" }} absent"
+}
+
+// `counters` has an entry for each of a document's scans, in order.
+pub fn find_absences(counters: [Counter?]) -> List<Absence> {
+  claim result.all(absence => is_true(counters, absence))
+  claim overlooks_none(counters, result, 1000)
+
+  last = last_sheet(counters)
+  var absences = List<Absence>(), from = 1
+  for number in 1..=last {
+    invariant absences.all(absence => is_true(counters, absence))
+    invariant overlooks_none(counters, absences, from)
+    invariant 1 <= from <= number
+      and every sheet in from..number { not is_present(counters, sheet) }
+    invariant from == number or (number <= last and not is_present(counters, number))
+
+    if has_sheet(counters, number) {
+      from = number + 1
+    } else if number == last or has_sheet(counters, number + 1) {
+      count = number - from + 1 - uncounted_after(counters, from - 1)
+      if count > 0 { absences.push(Absence { from, to: number, count }) }
+      from = number + 1
+    }
+  }
+
+  absences
+}
+
+// Nobody is sent to look for a sheet that's there, or for one that no counter speaks of.
+spec fn is_true(counters: [Counter?], absence: Absence) -> Bool {
+  1 <= absence.count <= absence.to - absence.from + 1
+    and is_implied(counters, absence.to)
+    and every number in absence.from..absence.to + 1 { not is_present(counters, number) }
+}
+
+// If every scan has a counter, each absent sheet below `end` is reported.
+spec fn overlooks_none(counters: [Counter?], absences: [Absence], end: Int) -> Bool {
+  if counters.all(counter => counter is not none) {
+    every number in 1..end {
+      if is_implied(counters, number) and not is_present(counters, number) {
+        absences.any(absence => absence.covers(number))
+      }
+    }
+  }
+}
+
+spec fn is_present(counters: [Counter?], number: Int) -> Bool {
+  any entry in counters { entry is some(counter) and counter.number == number }
+}
+
+// A sheet once existed if a counter has that number, a later one, or a total that includes it.
+spec fn is_implied(counters: [Counter?], number: Int) -> Bool {
+  any entry in counters {
+    entry is some(counter) and (number <= counter.number or number <= (counter.total else 0))
+  }
+}
+
+fn has_sheet(counters: [Counter?], number: Int) -> Bool {
+  counters.any(counter => counter?.number == number)
+}
+
+fn last_sheet(counters: [Counter?]) -> Int {
+  claim result <= 999
+    and every number in 1..1000 { is_implied(counters, number) == (number <= result) }
+
+  var last = 0
+  for at, entry in counters {
+    invariant last <= 999
+    invariant every number in 1..1000 { is_implied(counters[..at], number) == (number <= last) }
+
+    if entry is some(counter) { last = max(last, max(counter.number, counter.total else 0)) }
+  }
+
+  last
+}
+
+// How many scans without a counter come straight after a sheet. Sheet 0 is the document's start.
+fn uncounted_after(counters: [Counter?], number: Int) -> Size {
+  claim if counters.all(counter => counter is not none) { result == 0 }
+
+  var count: Size = 0, latest = 0
+  for entry in counters {
+    if entry is some(counter) { latest = counter.number } else if latest == number { count += 1 }
+  }
+
+  count
+}
