@@ -8,7 +8,11 @@ pub type Ruling = open | cut | joined
 // A scan that's filed with another goes into whichever document has that one.
 pub type Place = in_run | unplaced | filed_with(Int)
 
-pub data Decision { ruling: Ruling = :open, place: Place = :in_run }
+// Where a document that begins at this scan belongs. `under` names a scan of the other document,
+// so that the choice outlasts a change in how that one is divided.
+pub type Filing = as_proposed | alone | under(Int)
+
+pub data Decision { ruling: Ruling = :open, place: Place = :in_run, filing: Filing = :as_proposed }
 pub Decision is Json
 
 pub fn is_in_run(decisions: [Decision], scan: Int) -> Bool {
