@@ -1,0 +1,80 @@
+// All that a clerk has done to one box. This is what's saved, and what Undo steps through.
+import json { Json }
+import ./decisions { Decision, Filing, Place, Ruling, is_in_run, rule }
+import ./division { Document }
+import ./marks { Mark }
+
+// Each list has an entry for every scan.
+pub type Work {
+  pub readonly marks: List<List<Mark>>,
+  pub readonly decisions: List<Decision>,
+  pub readonly notes: List<Text>,
+}
+  claim @marks.size == @decisions.size and @notes.size == @decisions.size
+  // Only the clerk's own ruling changes a ruling. This covers any method that's added later.
+  claim every method except [rule, confirm] { rulings(@decisions) == rulings((old self).decisions) }
+
+pub Work is Json
+
+spec fn rulings(decisions: [Decision]) -> [Ruling] { decisions.map(decision => decision.ruling) }
+
+pub fn Work.new(size: Size) -> Work {
+  Work {
+    marks: List.filled(size, List<Mark>()),
+    decisions: List.filled(size, Decision {}),
+    notes: List.filled(size, ""),
+  }
+}
+
+pub fn Work.size(self) -> Size { @decisions.size }
+
+// Returns the mark's index. Boxing the same words again corrects the mark that's there.
+pub fn Work.add_mark(edit self, scan: Size, mark: Mark) -> ignorable Size {
+  claim @decisions == old @decisions
+
+  if @marks[scan].find_where(other => other.area == mark.area) is some(index) {
+    @marks[scan][index].kind = mark.kind
+    return index
+  }
+
+  @marks[scan].push(mark)
+  @marks[scan].size - 1
+}
+
+pub fn Work.replace_mark(edit self, scan: Size, index: Size, mark: Mark) {
+  claim @decisions == old @decisions
+
+  @marks[scan][index] = mark
+}
+
+pub fn Work.remove_mark(edit self, scan: Size, index: Size) {
+  claim @decisions == old @decisions
+
+  _ = @marks[scan].remove(index)
+}
+
+pub fn Work.write_note(edit self, scan: Size, note: Str) { @notes[scan] = note }
+
+pub fn Work.place(edit self, scan: Size, place: Place) { @decisions[scan].place = place }
+
+pub fn Work.file(edit self, first: Size, filing: Filing) { @decisions[first].filing = filing }
+
+pub fn Work.rule(edit self, scan: Size, ruling: Ruling) { rule(edit @decisions, scan, ruling) }
+
+// Confirms where a document begins, where it ends, and that it has no boundary in between.
+pub fn Work.confirm(edit self, document: Document) {
+  for (scan, ruling) in confirming(@decisions, document) { @rule(scan, ruling) }
+}
+
+// The rulings that hold a document as it is.
+pub fn confirming(decisions: [Decision], document: Document) -> List<(Size, Ruling)> {
+  var needed = List<(Size, Ruling)>()
+  for scan in document.first..decisions.size {
+    if not is_in_run(decisions, scan) { continue }
+    is_inside = document.scans.has(scan)
+    needed.push((scan, if is_inside and scan != document.first { :joined } else { :cut }))
+    if not is_inside { break }
+  }
+
+  needed
+}

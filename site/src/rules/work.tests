@@ -1,0 +1,46 @@
+import ./division { divide }
+import ./marks { Area }
+
+type Scan = Int where 0 <= it < 6
+type Step = rule(Scan, Ruling) | set_aside(Scan) | file_with(Scan, Scan)
+
+fn work_after(steps: [Step]) -> Work {
+  var work = Work(6)
+  for step in steps {
+    match step {
+      :rule(scan, ruling) => work.rule(scan, ruling)
+      :set_aside(scan) => work.place(scan, :unplaced)
+      :file_with(scan, other) => work.place(scan, :filed_with(other))
+    }
+  }
+
+  work
+}
+
+test "confirming a document moves nothing, and it then stays whatever is proposed" (
+  steps: List<Step>,
+  proposed: [Bool; 6],
+  proposed_later: [Bool; 6],
+) {
+  before = work_after(steps)
+  division = divide(before.decisions, proposed)
+  for document in division.documents {
+    var work = copy before
+    work.confirm(document)
+    expect divide(work.decisions, proposed) == division
+    expect divide(work.decisions, proposed_later).documents.has(document)
+  }
+}
+
+test "boxing the same words twice leaves one mark, and keeps its correction" {
+  area = Area { left: 1, top: 1, right: 9, bottom: 9 }
+  var work = Work(1)
+  work.add_mark(0, Mark { kind: :heading, area, text: "3 of 4" })
+  expect work.add_mark(0, Mark { kind: :counter, area, text: "? of 4" }) == 0
+  expect work.marks[0] == [Mark { kind: :counter, area, text: "3 of 4" }]
+}
+
+test "work is read back as it was saved" (steps: List<Step>) {
+  work = work_after(steps)
+  expect json.try_decode<Work>(json.encode(work)) == work
+}
