@@ -1,0 +1,123 @@
+// What's amiss in a document, or worth telling whoever reads the contents list.
+import ./absences { Absence, find_absences }
+import ./attachments { Label, answers }
+import ./decisions { Decision, is_in_run }
+import ./marks { Facts }
+import ./repeats { Likeness, are_duplicates, compare, lookalike_of, original_of }
+
+pub type Finding =
+  | absent(Absence)
+  // A scan from elsewhere in the box that may be one of the absent sheets.
+  | stray(scan: Size)
+  | filed(scan: Size)
+  | out_of_order
+  | duplicate(scan: Size, original: Size)
+  | lookalike(scan: Size, other: Size, likeness: Likeness)
+  | no_attachment(mention: Text)
+
+pub fn Finding.label(self) -> Text {
+  match self {
+    :absent(absence) => "{absence.label()}."
+    :stray(scan) => "Scan {scan + 1} may be an absent sheet."
+    :filed(scan) => "Scan {scan + 1} was filed here from elsewhere in the box."
+    :out_of_order => "The sheets were scanned out of order."
+    :duplicate(scan, original) => "Scan {scan + 1} duplicates scan {original + 1}."
+    :lookalike(scan, other, likeness) =>
+      "Scans {other + 1} and {scan + 1} have the same sheet number, but {difference(likeness)}."
+    :no_attachment(mention) => "No attachment matches “{mention}”."
+  }
+}
+
+fn difference(likeness: Likeness) -> Str {
+  match likeness {
+    :other_counter => "different totals"
+    :no_reference => "a reference isn't marked on both"
+    :other_reference => "different references"
+    :other_text => "different text"
+    :duplicate => panic("a lookalike is never a duplicate")
+  }
+}
+
+// `attached` has the documents that are directly under this one.
+pub fn find_findings(
+  facts: [Facts],
+  decisions: [Decision],
+  label: Label,
+  attached: [Label],
+) -> List<Finding> {
+  claim result.all(finding => is_fair(facts, finding))
+
+  absent_findings(facts, label)
+    + order_findings(facts, decisions, label.scans)
+    + repeat_findings(facts, label.scans)
+    + attachment_findings(label, attached)
+}
+
+fn absent_findings(facts: [Facts], label: Label) -> List<Finding> {
+  claim result.all(finding => finding is :absent(_) | :stray(_))
+
+  elsewhere =
+    List.filled_by(facts.size, scan => Size(scan)).filter(scan => not label.scans.has(scan))
+  find_absences(label.scans.map(scan => facts[scan].counter)).flat_map(absence => {
+    strays = elsewhere.filter(scan => would_fill(facts[scan], label, absence))
+    [Finding.absent(absence)] + strays.map(scan => Finding.stray(scan))
+  })
+}
+
+fn order_findings(facts: [Facts], decisions: [Decision], scans: [Size]) -> List<Finding> {
+  claim result.all(finding => finding is :filed(_) | :out_of_order)
+
+  var findings =
+    scans.filter(scan => not is_in_run(decisions, scan)).map(scan => Finding.filed(scan))
+  if is_shuffled(facts, scans.filter(scan => is_in_run(decisions, scan))) {
+    findings.push(:out_of_order)
+  }
+
+  findings
+}
+
+fn would_fill(scan: Facts, label: Label, absence: Absence) -> Bool {
+  scan.reference is not none
+    and scan.reference == label.reference
+    and scan.counter is some(counter)
+    and absence.covers(counter.number)
+}
+
+// A number that comes round again is a repeat, and says nothing about the order.
+fn is_shuffled(facts: [Facts], scans: [Size]) -> Bool {
+  var seen = List<Int>()
+  for scan in scans {
+    number = facts[scan].counter?.number else continue
+    if not seen.has(number) { seen.push(number) }
+  }
+
+  seen != seen.sorted()
+}
+
+fn repeat_findings(facts: [Facts], scans: [Size]) -> List<Finding> {
+  claim result.all(finding => is_fair(facts, finding))
+
+  var findings = List<Finding>()
+  for scan in scans {
+    invariant findings.all(finding => is_fair(facts, finding))
+
+    if original_of(facts, scan) is some(original) { findings.push(:duplicate(scan, original)) }
+    if lookalike_of(facts, scans, scan) is some(other) {
+      findings.push(:lookalike(scan, other, compare(facts[other], facts[scan])))
+    }
+  }
+
+  findings
+}
+
+// A finding never calls two scans duplicates unless they are.
+pub spec fn is_fair(facts: [Facts], finding: Finding) -> Bool {
+  if finding is :duplicate(scan, original) {
+    original < scan < facts.size and are_duplicates(facts[original], facts[scan])
+  }
+}
+
+fn attachment_findings(label: Label, attached: [Label]) -> List<Finding> {
+  unanswered = label.mentions.filter(mention => not attached.any(it => answers(it, mention)))
+  unanswered.map(mention => Finding.no_attachment(mention))
+}

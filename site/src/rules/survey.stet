@@ -1,0 +1,102 @@
+// Puts the rules together: from the scans' text and the clerk's work, to all that the page shows.
+import time
+import ./attachments { Label, find_parents, number_documents }
+import ./clues { Seam, find_seams }
+import ./decisions { Decision, is_in_run, ruling_before }
+import ./division { Division, Document, divide, keeps_rulings, places_each_once }
+import ./findings { Finding, find_findings, is_fair }
+import ./marks { Facts, facts_of }
+import ./work { Work, confirming }
+
+// A document, with all that's known about it.
+pub data Entry {
+  document: Document,
+  number: List<Int>,
+  // The position of the entry that this one is attached to.
+  parent: Size?,
+  heading: Text?,
+  reference: Text?,
+  date: time.Date?,
+  is_confirmed: Bool,
+  findings: List<Finding>,
+}
+
+pub fn Entry.label(self) -> Text { @number.map(part => "{part}").join(".") }
+pub fn Entry.title(self) -> Text { @heading else "Untitled" }
+
+// `facts` and `seams` go by scan, and `entries` has one for each of the division's documents.
+pub data Survey { facts: List<Facts>, seams: List<Seam>, division: Division, entries: List<Entry> }
+
+pub fn Survey.entry_of(self, scan: Size) -> read Entry? {
+  @entries.first_where(entry => entry.document.scans.has(scan))
+}
+
+// `texts` has all that's written on each scan.
+pub fn survey_box(texts: [Text], work: Work) -> Survey {
+  require texts.size == work.size()
+  claim places_each_once(result.division, texts.size)
+  claim keeps_rulings(result.division, work.decisions)
+  claim every scan in result.division.unplaced { not is_in_run(work.decisions, scan) }
+  claim result.entries.map(entry => entry.document) == result.division.documents
+  claim result.facts.map(facts => facts.text) == texts
+  claim every entry in result.entries { entry.findings.all(it => is_fair(result.facts, it)) }
+
+  facts = List.filled_by(texts.size, scan => facts_of(texts[scan], work.marks[scan]))
+  seams = find_seams(facts, work.decisions)
+  division = divide(work.decisions, seams.map(seam => seam.is_proposed()))
+  entries = describe(facts, work.decisions, division.documents)
+  Survey { facts, seams, division, entries }
+}
+
+fn describe(facts: [Facts], decisions: [Decision], documents: [Document]) -> List<Entry> {
+  claim result.map(entry => entry.document) == documents
+  claim every entry in result { entry.findings.all(it => is_fair(facts, it)) }
+
+  labels = documents.map(document => label_of(facts, decisions, document))
+  parents = find_parents(labels)
+  numbers = number_documents(parents)
+  List.filled_by(documents.size, index => Entry {
+    document: documents[index],
+    number: numbers[index],
+    parent: parents[index],
+    heading: labels[index].heading,
+    reference: labels[index].reference,
+    date: own_scans_first(documents[index]).filter_map(scan => facts[scan].date).first(),
+    is_confirmed: is_confirmed(decisions, documents[index]),
+    findings: find_findings(facts, decisions, labels[index], attached_to(labels, parents, index)),
+  })
+}
+
+fn label_of(facts: [Facts], decisions: [Decision], document: Document) -> Label {
+  scans = own_scans_first(document)
+  var mentions = List<Text>()
+  for mention in scans.flat_map(scan => facts[scan].mentions) {
+    if not mentions.has(mention) { mentions.push(mention) }
+  }
+
+  Label {
+    scans: document.scans,
+    heading: scans.filter_map(scan => facts[scan].heading).first(),
+    reference: scans.filter_map(scan => facts[scan].reference).first(),
+    mentions,
+    filing: decisions[document.first].filing,
+  }
+}
+
+// A scan that's filed here from earlier in the box shouldn't give the document its title.
+fn own_scans_first(document: Document) -> List<Size> {
+  document.scans.sorted_by(scan => scan < document.first)
+}
+
+fn attached_to(labels: [Label], parents: [Size?], parent: Size) -> List<Label> {
+  var attached = List<Label>()
+  for index, label in labels {
+    if parents[index] == parent { attached.push(label) }
+  }
+
+  attached
+}
+
+fn is_confirmed(decisions: [Decision], document: Document) -> Bool {
+  confirming(decisions, document).all(((scan, ruling)) => ruling_before(decisions, scan) == ruling)
+}

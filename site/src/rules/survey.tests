@@ -1,0 +1,58 @@
+import ./marks { Area, Kind, Mark }
+
+// Each scan is given as its text, its reference and its counter.
+fn marked(scans: [(Str, Str, Str)]) -> (List<Text>, Work) {
+  var work = Work(scans.size)
+  for scan, (_, reference, counter) in scans {
+    add(edit work, scan, :reference, reference)
+    add(edit work, scan, :counter, counter)
+  }
+
+  (scans.map(scan => Text(scan.0)), work)
+}
+
+fn add(edit work: Work, scan: Size, kind: Kind, text: Str) {
+  area = Area { left: 0, top: 0, right: 9, bottom: work.marks[scan].size }
+  work.add_mark(scan, Mark { kind, area, text })
+}
+
+fn findings(texts: [Text], work: Work) -> List<List<Text>> {
+  survey_box(texts, work).entries.map(entry => entry.findings.map(finding => finding.label()))
+}
+
+test "a stray sheet splits one document, until it's filed with the one that lacks it" {
+  (texts, start) = marked([("", "A", "1/2"), ("", "B", "1/2"), ("", "A", "2/2"), ("", "B", "2/2")])
+  var work = start
+  expect findings(texts, work).size == 4
+  expect findings(texts, work)[0] == ["Sheet 2 is absent.", "Scan 3 may be an absent sheet."]
+
+  work.place(2, :filed_with(0))
+  expect findings(texts, work) == [["Scan 3 was filed here from elsewhere in the box."], []]
+}
+
+test "a repeat isn't out of order, but a swap is" {
+  (texts, work) = marked([("x", "A", "1/3"), ("z", "A", "3/3"), ("y", "A", "2/3")])
+  expect findings(texts, work) == [["The sheets were scanned out of order."]]
+
+  (twice, more_work) = marked([("x", "A", "1/2"), ("y", "A", "2/2"), ("x", "A", "1/2")])
+  expect findings(twice, more_work) == [["Scan 3 duplicates scan 1."]]
+}
+
+test "a mention is reported until an attachment answers it" {
+  (texts, start) = marked([("", "A", "1/1"), ("", "B", "1/1")])
+  var work = start
+  add(edit work, 0, :mention, "Annex A")
+  expect findings(texts, work) == [["No attachment matches “Annex A”."], []]
+
+  add(edit work, 1, :heading, "Annex A")
+  expect findings(texts, work) == [[], []]
+  expect survey_box(texts, work).entries.map(entry => entry.label()) == ["1", "1.1"]
+}
+
+test "confirming a document leaves its neighbors as proposals" {
+  (texts, start) =
+    marked([("", "A", "1"), ("", "B", "1"), ("", "B", "2"), ("", "C", "1"), ("", "C", "2")])
+  var work = start
+  work.confirm(survey_box(texts, work).entries[0].document)
+  expect survey_box(texts, work).entries.map(entry => entry.is_confirmed) == [true, false, false]
+}
