@@ -25,6 +25,10 @@ pub Mark is Json
 pub fn Area.width(self) -> Int { @right - @left }
 pub fn Area.height(self) -> Int { @bottom - @top }
 
+pub fn Area.overlaps(self, other: Area) -> Bool {
+  @left < other.right and other.left < @right and @top < other.bottom and other.top < @bottom
+}
+
 pub fn Mark.is_readable(self) -> Bool {
   match @kind {
     :reference => read_reference(@text) is not none

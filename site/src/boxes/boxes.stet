@@ -1,0 +1,23 @@
+// The boxes that have been scanned. Saved work refers to their scans by position, so a script that
+// has been published shouldn't have its scans reordered.
+import ../paper/scan { Scan }
+import ../paper/typist { type_up }
+
+pub table BoxName | code: Str | subject: Str {
+  flood           | "Box 14"  | "The flood at Pump House 3, 1987"
+  pipeline        | "Box 9"   | "The Orlec pipeline, 1979"
+}
+
+const flood_script: Str = embed "flood.txt"
+const pipeline_script: Str = embed "pipeline.txt"
+const flood_scans = type_up(flood_script)
+const pipeline_scans = type_up(pipeline_script)
+
+pub fn BoxName.scans(self) -> [Scan] {
+  match self {
+    :flood => flood_scans
+    :pipeline => pipeline_scans
+  }
+}
+
+pub fn BoxName.texts(self) -> List<Text> { @scans().map(scan => scan.text()) }
