@@ -1,7 +1,11 @@
+import widgets/toasts
+import widgets/tooltips
 import ./views/desk { Desk }
 
 view Page() {
   <div class="app">
     <main><Desk/></main>
+    <toasts.ToastList/>
+    <tooltips.Tooltips/>
   </div>
 }

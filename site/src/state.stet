@@ -1,18 +1,81 @@
-// Which box and scan are open.
+// Which box and scan are open, and the work on each box. Every change to the work goes through
+// `change`, which saves it and makes it a step that can be undone.
 import json { Json }
 import storage
+import extra/undo
 import ./boxes/boxes { BoxName }
+import ./rules/survey { survey_box }
+import ./rules/work { Work }
 
 data Position { box: BoxName = :flood, scan: Size = 0 }
 Position is Json
 
+data Saved { boxes: Map<Text, Work> = Map() }
+Saved is Json
+
+// Work that doesn't fit the box can only have come from another version of the page.
+fn Saved.work_on(self, box: BoxName) -> Work {
+  if @boxes.get(box.name) is some(work) and work.size() == box.scans().size { return work }
+  box.starting_work()
+}
+
 live position = storage.slot("position", Position {}, area: :tab, shows_notice: false)
+live saved = storage.slot("work", Saved {}, on.outside_change: forget_history())
+var history = undo.History<Work>.new(max_steps: 200)
+
+// The field that's being typed in. Its changes make up one step.
+var typing_in: Text? = none
 
 pub live box = @position.value.box
 pub live scan_count = @box.scans().size
 pub live scan: Size = min(@position.value.scan, @scan_count - 1)
+pub live work = @saved.value.work_on(@box)
+pub live survey = survey_box(@box.texts(), @work)
+pub live can_undo = @history.can_undo()
+pub live can_redo = @history.can_redo()
 
 // Does nothing past either end of the box.
 pub fn go_to(wanted: Int) {
   if 0 <= wanted < @scan_count { @position.set(Position { box: @box, scan: wanted }) }
+}
+
+pub fn change(make_change: fn(edit Work), field: Text? = none) {
+  @saved.read_again()
+  var changed = copy @work
+  make_change(edit changed)
+  if changed == @work { return }
+  if field is none or field != @typing_in { @history.record(@work) }
+  save(changed)
+  @typing_in = field
+}
+
+pub fn undo_change() {
+  @saved.read_again()
+  var changed = copy @work
+  if @history.undo(edit changed) { restore(changed) }
+}
+
+pub fn redo_change() {
+  @saved.read_again()
+  var changed = copy @work
+  if @history.redo(edit changed) { restore(changed) }
+}
+
+// Turns to a scan that the step affects, so that nothing is undone out of sight.
+fn restore(version: Work) {
+  affected = @work.differences(version)
+  if not affected.has(@scan) and affected.first() is some(first) { go_to(first) }
+  save(version)
+  @typing_in = none
+}
+
+fn save(version: Work) {
+  name = @box.name
+  @saved.change(it => it.boxes[name] = version)
+}
+
+// Undo would otherwise erase what another tab has done.
+fn forget_history() {
+  @history.clear()
+  @typing_in = none
 }

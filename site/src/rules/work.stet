@@ -28,6 +28,17 @@ pub fn Work.new(size: Size) -> Work {
 
 pub fn Work.size(self) -> Size { @decisions.size }
 
+// The scans on which two versions of the work on a box differ.
+pub fn Work.differences(self, other: Work) -> List<Size> {
+  require other.size() == @size()
+
+  List.filled_by(@size(), scan => Size(scan)).filter(scan => {
+    @marks[scan] != other.marks[scan]
+      or @decisions[scan] != other.decisions[scan]
+      or @notes[scan] != other.notes[scan]
+  })
+}
+
 // Returns the mark's index. Boxing the same words again corrects the mark that's there.
 pub fn Work.add_mark(edit self, scan: Size, mark: Mark) -> ignorable Size {
   claim @decisions == old @decisions

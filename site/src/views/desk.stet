@@ -1,23 +1,39 @@
-// The open scan, and the buttons that turn to the next.
+// The open scan, with the tools for marking it and the buttons that turn to the next.
 import icons { Icon }
+import extra/zoomable { Zoomable }
+import ../marking
+import ../rules/marks { Kind }
 import ../state
-import ./picture { Picture }
+import ./canvas { Canvas }
 
 pub view Desk() {
   <section class="desk dark" aria-label="The open scan">
+    <Tools/>
     <div class="stage">
-      <div class="sheet">
-        <Picture
-          box={state.box}
-          index={state.scan}
-          id="scan"
-          role="img"
-          aria-label="Scan {state.scan + 1}"
-        />
-      </div>
+      <Zoomable label="Zoom" fills most={4.0} key={(state.box, state.scan)}>
+        <div class="sheet"><Canvas/></div>
+      </Zoomable>
     </div>
     <Pager/>
   </section>
+}
+
+view Tools() {
+  <div class="tools" role="group" aria-label="What to mark">
+    <Tool tool={:guess} data-tip="Guess the kind from what's in the box">"Auto"</Tool>
+    for kind in Kind.all {
+      <Tool tool={:mark(kind)} class="kind-{kind.name}"><i/>{kind.label}</Tool>
+    }
+    <Tool tool={:pan} aria-label="Move the scan" data-tip="Move and pinch the scan">
+      <Icon name={icons.hand}/>
+    </Tool>
+  </div>
+}
+
+view Tool(tool: marking.Tool, children: view(), ...button) {
+  <button aria-pressed={marking.tool == tool} on.click={marking.pick_up(tool)} ...>
+    children()
+  </button>
 }
 
 view Pager() {

@@ -1,0 +1,66 @@
+import test_tabs { css }
+import ../helpers { click_paper, draw_box, open_at, paper, start_box, tags }
+
+with test_tabs
+
+test "a dragged box closes in on its words, whichever way it's drawn, and is kept" {
+  tab = open_at(5)
+  draw_box(tab, 250.0, 165.0, 50.0, 130.0)
+  tab.reload()
+  expect tags(tab) == ["REFERENCE"]
+  frame = css("#scan .kind-reference .frame")
+  expect ["x", "y", "width", "height"].map(name => tab.attribute(frame, name) else "")
+    == ["63", "135", "141", "21"]
+}
+
+test "a click or a stroke marks a line, and doing it twice marks it once" {
+  tab = open_at(5)
+  click_paper(tab, 500.0, 146.0)
+  click_paper(tab, 500.0, 146.0)
+  draw_box(tab, 440.0, 796.0, 560.0, 796.0)
+  click_paper(tab, 170.0, 690.0)
+  expect tags(tab) == ["DATE", "COUNTER", "SEAL"]
+}
+
+test "a tool gives a mark its own kind" {
+  tab = open_at(5)
+  tab.click("Date")
+  click_paper(tab, 170.0, 690.0)
+  expect tags(tab) == ["DATE"]
+  tab.click("Seal")
+  click_paper(tab, 170.0, 690.0)
+  expect tags(tab) == ["SEAL"]
+}
+
+test "a box round nothing says so" {
+  tab = open_at(5)
+  draw_box(tab, 300.0, 600.0, 400.0, 700.0)
+  expect tags(tab).is_empty() and tab.is_visible("There's no writing or seal inside that box.")
+}
+
+test "a drag that's interrupted marks nothing" {
+  tab = open_at(5)
+  start_box(tab, 50.0, 130.0, 250.0, 165.0)
+  expect tab.count(css(".band")) == 1
+  tab.press("escape")
+  tab.pointer_up()
+
+  tab.finger_down(css(paper), 50.0, 130.0)
+  tab.finger_move(css(paper), 250.0, 165.0)
+  tab.cancel_touch()
+  expect tags(tab).is_empty() and tab.count(css(".band")) == 0
+}
+
+test "the hand moves the scan and marks nothing" {
+  tab = open_at(5)
+  tab.click("Move the scan")
+  draw_box(tab, 50.0, 130.0, 250.0, 165.0)
+  expect tags(tab).is_empty()
+}
+
+test "marks land on the right words when the scan is zoomed" {
+  tab = open_at(5)
+  tab.click("Zoom in")
+  click_paper(tab, 300.0, 436.0)
+  expect tab.attribute(css("#scan .selected .frame"), "y") == "425"
+}
