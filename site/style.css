@@ -20,3 +20,15 @@
 .kind-counter { --kind: #1d63d1; }
 .kind-seal { --kind: #8a3fc0; }
 .kind-mention { --kind: #c0266f; }
+
+.inspector { height: 100%; overflow-y: auto; background: var(--card); }
+.panel { display: grid; grid-template-columns: minmax(0, 1fr); gap: 8px; padding: 12px 14px; border-bottom: 1px solid var(--border); }
+.panel > * { margin: 0; }
+.panel .row { --gap: 6px; }
+.panel h2 {
+  color: var(--muted-foreground);
+  font: 700 11px var(--font-sans);
+  letter-spacing: 0.07em;
+  text-transform: uppercase;
+}
+.line-menu { max-height: 60vh; overflow-y: auto; }

@@ -1,10 +1,12 @@
 import widgets/toasts
 import widgets/tooltips
-import ./views/desk { Desk }
+import ./views/top_bar { TopBar }
+import ./views/workbench { Workbench }
 
 view Page() {
   <div class="app">
-    <main><Desk/></main>
+    <TopBar/>
+    <main><Workbench/></main>
     <toasts.ToastList/>
     <tooltips.Tooltips/>
   </div>

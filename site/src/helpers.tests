@@ -1,5 +1,5 @@
 // Steps that the page tests share. Points on a scan are in the paper's units.
-import test_tabs { BrowserTab, css, open_tab }
+import test_tabs { BrowserTab, css, open_tab, role }
 
 pub const paper = "#scan"
 
@@ -25,3 +25,9 @@ pub fn click_paper(tab: BrowserTab, x: F64, y: F64) { draw_box(tab, x, y, x, y) 
 
 // The tags of the marks that are drawn on the open scan.
 pub fn tags(tab: BrowserTab) -> List<Text> { tab.texts(css("#scan .outline:not(.preview)")) }
+
+// Marks a line of the open scan from the menu, which needs no layout.
+pub fn pick(tab: BrowserTab, line: Str) {
+  tab.click("Pick a line")
+  tab.click(role(:menuitem, line))
+}

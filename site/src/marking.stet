@@ -1,5 +1,6 @@
 // The tool in the clerk's hand, and what she does with it to the open scan.
 import widgets/toasts
+import ./paper/typed_marks { find_typed_marks }
 import ./rules/marks { Area, Kind, Mark }
 import ./state
 
@@ -26,4 +27,36 @@ pub fn add(found: Mark?) {
   scan = state.scan
   state.change(work => work.add_mark(scan, mark))
   select(mark)
+}
+
+pub fn change_kind(index: Size, kind: Kind) {
+  (scan, mark) = (state.scan, Mark { ..@marks[index], kind })
+  state.change(work => work.replace_mark(scan, index, mark))
+}
+
+pub fn correct(index: Size, text: Str) {
+  (scan, mark) = (state.scan, Mark { ..@marks[index], text })
+  state.change(work => work.replace_mark(scan, index, mark), field: "mark {scan} {index}")
+}
+
+pub fn remove(index: Size) {
+  scan = state.scan
+  state.change(work => work.remove_mark(scan, index))
+}
+
+// Marks what's cleanly typed on the scans from `start` up to `end`, as one step.
+pub fn find_typed(start: Size, end: Size) {
+  sheets = state.box.scans()
+  var count = 0
+  state.change(work => {
+    for scan in start..end {
+      for mark in find_typed_marks(sheets[scan], work.marks[scan]) {
+        work.add_mark(scan, mark)
+        count += 1
+      }
+    }
+  })
+
+  found = if count == 0 { "Found nothing more" } else { "Found {count.with_noun("mark", "marks")}" }
+  toasts.show("{found}. Handwriting, blots and seals need your eyes.")
 }

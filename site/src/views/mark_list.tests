@@ -1,0 +1,70 @@
+import test_tabs { css, open_tab }
+import ../helpers { open_at, pick, tags }
+
+with test_tabs
+
+test "a blotted counter asks to be corrected, and the typing is undone in one step" {
+  tab = open_at(8)
+  pick(tab, "Page ? of 5")
+  expect tab.texts(css(".marks small")) == ["A blot hides the “?”. Look closely, and type it in."]
+  tab.type("Text of mark 1", "Page 4 of 5")
+  expect tab.texts(css(".marks small")) == ["Read as sheet 4 of 5"]
+
+  tab.click("Undo")
+  expect tab.value("Text of mark 1") == "Page ? of 5"
+  tab.click("Redo")
+  tab.reload()
+  expect tab.value("Text of mark 1") == "Page 4 of 5"
+}
+
+test "a second mark of a kind supersedes the first, until it's changed or removed" {
+  tab = open_at(5)
+  pick(tab, "24 March 1987")
+  pick(tab, "RECEIVED 26 MAR 1987")
+  tab.type("Kind of mark 2", "Date")
+  expect tab.texts(css(".marks small"))[0] == "Not used, since a later mark is of the same kind."
+  expect tab.count(css("#scan .unused")) == 1
+  tab.click("Remove mark 2")
+  expect tags(tab) == ["DATE"] and tab.count(css("#scan .unused")) == 0
+}
+
+test "typed marks are found once" {
+  tab = open_at(5)
+  tab.click("Find typed marks")
+  tab.click("Find typed marks")
+  expect tags(tab) == ["REFERENCE", "DATE", "HEADING", "COUNTER"]
+  expect tab.is_visible("Found 4 marks. Handwriting, blots and seals need your eyes.")
+  tab.click("Undo")
+  expect tags(tab).is_empty() and tab.is_disabled("Undo")
+}
+
+test "Undo turns back to the scan that it changes" {
+  tab = open_at(5)
+  pick(tab, "24 March 1987")
+  tab.click("Next scan")
+  tab.click("Undo")
+  expect tab.texts(css("#position")) == ["Scan 5 of 24"]
+}
+
+test "two tabs share the work, and neither can undo the other's" {
+  (first, second) = (open_at(5), open_at(5))
+  pick(first, "24 March 1987")
+  pick(second, "Page 1 of 5")
+  expect tags(first) == ["DATE", "COUNTER"] and tags(second) == tags(first)
+  expect first.is_disabled("Undo")
+}
+
+test "saved work that's damaged, or doesn't fit the box, gives a fresh start" {
+  tab = open_tab("/")
+  tab.store(
+    :local,
+    "work",
+    each(
+      "[",
+      `{"boxes":{"flood":{"marks":[],"decisions":[],"notes":[]}}}`,
+      `{"boxes":{"flood":{"marks":[[]],"decisions":[],"notes":[]}}}`,
+    ),
+  )
+  tab.reload()
+  expect tags(tab) == ["REFERENCE", "DATE", "HEADING", "COUNTER", "SEAL"]
+}

@@ -1,0 +1,13 @@
+.top-bar {
+  display: flex;
+  align-items: center;
+  gap: 14px;
+  min-height: 48px;
+  padding: 0 10px 0 14px;
+  border-bottom: 1px solid var(--border);
+  background: var(--card);
+}
+
+h1 { display: flex; align-items: center; gap: 8px; margin: 0; font-size: 17px; white-space: nowrap; }
+h1 :global(svg) { color: var(--primary-text); }
+.actions { display: flex; align-items: center; gap: 2px; margin-inline-start: auto; }
