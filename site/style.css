@@ -8,6 +8,10 @@
   --font-heading: "Iowan Old Style", Georgia, "Liberation Serif", serif;
   --font-typed: "Courier Prime", "Courier New", "Liberation Mono", monospace;
   --baize: #2c3f39;
+  --table: light-dark(#f1ede3, #1b1a17);
+  --manila: light-dark(#f3e2b3, #3d3521);
+  --folder-edge: light-dark(#b9a777, #75683f);
+  --alarm: light-dark(#b3261e, #f2958e);
 }
 
 .app { display: flex; flex-direction: column; height: 100dvh; }
@@ -21,6 +25,7 @@
 .kind-seal { --kind: #8a3fc0; }
 .kind-mention { --kind: #c0266f; }
 
+.run { height: 100%; overflow-y: auto; background: var(--table); }
 .inspector { height: 100%; overflow-y: auto; background: var(--card); }
 .panel { display: grid; grid-template-columns: minmax(0, 1fr); gap: 8px; padding: 12px 14px; border-bottom: 1px solid var(--border); }
 .panel > * { margin: 0; }

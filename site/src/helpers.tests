@@ -6,7 +6,7 @@ pub const paper = "#scan"
 // Opens the page at a scan, numbered from 1 as it is on the page.
 pub fn open_at(scan: Int) -> BrowserTab {
   tab = open_tab("/")
-  for _ in 1..scan { tab.click("Next scan") }
+  tab.click("Open scan {scan}")
   tab
 }
 
@@ -30,4 +30,22 @@ pub fn tags(tab: BrowserTab) -> List<Text> { tab.texts(css("#scan .outline:not(.
 pub fn pick(tab: BrowserTab, line: Str) {
   tab.click("Pick a line")
   tab.click(role(:menuitem, line))
+}
+
+// Each folder's number and the scans in it, as in "1.1: 3 4".
+pub fn folders(tab: BrowserTab) -> List<Text> {
+  tab.texts(css(".folder h3 b")).map(number => {
+    scans = tab.texts(css("[aria-label='Document {number}'] .caption"))
+    "{number}: {scans.join(" ")}"
+  })
+}
+
+pub fn pile(tab: BrowserTab) -> List<Text> { tab.texts(css(".pile .caption")) }
+
+// Finds the typed marks on each of these scans.
+pub fn find_marks(tab: BrowserTab, scans: [Int]) {
+  for scan in scans {
+    tab.click("Open scan {scan}")
+    tab.click("Find typed marks")
+  }
 }

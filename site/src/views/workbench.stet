@@ -1,9 +1,11 @@
-// The screen for marking: the open scan, and what's known about it.
+// The screen for marking: the run of scans, the open one, and what's known about it.
 import extra/panes { Pane, Panes }
 import ./desk { Desk }
+import ./folders { Folders }
 import ./mark_list { MarkList }
 
 const layout = [
+  Pane { label: "The run of scans", size: 320, least: 200 },
   Pane { label: "The open scan", least: 340 },
   Pane { label: "This scan's marks", size: 350, least: 300 },
 ]
@@ -11,7 +13,11 @@ const layout = [
 pub view Workbench() {
   <Panes panes={layout}>
     view pane(index) {
-      if index == 0 { <Desk/> } else { <Inspector/> }
+      match index {
+        0 => <nav class="run" aria-label="The run of scans"><Folders/></nav>
+        1 => <Desk/>
+        else => <Inspector/>
+      }
     }
   </Panes>
 }
