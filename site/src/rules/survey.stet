@@ -2,7 +2,7 @@
 import time
 import ./attachments { Label, find_parents, number_documents }
 import ./clues { Seam, find_seams }
-import ./decisions { Decision, is_in_run, ruling_before }
+import ./decisions { Decision, is_in_run, previous_in_run, ruling_before }
 import ./division { Division, Document, divide, keeps_rulings, places_each_once }
 import ./findings { Finding, find_findings, is_fair }
 import ./marks { Facts, facts_of }
@@ -29,6 +29,16 @@ pub data Survey { facts: List<Facts>, seams: List<Seam>, division: Division, ent
 
 pub fn Survey.entry_of(self, scan: Size) -> read Entry? {
   @entries.first_where(entry => entry.document.scans.has(scan))
+}
+
+// The gaps to hand back to the marks when a document is reopened. A boundary that it shares with a
+// confirmed neighbor is that one's too, so it stays.
+pub fn Survey.reopening(self, decisions: [Decision], document: Document) -> List<Size> {
+  confirming(decisions, document).filter_map(((scan, _)) => {
+    sides = [try previous_in_run(decisions, scan), scan].filter_map(side => @entry_of(side))
+    is_shared = sides.any(entry => entry.is_confirmed and entry.document != document)
+    if is_shared { none } else { scan }
+  })
 }
 
 // `texts` has all that's written on each scan.

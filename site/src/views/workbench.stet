@@ -1,6 +1,10 @@
 // The screen for marking: the run of scans, the open one, and what's known about it.
 import extra/panes { Pane, Panes }
+import ../rules/decisions { is_in_run }
+import ../state
+import ./boundary { BoundaryPanel }
 import ./desk { Desk }
+import ./document { DocumentPanel }
 import ./folders { Folders }
 import ./mark_list { MarkList }
 
@@ -25,5 +29,7 @@ pub view Workbench() {
 view Inspector() {
   <aside class="inspector" aria-label="About this scan">
     <MarkList/>
+    if is_in_run(state.work.decisions, state.scan) { <BoundaryPanel/> }
+    if state.survey.entry_of(state.scan) is some(entry) { <DocumentPanel entry={entry}/> }
   </aside>
 }
