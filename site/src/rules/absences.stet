@@ -7,9 +7,11 @@ pub data Absence { from: SheetNumber, to: SheetNumber, count: Int }
 
 pub fn Absence.covers(self, number: Int) -> Bool { @from <= number <= @to }
 
+pub fn Absence.is_certain(self) -> Bool { @count == @to - @from + 1 }
+
 pub fn Absence.label(self) -> Text {
   if @from == @to { return "Sheet {@from} is absent" }
-  if @count == @to - @from + 1 { return "Sheets {@from}–{@to} are absent" }
+  if @is_certain() { return "Sheets {@from}–{@to} are absent" }
   "{@count} of sheets {@from}–{@to} {if @count == 1 { "is" } else { "are" }} absent"
 }
 

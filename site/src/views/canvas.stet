@@ -115,10 +115,18 @@ fn click(point: Point) {
   marking.add(Mark { ..mark, kind: marking.wanted_kind else mark.kind })
 }
 
+// Mentions come one under another, so a tag above one would hide the line before.
 view Outline(mark: Mark, ...g) {
+  live is_beside = mark.kind is :mention and mark.area.right < paper_width - 90
+  live corner = if @is_beside {
+    "{mark.area.right + 3} {mark.area.top + 16}"
+  } else {
+    "{mark.area.left} {mark.area.top}"
+  }
+
   <g class="outline kind-{mark.kind.name}" ...>
     <Frame area={mark.area} class="frame"/>
-    <g transform="translate({mark.area.left} {mark.area.top})" class="tag">
+    <g transform="translate({@corner})" class="tag">
       <rect x="-1" y="-11" width={mark.kind.label.size * 7 + 8} height="11" rx="2"/>
       <text x="3" y="-2" textLength={mark.kind.label.size * 7}>
         {mark.kind.label.upper_ascii()}

@@ -10,6 +10,9 @@
 .stage { flex: 1; min-height: 0; container-type: size; }
 .sheet { width: min(100cqw - 24px, (100cqh - 8px) * 600 / 848); box-shadow: 0 4px 24px #0007; }
 
+/* The zoom buttons go down beside the pager, where they don't cover a page's counter. */
+.stage :global(:has(> button)) { bottom: -36px; }
+
 .tools { display: flex; flex-wrap: wrap; justify-content: center; gap: 2px; padding: 6px 8px; }
 .tools button {
   min-height: 30px;

@@ -22,7 +22,7 @@
 
 .absent {
   display: grid;
-  place-items: center;
+  place-content: center;
   padding: 3px;
   border: 1.5px dashed var(--alarm);
   background: color-mix(in srgb, var(--alarm) 7%, transparent);
@@ -32,3 +32,4 @@
   line-height: 1.2;
   text-align: center;
 }
+.absent b { font: 700 1.6em var(--font-typed); white-space: nowrap; }

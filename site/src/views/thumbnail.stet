@@ -37,5 +37,10 @@ pub view Thumbnail(scan: Size, on.open) {
 }
 
 pub view AbsentSheet(absence: Absence) {
-  <div class="absent">{absence.label()}</div>
+  <div class="absent" role="img" aria-label={absence.label()}>
+    <b>
+      if absence.from == absence.to { "{absence.from}" } else { "{absence.from}–{absence.to}" }
+    </b>
+    if absence.is_certain() { " absent" } else { " {absence.count} absent" }
+  </div>
 }
