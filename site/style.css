@@ -36,4 +36,4 @@
   letter-spacing: 0.07em;
   text-transform: uppercase;
 }
-.line-menu { max-height: 60vh; overflow-y: auto; }
+.long-menu { max-height: 60vh; overflow-y: auto; }

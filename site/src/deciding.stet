@@ -1,5 +1,5 @@
 // The clerk's decisions about boundaries and documents, each as one step that can be undone.
-import ./rules/decisions { Ruling }
+import ./rules/decisions { Filing, Place, Ruling }
 import ./rules/division { Document }
 import ./state
 
@@ -16,4 +16,23 @@ pub fn reopen(document: Document) {
   state.change(work => {
     for scan in gaps { work.rule(scan, :open) }
   })
+}
+
+pub fn place(scan: Size, wanted: Place) {
+  home = state.survey.entry_of(scan)?.document
+  state.change(work => {
+    if home is some(document) and wanted is not :in_run {
+      work.take_out(document, scan, wanted)
+    } else {
+      work.place(scan, wanted)
+    }
+  })
+}
+
+pub fn file(document: Document, filing: Filing) {
+  state.change(work => work.file(document.first, filing))
+}
+
+pub fn write_note(scan: Size, note: Str) {
+  state.change(work => work.write_note(scan, note), field: "note {scan}")
 }

@@ -15,6 +15,15 @@ pub type Filing = as_proposed | alone | under(Int)
 pub data Decision { ruling: Ruling = :open, place: Place = :in_run, filing: Filing = :as_proposed }
 pub Decision is Json
 
+// The same decision, naming the scan `to` wherever it named `from`.
+pub fn Decision.retied(self, from: Int, to: Int) -> Decision {
+  Decision {
+    ruling: @ruling,
+    place: if @place == :filed_with(from) { :filed_with(to) } else { @place },
+    filing: if @filing == :under(from) { :under(to) } else { @filing },
+  }
+}
+
 pub fn is_in_run(decisions: [Decision], scan: Int) -> Bool {
   0 <= scan < decisions.size and decisions[scan].place is :in_run
 }

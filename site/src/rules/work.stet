@@ -68,6 +68,18 @@ pub fn Work.write_note(edit self, scan: Size, note: Str) { @notes[scan] = note }
 
 pub fn Work.place(edit self, scan: Size, place: Place) { @decisions[scan].place = place }
 
+// Moves a scan out of its document. Strays and attachments are tied to a document by one of its
+// scans, so whatever was tied to this one passes to another that stays.
+pub fn Work.take_out(edit self, document: Document, scan: Size, place: Place) {
+  heir = document.scans.first_where(other => other != scan and is_in_run(@decisions, other))
+  if heir is some(other) {
+    if scan == document.first { @file(other, @decisions[scan].filing) }
+    @decisions = @decisions.map(decision => decision.retied(scan, other))
+  }
+
+  @place(scan, place)
+}
+
 pub fn Work.file(edit self, first: Size, filing: Filing) { @decisions[first].filing = filing }
 
 pub fn Work.rule(edit self, scan: Size, ruling: Ruling) { rule(edit @decisions, scan, ruling) }

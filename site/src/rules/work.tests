@@ -44,3 +44,13 @@ test "work is read back as it was saved" (steps: List<Step>) {
   work = work_after(steps)
   expect json.try_decode<Work>(json.encode(work)) == work
 }
+
+test "what was tied to a document stays with it when its first scan is set aside" {
+  var work = Work(5)
+  work.file(0, :alone)
+  work.place(2, :filed_with(0))
+  work.file(4, :under(0))
+  work.take_out(Document { first: 0, scans: [0, 1, 2] }, 0, :unplaced)
+  expect work.decisions[1].filing == :alone
+  expect work.decisions[2].place == :filed_with(1) and work.decisions[4].filing == :under(1)
+}

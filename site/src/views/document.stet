@@ -1,6 +1,8 @@
 // A document's particulars, and the button that confirms it.
 import icons { Icon }
+import widgets/menus
 import ../deciding
+import ../state
 import ../rules/survey { Entry }
 import ../wording { date_text, scan_ranges }
 
@@ -11,6 +13,7 @@ pub view DocumentPanel(entry: Entry) {
       <h3>{entry.title()}</h3>
       <Particulars entry={entry}/>
     </hgroup>
+    <ParentChoice entry={entry}/>
     <div class="row"><Confirmation entry={entry}/></div>
   </section>
 }
@@ -46,4 +49,42 @@ pub view Confirmation(entry: Entry) {
       </button>
     }
   }
+}
+
+view ParentChoice(entry: Entry) {
+  live document = entry.document
+  live filing = state.work.decisions[@document.first].filing
+  live parent = entry.parent.map(index => state.survey.entries[index])
+
+  <menus.Menu id="parent" class="small parent" popup_class="long-menu">
+    view label() {
+      <Icon name={icons.paperclip}/>
+      <span>
+        if @parent is some(it) { "Attached to {it.label()} {it.title()}" } else { "Stands alone" }
+      </span>
+      <Icon name={icons.chevron_down}/>
+    }
+    <menus.RadioItem
+      checked={@filing is :as_proposed}
+      on.click={deciding.file(@document, :as_proposed)}
+    >
+      "As the marks propose"
+    </menus.RadioItem>
+    <menus.RadioItem
+      checked={@filing is not :as_proposed and @parent is none}
+      on.click={deciding.file(@document, :alone)}
+    >
+      "On its own"
+    </menus.RadioItem>
+    for other in state.survey.entries key other.document.first {
+      if other.document.first < @document.first {
+        <menus.RadioItem
+          checked={@filing is :under(_) and @parent == other}
+          on.click={deciding.file(@document, :under(other.document.first))}
+        >
+          "Under {other.label()} {other.title()}"
+        </menus.RadioItem>
+      }
+    }
+  </menus.Menu>
 }

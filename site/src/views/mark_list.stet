@@ -90,7 +90,7 @@ fn advice(mark: Mark) -> Str {
 
 // This is how to mark without a pointer.
 view LineMenu() {
-  <menus.Menu class="small ghost" popup_class="line-menu">
+  <menus.Menu class="small ghost" popup_class="long-menu">
     view label() { "Pick a line" <Icon name={icons.chevron_down}/> }
     for at, mark in lines() key at {
       <menus.MenuItem on.click={marking.add(mark)}>{mark.text}</menus.MenuItem>

@@ -7,6 +7,7 @@ import ./desk { Desk }
 import ./document { DocumentPanel }
 import ./folders { Folders }
 import ./mark_list { MarkList }
+import ./place { PlacePanel }
 
 const layout = [
   Pane { label: "The run of scans", size: 320, least: 200 },
@@ -31,5 +32,6 @@ view Inspector() {
     <MarkList/>
     if is_in_run(state.work.decisions, state.scan) { <BoundaryPanel/> }
     if state.survey.entry_of(state.scan) is some(entry) { <DocumentPanel entry={entry}/> }
+    <PlacePanel/>
   </aside>
 }

@@ -1,0 +1,53 @@
+import test_tabs { css, open_tab, role }
+import ../helpers { folders, open_at, pile }
+
+with test_tabs
+
+test "a scan goes to the pile, into another document, and back to where it was" {
+  tab = open_at(6)
+  before = folders(tab)
+  tab.click("Set aside")
+  expect pile(tab) == ["6"] and folders(tab)[3].starts_with("2: 5 7 8")
+  expect tab.is_visible("It's on the unplaced pile.")
+
+  tab.click("File in")
+  tab.click(role(:menuitem, "1.2 ANNEX B: SITE PLAN"))
+  expect pile(tab).is_empty() and folders(tab)[2] == "1.2: 4 6"
+  expect tab.texts(css(".flag")) == ["filed here"]
+
+  tab.click("Return to the run")
+  expect folders(tab) == before
+}
+
+test "every scan can be set aside" {
+  tab = open_tab("/")
+  for scan in 1..=24 {
+    tab.click("Open scan {scan}")
+    tab.click("Set aside")
+  }
+
+  expect folders(tab).is_empty() and pile(tab).size == 24 and tab.is_disabled("File in")
+}
+
+test "the clerk can detach an attachment, put it under another, or leave it to the marks" {
+  tab = open_at(4)
+  expect tab.texts(css("#parent")) == ["Attached to 1 FLOOD DAMAGE AT PUMP HOUSE 3"]
+  for (choice, folder) in [
+    ("On its own", "2: 4"),
+    ("Under 1.1 ANNEX A: SCHEDULE OF REPAIRS", "1.1.1: 4"),
+    ("As the marks propose", "1.2: 4"),
+  ] {
+    tab.click(css("#parent"))
+    tab.click(choice)
+    expect folders(tab)[2] == folder
+  }
+}
+
+test "a note stays with its scan, even if it's left half typed" {
+  tab = open_at(2)
+  tab.type("Note", "Torn at the")
+  tab.reload()
+  expect tab.value("Note") == "Torn at the"
+  tab.click("Next scan")
+  expect tab.value("Note") == ""
+}
