@@ -28,9 +28,9 @@
 .run { height: 100%; overflow-y: auto; background: var(--table); }
 .inspector { height: 100%; overflow-y: auto; background: var(--card); }
 .panel { display: grid; grid-template-columns: minmax(0, 1fr); gap: 8px; padding: 12px 14px; border-bottom: 1px solid var(--border); }
-.panel > * { margin: 0; }
+.panel > :not(dialog) { margin: 0; }
 .panel .row { --gap: 6px; }
-.panel h2 {
+.panel > h2 {
   color: var(--muted-foreground);
   font: 700 11px var(--font-sans);
   letter-spacing: 0.07em;

@@ -15,16 +15,22 @@ pub fn Absence.label(self) -> Text {
   "{@count} of sheets {@from}–{@to} {if @count == 1 { "is" } else { "are" }} absent"
 }
 
-// `counters` has an entry for each of a document's scans, in order.
-pub fn find_absences(counters: [Counter?]) -> List<Absence> {
+// A scan with no counter. It may be any sheet between those of the counted scans on either side.
+data Uncounted { after: Int, before: Int }
+
+// `counters` has an entry for each of a document's scans. The first `in_run` are in the order that
+// they were scanned, and the rest were filed here, so where they lie says nothing.
+pub fn find_absences(counters: [Counter?], in_run: Size) -> List<Absence> {
+  require in_run <= counters.size
   claim result.all(absence => is_true(counters, absence))
   claim overlooks_none(counters, result, 1000)
 
   last = last_sheet(counters)
-  var absences = List<Absence>(), from = 1
+  var absences = List<Absence>(), spare = find_uncounted(counters[..in_run]), from = 1
   for number in 1..=last {
     invariant absences.all(absence => is_true(counters, absence))
     invariant overlooks_none(counters, absences, from)
+    invariant if counters.all(counter => counter is not none) { spare.is_empty() }
     invariant 1 <= from <= number
       and every sheet in from..number { not is_present(counters, sheet) }
     invariant from == number or (number <= last and not is_present(counters, number))
@@ -32,7 +38,7 @@ pub fn find_absences(counters: [Counter?]) -> List<Absence> {
     if has_sheet(counters, number) {
       from = number + 1
     } else if number == last or has_sheet(counters, number + 1) {
-      count = number - from + 1 - uncounted_after(counters, from - 1)
+      count = fill_gap(edit spare, from, number)
       if count > 0 { absences.push(Absence { from, to: number, count }) }
       from = number + 1
     }
@@ -89,13 +95,33 @@ fn last_sheet(counters: [Counter?]) -> Int {
   last
 }
 
-// How many scans without a counter come straight after a sheet. Sheet 0 is the document's start.
-fn uncounted_after(counters: [Counter?], number: Int) -> Size {
-  claim if counters.all(counter => counter is not none) { result == 0 }
+fn find_uncounted(run: [Counter?]) -> List<Uncounted> {
+  claim if run.all(counter => counter is not none) { result.is_empty() }
 
-  var count: Size = 0, latest = 0
-  for entry in counters {
-    if entry is some(counter) { latest = counter.number } else if latest == number { count += 1 }
+  var found = List<Uncounted>(), after = 0
+  for at, entry in run {
+    if entry is some(counter) {
+      after = counter.number
+    } else {
+      next = run[at..].filter_map(later => later?.number).first_where(number => number > after)
+      found.push(Uncounted { after, before: next else 1000 })
+    }
+  }
+
+  found
+}
+
+// Uses up the scans that may be sheets of this gap, and returns how many sheets that leaves absent.
+fn fill_gap(edit spare: List<Uncounted>, from: Int, to: Int) -> Int {
+  require 1 <= from <= to <= 999
+  claim result <= to - from + 1
+  claim if old spare.is_empty() { result == to - from + 1 and spare.is_empty() }
+
+  var count = to - from + 1
+  while count > 0 {
+    at = spare.find_where(scan => scan.after < from and to < scan.before) else break
+    _ = spare.remove(at)
+    count -= 1
   }
 
   count

@@ -1,8 +1,9 @@
 import ./reading { read_counter }
 
 // An empty text stands for a scan with no counter.
-fn labels(counters: [Str]) -> List<Text> {
-  find_absences(counters.map(text => read_counter(text))).map(absence => absence.label())
+fn labels(run: [Str], filed: [Str] = []) -> List<Text> {
+  counters = run.map(text => read_counter(text)) + filed.map(text => read_counter(text))
+  find_absences(counters, run.size).map(absence => absence.label())
 }
 
 test "sheets can be absent from the start, the middle and the end" {
@@ -22,15 +23,33 @@ test "a scan with no counter stands for a sheet of the gap that it's in, and no 
   expect labels(["1/4", "3/4", ""]) == ["Sheet 2 is absent"]
 }
 
-type Fate = counted | uncounted | lost
+test "a slip between two sheets doesn't hide a later one's absence" {
+  expect labels(["1/4", "", "2/4", "4/4"]) == ["Sheet 3 is absent"]
+}
+
+test "filing a stray doesn't make the uncounted scan beside its place look absent" {
+  expect labels(["1/5", "2/5", "", "5/5"], filed: ["3/5"]).is_empty()
+}
+
+type Fate = counted | uncounted | filed | lost
 
 test "as many sheets are reported as were lost" (fates: [Fate; 7]) {
-  var counters = List<Counter?>()
+  var run = List<Counter?>(), filed = List<Counter?>()
   for index, fate in fates {
-    if fate is :counted { counters.push(Counter { number: index + 1, total: 7 }) }
-    if fate is :uncounted { counters.push(none) }
+    counter = Counter { number: index + 1, total: 7 }
+    match fate {
+      :counted => run.push(counter)
+      :uncounted => run.push(none)
+      :filed => filed.push(counter)
+      :lost => {}
+    }
   }
 
-  lost = if fates.has(:counted) { fates.count(fate => fate is :lost) } else { 0 }
-  expect find_absences(counters).sum(absence => absence.count) == lost
+  lost = if fates.has(:counted) or fates.has(:filed) {
+    fates.count(fate => fate is :lost)
+  } else {
+    0
+  }
+
+  expect find_absences(run + filed, run.size).sum(absence => absence.count) == lost
 }

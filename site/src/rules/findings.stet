@@ -47,21 +47,24 @@ pub fn find_findings(
 ) -> List<Finding> {
   claim result.all(finding => is_fair(facts, finding))
 
-  absent_findings(facts, label)
+  absent_findings(facts, decisions, label)
     + order_findings(facts, decisions, label.scans)
     + repeat_findings(facts, label.scans)
     + attachment_findings(label, attached)
 }
 
-fn absent_findings(facts: [Facts], label: Label) -> List<Finding> {
+fn absent_findings(facts: [Facts], decisions: [Decision], label: Label) -> List<Finding> {
   claim result.all(finding => finding is :absent(_) | :stray(_))
 
   elsewhere =
     List.filled_by(facts.size, scan => Size(scan)).filter(scan => not label.scans.has(scan))
-  find_absences(label.scans.map(scan => facts[scan].counter)).flat_map(absence => {
-    strays = elsewhere.filter(scan => would_fill(facts[scan], label, absence))
-    [Finding.absent(absence)] + strays.map(scan => Finding.stray(scan))
-  })
+  counters =
+    label.scans.sorted_by(scan => not is_in_run(decisions, scan)).map(scan => facts[scan].counter)
+  find_absences(counters, label.scans.count(scan => is_in_run(decisions, scan)))
+    .flat_map(absence => {
+      strays = elsewhere.filter(scan => would_fill(facts[scan], label, absence))
+      [Finding.absent(absence)] + strays.map(scan => Finding.stray(scan))
+    })
 }
 
 fn order_findings(facts: [Facts], decisions: [Decision], scans: [Size]) -> List<Finding> {

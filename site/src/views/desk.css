@@ -11,7 +11,7 @@
 .sheet { width: min(100cqw - 24px, (100cqh - 8px) * 600 / 848); box-shadow: 0 4px 24px #0007; }
 
 /* The zoom buttons go down beside the pager, where they don't cover a page's counter. */
-.stage :global(:has(> button)) { bottom: -36px; }
+.stage :global(:has(> button)) { bottom: -34px; }
 
 .tools { display: flex; flex-wrap: wrap; justify-content: center; gap: 2px; padding: 6px 8px; }
 .tools button {

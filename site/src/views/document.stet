@@ -5,6 +5,7 @@ import ../deciding
 import ../state
 import ../rules/survey { Entry }
 import ../wording { date_text, scan_ranges }
+import ./finding_list { FindingList }
 
 pub view DocumentPanel(entry: Entry) {
   <section class="panel" aria-label="This document">
@@ -13,6 +14,7 @@ pub view DocumentPanel(entry: Entry) {
       <h3>{entry.title()}</h3>
       <Particulars entry={entry}/>
     </hgroup>
+    <FindingList entry={entry}/>
     <ParentChoice entry={entry}/>
     <div class="row"><Confirmation entry={entry}/></div>
   </section>

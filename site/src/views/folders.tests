@@ -30,7 +30,7 @@ test "a duplicate is flagged, and an absent sheet has its place in the folder" {
   pick(tab, "Page ? of 5")
   tab.type("Text of mark 2", "4 of 5")
   expect tab.texts(css("[aria-label='Document 2'] :is(.caption, .flag, .absent)"))
-    == ["5", "6", "7", "same as 6", "3 absent", "8", "9"]
+    == ["5", "6", "7", "same as 6", "Sheet 3 absent", "8", "9"]
 }
 
 test "a scan isn't flagged as a duplicate without its reference" {

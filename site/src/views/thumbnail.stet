@@ -37,10 +37,13 @@ pub view Thumbnail(scan: Size, on.open) {
 }
 
 pub view AbsentSheet(absence: Absence) {
-  <div class="absent" role="img" aria-label={absence.label()}>
-    <b>
-      if absence.from == absence.to { "{absence.from}" } else { "{absence.from}–{absence.to}" }
-    </b>
-    if absence.is_certain() { " absent" } else { " {absence.count} absent" }
+  <div class="absent">
+    if absence.from == absence.to {
+      "Sheet " <b>"{absence.from}"</b>
+    } else {
+      if absence.is_certain() { "Sheets " } else { "{absence.count} of " }
+      <b>"{absence.from}–{absence.to}"</b>
+    }
+    " absent"
   </div>
 }

@@ -1,0 +1,51 @@
+// What's amiss in a document, with a button wherever there's something to do about it.
+import icons { Icon }
+import ../deciding
+import ../rules/findings { Finding }
+import ../rules/survey { Entry }
+import ./comparison { Comparison }
+
+pub view FindingList(entry: Entry) {
+  var compared: (Size, Size)? = none
+
+  <ul class="findings" tabindex="-1">
+    for at, finding in entry.findings key at {
+      <li class.lacking={finding is :absent(_) | :no_attachment(_)}>
+        <FindingIcon finding={finding}/>
+        <span>{finding.label()}</span>
+        match finding {
+          :stray(scan) => <button
+            class="link"
+            aria-label="File scan {scan + 1} in document {entry.label()}"
+            on.click={deciding.place(scan, :filed_with(entry.document.first))}
+          >
+            "File it here"
+          </button>
+          :duplicate(scan, other) | :lookalike(scan, other, _) => <button
+            class="link"
+            aria-label="Compare scans {other + 1} and {scan + 1}"
+            on.click={@compared = (other, scan)}
+          >
+            "Compare"
+          </button>
+          else => {}
+        }
+      </li>
+    }
+  </ul>
+  if @compared is some((earlier, later)) {
+    <Comparison earlier={earlier} later={later} on.close={@compared = none}/>
+  }
+}
+
+view FindingIcon(finding: Finding) {
+  match finding {
+    :absent(_) => <Icon name={icons.file_x}/>
+    :stray(_) => <Icon name={icons.file_search}/>
+    :filed(_) => <Icon name={icons.file_input}/>
+    :out_of_order => <Icon name={icons.shuffle}/>
+    :duplicate(_, _) => <Icon name={icons.files}/>
+    :lookalike(_, _, _) => <Icon name={icons.file_diff}/>
+    :no_attachment(_) => <Icon name={icons.paperclip}/>
+  }
+}

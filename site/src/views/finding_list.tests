@@ -1,0 +1,45 @@
+import test_tabs { css, open_tab }
+import ../helpers { find_marks, folders, pick }
+
+with test_tabs
+
+test "a stray sheet is offered to the document that lacks it, which mends both documents" {
+  tab = open_tab("/")
+  find_marks(tab, [16, 17, 18, 19, 5, 6, 7, 9, 8])
+  expect tab.texts(css(".findings span")) == [
+    "1 of sheets 3–4 is absent.",
+    "Scan 17 may be an absent sheet.",
+    "Scan 7 duplicates scan 6.",
+  ]
+
+  tab.click("File scan 17 in document 2")
+  expect tab.texts(css(".findings span"))
+    == ["Scan 17 was filed here from elsewhere in the box.", "Scan 7 duplicates scan 6."]
+  expect folders(tab).has("4: 16 18 19")
+
+  pick(tab, "Page ? of 5")
+  tab.type("Text of mark 2", "4 of 5")
+  expect folders(tab)[3] == "2: 5 6 7 17 8 9"
+}
+
+test "a true duplicate matches in all three ways" {
+  tab = open_tab("/")
+  find_marks(tab, [6, 7])
+  tab.click("Compare scans 6 and 7")
+  expect tab.texts(css("dialog h2")) == ["Scans 6 and 7 are duplicates"]
+  expect tab.texts(css("dialog dd"))
+    == ["The same: 2 of 5", "The same: INS/87/031", "The same, word for word"]
+  tab.click("Close")
+  expect tab.count(css("dialog")) == 0
+}
+
+test "a retyped sheet isn't a duplicate, and what changed is shown" {
+  tab = open_tab("/")
+  find_marks(tab, [12, 13, 14])
+  expect tab.texts(css(".findings span"))
+    == ["Scans 13 and 14 have the same sheet number, but different text."]
+  expect tab.texts(css(".flag")).is_empty()
+  tab.click("Compare scans 13 and 14")
+  expect tab.texts(css("dialog h2")) == ["Scans 13 and 14 aren't called duplicates"]
+  expect tab.has_text(css("dialog del"), "47") and tab.has_text(css("dialog ins"), "70")
+}
