@@ -16,6 +16,7 @@
 
 .app { display: flex; flex-direction: column; height: 100dvh; }
 .app > main { flex: 1; min-height: 0; }
+.screen { height: 100%; margin: 0; padding: 0; overflow-y: auto; background: var(--table); }
 
 /* Each kind of mark has one color, on the scan and wherever else it's named. */
 .kind-heading { --kind: #3d4f63; }
@@ -37,3 +38,8 @@
   text-transform: uppercase;
 }
 .long-menu { max-height: 60vh; overflow-y: auto; }
+
+.screen-heading { display: flex; flex-wrap: wrap; align-items: center; gap: 8px; padding: 18px 24px; }
+.screen-heading hgroup { flex: 1 1 320px; }
+.screen-heading :is(h2, p) { margin: 0; }
+.screen-heading button:not(.primary) { border-color: var(--border); background: var(--card); }

@@ -7,6 +7,13 @@ pub fn rule(scan: Size, ruling: Ruling) { state.change(work => work.rule(scan, r
 
 pub fn confirm(document: Document) { state.change(work => work.confirm(document)) }
 
+pub fn confirm_all() {
+  documents = state.survey.division.documents
+  state.change(work => {
+    for document in documents { work.confirm(document) }
+  })
+}
+
 pub fn gaps_to_reopen(document: Document) -> List<Size> {
   state.survey.reopening(state.work.decisions, document)
 }

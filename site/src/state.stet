@@ -1,5 +1,5 @@
-// Which box and scan are open, and the work on each box. Every change to the work goes through
-// `change`, which saves it and makes it a step that can be undone.
+// Which box, scan and screen are open, and the work on each box. Every change to the work goes
+// through `change`, which saves it and makes it a step that can be undone.
 import json { Json }
 import storage
 import extra/undo
@@ -7,7 +7,12 @@ import ./boxes/boxes { BoxName }
 import ./rules/survey { survey_box }
 import ./rules/work { Work }
 
-data Position { box: BoxName = :flood, scan: Size = 0 }
+pub table Screen | label: Str {
+  mark           | "Mark"
+  divide         | "Divide"
+}
+
+data Position { box: BoxName = :flood, scan: Size = 0, screen: Screen = :mark }
 Position is Json
 
 data Saved { boxes: Map<Text, Work> = Map() }
@@ -27,6 +32,7 @@ var history = undo.History<Work>.new(max_steps: 200)
 var typing_in: Text? = none
 
 pub live box = @position.value.box
+pub live screen = @position.value.screen
 pub live scan_count = @box.scans().size
 pub live scan: Size = min(@position.value.scan, @scan_count - 1)
 pub live work = @saved.value.work_on(@box)
@@ -36,7 +42,11 @@ pub live can_redo = @history.can_redo()
 
 // Does nothing past either end of the box.
 pub fn go_to(wanted: Int) {
-  if 0 <= wanted < @scan_count { @position.set(Position { box: @box, scan: wanted }) }
+  if 0 <= wanted < @scan_count { @position.set(Position { ..@position.value, scan: wanted }) }
+}
+
+pub fn show(wanted: Screen) {
+  @position.set(Position { ..@position.value, screen: wanted })
 }
 
 pub fn change(make_change: fn(edit Work), field: Text? = none) {

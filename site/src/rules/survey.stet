@@ -31,6 +31,12 @@ pub fn Survey.entry_of(self, scan: Size) -> read Entry? {
   @entries.first_where(entry => entry.document.scans.has(scan))
 }
 
+pub fn Survey.confirmed_count(self) -> Size { @entries.count(entry => entry.is_confirmed) }
+
+pub fn Survey.is_finished(self) -> Bool {
+  not @entries.is_empty() and @entries.all(entry => entry.is_confirmed)
+}
+
 // The gaps to hand back to the marks when a document is reopened. A boundary that it shares with a
 // confirmed neighbor is that one's too, so it stays.
 pub fn Survey.reopening(self, decisions: [Decision], document: Document) -> List<Size> {

@@ -1,62 +1,109 @@
 // The whole run of scans, divided into a folder for each document, and then the unplaced pile.
 import icons { Icon }
+import ../deciding
+import ../rules/decisions { is_in_run, previous_in_run }
 import ../rules/layout { lay_out }
 import ../rules/survey { Entry }
 import ../state
+import ./document { Confirmation, Particulars }
+import ./finding_list { FindingList }
 import ./thumbnail { AbsentSheet, Thumbnail }
 
-pub view Folders(on.open) {
+// Folders that are spread out are larger, and have their findings and their buttons.
+pub view Folders(is_spread: Bool = false) {
   task keep_open_scan_in_view {
+    run while not is_spread
     restart on state.scan, state.survey.division
 
     await next_draw()
     Window.scroll_into_view("thumbnail-{state.scan}")
   }
 
-  <div class="folders">
+  <div class="folders" class.spread={is_spread} tabindex="-1">
     for entry in state.survey.entries key entry.document.first {
-      <Folder entry={entry} on.open={on.open()}/>
+      <Folder entry={entry} is_spread={is_spread}/>
     }
-    <Pile on.open={on.open()}/>
+    <Pile/>
   </div>
 }
 
-view Folder(entry: Entry, on.open) {
+view Folder(entry: Entry, is_spread: Bool) {
+  live first = entry.document.first
+
   <article
     class="folder"
     class.confirmed={entry.is_confirmed}
     class.attached={entry.parent is not none}
+    class.pinned={state.survey.seams[@first].ruling is :cut}
     aria-label="Document {entry.label()}"
   >
     <header>
       if entry.parent is not none { <Icon name={icons.paperclip}/> }
       <h3><b>{entry.label()}</b>" {entry.title()}"</h3>
-      <Standing entry={entry}/>
+      if not is_spread { <Standing entry={entry}/> }
     </header>
-    <div class="sheets">
-      for slot in lay_out(entry, state.survey.facts, state.work.decisions) key slot {
-        match slot {
-          :scan(scan) => <Thumbnail scan={scan} on.open={on.open()}/>
-          :absent(absence) => <AbsentSheet absence={absence}/>
+    if is_spread { <div class="details"><Particulars entry={entry}/></div> }
+    <Sheets entry={entry} has_scissors={is_spread}/>
+    if is_spread {
+      <div class="details"><FindingList entry={entry}/></div>
+      <footer>
+        <Confirmation entry={entry}/>
+        if not entry.is_confirmed and previous_in_run(state.work.decisions, @first) is not none {
+          <button
+            class="ghost small icon end"
+            aria-label="Join scan {@first + 1} to the document before"
+            data-tip="Join to the document before"
+            on.click={deciding.rule(@first, :joined)}
+          >
+            <Icon name={icons.merge}/>
+          </button>
         }
-      }
-    </div>
+      </footer>
+    }
   </article>
 }
 
 view Standing(entry: Entry) {
   if entry.is_confirmed {
     <span class="standing"><Icon name={icons.lock}/>"Confirmed"</span>
+  } else if entry.document.scans.any(scan => state.survey.seams[scan].is_close_call()) {
+    <span class="standing close">"Close call"</span>
   } else {
     <span class="standing">"Proposed"</span>
   }
 }
 
-view Pile(on.open) {
+view Sheets(entry: Entry, has_scissors: Bool) {
+  <div class="sheets">
+    for slot in lay_out(entry, state.survey.facts, state.work.decisions) key slot {
+      match slot {
+        :scan(scan) => <div class="slot">
+          if has_scissors
+              and not entry.is_confirmed
+              and scan != entry.document.first
+              and is_in_run(state.work.decisions, scan) {
+            <button
+              class="plain scissors"
+              aria-label="Cut before scan {scan + 1}"
+              data-tip="Begin a document here"
+              on.click={deciding.rule(scan, :cut)}
+            >
+              <Icon name={icons.scissors}/>
+            </button>
+          }
+          <Thumbnail scan={scan}/>
+        </div>
+        :absent(absence) => <AbsentSheet absence={absence}/>
+      }
+    }
+  </div>
+}
+
+view Pile() {
   <article class="pile" aria-label="Unplaced pile">
     <header><Icon name={icons.inbox}/><h3>"Unplaced pile"</h3></header>
     <div class="sheets">
-      for scan in state.survey.division.unplaced { <Thumbnail scan={scan} on.open={on.open()}/> }
+      for scan in state.survey.division.unplaced { <Thumbnail scan={scan}/> }
       if state.survey.division.unplaced.is_empty() {
         <p class="muted">"Scans that you set aside wait here."</p>
       }

@@ -6,7 +6,7 @@ import ../state
 import ./canvas { Frame }
 import ./picture { Picture }
 
-pub view Thumbnail(scan: Size, on.open) {
+pub view Thumbnail(scan: Size) {
   live original = original_of(state.survey.facts, scan)
   live is_filed =
     not is_in_run(state.work.decisions, scan) and state.survey.entry_of(scan) is not none
@@ -19,7 +19,7 @@ pub view Thumbnail(scan: Size, on.open) {
     aria-current={scan == state.scan}
     on.click={
       state.go_to(scan)
-      on.open()
+      state.show(:mark)
     }
   >
     <Picture box={state.box} index={scan} aria-hidden="true">

@@ -1,10 +1,21 @@
 import icons { Icon }
+import widgets/tabs
 import ../state
 
 pub view TopBar() {
   <header class="top-bar">
     <h1><Icon name={icons.archive}/><span>"Dividing the Scanned Box"</span></h1>
+    <tabs.Tabs
+      id="screens"
+      aria-label="Steps"
+      items={state.Screen.all}
+      selected={state.screen}
+      on.select={state.show(value)}
+    >
+      view label(screen) { {screen.label} }
+    </tabs.Tabs>
     <div class="actions">
+      <Progress/>
       <button
         class="ghost icon"
         aria-label="Undo"
@@ -25,4 +36,14 @@ pub view TopBar() {
       </button>
     </div>
   </header>
+}
+
+view Progress() {
+  live done = state.survey.confirmed_count()
+  live total = state.survey.entries.size
+
+  <div class="progress">
+    <span id="progress">"{@done} of {@total} confirmed"</span>
+    <progress aria-label="Documents confirmed" max={max(@total, 1)} value={@done}></progress>
+  </div>
 }
