@@ -2,6 +2,7 @@
 import ./absences { Absence, find_absences }
 import ./attachments { Label, answers }
 import ./decisions { Decision, is_in_run }
+import ./division { Document }
 import ./marks { Facts }
 import ./repeats { Likeness, are_duplicates, compare, lookalike_of, original_of }
 
@@ -38,26 +39,32 @@ fn difference(likeness: Likeness) -> Str {
   }
 }
 
-// `attached` has the documents that are directly under this one.
+// `attached` has the documents that are directly under this one, and `loose` has the scans that
+// may have strayed from theirs.
 pub fn find_findings(
   facts: [Facts],
   decisions: [Decision],
   label: Label,
   attached: [Label],
+  loose: [Size],
 ) -> List<Finding> {
   claim result.all(finding => is_fair(facts, finding))
 
-  absent_findings(facts, decisions, label)
+  absent_findings(facts, decisions, label, loose)
     + order_findings(facts, decisions, label.scans)
     + repeat_findings(facts, label.scans)
     + attachment_findings(label, attached)
 }
 
-fn absent_findings(facts: [Facts], decisions: [Decision], label: Label) -> List<Finding> {
+fn absent_findings(
+  facts: [Facts],
+  decisions: [Decision],
+  label: Label,
+  loose: [Size],
+) -> List<Finding> {
   claim result.all(finding => finding is :absent(_) | :stray(_))
 
-  elsewhere =
-    List.filled_by(facts.size, scan => Size(scan)).filter(scan => not label.scans.has(scan))
+  elsewhere = loose.filter(scan => not label.scans.has(scan))
   counters =
     label.scans.sorted_by(scan => not is_in_run(decisions, scan)).map(scan => facts[scan].counter)
   find_absences(counters, label.scans.count(scan => is_in_run(decisions, scan)))
@@ -77,6 +84,14 @@ fn order_findings(facts: [Facts], decisions: [Decision], scans: [Size]) -> List<
   }
 
   findings
+}
+
+// The scans that no other sheet of their document shares a reference with.
+pub fn loose_scans(facts: [Facts], documents: [Document]) -> List<Size> {
+  List.filled_by(facts.size, scan => Size(scan)).filter(scan => {
+    home = documents.first_where(document => document.scans.has(scan)) else return true
+    home.scans.all(other => other == scan or facts[other].reference != facts[scan].reference)
+  })
 }
 
 fn would_fill(scan: Facts, label: Label, absence: Absence) -> Bool {

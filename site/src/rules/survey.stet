@@ -4,7 +4,7 @@ import ./attachments { Label, find_parents, number_documents }
 import ./clues { Seam, find_seams }
 import ./decisions { Decision, is_in_run, previous_in_run, ruling_before }
 import ./division { Division, Document, divide, keeps_rulings, places_each_once }
-import ./findings { Finding, find_findings, is_fair }
+import ./findings { Finding, find_findings, is_fair, loose_scans }
 import ./marks { Facts, facts_of }
 import ./work { Work, confirming }
 
@@ -71,6 +71,7 @@ fn describe(facts: [Facts], decisions: [Decision], documents: [Document]) -> Lis
   labels = documents.map(document => label_of(facts, decisions, document))
   parents = find_parents(labels)
   numbers = number_documents(parents)
+  loose = loose_scans(facts, documents)
   List.filled_by(documents.size, index => Entry {
     document: documents[index],
     number: numbers[index],
@@ -79,7 +80,13 @@ fn describe(facts: [Facts], decisions: [Decision], documents: [Document]) -> Lis
     reference: labels[index].reference,
     date: own_scans_first(documents[index]).filter_map(scan => facts[scan].date).first(),
     is_confirmed: is_confirmed(decisions, documents[index]),
-    findings: find_findings(facts, decisions, labels[index], attached_to(labels, parents, index)),
+    findings: find_findings(
+      facts,
+      decisions,
+      labels[index],
+      attached_to(labels, parents, index),
+      loose,
+    ),
   })
 }
 

@@ -56,3 +56,9 @@ test "confirming a document leaves its neighbors as proposals" {
   work.confirm(survey_box(texts, work).entries[0].document)
   expect survey_box(texts, work).entries.map(entry => entry.is_confirmed) == [true, false, false]
 }
+
+test "sheets that lie together aren't offered to the stray that they lack" {
+  (texts, work) = marked([("", "A", "1/3"), ("", "A", "2/3"), ("", "B", "1/1"), ("", "A", "3/3")])
+  expect findings(texts, work)
+    == [["Sheet 3 is absent.", "Scan 4 may be an absent sheet."], [], ["Sheets 1–2 are absent."]]
+}
