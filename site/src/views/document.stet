@@ -4,7 +4,7 @@ import widgets/menus
 import ../deciding
 import ../state
 import ../rules/survey { Entry }
-import ../wording { date_text, scan_ranges }
+import ../rules/wording { date_text, scan_ranges }
 import ./finding_list { FindingList }
 
 pub view DocumentPanel(entry: Entry) {

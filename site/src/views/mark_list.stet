@@ -6,7 +6,7 @@ import ../paper/boxing { mark_phrase, mark_seal }
 import ../rules/marks { Kind, Mark, is_used }
 import ../rules/reading { illegible, read_counter, read_date, read_reference }
 import ../state
-import ../wording { date_text }
+import ../rules/wording { date_text }
 
 pub view MarkList() {
   <section class="panel" aria-label="Marks">
