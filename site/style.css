@@ -43,3 +43,8 @@
 .screen-heading hgroup { flex: 1 1 320px; }
 .screen-heading :is(h2, p) { margin: 0; }
 .screen-heading button:not(.primary) { border-color: var(--border); background: var(--card); }
+
+@media print {
+  .app, .screen { display: block; height: auto; overflow: visible; background: none; }
+  .app > header, .screen-heading { display: none; }
+}

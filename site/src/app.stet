@@ -1,7 +1,9 @@
+import widgets/dialog
 import widgets/tabs
 import widgets/toasts
 import widgets/tooltips
 import ./state
+import ./views/contents_list { ContentsList }
 import ./views/overview { Overview }
 import ./views/top_bar { TopBar }
 import ./views/workbench { Workbench }
@@ -14,9 +16,11 @@ view Page() {
         match state.screen {
           :mark => <Workbench/>
           :divide => <Overview/>
+          :contents => <ContentsList/>
         }
       </tabs.Panel>
     </main>
+    <dialog.ConfirmDialog/>
     <toasts.ToastList/>
     <tooltips.Tooltips/>
   </div>

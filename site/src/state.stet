@@ -10,6 +10,7 @@ import ./rules/work { Work }
 pub table Screen | label: Str {
   mark           | "Mark"
   divide         | "Divide"
+  contents       | "Contents"
 }
 
 data Position { box: BoxName = :flood, scan: Size = 0, screen: Screen = :mark }
@@ -49,6 +50,17 @@ pub fn show(wanted: Screen) {
   @position.set(Position { ..@position.value, screen: wanted })
 }
 
+pub fn open_box(wanted: BoxName) {
+  if wanted == @box { return }
+  @position.set(Position { box: wanted })
+  forget_history()
+}
+
+pub fn start_over() {
+  fresh = @box.starting_work()
+  change(it => it = fresh)
+}
+
 pub fn change(make_change: fn(edit Work), field: Text? = none) {
   @saved.read_again()
   var changed = copy @work
@@ -84,7 +96,7 @@ fn save(version: Work) {
   @saved.change(it => it.boxes[name] = version)
 }
 
-// Undo would otherwise erase what another tab has done.
+// Undo would otherwise erase another tab's work, or put one box's work in another.
 fn forget_history() {
   @history.clear()
   @typing_in = none

@@ -83,7 +83,7 @@ fn unplaced_row(survey: Survey, scan: Size, hers: List<Text>) -> Row {
   }
 }
 
-const headings: List<Text> = ["No.", "Title", "Reference", "Date", "Scans", "Status", "Notes"]
+const headings: List<Text> = ["Item", "Title", "Reference", "Date", "Scans", "Status", "Notes"]
 
 // The byte-order mark tells a spreadsheet that the dashes and quotes are UTF-8.
 pub fn as_csv(rows: [Row]) -> Text {
@@ -91,15 +91,9 @@ pub fn as_csv(rows: [Row]) -> Text {
     csv.Writer.for_people(',', columns: List.filled(headings.size, csv.ColumnFormat.words))
   writer.write_row(headings)
   for row in rows {
-    writer.write_row([
-      row.number,
-      row.title,
-      row.reference,
-      row.date,
-      row.scans,
-      row.status,
-      row.notes,
-    ])
+    // A spreadsheet would take a bare 1.10 for a decimal or a date.
+    item = if row.number.is_empty() { "" } else { "No. {row.number}" }
+    writer.write_row([item, row.title, row.reference, row.date, row.scans, row.status, row.notes])
   }
 
   "\u{feff}{writer.take_text()}"

@@ -61,5 +61,5 @@ test "a spreadsheet gets quotes and line breaks intact, and no formulas" {
   cells = csv.rows(as_csv([row]), ',')[1]
   expect not cells[1].starts_with("=")
   expect cells.map(cell => csv.unescape_formula(cell))
-    == ["1.10", "=SUM(A1)", "", "", "1, 3", "Proposed", "\"a\"\nb"]
+    == ["No. 1.10", "=SUM(A1)", "", "", "1, 3", "Proposed", "\"a\"\nb"]
 }

@@ -6,6 +6,7 @@ import ./decisions { Decision, is_in_run, previous_in_run, ruling_before }
 import ./division { Division, Document, divide, keeps_rulings, places_each_once }
 import ./findings { Finding, find_findings, is_fair, loose_scans }
 import ./marks { Facts, facts_of }
+import ./repeats { original_of }
 import ./work { Work, confirming }
 
 // A document, with all that's known about it.
@@ -32,6 +33,17 @@ pub fn Survey.entry_of(self, scan: Size) -> read Entry? {
 }
 
 pub fn Survey.confirmed_count(self) -> Size { @entries.count(entry => entry.is_confirmed) }
+
+pub fn Survey.attachment_count(self) -> Size { @entries.count(entry => entry.parent is not none) }
+
+pub fn Survey.absent_count(self) -> Int {
+  findings = @entries.flat_map(entry => entry.findings)
+  findings.sum(finding => if finding is :absent(absence) { absence.count } else { 0 })
+}
+
+pub fn Survey.duplicate_count(self) -> Size {
+  List.filled_by(@facts.size, scan => original_of(@facts, scan)).count(it => it is not none)
+}
 
 pub fn Survey.is_finished(self) -> Bool {
   not @entries.is_empty() and @entries.all(entry => entry.is_confirmed)

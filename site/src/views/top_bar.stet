@@ -1,5 +1,8 @@
 import icons { Icon }
+import widgets/dialog
+import widgets/menus
 import widgets/tabs
+import ../boxes/boxes { BoxName }
 import ../state
 
 pub view TopBar() {
@@ -16,6 +19,7 @@ pub view TopBar() {
     </tabs.Tabs>
     <div class="actions">
       <Progress/>
+      <BoxMenu/>
       <button
         class="ghost icon"
         aria-label="Undo"
@@ -46,4 +50,31 @@ view Progress() {
     <span id="progress">"{@done} of {@total} confirmed"</span>
     <progress aria-label="Documents confirmed" max={max(@total, 1)} value={@done}></progress>
   </div>
+}
+
+view BoxMenu() {
+  <menus.Menu id="box" class="ghost">
+    view label() { {state.box.code} <Icon name={icons.chevron_down}/> }
+    for box in BoxName.all {
+      <menus.RadioItem checked={box == state.box} on.click={state.open_box(box)}>
+        "{box.code}: {box.subject}"
+      </menus.RadioItem>
+    }
+    <hr/>
+    <menus.MenuItem on.click={ask_to_start_over()}>"Start this box over…"</menus.MenuItem>
+  </menus.Menu>
+}
+
+action ask_to_start_over() {
+  skip if running
+
+  detail = "Your marks, rulings and notes on it will be cleared."
+  if await dialog.confirm(
+    "Start {state.box.code} over?",
+    detail: detail,
+    accept: "Start over",
+    is_destructive: true,
+  ) {
+    state.start_over()
+  }
 }

@@ -1,0 +1,75 @@
+import test_tabs { BrowserTab, css, open_tab }
+import ../helpers { pick }
+
+with test_tabs
+
+// Works through the first box as a clerk would.
+fn divide_flood_box() -> BrowserTab {
+  tab = open_tab("/")
+  tab.click("Divide")
+  tab.click("Find typed marks on every scan")
+  tab.click("File scan 17 in document 2")
+  tab.click("Open scan 8")
+  pick(tab, "Page ? of 5")
+  tab.type("Text of mark 2", "Page 4 of 5")
+  tab.click("Open scan 21")
+  for line in ["3 June 1987", "(1)", "Dear Sirs,"] { pick(tab, line) }
+  tab.type("Text of mark 3", "Letter from Mrs Lenz")
+  tab.type("Note", "Answered by order 52.")
+  for scan in [10, 24] {
+    tab.click("Open scan {scan}")
+    tab.click("Set aside")
+  }
+
+  tab.click("Divide")
+  tab.click("Confirm all")
+  tab.click("Contents")
+  tab
+}
+
+test "the first box, divided and listed" {
+  set_time_limit(60s)
+  tab = divide_flood_box()
+  expect tab.texts(css("tbody tr")) == [
+    "1 FLOOD DAMAGE AT PUMP HOUSE 3 ENG/87/114 12 Mar 1987 1–2 Confirmed",
+    "1.1 ANNEX A: SCHEDULE OF REPAIRS ENG/87/114-A 3 Confirmed",
+    "1.2 ANNEX B: SITE PLAN ENG/87/114-B 4 Confirmed",
+    "2 REPORT OF INSPECTION INS/87/031 24 Mar 1987 5–9, 17 Confirmed Scan 17 was filed here from elsewhere in the box. Scan 7 duplicates scan 6.",
+    "3 MEMORANDUM FIN/87/208 21 May 1987 11 Confirmed No attachment matches “Enc. Delivery note”.",
+    "3.1 INVOICE KM-4471 11 May 1987 20 Confirmed",
+    "4 MINUTES OF THE BOARD BRD/87/04 2 Apr 1987 12–15 Confirmed Sheet 3 is absent. Scans 13 and 14 have the same sheet number, but different text.",
+    "5 CONTRACT FOR WORKS CON/87/019 14 Apr 1987 16, 18–19 Confirmed",
+    "6 Letter from Mrs Lenz 3 Jun 1987 21–22 Confirmed Scan 21: Answered by order 52.",
+    "7 ORDER OF THE DIRECTOR GENERAL ORD/87/052 1 Jul 1987 23 Confirmed",
+    "Blank sheet 10 Unplaced",
+    "Loose sheet 24 Unplaced",
+  ]
+  expect tab.texts(css(".totals dd")) == ["24", "10", "3", "1", "1", "2"]
+  expect tab.is_visible("Every division is confirmed.") and tab.count(css(".rubber-stamp")) == 1
+}
+
+test "an unfinished box can be exported, and says that it's only proposed" {
+  tab = open_tab("/")
+  tab.click("Confirm document 1")
+  tab.type("Note", "Torn, \"badly\"")
+  tab.click("Contents")
+  expect tab.is_visible("3 documents are still only proposed, and the export will say so.")
+  expect tab.count(css(".rubber-stamp")) == 0
+
+  tab.click("Export CSV")
+  tab.click("Export text")
+  files = tab.downloads()
+  expect files.map(file => file.name) == ["box-14-contents.csv", "box-14-contents.txt"]
+
+  // Reading a file as text drops its byte-order mark, so that's looked for in the bytes.
+  expect files[0].body.starts_with("\u{feff}")
+  expect files[0].text().lines() == [
+    "Item,Title,Reference,Date,Scans,Status,Notes",
+    `No. 1,FLOOD DAMAGE AT PUMP HOUSE 3,ENG/87/114,12 Mar 1987,1–2,Confirmed,"Scan 1: Torn, ""badly"""`,
+    "No. 1.1,ANNEX A: SCHEDULE OF REPAIRS,ENG/87/114-A,,3,Proposed,",
+    "No. 1.2,ANNEX B: SITE PLAN,ENG/87/114-B,,4,Proposed,",
+    "No. 2,Untitled,,,5–24,Proposed,",
+  ]
+  expect files[1].text()
+    .starts_with("Contents of Box 14: The flood at Pump House 3, 1987\n\n1 FLOOD")
+}
