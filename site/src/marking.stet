@@ -17,6 +17,14 @@ pub live marks = state.work.marks[state.scan]
 pub live selected = @marks.find_where(mark => @chosen == (state.box, state.scan, mark.area))
 pub live wanted_kind: Kind? = if @tool is :mark(kind) { kind } else { none }
 
+// The search goes round to the start of the box, and passes over what's been set aside.
+pub live next_unmarked = @unmarked.first_where(scan => scan > state.scan)
+  else @unmarked.first_where(scan => scan < state.scan)
+
+pub live unmarked = List.filled_by(state.scan_count, scan => Size(scan)).filter(scan => {
+  state.work.marks[scan].is_empty() and not state.survey.division.unplaced.has(scan)
+})
+
 pub fn pick_up(wanted: Tool) { @tool = wanted }
 
 pub fn select(mark: Mark) { @chosen = (state.box, state.scan, mark.area) }

@@ -38,6 +38,7 @@ pub live scan_count = @box.scans().size
 pub live scan: Size = min(@position.value.scan, @scan_count - 1)
 pub live work = @saved.value.work_on(@box)
 pub live survey = survey_box(@box.texts(), @work)
+pub live is_untouched = @work == @box.starting_work()
 pub live can_undo = @history.can_undo()
 pub live can_redo = @history.can_redo()
 

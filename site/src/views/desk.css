@@ -28,5 +28,7 @@
 .tools button[aria-pressed="true"] { background: #f1ede2; color: #22302b; }
 .tools i { width: 10px; height: 10px; border-radius: 2px; background: var(--kind); outline: 1px solid #fff9; }
 
-.pager { display: flex; align-items: center; justify-content: center; gap: 8px; padding: 2px; }
+.pager { display: flex; align-items: center; justify-content: center; gap: 2px; padding: 2px 124px 2px 8px; }
+.skip { width: 116px; margin-inline-end: auto; }
+.pager > :last-child { margin-inline-end: auto; }
 .pager span { min-width: 7.5em; text-align: center; font-variant-numeric: tabular-nums; }

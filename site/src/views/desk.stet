@@ -1,6 +1,7 @@
 // The open scan, with the tools for marking it and the buttons that turn to the next.
 import icons { Icon }
 import extra/zoomable { Zoomable }
+import ../commands
 import ../marking
 import ../rules/marks { Kind }
 import ../state
@@ -38,6 +39,13 @@ view Tool(tool: marking.Tool, children: view(), ...button) {
 
 view Pager() {
   <div class="pager">
+    <button
+      class="ghost small skip"
+      disabled={marking.next_unmarked is none}
+      on.click={commands.run(:next_unmarked)}
+    >
+      "Next unmarked"
+    </button>
     <button
       class="ghost icon"
       aria-label="Previous scan"

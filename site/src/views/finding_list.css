@@ -5,3 +5,4 @@ li > :global(svg) { flex: none; width: 14px; height: 14px; margin-top: 2px; }
 span { flex: 1; min-width: 0; overflow-wrap: anywhere; }
 button { flex: none; min-height: 0; font-size: inherit; }
 .lacking { color: var(--alarm); }
+.unmarked { margin: 2px 0 0; font-size: 12.5px; }

@@ -1,12 +1,16 @@
 // What's amiss in a document, with a button wherever there's something to do about it.
 import icons { Icon }
 import ../deciding
+import ../marking
+import ../rules/wording { scan_ranges }
 import ../rules/findings { Finding }
 import ../rules/survey { Entry }
 import ./comparison { Comparison }
 
 pub view FindingList(entry: Entry) {
   var compared: (Size, Size)? = none
+
+  live unmarked = entry.document.scans.filter(scan => marking.unmarked.has(scan))
 
   <ul class="findings" tabindex="-1">
     for at, finding in entry.findings key at {
@@ -33,6 +37,9 @@ pub view FindingList(entry: Entry) {
       </li>
     }
   </ul>
+  if not entry.is_confirmed and not @unmarked.is_empty() {
+    <p class="unmarked muted">"Not marked yet: {scan_ranges(@unmarked)}"</p>
+  }
   if @compared is some((earlier, later)) {
     <Comparison earlier={earlier} later={later} on.close={@compared = none}/>
   }

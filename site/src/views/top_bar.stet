@@ -3,6 +3,7 @@ import widgets/dialog
 import widgets/menus
 import widgets/tabs
 import ../boxes/boxes { BoxName }
+import ../commands
 import ../state
 
 pub view TopBar() {
@@ -37,6 +38,9 @@ pub view TopBar() {
         on.click={state.redo_change()}
       >
         <Icon name={icons.redo_2}/>
+      </button>
+      <button class="ghost icon" aria-label="Help" data-tip="Help" on.click={commands.run(:help)}>
+        <Icon name={icons.info}/>
       </button>
     </div>
   </header>

@@ -6,6 +6,7 @@ import ./boundary { BoundaryPanel }
 import ./desk { Desk }
 import ./document { DocumentPanel }
 import ./folders { Folders }
+import ./help { Welcome }
 import ./mark_list { MarkList }
 import ./place { PlacePanel }
 
@@ -29,6 +30,7 @@ pub view Workbench() {
 
 view Inspector() {
   <aside class="inspector" aria-label="About this scan">
+    if state.is_untouched { <Welcome/> }
     <MarkList/>
     if is_in_run(state.work.decisions, state.scan) { <BoundaryPanel/> }
     if state.survey.entry_of(state.scan) is some(entry) { <DocumentPanel entry={entry}/> }
