@@ -42,7 +42,13 @@
 .screen-heading { display: flex; flex-wrap: wrap; align-items: center; gap: 8px; padding: 18px 24px; }
 .screen-heading hgroup { flex: 1 1 320px; }
 .screen-heading :is(h2, p) { margin: 0; }
-.screen-heading button:not(.primary) { border-color: var(--border); background: var(--card); }
+.screen-heading button:not(.primary) { border: 1px solid var(--border); background: var(--card); }
+
+.stacked { display: grid; grid-template: 76dvh auto / minmax(0, 1fr); }
+
+@media (max-width: 900px) {
+  .screen-heading { padding: 14px 12px; }
+}
 
 @media print {
   .app, .screen { display: block; height: auto; overflow: visible; background: none; }

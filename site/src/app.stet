@@ -14,7 +14,7 @@ view Page() {
   <div class="app" on.keydown={commands.press(event)}>
     <TopBar/>
     <main>
-      <tabs.Panel id="screens" class="screen">
+      <tabs.Panel id="screens" class="screen" key={(state.box, state.screen)}>
         match state.screen {
           :mark => <Workbench/>
           :divide => <Overview/>

@@ -7,7 +7,7 @@ import ../state
 
 const columns = [
   data_table.column("number", "No.", sortable: false, cell_class: "card-top"),
-  data_table.column("title", "Title", sortable: false, cell_class: "wrap"),
+  data_table.column("title", "Title", sortable: false, cell_class: "wrap card-top"),
   data_table.column("reference", "Reference", sortable: false),
   data_table.column("date", "Date", sortable: false),
   data_table.column("scans", "Scans", sortable: false),
@@ -94,7 +94,7 @@ view Cell(row: Row, field: Str, text: Str) {
     >
       {text}
     </span>
-    "notes" => <div class="notes">{text}</div>
+    "notes" => if not text.is_empty() { <div class="notes">{text}</div> }
     else => "{text}"
   }
 }

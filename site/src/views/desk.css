@@ -32,3 +32,9 @@
 .skip { width: 116px; margin-inline-end: auto; }
 .pager > :last-child { margin-inline-end: auto; }
 .pager span { min-width: 7.5em; text-align: center; font-variant-numeric: tabular-nums; }
+
+@media (max-width: 480px) {
+  .pager { padding: 2px 124px 2px 0; }
+  .pager span { min-width: 0; white-space: nowrap; }
+  .skip { display: none; }
+}

@@ -50,3 +50,8 @@ footer { display: flex; align-items: center; margin-top: auto; }
 }
 .scissors :global(svg) { width: 13px; height: 13px; rotate: 90deg; }
 .scissors:hover, .scissors:focus-visible { background: var(--primary); color: var(--primary-foreground); }
+
+@media (max-width: 900px) {
+  .folders.spread { --thumbnail: 64px; padding-inline: 12px; }
+  .spread .folder, .spread .pile { padding-inline-end: 10px; }
+}

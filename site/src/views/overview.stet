@@ -10,7 +10,7 @@ pub view Overview() {
     <hgroup>
       <h2>"{state.box.code}: {state.box.subject}"</h2>
       <p>
-        "Cut between two scans, or join a folder to the one before. Later marks never move what you confirm."
+        "Cut between two scans, or join a folder to the one before. Later marks never move a confirmed boundary."
       </p>
     </hgroup>
     <button on.click={marking.find_typed(0, state.scan_count)}>

@@ -16,7 +16,23 @@ const layout = [
   Pane { label: "This scan's marks", size: 350, least: 300 },
 ]
 
+// Below this width the three panes don't fit, and the run is left to the screen for dividing.
+const narrow_window = "(max-width: 900px)"
+
 pub view Workbench() {
+  var is_narrow = Window.matches_media(narrow_window)
+
+  task follow_window {
+    loop {
+      await Window.wait_for(["resize"])
+      @is_narrow = Window.matches_media(narrow_window)
+    }
+  }
+
+  if @is_narrow { <div class="stacked"><Desk/><Inspector/></div> } else { <SideBySide/> }
+}
+
+view SideBySide() {
   <Panes panes={layout}>
     view pane(index) {
       match index {
