@@ -31,3 +31,8 @@ test "a finger can mark a scan on a phone" {
   tab.finger_up()
   expect tab.value("Text of mark 1") == "Ref: INS/87/031"
 }
+
+test "a careless visitor breaks nothing" {
+  set_time_limit(120s)
+  open_tab("/").run_random_steps(80)
+}

@@ -64,3 +64,10 @@ test "marks land on the right words when the scan is zoomed" {
   click_paper(tab, 300.0, 436.0)
   expect tab.attribute(css("#scan .selected .frame"), "y") == "425"
 }
+
+test "a double click marks once, and doesn't zoom" {
+  tab = open_at(5)
+  tab.point_at(css(paper), 500.0, 146.0)
+  tab.double_click(css(paper))
+  expect tags(tab) == ["DATE"] and tab.is_disabled("Zoom out")
+}

@@ -10,7 +10,13 @@ import ../rules/wording { date_text }
 
 pub view MarkList() {
   <section class="panel" aria-label="Marks">
-    <h2>"Marks on scan {state.scan + 1}"</h2>
+    <h2>
+      "Marks on scan {state.scan + 1}"
+      // This is up here so that selecting a row doesn't shift the rows under the pointer.
+      if marking.selected is some(index) and meaning(marking.marks[index]) is some(text) {
+        <small id="meaning">"Read as {text}"</small>
+      }
+    </h2>
     if marking.marks.is_empty() { <p class="muted">{invitation()}</p> }
     <ul class="marks" tabindex="-1">
       for index, mark in marking.marks key (state.scan, index) {
@@ -64,8 +70,6 @@ view MarkRow(index: Size, mark: Mark) {
       <small class="warning">{advice(mark)}</small>
     } else if not is_used(marking.marks, index) {
       <small class="warning">"Not used, since a later mark is of the same kind."</small>
-    } else if marking.selected == index and meaning(mark) is some(text) {
-      <small class="muted">"Read as {text}"</small>
     }
   </li>
 }

@@ -8,7 +8,7 @@ test "a blotted counter asks to be corrected, and the typing is undone in one st
   pick(tab, "Page ? of 5")
   expect tab.texts(css(".marks small")) == ["A blot hides the “?”. Look closely, and type it in."]
   tab.type("Text of mark 1", "Page 4 of 5")
-  expect tab.texts(css(".marks small")) == ["Read as sheet 4 of 5"]
+  expect tab.texts(css(".marks small, #meaning")) == ["Read as sheet 4 of 5"]
 
   tab.click("Undo")
   expect tab.value("Text of mark 1") == "Page ? of 5"
@@ -67,4 +67,12 @@ test "saved work that's damaged, or doesn't fit the box, gives a fresh start" {
   )
   tab.reload()
   expect tags(tab) == ["REFERENCE", "DATE", "HEADING", "COUNTER", "SEAL"]
+}
+
+test "selecting a mark doesn't move the rows" {
+  tab = open_at(1)
+  before = tab.bounding_box("Remove mark 5")
+  tab.focus("Text of mark 1")
+  expect tab.texts(css("#meaning")) == ["Read as ENG/87/114"]
+  expect tab.bounding_box("Remove mark 5") == before
 }
