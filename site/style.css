@@ -28,7 +28,13 @@
 
 .run { height: 100%; overflow-y: auto; background: var(--table); }
 .inspector { height: 100%; overflow-y: auto; background: var(--card); }
-.panel { display: grid; grid-template-columns: minmax(0, 1fr); gap: 8px; padding: 12px 14px; border-bottom: 1px solid var(--border); }
+.panel {
+  display: grid;
+  grid-template-columns: minmax(0, 1fr);
+  gap: 8px;
+  padding: 12px 14px;
+  border-bottom: 1px solid var(--border);
+}
 .panel > :not(dialog) { margin: 0; }
 .panel .row { --gap: 6px; }
 .panel > h2 {
@@ -39,7 +45,13 @@
 }
 .long-menu { max-height: 60vh; overflow-y: auto; }
 
-.screen-heading { display: flex; flex-wrap: wrap; align-items: center; gap: 8px; padding: 18px 24px; }
+.screen-heading {
+  display: flex;
+  flex-wrap: wrap;
+  align-items: center;
+  gap: 8px;
+  padding: 18px 24px;
+}
 .screen-heading hgroup { flex: 1 1 320px; }
 .screen-heading :is(h2, p) { margin: 0; }
 .screen-heading button:not(.primary) { border: 1px solid var(--border); background: var(--card); }

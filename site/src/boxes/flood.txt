@@ -180,7 +180,7 @@ stamp 420 560 | PAID | 19 MAY 1987
 
 scan lined
 pencil 400 78 | 3 June 1987
-text
+hand
 hand Dear Sirs,
 hand I have lived in Tanners' Row for fifty-one years and have never before had to boil my water for twelve weeks together.
 hand My kettle has worn through. It was a wedding present, and I should like to know who is going to pay for it.

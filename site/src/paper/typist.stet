@@ -55,8 +55,8 @@ fn Typist.follow(edit self, instruction: Str, parts: [Text]) {
       @ends(parts[0], parts[1], advance: 0)
     }
     "title" => @centered(:title, parts[0], advance: line_height * 2)
-    "text" => @paragraph(:typed, parts[0], line_height)
-    "hand" => @paragraph(:hand, parts[0], hand_line_height)
+    "text" => @paragraph(:typed, parts[0], line_height, gap: 14)
+    "hand" => @paragraph(:hand, parts[0], hand_line_height, gap: hand_line_height)
     "line" => @line(left_margin, :typed, parts[0], advance: line_height)
     "columns" => @columns = numbers_in(parts[0])
     "row" => @row(parts)
@@ -97,7 +97,7 @@ fn Typist.letterhead(edit self, name: Str, address: Str) {
   @scan.rulings.extend([@y - 40, @y - 37])
 }
 
-fn Typist.paragraph(edit self, face: Face, text: Str, height: Int) {
+fn Typist.paragraph(edit self, face: Face, text: Str, height: Int, gap: Int = 0) {
   var line = ""
   for word in text.split(' ') {
     if width_of(face, "{line}{word}") > right_margin - left_margin {
@@ -108,7 +108,7 @@ fn Typist.paragraph(edit self, face: Face, text: Str, height: Int) {
     line.add("{word} ")
   }
 
-  @line(left_margin, face, line.trim(), advance: height + 14)
+  @line(left_margin, face, line.trim(), advance: height + gap)
 }
 
 fn Typist.row(edit self, cells: [Text]) {

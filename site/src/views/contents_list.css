@@ -1,5 +1,4 @@
 .list-sheet {
-  --background: var(--card);
   display: grid;
   grid-template-columns: minmax(0, 1fr);
   gap: 18px;
@@ -9,8 +8,20 @@
   background: var(--card);
   box-shadow: 0 1px 6px #0003;
 }
-.list-sheet > header { display: flex; flex-wrap: wrap; align-items: center; justify-content: space-between; gap: 12px; }
-.office { margin: 0; color: var(--muted-foreground); font-size: 11px; letter-spacing: 0.12em; text-transform: uppercase; }
+.list-sheet > header {
+  display: flex;
+  flex-wrap: wrap;
+  align-items: center;
+  justify-content: space-between;
+  gap: 12px;
+}
+.office {
+  margin: 0;
+  color: var(--muted-foreground);
+  font-size: 11px;
+  letter-spacing: 0.12em;
+  text-transform: uppercase;
+}
 h3 { margin: 0; font: 700 23px var(--font-heading); }
 
 .rubber-stamp {
@@ -40,6 +51,8 @@ h3 { margin: 0; font: 700 23px var(--font-heading); }
 .totals dt { color: var(--muted-foreground); font-size: 12px; }
 .totals dd { margin: 0; font: 700 24px var(--font-heading); }
 
+.list-sheet :global(:is(table, tr, th, td)) { background: none; }
+.code { white-space: nowrap; }
 .title { font-size: 13px; font-weight: 600; overflow-wrap: anywhere; }
 .title.attached { font-weight: 400; }
 .notes { padding-block: 4px; font-size: 13px; overflow-wrap: anywhere; white-space: pre-line; }
@@ -49,4 +62,5 @@ h3 { margin: 0; font: 700 23px var(--font-heading); }
 }
 @media print {
   .list-sheet { margin: 0; padding: 0; box-shadow: none; }
+  .totals { display: flex; justify-content: space-between; }
 }

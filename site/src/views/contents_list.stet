@@ -95,6 +95,6 @@ view Cell(row: Row, field: Str, text: Str) {
       {text}
     </span>
     "notes" => if not text.is_empty() { <div class="notes">{text}</div> }
-    else => "{text}"
+    else => if not text.is_empty() { <span class="code">{text}</span> }
   }
 }

@@ -1,4 +1,5 @@
 .desk {
+  container-type: inline-size;
   display: flex;
   flex-direction: column;
   height: 100%;
@@ -26,14 +27,26 @@
 }
 .tools button:hover { background: #ffffff1a; }
 .tools button[aria-pressed="true"] { background: #f1ede2; color: #22302b; }
-.tools i { width: 10px; height: 10px; border-radius: 2px; background: var(--kind); outline: 1px solid #fff9; }
+.tools i {
+  width: 10px;
+  height: 10px;
+  border-radius: 2px;
+  background: var(--kind);
+  outline: 1px solid #fff9;
+}
 
-.pager { display: flex; align-items: center; justify-content: center; gap: 2px; padding: 2px 124px 2px 8px; }
+.pager {
+  display: flex;
+  align-items: center;
+  justify-content: center;
+  gap: 2px;
+  padding: 2px 124px 2px 8px;
+}
 .skip { width: 116px; margin-inline-end: auto; }
 .pager > :last-child { margin-inline-end: auto; }
 .pager span { min-width: 7.5em; text-align: center; font-variant-numeric: tabular-nums; }
 
-@media (max-width: 480px) {
+@container (max-width: 470px) {
   .pager { padding: 2px 124px 2px 0; }
   .pager span { min-width: 0; white-space: nowrap; }
   .skip { display: none; }

@@ -1,4 +1,12 @@
-.findings { display: grid; gap: 4px; margin: 0; padding: 0; outline: none; list-style: none; font-size: 12.5px; }
+.findings {
+  display: grid;
+  gap: 4px;
+  margin: 0;
+  padding: 0;
+  outline: none;
+  list-style: none;
+  font-size: 12.5px;
+}
 .findings:empty { display: none; }
 li { display: flex; align-items: start; gap: 6px; margin: 0; }
 li > :global(svg) { flex: none; width: 14px; height: 14px; margin-top: 2px; }

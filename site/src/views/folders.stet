@@ -33,7 +33,7 @@ view Folder(entry: Entry, is_spread: Bool) {
   <article
     class="folder"
     class.confirmed={entry.is_confirmed}
-    class.attached={entry.parent is not none}
+    class.indented={follows_its_family(entry)}
     class.pinned={state.survey.seams[@first].ruling is :cut}
     aria-label="Document {entry.label()}"
   >
@@ -61,6 +61,13 @@ view Folder(entry: Entry, is_spread: Bool) {
       </footer>
     }
   </article>
+}
+
+// An attachment that lies far from its parent isn't indented, or it would seem to belong to the
+// folder above it.
+fn follows_its_family(entry: Entry) -> Bool {
+  before = state.survey.entries.last_where(other => other.document.first < entry.document.first)
+  before is some(other) and other.number[0] == entry.number[0]
 }
 
 view Standing(entry: Entry) {

@@ -26,5 +26,12 @@ select { padding-inline-end: 24px; font-weight: 600; }
 input { padding-inline-end: 0; text-overflow: ellipsis; }
 input:hover, input:focus { border-color: var(--input); background-color: var(--background); }
 h2 { display: flex; justify-content: space-between; gap: 12px; white-space: nowrap; }
-#meaning { overflow: hidden; font: inherit; font-weight: 400; letter-spacing: 0; text-overflow: ellipsis; text-transform: none; }
+#meaning {
+  overflow: hidden;
+  font: inherit;
+  font-weight: 400;
+  letter-spacing: 0;
+  text-overflow: ellipsis;
+  text-transform: none;
+}
 li small { grid-column: 1 / -1; padding: 0 7px 4px; }

@@ -11,6 +11,7 @@ test "typed marks divide most of the box" {
     "1: 1 2", "1.1: 3", "1.2: 4", "2: 5 6 7 8 9", "3: 10", "4: 11", "5: 12 13 14 15", "6: 16",
     "7: 17", "8: 18 19", "4.1: 20 21 22", "9: 23", "10: 24",
   ]
+  expect tab.texts(css(".indented h3 b")) == ["1.1", "1.2"]
   expect tab.texts(css("#progress")) == ["0 of 13 confirmed"]
 }
 

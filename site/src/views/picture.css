@@ -11,7 +11,13 @@
 .feint { stroke: #a9c3d6; stroke-width: 0.7; }
 .ruling { stroke: var(--ink); stroke-width: 0.7; opacity: 0.7; }
 .crease { fill: none; stroke: #000; stroke-width: 1.5; opacity: 0.06; }
-.tea { fill: none; stroke: #9a6b2a; stroke-width: 5; stroke-dasharray: 210 24 60 33; opacity: 0.14; }
+.tea {
+  fill: none;
+  stroke: #9a6b2a;
+  stroke-width: 5;
+  stroke-dasharray: 210 24 60 33;
+  opacity: 0.14;
+}
 .dust { fill: #2b2a27; opacity: 0.35; }
 .blot { fill: #33305e; opacity: 0.42; }
 

@@ -1,4 +1,9 @@
-.thumbnail, .absent { flex: none; width: var(--thumbnail); aspect-ratio: 600 / 848; border-radius: 2px; }
+.thumbnail, .absent {
+  flex: none;
+  width: var(--thumbnail);
+  aspect-ratio: 600 / 848;
+  border-radius: 2px;
+}
 
 .thumbnail {
   position: relative;
@@ -15,8 +20,20 @@
 .highlight { fill: var(--kind); fill-opacity: 0.5; }
 .highlight.kind-seal { fill-opacity: 0.25; }
 
-.caption, .flag { position: absolute; color: #fff; font-size: 10px; font-weight: 700; line-height: 15px; }
-.caption { inset: auto auto 0 0; min-width: 17px; border-radius: 0 4px 0 2px; background: #3b3a35; text-align: center; }
+.caption, .flag {
+  position: absolute;
+  color: #fff;
+  font-size: 10px;
+  font-weight: 700;
+  line-height: 15px;
+}
+.caption {
+  inset: auto auto 0 0;
+  min-width: 17px;
+  border-radius: 0 4px 0 2px;
+  background: #3b3a35;
+  text-align: center;
+}
 .flag { inset: 52% 0 auto; background: #9a5b00; text-align: center; white-space: nowrap; }
 .flag.filed { background: #2f6b57; }
 

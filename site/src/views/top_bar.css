@@ -8,12 +8,31 @@
   background: var(--card);
 }
 
-h1 { display: flex; align-items: center; gap: 8px; margin: 0; font-size: 17px; white-space: nowrap; }
+h1 {
+  display: flex;
+  align-items: center;
+  gap: 8px;
+  margin: 0;
+  font-size: 17px;
+  white-space: nowrap;
+}
 h1 :global(svg) { color: var(--primary-text); }
 .actions { display: flex; align-items: center; gap: 2px; margin-inline-start: auto; }
 
-.top-bar :global([role="tablist"]) { align-self: stretch; margin: 0 0 0 14px; border: 0; box-shadow: none; }
-.progress { display: grid; gap: 3px; margin-inline-end: 12px; color: var(--muted-foreground); font-size: 12px; white-space: nowrap; }
+.top-bar :global([role="tablist"]) {
+  align-self: stretch;
+  margin: 0 0 0 14px;
+  border: 0;
+  box-shadow: none;
+}
+.progress {
+  display: grid;
+  gap: 3px;
+  margin-inline-end: 12px;
+  color: var(--muted-foreground);
+  font-size: 12px;
+  white-space: nowrap;
+}
 progress { width: 112px; height: 4px; }
 
 @media (max-width: 900px) {
