@@ -63,6 +63,10 @@ pub fn ruling_before(decisions: [Decision], scan: Size) -> Ruling {
 // Rules on the gap between a scan and its neighbor in the run. The first scan has no such gap.
 pub fn rule(edit decisions: [Decision], scan: Size, ruling: Ruling) {
   require scan < decisions.size
+  claim if previous_in_run(old decisions, scan) is not none {
+    ruling_before(decisions, scan) == ruling
+  }
+
   claim every other in 0..decisions.size { decisions[other].place == old decisions[other].place }
   claim every other in scan + 1..decisions.size { decisions[other] == old decisions[other] }
 

@@ -31,12 +31,20 @@ pub spec fn keeps_rulings(division: Division, decisions: [Decision]) -> Bool {
   }
 }
 
+// The pile has what the clerk has set aside, and never a scan that she has left in the run.
+pub spec fn keeps_pile(division: Division, decisions: [Decision]) -> Bool {
+  division.unplaced.all(scan => not is_in_run(decisions, scan))
+    and every scan, decision in decisions {
+      if decision.place is :unplaced { division.unplaced.has(scan) }
+    }
+}
+
 // `proposed` says, for each scan, whether the marks suggest that a document begins there.
 pub fn divide(decisions: [Decision], proposed: [Bool]) -> Division {
   require proposed.size == decisions.size
   claim places_each_once(result, decisions.size)
   claim keeps_rulings(result, decisions)
-  claim every scan in result.unplaced { not is_in_run(decisions, scan) }
+  claim keeps_pile(result, decisions)
 
   firsts = first_scans(decisions, proposed)
   gather(List.filled_by(decisions.size, scan => home_of(decisions, firsts, scan)))

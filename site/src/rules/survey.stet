@@ -3,7 +3,7 @@ import time
 import ./attachments { Label, find_parents, number_documents }
 import ./clues { Seam, find_seams }
 import ./decisions { Decision, is_in_run, previous_in_run, ruling_before }
-import ./division { Division, Document, divide, keeps_rulings, places_each_once }
+import ./division { Division, Document, divide, keeps_pile, keeps_rulings, places_each_once }
 import ./findings { Finding, find_findings, is_fair, loose_scans }
 import ./marks { Facts, facts_of }
 import ./repeats { original_of }
@@ -64,7 +64,7 @@ pub fn survey_box(texts: [Text], work: Work) -> Survey {
   require texts.size == work.size()
   claim places_each_once(result.division, texts.size)
   claim keeps_rulings(result.division, work.decisions)
-  claim every scan in result.division.unplaced { not is_in_run(work.decisions, scan) }
+  claim keeps_pile(result.division, work.decisions)
   claim result.entries.map(entry => entry.document) == result.division.documents
   claim result.facts.map(facts => facts.text) == texts
   claim every entry in result.entries { entry.findings.all(it => is_fair(result.facts, it)) }

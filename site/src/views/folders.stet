@@ -66,8 +66,10 @@ view Folder(entry: Entry, is_spread: Bool) {
 // An attachment that lies far from its parent isn't indented, or it would seem to belong to the
 // folder above it.
 fn follows_its_family(entry: Entry) -> Bool {
-  before = state.survey.entries.last_where(other => other.document.first < entry.document.first)
-  before is some(other) and other.number[0] == entry.number[0]
+  entries = state.survey.entries
+  at = entries.find_last_where(other => other.document.first < entry.document.first)
+    else return false
+  entries[at].number[0] == entry.number[0]
 }
 
 view Standing(entry: Entry) {
