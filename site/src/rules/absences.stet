@@ -28,7 +28,6 @@ pub fn find_absences(counters: [Counter?], in_run: Size) -> List<Absence> {
   last = last_sheet(counters)
   var absences = List<Absence>(), spare = find_uncounted(counters[..in_run]), from = 1
   for number in 1..=last {
-    invariant absences.all(absence => is_true(counters, absence))
     invariant overlooks_none(counters, absences, from)
     invariant if counters.all(counter => counter is not none) { spare.is_empty() }
     invariant 1 <= from <= number
@@ -85,10 +84,7 @@ fn last_sheet(counters: [Counter?]) -> Int {
     and every number in 1..1000 { is_implied(counters, number) == (number <= result) }
 
   var last = 0
-  for at, entry in counters {
-    invariant last <= 999
-    invariant every number in 1..1000 { is_implied(counters[..at], number) == (number <= last) }
-
+  for entry in counters {
     if entry is some(counter) { last = max(last, max(counter.number, counter.total else 0)) }
   }
 

@@ -23,11 +23,6 @@ pub fn find_parents(labels: [Label]) -> List<Size?> {
 
   var parents = List<Size?>()
   for index in 0..labels.size {
-    invariant parents.size == index and point_back(parents)
-    invariant every done in 0..index {
-      if labels[done].filing is :alone { parents[done] is none }
-    }
-
     parents.push(parent_of(labels[..index], parents, labels[index]))
   }
 

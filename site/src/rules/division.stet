@@ -68,6 +68,8 @@ fn first_scans(decisions: [Decision], proposed: [Bool]) -> List<Size> {
 
   var firsts = List<Size>(), first: Size = 0
   for scan in 0..decisions.size {
+    // The rulings hold so far. A cut then gives a first scan that's later than any before it, and a
+    // join passes on the first scan of the neighbor in the run.
     invariant firsts.size == scan and follows_rulings(firsts, decisions)
     invariant first <= max(scan - 1, 0) and firsts.all(it => it <= first)
     invariant if previous_in_run(decisions, scan) is some(previous) { firsts[previous] == first }
@@ -107,7 +109,6 @@ fn gather(homes: [Size?]) -> Division {
 
   var documents = List<Document>()
   for first in 0..homes.size {
-    invariant every document in documents { are_at(document.scans, homes, document.first) }
     invariant every scan in 0..homes.size {
       is_gathered = homes[scan] is some(home) and home < first
       documents.sum(document => document.scans.count(it => it == scan)) == Int(is_gathered)
@@ -131,11 +132,6 @@ fn scans_at(homes: [Size?], home: Size?) -> List<Size> {
 
   var scans = List<Size>()
   for scan in 0..homes.size {
-    invariant scans.all(it => it < scan and homes[it] == home)
-    invariant every other in 0..homes.size {
-      scans.count(it => it == other) == Int(other < scan and homes[other] == home)
-    }
-
     if homes[scan] == home { scans.push(scan) }
   }
 

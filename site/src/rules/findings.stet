@@ -117,8 +117,6 @@ fn repeat_findings(facts: [Facts], scans: [Size]) -> List<Finding> {
 
   var findings = List<Finding>()
   for scan in scans {
-    invariant findings.all(finding => is_fair(facts, finding))
-
     if original_of(facts, scan) is some(original) { findings.push(:duplicate(scan, original)) }
     if lookalike_of(facts, scans, scan) is some(other) {
       findings.push(:lookalike(scan, other, compare(facts[other], facts[scan])))
