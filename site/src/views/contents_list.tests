@@ -1,5 +1,5 @@
 import test_tabs { BrowserTab, css, open_tab }
-import ../helpers { pick }
+import ../helpers { find_marks, pick }
 
 with test_tabs
 
@@ -72,4 +72,13 @@ test "an unfinished box can be exported, and says that it's only proposed" {
   ]
   expect files[1].text()
     .starts_with("Contents of Box 14: The flood at Pump House 3, 1987\n\n1 FLOOD")
+}
+
+test "a duplicate that's set aside is still listed, with what it duplicates" {
+  tab = open_tab("/")
+  find_marks(tab, [6, 7])
+  tab.click("Set aside")
+  tab.click("Contents")
+  expect tab.texts(css("tbody tr")).last()
+    == "Loose sheet INS/87/031 7 Unplaced Scan 7 duplicates scan 6."
 }

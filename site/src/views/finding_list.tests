@@ -43,3 +43,18 @@ test "a retyped sheet isn't a duplicate, and what changed is shown" {
   expect tab.texts(css("dialog h2")) == ["Scans 13 and 14 aren't called duplicates"]
   expect tab.has_text(css("dialog del"), "47") and tab.has_text(css("dialog ins"), "70")
 }
+
+test "a comparison shows each scan in order, and says which mark is wanting" {
+  tab = open_tab("/")
+  find_marks(tab, [13, 14])
+  tab.type("Text of mark 1", "BRD/87/05")
+  tab.click("Continues")
+  tab.click("Compare scans 13 and 14")
+  expect tab.texts(css("dialog dd"))[1] == "Different: BRD/87/04 and BRD/87/05"
+  expect tab.texts(css("dialog .picture")).map(text => text.contains("47,300")) == [true, false]
+
+  tab.click("Close")
+  tab.click("Remove mark 1")
+  tab.click("Compare scans 13 and 14")
+  expect tab.texts(css("dialog dd"))[1] == "Not marked on both"
+}

@@ -42,3 +42,16 @@ test "a scan isn't flagged as a duplicate without its reference" {
   pick(tab, "Ref: INS/87/031")
   expect tab.texts(css(".flag")) == ["same as 6"]
 }
+
+test "each thumbnail shows its own scan's marks" {
+  tab = open_tab("/")
+  expect [1, 3, 5].map(scan => tab.count(css("#thumbnail-{scan - 1} .highlight"))) == [5, 3, 0]
+}
+
+test "a folder says when its marks nearly divide it" {
+  tab = open_at(2)
+  pick(tab, "Yours faithfully,")
+  tab.click("Remove mark 1")
+  expect tab.texts(css(".standing"))[0] == "Close call"
+  expect tab.texts(css("#verdict")) == ["No, but it's a close call."]
+}

@@ -76,3 +76,14 @@ test "selecting a mark doesn't move the rows" {
   expect tab.texts(css("#meaning")) == ["Read as ENG/87/114"]
   expect tab.bounding_box("Remove mark 5") == before
 }
+
+test "a tab that slept through another's save doesn't overwrite it" {
+  other = open_tab("/", browser: "other")
+  other.click("Open scan 5")
+  pick(other, "24 March 1987")
+
+  tab = open_at(5)
+  tab.store(:local, "work", other.stored(:local, "work"), is_heard: false)
+  pick(tab, "Page 1 of 5")
+  expect tags(tab) == ["DATE", "COUNTER"]
+}

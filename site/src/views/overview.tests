@@ -31,6 +31,7 @@ test "everything can be confirmed, and unconfirmed again, in one step" {
   expect tab.texts(css("#progress")) == ["4 of 4 confirmed"] and tab.is_disabled("Confirm all")
   tab.click("Undo")
   expect tab.texts(css("#progress")) == ["0 of 4 confirmed"]
+  expect ["value", "max"].map(name => tab.attribute(css("progress"), name) else "") == ["0", "4"]
 }
 
 test "a thumbnail opens its scan for marking" {

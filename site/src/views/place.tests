@@ -51,3 +51,12 @@ test "a note stays with its scan, even if it's left half typed" {
   tab.click("Next scan")
   expect tab.value("Note") == ""
 }
+
+test "a filed scan stays in its document when that one's first scan is set aside" {
+  tab = open_at(24)
+  tab.click("File in")
+  tab.click(role(:menuitem, "1 FLOOD DAMAGE AT PUMP HOUSE 3"))
+  tab.click("Open scan 1")
+  tab.click("Set aside")
+  expect folders(tab)[0] == "1: 2 24" and pile(tab) == ["1"]
+}
