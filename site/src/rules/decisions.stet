@@ -46,6 +46,8 @@ pub fn is_joined(decisions: [Decision], earlier: Size, later: Size) -> Bool {
 
 pub fn previous_in_run(decisions: [Decision], scan: Size) -> Size? {
   require scan <= decisions.size
+  claim if result is some(previous) { previous < scan and is_in_run(decisions, previous) }
+  claim every between in (result else -1) + 1..scan { not is_in_run(decisions, between) }
 
   decisions[..scan].find_last_where(decision => decision.place is :in_run)
 }
