@@ -5,6 +5,7 @@ import ./reading { plain_words }
 
 // What matters about a document for this. `filing` is the clerk's choice.
 pub data Label {
+  first: Size = 0,
   scans: List<Size> = [],
   heading: Text? = none,
   reference: Text? = none,
@@ -41,7 +42,8 @@ fn parent_of(earlier: [Label], parents: [Size?], label: Label) -> Size? {
 
   match label.filing {
     :alone => none
-    :under(scan) => earlier.find_where(other => other.scans.any(it => it == scan))
+    :under(scan) => earlier.find_where(other => other.first == scan)
+      else earlier.find_where(other => other.scans.any(it => it == scan))
     :as_proposed => propose_parent(earlier, parents, label)
   }
 }

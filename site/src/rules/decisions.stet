@@ -5,7 +5,8 @@ import json { Json }
 // Her word on the gap just before a scan. An open gap is left to the marks.
 pub type Ruling = open | cut | joined
 
-// A scan that's filed with another goes into whichever document has that one.
+// A scan that's filed with another goes into that one's document. If the other has left the run,
+// the document stays where it stood, and holds just what was filed in it.
 pub type Place = in_run | unplaced | filed_with(Int)
 
 // Where a document that begins at this scan belongs. `under` names a scan of the other document,

@@ -2,8 +2,8 @@
 // and the claims hold for every such list, so they hold whatever is marked later.
 import ./decisions { Decision, has_cut, is_in_run, is_joined, previous_in_run, ruling_before }
 
-// A document is known by `first`, the scan where it begins in the run. `scans` is in the order of
-// the box, and includes any that were filed with it from elsewhere.
+// A document is known by `first`, the scan where it begins in the run, or where it began if only
+// filed scans are left in it. `scans` is in the order of the box, and includes the filed ones.
 pub data Document { first: Size, scans: List<Size> }
 
 pub data Division { documents: List<Document>, unplaced: List<Size> }
@@ -31,12 +31,28 @@ pub spec fn keeps_rulings(division: Division, decisions: [Decision]) -> Bool {
   }
 }
 
-// The pile has what the clerk has set aside, and never a scan that she has left in the run.
+// The pile has what the clerk has set aside, and nothing else.
 pub spec fn keeps_pile(division: Division, decisions: [Decision]) -> Bool {
-  division.unplaced.all(scan => not is_in_run(decisions, scan))
-    and every scan, decision in decisions {
-      if decision.place is :unplaced { division.unplaced.has(scan) }
+  division.unplaced.all(scan => scan < decisions.size) and every scan, decision in decisions {
+    division.unplaced.has(scan) == (decision.place is :unplaced)
+  }
+}
+
+// A scan that she has filed is in the document that she chose, and in no other.
+pub spec fn keeps_filed(division: Division, decisions: [Decision]) -> Bool {
+  every document in division.documents {
+    every scan, decision in decisions {
+      if decision.place is :filed_with(other) and 0 <= other < decisions.size {
+        is_chosen = if is_in_run(decisions, other) {
+          document.scans.has(other)
+        } else {
+          document.first == other
+        }
+
+        document.scans.has(scan) == is_chosen
+      }
     }
+  }
 }
 
 // `proposed` says, for each scan, whether the marks suggest that a document begins there.
@@ -45,6 +61,7 @@ pub fn divide(decisions: [Decision], proposed: [Bool]) -> Division {
   claim places_each_once(result, decisions.size)
   claim keeps_rulings(result, decisions)
   claim keeps_pile(result, decisions)
+  claim keeps_filed(result, decisions)
 
   firsts = first_scans(decisions, proposed)
   gather(List.filled_by(decisions.size, scan => home_of(decisions, firsts, scan)))
@@ -97,7 +114,9 @@ fn home_of(decisions: [Decision], firsts: [Size], scan: Size) -> Size? {
   match decisions[scan].place {
     :in_run => firsts[scan]
     :filed_with(other) if is_in_run(decisions, other) => firsts[other]
-    else => none
+    // Saved work that's been damaged may name a scan that isn't in the box.
+    :filed_with(other) => if 0 <= other < decisions.size { other } else { scan }
+    :unplaced => none
   }
 }
 

@@ -31,11 +31,21 @@ test "a boundary outlasts the scan that it stood before, until it's ruled on aga
   expect groups(decisions, [true; 3]) == [[0], [2]]
 }
 
-test "a filed scan follows the one that it's filed with, even to the unplaced pile" {
+test "a filed scan follows the one that it's filed with, but not out of the run" {
   var decisions = undecided(4)
   decisions[2].place = :filed_with(0)
   expect groups(decisions, [true, true, true, false]) == [[0, 2], [1, 3]]
 
   decisions[0].place = :unplaced
-  expect divide(decisions, [false; 4]).unplaced == [0, 2]
+  expect groups(decisions, [false; 4]) == [[2], [1, 3]]
+  expect divide(decisions, [false; 4]).unplaced == [0]
+
+  decisions[0].place = :filed_with(1)
+  expect groups(decisions, [false; 4]) == [[2], [0, 1, 3]]
+}
+
+test "a scan that's filed with one that isn't in the box stands alone" {
+  var decisions = undecided(3)
+  decisions[1].place = :filed_with(each(-1, 3))
+  expect groups(decisions, [false; 3]) == [[0, 2], [1]]
 }

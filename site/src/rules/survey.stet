@@ -3,7 +3,9 @@ import time
 import ./attachments { Label, find_parents, number_documents }
 import ./clues { Seam, find_seams }
 import ./decisions { Decision, is_in_run, previous_in_run, ruling_before }
-import ./division { Division, Document, divide, keeps_pile, keeps_rulings, places_each_once }
+import ./division {
+  Division, Document, divide, keeps_filed, keeps_pile, keeps_rulings, places_each_once,
+}
 import ./findings { Finding, find_findings, is_fair, loose_scans }
 import ./marks { Facts, facts_of }
 import ./repeats { original_of }
@@ -65,6 +67,7 @@ pub fn survey_box(texts: [Text], work: Work) -> Survey {
   claim places_each_once(result.division, texts.size)
   claim keeps_rulings(result.division, work.decisions)
   claim keeps_pile(result.division, work.decisions)
+  claim keeps_filed(result.division, work.decisions)
   claim result.entries.map(entry => entry.document) == result.division.documents
   claim result.facts.map(facts => facts.text) == texts
   claim every entry in result.entries { entry.findings.all(it => is_fair(result.facts, it)) }
@@ -110,6 +113,7 @@ fn label_of(facts: [Facts], decisions: [Decision], document: Document) -> Label 
   }
 
   Label {
+    first: document.first,
     scans: document.scans,
     heading: scans.filter_map(scan => facts[scan].heading).first(),
     reference: scans.filter_map(scan => facts[scan].reference).first(),

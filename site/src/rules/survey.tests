@@ -1,3 +1,4 @@
+import ./decisions { Place }
 import ./marks { Area, Kind, Mark }
 
 // Each scan is given as its text, its reference and its counter.
@@ -61,4 +62,15 @@ test "sheets that lie together aren't offered to the stray that they lack" {
   (texts, work) = marked([("", "A", "1/3"), ("", "A", "2/3"), ("", "B", "1/1"), ("", "A", "3/3")])
   expect findings(texts, work)
     == [["Sheet 3 is absent.", "Scan 4 may be an absent sheet."], [], ["Sheets 1–2 are absent."]]
+}
+
+test "a document that has only filed scans left keeps its attachment" {
+  (texts, start) = marked([("", "A", "1"), ("", "B", "1"), ("", "C", "1"), ("", "D", "1")])
+  var work = start
+  work.place(3, :filed_with(1))
+  work.file(2, :under(1))
+  work.take_out(Document { first: 1, scans: [1, 3] }, 1, each(Place.unplaced, :filed_with(0)))
+  entries = survey_box(texts, work).entries
+  expect entries.map(entry => entry.label()) == ["1", "2", "2.1"]
+  expect entries[1].document.scans == [3]
 }

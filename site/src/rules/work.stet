@@ -13,10 +13,13 @@ pub type Work {
   claim @marks.size == @decisions.size and @notes.size == @decisions.size
   // Only the clerk's own ruling changes a ruling. This covers any method that's added later.
   claim every method except [rule, confirm] { rulings(@decisions) == rulings((old self).decisions) }
+  // Likewise, only her own move takes a scan out of the run, or puts it back.
+  claim every method except [place, take_out] { places(@decisions) == places((old self).decisions) }
 
 pub Work is Json
 
 spec fn rulings(decisions: [Decision]) -> [Ruling] { decisions.map(decision => decision.ruling) }
+spec fn places(decisions: [Decision]) -> [Place] { decisions.map(decision => decision.place) }
 
 pub fn Work.new(size: Size) -> Work {
   Work {
@@ -66,13 +69,35 @@ pub fn Work.remove_mark(edit self, scan: Size, index: Size) {
 
 pub fn Work.write_note(edit self, scan: Size, note: Str) { @notes[scan] = note }
 
-pub fn Work.place(edit self, scan: Size, place: Place) { @decisions[scan].place = place }
+pub fn Work.place(edit self, scan: Size, place: Place) {
+  claim @decisions
+    == (old @decisions).with_item_at(scan, Decision { ..old @decisions[scan], place })
+
+  @decisions[scan].place = place
+}
 
 // Moves a scan out of its document. Strays and attachments are tied to a document by one of its
-// scans, so whatever was tied to this one passes to another that stays.
+// scans in the run, so whatever was tied to this one passes to another that stays.
 pub fn Work.take_out(edit self, document: Document, scan: Size, place: Place) {
+  spec stays_in_run = document.scans.any(it => it != scan and is_in_run(old @decisions, it))
+  claim @decisions[scan].place == place
+
+  // No other scan moves. What was filed with this one is left with the rest of the document.
+  claim every other, was in old @decisions {
+    now = @decisions[other].place
+    other == scan
+      or if was.place == :filed_with(scan) and is_in_run(old @decisions, scan) and stays_in_run {
+        now is :filed_with(heir)
+          and document.scans.has(heir)
+          and heir != scan
+          and is_in_run(@decisions, heir)
+      } else {
+        now == was.place
+      }
+  }
+
   heir = document.scans.first_where(other => other != scan and is_in_run(@decisions, other))
-  if heir is some(other) {
+  if is_in_run(@decisions, scan) and heir is some(other) {
     if scan == document.first { @file(other, @decisions[scan].filing) }
     @decisions = @decisions.map(decision => decision.retied(scan, other))
   }
@@ -92,6 +117,7 @@ pub fn Work.confirm(edit self, document: Document) {
 // The rulings that hold a document as it is.
 pub fn confirming(decisions: [Decision], document: Document) -> List<(Size, Ruling)> {
   var needed = List<(Size, Ruling)>()
+  if not is_in_run(decisions, document.first) { return needed }
   for scan in document.first..decisions.size {
     if not is_in_run(decisions, scan) { continue }
     is_inside = document.scans.has(scan)

@@ -1,4 +1,4 @@
-import test_tabs { css, open_tab, role }
+import test_tabs { BrowserTab, css, open_tab, role }
 import ../helpers { folders, open_at, pile }
 
 with test_tabs
@@ -59,4 +59,39 @@ test "a filed scan stays in its document when that one's first scan is set aside
   tab.click("Open scan 1")
   tab.click("Set aside")
   expect folders(tab)[0] == "1: 2 24" and pile(tab) == ["1"]
+}
+
+// Files scan 24 in the Order, whose only scan in the run is 23, and opens that one.
+fn open_order_with_slip() -> BrowserTab {
+  tab = open_tab("/")
+  tab.click("Divide")
+  tab.click("Find typed marks on every scan")
+  tab.click("Open scan 24")
+  file_in(tab, "9 ORDER OF THE DIRECTOR GENERAL")
+  tab.click("Open scan 23")
+  tab
+}
+
+fn file_in(tab: BrowserTab, document: Str) {
+  tab.click("File in")
+  tab.click(role(:menuitem, document))
+}
+
+test "a filed scan stays in its document when the last of the others is filed elsewhere" {
+  tab = open_order_with_slip()
+  file_in(tab, "5 MINUTES OF THE BOARD")
+  expect pile(tab).is_empty()
+  expect folders(tab).has("5: 12 23 13 14 15") and folders(tab).last() == "9: 24"
+
+  // Scan 23 is now only a guest in the Minutes, so it hands nothing on to them when it leaves.
+  tab.click("Set aside")
+  expect folders(tab).has("5: 12 13 14 15") and folders(tab).last() == "9: 24"
+}
+
+test "a filed scan stays in its document when the last of the others is set aside" {
+  tab = open_order_with_slip()
+  tab.click("Set aside")
+  expect pile(tab) == ["23"] and folders(tab).last() == "9: 24"
+  tab.click("Return to the run")
+  expect pile(tab).is_empty() and folders(tab).last() == "9: 23 24"
 }
