@@ -14,16 +14,7 @@ pub fn confirm_all() {
   })
 }
 
-pub fn gaps_to_reopen(document: Document) -> List<Size> {
-  state.survey.reopening(state.work.decisions, document)
-}
-
-pub fn reopen(document: Document) {
-  gaps = gaps_to_reopen(document)
-  state.change(work => {
-    for scan in gaps { work.rule(scan, :open) }
-  })
-}
+pub fn reopen(document: Document) { state.change(work => work.reopen(document)) }
 
 pub fn place(scan: Size, wanted: Place) {
   home = state.survey.entry_of(scan)?.document

@@ -53,6 +53,16 @@ pub fn previous_in_run(decisions: [Decision], scan: Size) -> Size? {
   decisions[..scan].find_last_where(decision => decision.place is :in_run)
 }
 
+pub fn next_in_run(decisions: [Decision], scan: Size) -> Size? {
+  require scan < decisions.size
+  claim if result is some(next) { scan < next and is_in_run(decisions, next) }
+  claim every between in scan + 1..(result else decisions.size) {
+    not is_in_run(decisions, between)
+  }
+
+  scan + 1 + try decisions[scan + 1..].find_where(decision => decision.place is :in_run)
+}
+
 // The ruling between a scan and its neighbor in the run. If scans have been taken out from between
 // the two, their gaps count as one, so that a boundary outlasts the scan that it stood before.
 pub fn ruling_before(decisions: [Decision], scan: Size) -> Ruling {
@@ -63,20 +73,26 @@ pub fn ruling_before(decisions: [Decision], scan: Size) -> Ruling {
   if is_joined(decisions, previous, scan) { :joined } else { :open }
 }
 
-// Rules on the gap between a scan and its neighbor in the run. The first scan has no such gap.
+// Rules on the gap between a scan and its neighbor in the run. A cut goes right before the scan, so
+// that the document still begins there when an earlier scan is returned to the run.
 pub fn rule(edit decisions: [Decision], scan: Size, ruling: Ruling) {
   require scan < decisions.size
-  claim if previous_in_run(old decisions, scan) is not none {
-    ruling_before(decisions, scan) == ruling
+  spec neighbor = previous_in_run(old decisions, scan)
+  claim if neighbor is not none { ruling_before(decisions, scan) == ruling }
+  claim if scan > 0 and (ruling is :cut or neighbor is not none) {
+    decisions[scan].ruling == ruling
   }
 
   claim every other in 0..decisions.size { decisions[other].place == old decisions[other].place }
-  claim every other in scan + 1..decisions.size { decisions[other] == old decisions[other] }
+  claim every other in 0..decisions.size {
+    if other <= (neighbor else scan - 1) or other > scan {
+      decisions[other] == old decisions[other]
+    }
+  }
 
-  previous = previous_in_run(decisions, scan) else return
   if ruling is :cut {
-    if not has_cut(decisions, previous, scan) { decisions[scan].ruling = :cut }
-  } else {
+    if scan > 0 { decisions[scan].ruling = :cut }
+  } else if previous_in_run(decisions, scan) is some(previous) {
     for gap in previous + 1..=scan { decisions[gap].ruling = ruling }
   }
 }

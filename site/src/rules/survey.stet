@@ -2,14 +2,15 @@
 import time
 import ./attachments { Label, find_parents, number_documents }
 import ./clues { Seam, find_seams }
-import ./decisions { Decision, is_in_run, previous_in_run, ruling_before }
+import ./confirming { is_confirmed }
+import ./decisions { Decision }
 import ./division {
   Division, Document, divide, keeps_filed, keeps_pile, keeps_rulings, places_each_once,
 }
 import ./findings { Finding, find_findings, is_fair, loose_scans }
 import ./marks { Facts, facts_of }
 import ./repeats { original_of }
-import ./work { Work, confirming }
+import ./work { Work }
 
 // A document, with all that's known about it.
 pub data Entry {
@@ -49,16 +50,6 @@ pub fn Survey.duplicate_count(self) -> Size {
 
 pub fn Survey.is_finished(self) -> Bool {
   not @entries.is_empty() and @entries.all(entry => entry.is_confirmed)
-}
-
-// The gaps to hand back to the marks when a document is reopened. A boundary that it shares with a
-// confirmed neighbor is that one's too, so it stays.
-pub fn Survey.reopening(self, decisions: [Decision], document: Document) -> List<Size> {
-  confirming(decisions, document).filter_map(((scan, _)) => {
-    sides = [try previous_in_run(decisions, scan), scan].filter_map(side => @entry_of(side))
-    is_shared = sides.any(entry => entry.is_confirmed and entry.document != document)
-    if is_shared { none } else { scan }
-  })
 }
 
 // `texts` has all that's written on each scan.
@@ -134,8 +125,4 @@ fn attached_to(labels: [Label], parents: [Size?], parent: Size) -> List<Label> {
   }
 
   attached
-}
-
-fn is_confirmed(decisions: [Decision], document: Document) -> Bool {
-  confirming(decisions, document).all(((scan, ruling)) => ruling_before(decisions, scan) == ruling)
 }

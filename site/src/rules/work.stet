@@ -1,5 +1,6 @@
 // All that a clerk has done to one box. This is what's saved, and what Undo steps through.
 import json { Json }
+import ./confirming { confirm, reopen }
 import ./decisions { Decision, Filing, Place, Ruling, is_in_run, rule }
 import ./division { Document }
 import ./marks { Mark }
@@ -12,7 +13,9 @@ pub type Work {
 }
   claim @marks.size == @decisions.size and @notes.size == @decisions.size
   // Only the clerk's own ruling changes a ruling. This covers any method that's added later.
-  claim every method except [rule, confirm] { rulings(@decisions) == rulings((old self).decisions) }
+  claim every method except [rule, confirm, reopen] {
+    rulings(@decisions) == rulings((old self).decisions)
+  }
   // Likewise, only her own move takes a scan out of the run, or puts it back.
   claim every method except [place, take_out] { places(@decisions) == places((old self).decisions) }
 
@@ -109,21 +112,6 @@ pub fn Work.file(edit self, first: Size, filing: Filing) { @decisions[first].fil
 
 pub fn Work.rule(edit self, scan: Size, ruling: Ruling) { rule(edit @decisions, scan, ruling) }
 
-// Confirms where a document begins, where it ends, and that it has no boundary in between.
-pub fn Work.confirm(edit self, document: Document) {
-  for (scan, ruling) in confirming(@decisions, document) { @rule(scan, ruling) }
-}
+pub fn Work.confirm(edit self, document: Document) { confirm(edit @decisions, document) }
 
-// The rulings that hold a document as it is.
-pub fn confirming(decisions: [Decision], document: Document) -> List<(Size, Ruling)> {
-  var needed = List<(Size, Ruling)>()
-  if not is_in_run(decisions, document.first) { return needed }
-  for scan in document.first..decisions.size {
-    if not is_in_run(decisions, scan) { continue }
-    is_inside = document.scans.has(scan)
-    needed.push((scan, if is_inside and scan != document.first { :joined } else { :cut }))
-    if not is_inside { break }
-  }
-
-  needed
-}
+pub fn Work.reopen(edit self, document: Document) { reopen(edit @decisions, document) }

@@ -1,4 +1,4 @@
-import test_tabs { css, open_tab }
+import test_tabs { BrowserTab, css, open_tab }
 import ../helpers { find_marks, folders, open_at, pick }
 
 with test_tabs
@@ -58,4 +58,49 @@ test "reopening a document leaves its confirmed neighbor confirmed" {
   tab.click("Confirm document 1")
   tab.click("Reopen document 1")
   expect tab.texts(css(".standing")) == ["Proposed", "Confirmed", "Proposed", "Proposed"]
+}
+
+fn click_at_scan(tab: BrowserTab, scan: Int, button: Str) {
+  tab.click("Open scan {scan}")
+  tab.click(button)
+}
+
+test "a confirmed beginning stays when the scan before it is returned to the run" {
+  tab = open_tab("/")
+  tab.click(css("#box"))
+  tab.click("Box 9: The Orlec pipeline, 1979")
+  tab.click("Set aside")
+  find_marks(tab, [3])
+  click_at_scan(tab, 2, "Confirm document 1")
+  click_at_scan(tab, 1, "Return to the run")
+  expect folders(tab)[..2] == ["1: 1", "2: 2"] and tab.texts(css(".standing"))[1] == "Confirmed"
+}
+
+test "a confirmed end stays when the scan after it is returned to the run" {
+  tab = open_at(11)
+  tab.click("Begins here")
+  click_at_scan(tab, 10, "Set aside")
+  click_at_scan(tab, 5, "Confirm document 2")
+  click_at_scan(tab, 10, "Return to the run")
+  expect folders(tab)[3..5] == ["2: 5 6 7 8 9", "3: 10"]
+  expect tab.texts(css(".standing"))[3] == "Confirmed"
+}
+
+test "a scan that left a confirmed document goes back into it, even after Confirm all" {
+  tab = open_at(1)
+  tab.click("Confirm document 1")
+  scan = each(1, 2)
+  click_at_scan(tab, scan, "Set aside")
+  tab.click("Divide")
+  tab.click("Confirm all")
+  click_at_scan(tab, scan, "Return to the run")
+  expect folders(tab)[0] == "1: 1 2" and tab.texts(css("#progress")) == ["4 of 4 confirmed"]
+}
+
+test "a document with nothing of its own to hand back to the marks can't be reopened" {
+  tab = open_tab("/")
+  tab.click("Divide")
+  tab.click("Confirm all")
+  expect ["1", "1.1", "1.2", "2"].map(number => tab.is_visible("Reopen document {number}"))
+    == [true, false, false, true]
 }

@@ -3,6 +3,7 @@ import icons { Icon }
 import widgets/menus
 import ../deciding
 import ../state
+import ../rules/confirming { can_reopen }
 import ../rules/survey { Entry }
 import ../rules/wording { date_text, scan_ranges }
 import ./finding_list { FindingList }
@@ -40,7 +41,7 @@ pub view Confirmation(entry: Entry) {
     </button>
   } else {
     <span class="confirmed"><Icon name={icons.lock}/>"Confirmed"</span>
-    if not deciding.gaps_to_reopen(entry.document).is_empty() {
+    if can_reopen(state.work.decisions, entry.document) {
       <button
         class="ghost small end"
         aria-label="Reopen document {entry.label()}"
