@@ -47,6 +47,7 @@ pub fn Seam.is_disputed(self) -> Bool {
 // hide a change of reference.
 pub fn find_seams(facts: [Facts], decisions: [Decision]) -> List<Seam> {
   require facts.size == decisions.size
+  claim result.size == facts.size
 
   var seams = List<Seam>(), so_far = List<Facts>()
   for scan in 0..facts.size {

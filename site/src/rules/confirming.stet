@@ -1,20 +1,59 @@
 // Confirming and reopening a whole document. Both go by the gaps of the box and not of the run,
 // since a scan that has been taken out from beside a document may be returned.
-import ./decisions { Decision, is_in_run, next_in_run, previous_in_run }
-import ./division { Document }
+import ./decisions { Decision, has_cut, is_in_run, is_joined, next_in_run, previous_in_run }
+import ./division { Division, Document, is_orderly, is_whole, keeps_rulings }
 
 // A document that has only filed scans has no boundary to confirm.
 pub fn is_confirmed(decisions: [Decision], document: Document) -> Bool {
   not is_in_run(decisions, document.first) or is_settled(decisions, document.first)
 }
 
+// Two divisions that keep the same decisions can't differ on a confirmed document.
+pub proof fn is_in_both(decisions: [Decision], one: Division, other: Division, document: Document) {
+  require is_orderly(one, decisions) and keeps_rulings(one, decisions)
+  require is_orderly(other, decisions) and keeps_rulings(other, decisions)
+  require one.documents.has(document) and is_confirmed(decisions, document)
+  claim other.documents.has(document)
+
+  scan = if is_in_run(decisions, document.first) { document.first } else { document.scans[0] }
+  twin = other.documents.first_where(it => it.scans.has(scan)) else return
+  prove twin.first == document.first
+  prove is_whole(twin, decisions) and is_whole(document, decisions)
+  prove every it in 0..decisions.size {
+    if is_in_run(decisions, it) { twin.scans.has(it) == document.scans.has(it) }
+  }
+
+  prove every it in 0..decisions.size { twin.scans.has(it) == document.scans.has(it) }
+  same_members_sorted(twin.scans, document.scans, (a, b) => a < b)
+}
+
 // Whether the gaps on both sides of a scan are joined as far as a cut, or the end of the box.
 fn is_settled(decisions: [Decision], scan: Size) -> Bool {
   require scan < decisions.size
+  claim result
+    == ((every earlier in 0..scan { is_ruled(decisions, earlier, scan) })
+      and every later in scan + 1..decisions.size { is_ruled(decisions, scan, later) })
 
-  before = decisions[1..scan + 1].last_where(decision => decision.ruling is not :joined)
-  after = decisions[scan + 1..].first_where(decision => decision.ruling is not :joined)
-  before?.ruling != :open and after?.ruling != :open
+  var before = scan, after = scan + 1
+  while before > 0 and decisions[before].ruling is :joined { before -= 1 }
+  while after < decisions.size and decisions[after].ruling is :joined { after += 1 }
+  prove if before > 0 {
+    is_ruled(decisions, before - 1, scan) == (decisions[before].ruling is :cut)
+  }
+
+  prove if after < decisions.size {
+    is_ruled(decisions, scan, after) == (decisions[after].ruling is :cut)
+  }
+
+  (before == 0 or decisions[before].ruling is :cut)
+    and (after == decisions.size or decisions[after].ruling is :cut)
+}
+
+// Whether she has left the marks no say in whether two scans are in one document.
+spec fn is_ruled(decisions: [Decision], earlier: Size, later: Size) -> Bool {
+  require earlier < later < decisions.size
+
+  has_cut(decisions, earlier, later) or is_joined(decisions, earlier, later)
 }
 
 // Confirms where a document begins, where it ends, and that it has no boundary in between. One

@@ -55,6 +55,49 @@ pub spec fn keeps_filed(division: Division, decisions: [Decision]) -> Bool {
   }
 }
 
+// Each document is an unbroken stretch of the run, with what's filed there, and they're in the
+// order of the box.
+pub spec fn is_orderly(division: Division, decisions: [Decision]) -> Bool {
+  documents = division.documents
+  documents.all(document => is_whole(document, decisions))
+    and documents.strictly_sorted((a, b) => a.first < b.first)
+    and every scan, decision in decisions {
+      decision.place is :unplaced or documents.any(document => document.scans.has(scan))
+    }
+}
+
+pub spec fn is_whole(document: Document, decisions: [Decision]) -> Bool {
+  (first, scans) = (document.first, document.scans)
+  first < decisions.size
+    and not scans.is_empty()
+    and scans.strictly_sorted((a, b) => a < b)
+    and scans.all(scan => scan < decisions.size)
+    and (if is_in_run(decisions, first) { scans.has(first) })
+    and (every scan in 0..decisions.size {
+      scans.has(scan)
+        == (tie_of(decisions, scan) is some(tie)
+          and if is_in_run(decisions, tie) { scans.has(tie) } else { tie == first })
+    })
+    and every scan in scans {
+      if is_in_run(decisions, scan) {
+        is_in_run(decisions, first) and first <= scan and every between in first..scan {
+          if is_in_run(decisions, between) { scans.has(between) }
+        }
+      }
+    }
+}
+
+// The scan whose place in the run decides which document this one is in.
+pub spec fn tie_of(decisions: [Decision], scan: Size) -> Size? {
+  require scan < decisions.size
+
+  match decisions[scan].place {
+    :in_run => scan
+    :unplaced => none
+    :filed_with(other) => if 0 <= other < decisions.size { other } else { scan }
+  }
+}
+
 // `proposed` says, for each scan, whether the marks suggest that a document begins there.
 pub fn divide(decisions: [Decision], proposed: [Bool]) -> Division {
   require proposed.size == decisions.size
@@ -62,6 +105,7 @@ pub fn divide(decisions: [Decision], proposed: [Bool]) -> Division {
   claim keeps_rulings(result, decisions)
   claim keeps_pile(result, decisions)
   claim keeps_filed(result, decisions)
+  claim is_orderly(result, decisions)
 
   firsts = first_scans(decisions, proposed)
   gather(List.filled_by(decisions.size, scan => home_of(decisions, firsts, scan)))
@@ -81,13 +125,14 @@ pub fn begins_document(decisions: [Decision], scan: Size, is_proposed: Bool) -> 
 fn first_scans(decisions: [Decision], proposed: [Bool]) -> List<Size> {
   require proposed.size == decisions.size
   claim result.size == decisions.size and result.all(first => first < decisions.size)
-  claim follows_rulings(result, decisions)
+  claim follows_rulings(result, decisions) and are_stretches(result, decisions)
 
   var firsts = List<Size>(), first: Size = 0
   for scan in 0..decisions.size {
     // The rulings hold so far. A cut then gives a first scan that's later than any before it, and a
     // join passes on the first scan of the neighbor in the run.
     invariant firsts.size == scan and follows_rulings(firsts, decisions)
+    invariant are_stretches(firsts, decisions)
     invariant first <= max(scan - 1, 0) and firsts.all(it => it <= first)
     invariant if previous_in_run(decisions, scan) is some(previous) { firsts[previous] == first }
 
@@ -109,6 +154,17 @@ spec fn follows_rulings(firsts: [Size], decisions: [Decision]) -> Bool {
   }
 }
 
+// A scan's document begins at a scan of the run, and has all of the run from there to that scan.
+spec fn are_stretches(firsts: [Size], decisions: [Decision]) -> Bool {
+  every scan, first in firsts {
+    if is_in_run(decisions, scan) {
+      first <= scan and is_in_run(decisions, first) and every between in first..scan {
+        if is_in_run(decisions, between) { firsts[between] == first }
+      }
+    }
+  }
+}
+
 // Where a scan's document begins, or none if it's unplaced.
 fn home_of(decisions: [Decision], firsts: [Size], scan: Size) -> Size? {
   match decisions[scan].place {
@@ -125,6 +181,11 @@ fn gather(homes: [Size?]) -> Division {
   claim places_each_once(result, homes.size)
   claim every document in result.documents { are_at(document.scans, homes, document.first) }
   claim are_at(result.unplaced, homes, none)
+  claim result.documents.all(
+    document => document.first < homes.size and not document.scans.is_empty()
+  )
+  claim result.documents.strictly_sorted((a, b) => a.first < b.first)
+  claim every home in homes { home is none or result.documents.any(it => it.first == home) }
 
   var documents = List<Document>()
   for first in 0..homes.size {
@@ -140,9 +201,10 @@ fn gather(homes: [Size?]) -> Division {
   Division { documents, unplaced: scans_at(homes, none) }
 }
 
-// Whether these are just the scans that have this home, once each.
+// Whether these are just the scans that have this home, once each and in order.
 spec fn are_at(scans: [Size], homes: [Size?], home: Size?) -> Bool {
   scans.all(scan => scan < homes.size and homes[scan] == home)
+    and scans.strictly_sorted((a, b) => a < b)
     and every scan in 0..homes.size { scans.count(it => it == scan) == Int(homes[scan] == home) }
 }
 

@@ -2,10 +2,10 @@
 import time
 import ./attachments { Label, find_parents, number_documents }
 import ./clues { Seam, find_seams }
-import ./confirming { is_confirmed }
+import ./confirming { is_confirmed, is_in_both }
 import ./decisions { Decision }
 import ./division {
-  Division, Document, divide, keeps_filed, keeps_pile, keeps_rulings, places_each_once,
+  Division, Document, divide, is_orderly, keeps_filed, keeps_pile, keeps_rulings, places_each_once,
 }
 import ./findings { Finding, find_findings, is_fair, loose_scans }
 import ./marks { Facts, facts_of }
@@ -59,6 +59,11 @@ pub fn survey_box(texts: [Text], work: Work) -> Survey {
   claim keeps_rulings(result.division, work.decisions)
   claim keeps_pile(result.division, work.decisions)
   claim keeps_filed(result.division, work.decisions)
+  claim is_orderly(result.division, work.decisions)
+  claim every entry in result.entries {
+    entry.is_confirmed == is_confirmed(work.decisions, entry.document)
+  }
+
   claim result.entries.map(entry => entry.document) == result.division.documents
   claim result.facts.map(facts => facts.text) == texts
   claim every entry in result.entries { entry.findings.all(it => is_fair(result.facts, it)) }
@@ -70,8 +75,31 @@ pub fn survey_box(texts: [Text], work: Work) -> Survey {
   Survey { facts, seams, division, entries }
 }
 
+// What "Confirmed" promises: with any other marks and notes, the document is still there, has the
+// same scans, and is still shown as confirmed.
+pub proof fn confirmed_outlasts_marks(texts: [Text], work: Work, later: Work, entry: Entry) {
+  require texts.size == work.size() and later.decisions == work.decisions
+  claim if survey_box(texts, work) returns before and survey_box(texts, later) returns after {
+    if before.entries.has(entry) and entry.is_confirmed {
+      after.entries.any(it => it.document == entry.document and it.is_confirmed)
+    }
+  }
+
+  if survey_box(texts, work) returns before and survey_box(texts, later) returns after {
+    if not (before.entries.has(entry) and entry.is_confirmed) { return }
+    prove before.division.documents.has(entry.document)
+    is_in_both(work.decisions, before.division, after.division, entry.document)
+    at = after.division.documents.find(entry.document) else return
+    prove after.entries[at].document == entry.document and after.entries[at].is_confirmed
+  }
+}
+
 fn describe(facts: [Facts], decisions: [Decision], documents: [Document]) -> List<Entry> {
   claim result.map(entry => entry.document) == documents
+  claim every entry in result {
+    entry.is_confirmed == is_confirmed(decisions, entry.document)
+  }
+
   claim every entry in result { entry.findings.all(it => is_fair(facts, it)) }
 
   labels = documents.map(document => label_of(facts, decisions, document))
