@@ -1,64 +1,16 @@
-// Confirming and reopening a whole document. Both go by the gaps of the box and not of the run,
-// since a scan that has been taken out from beside a document may be returned.
-import ./decisions { Decision, has_cut, is_in_run, is_joined, next_in_run, previous_in_run }
-import ./division { Division, Document, is_orderly, is_whole, keeps_rulings }
-
-// A document that has only filed scans has no boundary to confirm.
-pub fn is_confirmed(decisions: [Decision], document: Document) -> Bool {
-  not is_in_run(decisions, document.first) or is_settled(decisions, document.first)
+// Confirming and reopening a whole document.
+import ./confirmed {
+  are_bound, is_confirmed, is_fixed, is_held, is_settled, settled_together, stays_fixed,
 }
-
-// Two divisions that keep the same decisions can't differ on a confirmed document.
-pub proof fn is_in_both(decisions: [Decision], one: Division, other: Division, document: Document) {
-  require is_orderly(one, decisions) and keeps_rulings(one, decisions)
-  require is_orderly(other, decisions) and keeps_rulings(other, decisions)
-  require one.documents.has(document) and is_confirmed(decisions, document)
-  claim other.documents.has(document)
-
-  scan = if is_in_run(decisions, document.first) { document.first } else { document.scans[0] }
-  twin = other.documents.first_where(it => it.scans.has(scan)) else return
-  prove twin.first == document.first
-  prove is_whole(twin, decisions) and is_whole(document, decisions)
-  prove every it in 0..decisions.size {
-    if is_in_run(decisions, it) { twin.scans.has(it) == document.scans.has(it) }
-  }
-
-  prove every it in 0..decisions.size { twin.scans.has(it) == document.scans.has(it) }
-  same_members_sorted(twin.scans, document.scans, (a, b) => a < b)
-}
-
-// Whether the gaps on both sides of a scan are joined as far as a cut, or the end of the box.
-fn is_settled(decisions: [Decision], scan: Size) -> Bool {
-  require scan < decisions.size
-  claim result
-    == ((every earlier in 0..scan { is_ruled(decisions, earlier, scan) })
-      and every later in scan + 1..decisions.size { is_ruled(decisions, scan, later) })
-
-  var before = scan, after = scan + 1
-  while before > 0 and decisions[before].ruling is :joined { before -= 1 }
-  while after < decisions.size and decisions[after].ruling is :joined { after += 1 }
-  prove if before > 0 {
-    is_ruled(decisions, before - 1, scan) == (decisions[before].ruling is :cut)
-  }
-
-  prove if after < decisions.size {
-    is_ruled(decisions, scan, after) == (decisions[after].ruling is :cut)
-  }
-
-  (before == 0 or decisions[before].ruling is :cut)
-    and (after == decisions.size or decisions[after].ruling is :cut)
-}
-
-// Whether she has left the marks no say in whether two scans are in one document.
-spec fn is_ruled(decisions: [Decision], earlier: Size, later: Size) -> Bool {
-  require earlier < later < decisions.size
-
-  has_cut(decisions, earlier, later) or is_joined(decisions, earlier, later)
-}
+import ./decisions { Decision, is_in_run, next_in_run, previous_in_run }
+import ./division { Document, is_whole }
 
 // Confirms where a document begins, where it ends, and that it has no boundary in between. One
 // that's confirmed already keeps its place for the scans that have left it since.
 pub fn confirm(edit decisions: [Decision], document: Document) {
+  claim confirms(old decisions, decisions, document)
+  claim spares_others(old decisions, decisions, document)
+
   if is_confirmed(decisions, document) { return }
   (first, last) = (document.first, last_in_run(decisions, document))
   for gap in max(first, 1)..min(last + 2, decisions.size) {
@@ -66,9 +18,54 @@ pub fn confirm(edit decisions: [Decision], document: Document) {
   }
 }
 
+// Confirming fixes a document as she sees it, with a boundary right before its first scan and
+// right after its last.
+pub spec fn confirms(before: [Decision], after: [Decision], document: Document) -> Bool {
+  after.size == before.size
+    and if is_confirmed(before, document) {
+      after == before
+    } else if is_whole(document, before) {
+      is_fixed(document, after) and every scan in 0..after.size {
+        is_inside =
+          document.first <= scan and document.scans.any(it => scan <= it and is_in_run(before, it))
+        are_bound(after, document.first, scan) == is_inside
+      }
+    }
+}
+
+// Every other document that was confirmed still is, and has the same scans.
+pub spec fn spares_others(before: [Decision], after: [Decision], document: Document) -> Bool {
+  every other: Document {
+    if is_whole(document, before) and are_apart(document, other) and is_fixed(other, before) {
+      is_fixed(other, after)
+    }
+  }
+}
+
+spec fn are_apart(one: Document, other: Document) -> Bool {
+  other.scans.all(scan => not one.scans.has(scan))
+}
+
 pub fn reopen(edit decisions: [Decision], document: Document) {
+  claim if is_whole(document, old decisions) and can_reopen(old decisions, document) {
+    not is_confirmed(decisions, document)
+  }
+
+  claim spares_others(old decisions, decisions, document)
+
   (start, end) = own_gaps(decisions, document)
   for gap in start..end { decisions[gap].ruling = :open }
+
+  prove every other: Document {
+    if is_whole(document, old decisions)
+        and are_apart(document, other)
+        and is_fixed(other, old decisions) {
+      is_fixed(other, decisions)
+    }
+  } by {
+    if is_in_run(old decisions, other.first) { own_gaps_are_clear(old decisions, document, other) }
+    stays_fixed(old decisions, decisions, other)
+  }
 }
 
 pub fn can_reopen(decisions: [Decision], document: Document) -> Bool {
@@ -96,4 +93,26 @@ fn own_gaps(decisions: [Decision], document: Document) -> (Size, Size) {
 
 fn last_in_run(decisions: [Decision], document: Document) -> Size {
   document.scans.last_where(scan => is_in_run(decisions, scan)) else document.first
+}
+
+proof fn own_gaps_are_clear(decisions: [Decision], document: Document, other: Document) {
+  require is_whole(document, decisions) and are_apart(document, other)
+  require is_fixed(other, decisions) and is_in_run(decisions, other.first)
+
+  spec gaps = own_gaps(decisions, document)
+  claim every gap in gaps.0..gaps.1 { not is_held(decisions, other.first, gap) }
+
+  if not is_in_run(decisions, document.first) { return }
+  (first, last) = (document.first, last_in_run(decisions, document))
+  prove first <= last and document.scans.has(last) and is_in_run(decisions, last)
+  prove not are_bound(decisions, other.first, first) and not are_bound(decisions, other.first, last)
+  prove other.first < first or last < other.first
+  if previous_in_run(decisions, first) is some(previous)
+      and are_bound(decisions, other.first, previous) {
+    settled_together(decisions, other.first, previous)
+  }
+
+  if next_in_run(decisions, last) is some(next) and are_bound(decisions, other.first, next) {
+    settled_together(decisions, other.first, next)
+  }
 }

@@ -88,7 +88,7 @@ pub spec fn is_whole(document: Document, decisions: [Decision]) -> Bool {
 }
 
 // The scan whose place in the run decides which document this one is in.
-pub spec fn tie_of(decisions: [Decision], scan: Size) -> Size? {
+pub spec fn tie_of(decisions: [Decision], scan: Size) -> Int? {
   require scan < decisions.size
 
   match decisions[scan].place {

@@ -2,7 +2,7 @@
 import time
 import ./attachments { Label, find_parents, number_documents }
 import ./clues { Seam, find_seams }
-import ./confirming { is_confirmed, is_in_both }
+import ./confirmed { confirmed_is_fixed, fixed_is_kept, is_confirmed }
 import ./decisions { Decision }
 import ./division {
   Division, Document, divide, is_orderly, keeps_filed, keeps_pile, keeps_rulings, places_each_once,
@@ -88,7 +88,8 @@ pub proof fn confirmed_outlasts_marks(texts: [Text], work: Work, later: Work, en
   if survey_box(texts, work) returns before and survey_box(texts, later) returns after {
     if not (before.entries.has(entry) and entry.is_confirmed) { return }
     prove before.division.documents.has(entry.document)
-    is_in_both(work.decisions, before.division, after.division, entry.document)
+    confirmed_is_fixed(work.decisions, before.division, entry.document)
+    fixed_is_kept(work.decisions, after.division, entry.document)
     at = after.division.documents.find(entry.document) else return
     prove after.entries[at].document == entry.document and after.entries[at].is_confirmed
   }

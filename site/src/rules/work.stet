@@ -1,7 +1,9 @@
 // All that a clerk has done to one box. This is what's saved, and what Undo steps through.
 import json { Json }
-import ./confirming { confirm, reopen }
-import ./decisions { Decision, Filing, Place, Ruling, is_in_run, rule }
+import ./confirming { confirm, confirms, reopen, spares_others }
+import ./decisions {
+  Decision, Filing, Place, Ruling, is_in_run, previous_in_run, rule, ruling_before,
+}
 import ./division { Document }
 import ./marks { Mark }
 
@@ -110,8 +112,23 @@ pub fn Work.take_out(edit self, document: Document, scan: Size, place: Place) {
 
 pub fn Work.file(edit self, first: Size, filing: Filing) { @decisions[first].filing = filing }
 
-pub fn Work.rule(edit self, scan: Size, ruling: Ruling) { rule(edit @decisions, scan, ruling) }
+pub fn Work.rule(edit self, scan: Size, ruling: Ruling) {
+  claim if previous_in_run(@decisions, scan) is not none {
+    ruling_before(@decisions, scan) == ruling
+  }
 
-pub fn Work.confirm(edit self, document: Document) { confirm(edit @decisions, document) }
+  rule(edit @decisions, scan, ruling)
+}
 
-pub fn Work.reopen(edit self, document: Document) { reopen(edit @decisions, document) }
+pub fn Work.confirm(edit self, document: Document) {
+  claim confirms(old @decisions, @decisions, document)
+  claim spares_others(old @decisions, @decisions, document)
+
+  confirm(edit @decisions, document)
+}
+
+pub fn Work.reopen(edit self, document: Document) {
+  claim spares_others(old @decisions, @decisions, document)
+
+  reopen(edit @decisions, document)
+}
