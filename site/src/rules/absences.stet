@@ -22,13 +22,14 @@ data Uncounted { after: Int, before: Int }
 // they were scanned, and the rest were filed here, so where they lie says nothing.
 pub fn find_absences(counters: [Counter?], in_run: Size) -> List<Absence> {
   require in_run <= counters.size
-  claim result.all(absence => is_true(counters, absence))
-  claim overlooks_none(counters, result, 1000)
+  claim are_absences_of(counters, result)
 
   last = last_sheet(counters)
   var absences = List<Absence>(), spare = find_uncounted(counters[..in_run]), from = 1
   for number in 1..=last {
     invariant overlooks_none(counters, absences, from)
+    invariant absences.all(absence => is_true(counters, absence) and absence.to < from)
+    invariant absences.strictly_sorted((a, b) => a.to < b.from)
     invariant if counters.all(counter => counter is not none) { spare.is_empty() }
     invariant 1 <= from <= number
       and every sheet in from..number { not is_present(counters, sheet) }
@@ -46,6 +47,19 @@ pub fn find_absences(counters: [Counter?], in_run: Size) -> List<Absence> {
   absences
 }
 
+// The absences are true and complete, and no sheet is in two of them.
+pub spec fn are_absences_of(counters: [Counter?], absences: [Absence]) -> Bool {
+  absences.all(absence => is_true(counters, absence))
+    and overlooks_none(counters, absences, 1000)
+    and absences.strictly_sorted((a, b) => a.to < b.from)
+}
+
+// What's absent doesn't depend on the order in which the counters are given.
+pub proof fn absences_ignore_order(one: [Counter?], other: [Counter?], absences: [Absence]) {
+  require is_permutation(one, other) and are_absences_of(one, absences)
+  claim are_absences_of(other, absences)
+}
+
 // Nobody is sent to look for a sheet that's there, or for one that no counter speaks of.
 spec fn is_true(counters: [Counter?], absence: Absence) -> Bool {
   1 <= absence.count <= absence.to - absence.from + 1
@@ -53,12 +67,12 @@ spec fn is_true(counters: [Counter?], absence: Absence) -> Bool {
     and every number in absence.from..absence.to + 1 { not is_present(counters, number) }
 }
 
-// If every scan has a counter, each absent sheet below `end` is reported.
+// If every scan has a counter, each absent sheet below `end` is reported, and as certainly absent.
 spec fn overlooks_none(counters: [Counter?], absences: [Absence], end: Int) -> Bool {
   if counters.all(counter => counter is not none) {
     every number in 1..end {
       if is_implied(counters, number) and not is_present(counters, number) {
-        absences.any(absence => absence.covers(number))
+        absences.any(it => it.from <= number <= it.to and it.count == it.to - it.from + 1)
       }
     }
   }

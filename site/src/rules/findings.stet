@@ -1,9 +1,10 @@
 // What's amiss in a document, or worth telling whoever reads the contents list.
-import ./absences { Absence, find_absences }
+import ./absences { Absence, absences_ignore_order, are_absences_of, find_absences }
 import ./attachments { Label, answers }
 import ./decisions { Decision, is_in_run }
 import ./division { Document }
 import ./marks { Facts }
+import ./reading { Counter }
 import ./repeats { Likeness, are_duplicates, compare, lookalike_of, original_of }
 
 pub type Finding =
@@ -49,11 +50,14 @@ pub fn find_findings(
   loose: [Size],
 ) -> List<Finding> {
   claim result.all(finding => is_fair(facts, finding))
+  claim reports_absences(facts, label.scans, result)
 
-  absent_findings(facts, decisions, label, loose)
-    + order_findings(facts, decisions, label.scans)
+  absent = absent_findings(facts, decisions, label, loose)
+  others = order_findings(facts, decisions, label.scans)
     + repeat_findings(facts, label.scans)
     + attachment_findings(label, attached)
+  proof adds_no_absence(absent, others)
+  absent + others
 }
 
 fn absent_findings(
@@ -63,15 +67,45 @@ fn absent_findings(
   loose: [Size],
 ) -> List<Finding> {
   claim result.all(finding => finding is :absent(_) | :stray(_))
+  claim reports_absences(facts, label.scans, result)
 
   elsewhere = loose.filter(scan => not label.scans.has(scan))
   counters =
     label.scans.sorted_by(scan => not is_in_run(decisions, scan)).map(scan => facts[scan].counter)
-  find_absences(counters, label.scans.count(scan => is_in_run(decisions, scan)))
-    .flat_map(absence => {
-      strays = elsewhere.filter(scan => would_fill(facts[scan], label, absence))
-      [Finding.absent(absence)] + strays.map(scan => Finding.stray(scan))
-    })
+  absences = find_absences(counters, label.scans.count(scan => is_in_run(decisions, scan)))
+  proof absences_ignore_order(counters, counters_of(facts, label.scans), absences)
+
+  var findings = List<Finding>()
+  for at, absence in absences {
+    invariant absences_in(findings) == absences[..at]
+
+    findings.push(:absent(absence))
+    strays = elsewhere
+      .filter(scan => would_fill(facts[scan], label, absence))
+      .map(scan => Finding.stray(scan))
+    proof adds_no_absence(findings, strays)
+    findings.append(strays)
+  }
+
+  findings
+}
+
+// The findings give the absent sheets of just these scans, going by all of their counters.
+pub spec fn reports_absences(facts: [Facts], scans: [Size], findings: [Finding]) -> Bool {
+  are_absences_of(counters_of(facts, scans), absences_in(findings))
+}
+
+spec fn counters_of(facts: [Facts], scans: [Size]) -> [Counter?] {
+  scans.map(scan => facts.get(scan)?.counter)
+}
+
+pub spec fn absences_in(findings: [Finding]) -> [Absence] {
+  findings.flat_map(finding => if finding is :absent(absence) { [absence] } else { [] })
+}
+
+proof fn adds_no_absence(findings: [Finding], more: [Finding]) {
+  require more.all(finding => finding is not :absent(_))
+  claim absences_in(findings + more) == absences_in(findings)
 }
 
 fn order_findings(facts: [Facts], decisions: [Decision], scans: [Size]) -> List<Finding> {
@@ -113,6 +147,7 @@ fn is_shuffled(facts: [Facts], scans: [Size]) -> Bool {
 }
 
 fn repeat_findings(facts: [Facts], scans: [Size]) -> List<Finding> {
+  claim result.all(finding => finding is :duplicate(_, _) | :lookalike(_, _, _))
   claim result.all(finding => is_fair(facts, finding))
 
   var findings = List<Finding>()

@@ -7,7 +7,7 @@ import ./decisions { Decision }
 import ./division {
   Division, Document, divide, is_orderly, keeps_filed, keeps_pile, keeps_rulings, places_each_once,
 }
-import ./findings { Finding, find_findings, is_fair, loose_scans }
+import ./findings { Finding, find_findings, is_fair, loose_scans, reports_absences }
 import ./marks { Facts, facts_of }
 import ./repeats { original_of }
 import ./work { Work }
@@ -67,6 +67,9 @@ pub fn survey_box(texts: [Text], work: Work) -> Survey {
   claim result.entries.map(entry => entry.document) == result.division.documents
   claim result.facts.map(facts => facts.text) == texts
   claim every entry in result.entries { entry.findings.all(it => is_fair(result.facts, it)) }
+  claim every entry in result.entries {
+    reports_absences(result.facts, entry.document.scans, entry.findings)
+  }
 
   facts = List.filled_by(texts.size, scan => facts_of(texts[scan], work.marks[scan]))
   seams = find_seams(facts, work.decisions)
@@ -102,30 +105,36 @@ fn describe(facts: [Facts], decisions: [Decision], documents: [Document]) -> Lis
   }
 
   claim every entry in result { entry.findings.all(it => is_fair(facts, it)) }
+  claim every entry in result {
+    reports_absences(facts, entry.document.scans, entry.findings)
+  }
 
   labels = documents.map(document => label_of(facts, decisions, document))
   parents = find_parents(labels)
   numbers = number_documents(parents)
   loose = loose_scans(facts, documents)
-  List.filled_by(documents.size, index => Entry {
-    document: documents[index],
-    number: numbers[index],
-    parent: parents[index],
-    heading: labels[index].heading,
-    reference: labels[index].reference,
-    date: own_scans_first(documents[index]).filter_map(scan => facts[scan].date).first(),
-    is_confirmed: is_confirmed(decisions, documents[index]),
-    findings: find_findings(
-      facts,
-      decisions,
-      labels[index],
-      attached_to(labels, parents, index),
-      loose,
-    ),
-  })
+  var entries = List<Entry>()
+  for index, document in documents {
+    label = labels[index]
+    entries.push(Entry {
+      document,
+      number: numbers[index],
+      parent: parents[index],
+      heading: label.heading,
+      reference: label.reference,
+      date: own_scans_first(document).filter_map(scan => facts[scan].date).first(),
+      is_confirmed: is_confirmed(decisions, document),
+      findings: find_findings(facts, decisions, label, attached_to(labels, parents, index), loose),
+    })
+  }
+
+  entries
 }
 
 fn label_of(facts: [Facts], decisions: [Decision], document: Document) -> Label {
+  claim result.first == document.first and result.scans == document.scans
+  claim result.filing == decisions[document.first].filing
+
   scans = own_scans_first(document)
   var mentions = List<Text>()
   for mention in scans.flat_map(scan => facts[scan].mentions) {
