@@ -1,6 +1,7 @@
 // Works out which documents belong under others, by matching what one mentions with what another
 // is called. Documents are known here by their position in the box.
 import ./decisions { Filing }
+import ./division { Document }
 import ./reading { plain_words }
 
 // What matters about a document for this. `filing` is the clerk's choice.
@@ -19,7 +20,7 @@ const attachment_words: List<Text> = ["annex", "appendix", "attachment", "enclos
 pub fn find_parents(labels: [Label]) -> List<Size?> {
   claim result.size == labels.size and point_back(result)
   claim every index, label in labels {
-    if label.filing is :alone { result[index] is none }
+    follows_choice(documents_of(labels)[..index], label.filing, result[index])
   }
 
   var parents = List<Size?>()
@@ -37,8 +38,29 @@ pub spec fn point_back(parents: [Size?]) -> Bool {
   }
 }
 
+// The clerk's choice comes before the marks. She names the other document by the scan where it
+// begins, and if no document begins there any longer, it's the one that has that scan.
+pub spec fn follows_choice(earlier: [Document], filing: Filing, parent: Size?) -> Bool {
+  match filing {
+    :as_proposed => true
+    :alone => parent is none
+    :under(scan) => if earlier.any(other => other.first == scan) {
+      parent is some(it) and it < earlier.size and earlier[it].first == scan
+    } else if parent is some(it) {
+      it < earlier.size and earlier[it].scans.any(held => held == scan)
+    } else {
+      not earlier.any(other => other.scans.any(held => held == scan))
+    }
+  }
+}
+
+pub spec fn documents_of(labels: [Label]) -> [Document] {
+  labels.map(label => Document { first: label.first, scans: label.scans })
+}
+
 fn parent_of(earlier: [Label], parents: [Size?], label: Label) -> Size? {
-  claim if result is some(parent) { parent < earlier.size and label.filing is not :alone }
+  claim if result is some(parent) { parent < earlier.size }
+  claim follows_choice(documents_of(earlier), label.filing, result)
 
   match label.filing {
     :alone => none
@@ -93,7 +115,8 @@ fn has_phrase(words: [Text], phrase: [Text]) -> Bool {
 
 // Numbers the documents as a contents list does: [2, 1] is the first attachment of the second.
 pub fn number_documents(parents: [Size?]) -> List<List<Int>> {
-  claim result.size == parents.size
+  proved require point_back(parents)
+  claim are_numbers_for(parents, result)
 
   var numbers = List<List<Int>>()
   for index, parent in parents {
@@ -103,4 +126,31 @@ pub fn number_documents(parents: [Size?]) -> List<List<Int>> {
   }
 
   numbers
+}
+
+// A document's number is its parent's, followed by its position among that one's attachments.
+pub spec fn are_numbers_for(parents: [Size?], numbers: [List<Int>]) -> Bool {
+  point_back(parents) and numbers.size == parents.size and every index, parent in parents {
+    under = if parent is some(it) { numbers[it][..] } else { [] }
+    numbers[index] == under + [parents[..index].count(other => other == parent) + 1]
+  }
+}
+
+// A number on the list never stands for two documents.
+pub proof fn numbers_differ(parents: [Size?], numbers: [List<Int>], earlier: Size, later: Size) {
+  require are_numbers_for(parents, numbers) and earlier < later < parents.size
+  claim numbers[earlier] != numbers[later]
+  decreases later
+
+  prove every number in numbers { number.size > 0 }
+
+  if parents[earlier] == parents[later] {
+    count_join(parents[..earlier], parents[earlier..later], other => other == parents[later])
+    prove parents[earlier..later].count(other => other == parents[later]) > 0
+    prove numbers[earlier].last() != numbers[later].last()
+  } else if parents[earlier] is some(one) and parents[later] is some(other) {
+    numbers_differ(parents, numbers, min(one, other), max(one, other))
+    prove numbers[earlier][..numbers[earlier].size - 1] == numbers[one]
+    prove numbers[later][..numbers[later].size - 1] == numbers[other]
+  }
 }

@@ -1,6 +1,8 @@
 // Puts the rules together: from the scans' text and the clerk's work, to all that the page shows.
 import time
-import ./attachments { Label, find_parents, number_documents }
+import ./attachments {
+  Label, are_numbers_for, documents_of, point_back, find_parents, follows_choice, number_documents,
+}
 import ./clues { Seam, find_seams }
 import ./confirmed { confirmed_is_fixed, fixed_is_kept, is_confirmed }
 import ./decisions { Decision }
@@ -71,11 +73,25 @@ pub fn survey_box(texts: [Text], work: Work) -> Survey {
     reports_absences(result.facts, entry.document.scans, entry.findings)
   }
 
+  claim are_attached(result.entries, work.decisions)
+
   facts = List.filled_by(texts.size, scan => facts_of(texts[scan], work.marks[scan]))
   seams = find_seams(facts, work.decisions)
   division = divide(work.decisions, seams.map(seam => seam.is_proposed()))
   entries = describe(facts, work.decisions, division.documents)
   Survey { facts, seams, division, entries }
+}
+
+// An attachment comes after what it's attached to, and is numbered under it. A document that she
+// has attached or detached by hand is where she put it.
+pub spec fn are_attached(entries: [Entry], decisions: [Decision]) -> Bool {
+  (documents, parents) = (entries.map(entry => entry.document), entries.map(entry => entry.parent))
+  point_back(parents)
+    and are_numbers_for(parents, entries.map(entry => entry.number))
+    and every index, document in documents {
+      document.first < decisions.size
+        and follows_choice(documents[..index], decisions[document.first].filing, parents[index])
+    }
 }
 
 // What "Confirmed" promises: with any other marks and notes, the document is still there, has the
@@ -109,6 +125,8 @@ fn describe(facts: [Facts], decisions: [Decision], documents: [Document]) -> Lis
     reports_absences(facts, entry.document.scans, entry.findings)
   }
 
+  claim are_attached(result, decisions)
+
   labels = documents.map(document => label_of(facts, decisions, document))
   parents = find_parents(labels)
   numbers = number_documents(parents)
@@ -128,6 +146,10 @@ fn describe(facts: [Facts], decisions: [Decision], documents: [Document]) -> Lis
     })
   }
 
+  prove documents_of(labels) == documents
+  prove entries.map(entry => entry.document) == documents
+  prove entries.map(entry => entry.parent) == parents
+  prove entries.map(entry => entry.number) == numbers
   entries
 }
 
