@@ -4,7 +4,7 @@ import fields
 import ./findings { Finding }
 import ./repeats { original_of }
 import ./survey { Entry, Survey }
-import ./wording { date_text, scan_ranges }
+import ./wording { date_text, scan_ranges, scans_named }
 
 type Item = document(Entry) | unplaced(Size)
 
@@ -15,15 +15,45 @@ fn Item.scans(self) -> List<Size> {
   }
 }
 
+spec fn Item.times_held(self, scan: Int) -> Int {
+  match self {
+    :document(entry) => entry.document.scans.count(it => it == scan)
+    :unplaced(it) => Int(it == scan)
+  }
+}
+
+spec fn is_in(survey: Survey, item: Item) -> Bool {
+  match item {
+    :document(entry) => survey.entries.has(entry)
+    :unplaced(scan) => survey.division.unplaced.has(scan)
+  }
+}
+
 // Putting the list in order drops nothing and repeats nothing.
 fn items(survey: Survey) -> List<Item> {
   claim result.size == survey.entries.size + survey.division.unplaced.size
   claim every entry in survey.entries { result.has(:document(entry)) }
   claim every scan in survey.division.unplaced { result.has(:unplaced(scan)) }
+  claim result.all(item => is_in(survey, item))
+  claim every scan in 0..survey.facts.size { result.sum(item => item.times_held(scan)) == 1 }
 
-  documents = survey.entries.sorted_by(entry => copy entry.number)
-  documents.map(entry => Item.document(entry))
-    + survey.division.unplaced.map(scan => Item.unplaced(scan))
+  entries = survey.entries.sorted_by(entry => copy entry.number)
+  documents = entries.map(entry => Item.document(entry))
+  loose = survey.division.unplaced.map(scan => Item.unplaced(scan))
+  prove every scan in 0..survey.facts.size {
+    (documents + loose).sum(item => item.times_held(scan)) == 1
+  } by {
+    permutation_sum(entries, survey.entries, entry => entry.document.scans.count(it => it == scan))
+    prove documents.sum(item => item.times_held(scan))
+      == entries.sum(entry => entry.document.scans.count(it => it == scan))
+    prove survey.entries.sum(entry => entry.document.scans.count(it => it == scan))
+      == survey.division.documents.sum(document => document.scans.count(it => it == scan))
+    prove loose.sum(item => item.times_held(scan))
+      == survey.division.unplaced.count(it => it == scan)
+    sum_join(documents, loose, item => item.times_held(scan))
+  }
+
+  documents + loose
 }
 
 // `notes` has a line for each thing that was found, and then for each note of the clerk's.
@@ -42,18 +72,56 @@ pub Row is fields.Fields
 
 // `notes` has the clerk's note on each scan.
 pub fn contents(survey: Survey, notes: [Text]) -> List<Row> {
-  items(survey).map(item => {
+  claim names_each_once(result, survey.facts.size)
+  claim every row in result {
+    any item: Item { is_in(survey, item) and stands_for(row, item) }
+  }
+
+  listed = items(survey)
+  var rows = List<Row>()
+  for at, item in listed {
+    invariant every scan in 0..survey.facts.size {
+      rows.sum(row => scans_named(row.scans).count(it => it == scan))
+        == listed[..at].sum(it => it.times_held(scan))
+    }
+
     hers = item.scans()
       .filter(scan => not notes[scan].is_blank())
       .map(scan => "Scan {scan + 1}: {notes[scan].trim()}")
-    match item {
+    row = match item {
       :document(entry) => document_row(entry, hers)
       :unplaced(scan) => unplaced_row(survey, scan, hers)
     }
-  })
+
+    prove every scan in 0..survey.facts.size {
+      scans_named(row.scans).count(it => it == scan) == item.times_held(scan)
+    }
+
+    rows.push(row)
+  }
+
+  rows
+}
+
+// Whoever reads down the column of scans finds each scan of the box exactly once.
+spec fn names_each_once(rows: [Row], size: Int) -> Bool {
+  every scan in 0..size {
+    rows.sum(row => scans_named(row.scans).count(it => it == scan)) == 1
+  }
+}
+
+// A row names just its item's scans, and says "Confirmed" only of a document that is.
+spec fn stands_for(row: Row, item: Item) -> Bool {
+  match item {
+    :document(entry) => scans_named(row.scans) == entry.document.scans.map(scan => Int(scan))
+      and row.status == if entry.is_confirmed { "Confirmed" } else { "Proposed" }
+    :unplaced(scan) => scans_named(row.scans) == [Int(scan)] and row.status == "Unplaced"
+  }
 }
 
 fn document_row(entry: Entry, hers: List<Text>) -> Row {
+  claim stands_for(result, :document(entry))
+
   Row {
     number: entry.label(),
     depth: entry.number.size - 1,
@@ -67,6 +135,8 @@ fn document_row(entry: Entry, hers: List<Text>) -> Row {
 }
 
 fn unplaced_row(survey: Survey, scan: Size, hers: List<Text>) -> Row {
+  claim stands_for(result, :unplaced(scan))
+
   facts = survey.facts[scan]
   var found = List<Text>()
   if original_of(survey.facts, scan) is some(original) {

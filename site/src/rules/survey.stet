@@ -31,7 +31,14 @@ pub fn Entry.label(self) -> Text { @number.map(part => "{part}").join(".") }
 pub fn Entry.title(self) -> Text { @heading else "Untitled" }
 
 // `facts` and `seams` go by scan, and `entries` has one for each of the division's documents.
-pub data Survey { facts: List<Facts>, seams: List<Seam>, division: Division, entries: List<Entry> }
+pub type Survey {
+  pub readonly facts: List<Facts>,
+  pub readonly seams: List<Seam>,
+  pub readonly division: Division,
+  pub readonly entries: List<Entry>,
+}
+  claim places_each_once(@division, @facts.size)
+  claim @entries.map(entry => entry.document) == @division.documents
 
 pub fn Survey.entry_of(self, scan: Size) -> read Entry? {
   @entries.first_where(entry => entry.document.scans.has(scan))
@@ -66,7 +73,6 @@ pub fn survey_box(texts: [Text], work: Work) -> Survey {
     entry.is_confirmed == is_confirmed(work.decisions, entry.document)
   }
 
-  claim result.entries.map(entry => entry.document) == result.division.documents
   claim result.facts.map(facts => facts.text) == texts
   claim every entry in result.entries { entry.findings.all(it => is_fair(result.facts, it)) }
   claim every entry in result.entries {
