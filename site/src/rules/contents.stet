@@ -29,15 +29,42 @@ spec fn is_in(survey: Survey, item: Item) -> Bool {
   }
 }
 
-// Putting the list in order drops nothing and repeats nothing.
+spec fn is_under(item: Item, other: Item) -> Bool {
+  item is :document(attachment)
+    and other is :document(parent)
+    and parent.number.is_prefix_of(attachment.number)
+    and parent.number.size < attachment.number.size
+}
+
+// Putting the list in order drops nothing, repeats nothing, and puts no attachment above its
+// parent.
 fn items(survey: Survey) -> List<Item> {
   claim result.size == survey.entries.size + survey.division.unplaced.size
   claim every entry in survey.entries { result.has(:document(entry)) }
   claim every scan in survey.division.unplaced { result.has(:unplaced(scan)) }
   claim result.all(item => is_in(survey, item))
+  claim every later in 0..result.size {
+    every earlier in 0..later { not is_under(result[earlier], result[later]) }
+  }
+
   claim every scan in 0..survey.facts.size { result.sum(item => item.times_held(scan)) == 1 }
 
+  prove every a in survey.entries {
+    every b in survey.entries {
+      every c in survey.entries {
+        not (a.number < b.number and b.number < a.number)
+          and (not a.number < c.number or a.number < b.number or b.number < c.number)
+      }
+    }
+  } by {
+    numbers_are_ordered(a.number, b.number, c.number)
+  }
+
   entries = survey.entries.sorted_by(entry => copy entry.number)
+  prove every later in 0..entries.size {
+    every earlier in 0..later { not entries[later].number < entries[earlier].number }
+  }
+
   documents = entries.map(entry => Item.document(entry))
   loose = survey.division.unplaced.map(scan => Item.unplaced(scan))
   prove every scan in 0..survey.facts.size {
@@ -54,6 +81,11 @@ fn items(survey: Survey) -> List<Item> {
   }
 
   documents + loose
+}
+
+proof fn numbers_are_ordered(a: List<Int>, b: List<Int>, c: List<Int>) {
+  claim not (a < b and b < a)
+  claim not a < c or a < b or b < c
 }
 
 // `notes` has a line for each thing that was found, and then for each note of the clerk's.
@@ -157,29 +189,71 @@ const headings: List<Text> = ["Item", "Title", "Reference", "Date", "Scans", "St
 
 // The byte-order mark tells a spreadsheet that the dashes and quotes are UTF-8.
 pub fn as_csv(rows: [Row]) -> Text {
+  // Whatever the titles and notes hold, the file reads back with a record for each row, which has
+  // that row's scans and status under their headings.
+  spec table = csv.table_of(result.bytes["\u{feff}".size..], ',')
+  claim result.starts_with("\u{feff}") and table.size == rows.size + 1
+  claim has_cells(table[0], "Scans", "Status")
+  claim every at, row in rows { has_cells(table[at + 1], row.scans, row.status) }
+
+  records = [headings] + rows.map(cells_of)
   var writer =
     csv.Writer.for_people(',', columns: List.filled(headings.size, csv.ColumnFormat.words))
-  writer.write_row(headings)
-  for row in rows {
-    // A spreadsheet would take a bare 1.10 for a decimal or a date.
-    item = if row.number.is_empty() { "" } else { "No. {row.number}" }
-    writer.write_row([item, row.title, row.reference, row.date, row.scans, row.status, row.notes])
+  for at, record in records {
+    invariant writer.escapes_formulas() and writer.separator_byte() == ','
+    invariant csv.is_written_table(writer.pending_text(), records[..at], ',', true)
+
+    spec before = writer.pending_text()
+    writer.write_row(record)
+    proof csv.written_table_grows(writer.pending_text(), before, records, at, writer)
   }
 
-  "\u{feff}{writer.take_text()}"
+  text = writer.take_text()
+  proof csv.written_table_reads_back(text, records, ',', true)
+  "\u{feff}{text}"
+}
+
+spec fn has_cells(record: [List<u8>], scans: Str, status: Str) -> Bool {
+  record.size == headings.size
+    and csv.reads_back_as(record[4], scans, true)
+    and csv.reads_back_as(record[5], status, true)
+}
+
+fn cells_of(row: Row) -> List<Text> {
+  // A spreadsheet would take a bare 1.10 for a decimal or a date.
+  item = if row.number.is_empty() { "" } else { "No. {row.number}" }
+  [item, row.title, row.reference, row.date, row.scans, row.status, row.notes]
 }
 
 pub fn as_text(title: Str, rows: [Row]) -> Text {
-  var text = "{title}\n"
-  for row in rows {
-    indent = "    ".repeat(row.depth)
-    details = [row.reference, row.date, "scanned as {row.scans}", row.status].filter(
-      it => not it.is_empty()
-    )
-    text.add("\n{indent}{if row.number.is_empty() { "-" } else { row.number }} {row.title}\n")
-    text.add("{indent}  {details.join("; ")}\n")
-    for note in row.notes.lines() { text.add("{indent}  * {note}\n") }
-  }
+  // Under the title there's a paragraph for each row, in order, and nothing else.
+  claim any paragraphs: List<Text> { is_text_of(result, title, paragraphs, rows) }
 
+  var paragraphs = List<Text>()
+  for row in rows { paragraphs.push(paragraph_of(row)) }
+  text = "{title}\n{paragraphs.join("")}"
+  prove is_text_of(text, title, paragraphs, rows)
   text
+}
+
+spec fn is_text_of(text: Str, title: Str, paragraphs: [Text], rows: [Row]) -> Bool {
+  text == "{title}\n" + paragraphs.join("")
+    and paragraphs.size == rows.size
+    and every at, row in rows { tells_of(paragraphs[at], row) }
+}
+
+spec fn tells_of(paragraph: Str, row: Row) -> Bool {
+  paragraph.contains("scanned as {row.scans}; {row.status}\n")
+}
+
+fn paragraph_of(row: Row) -> Text {
+  claim tells_of(result, row)
+
+  indent = "    ".repeat(row.depth)
+  number = if row.number.is_empty() { "-" } else { row.number }
+  particulars =
+    [row.reference, row.date].filter(it => not it.is_empty()).map(it => "{it}; ").join("")
+  head = "\n{indent}{number} {row.title}\n{indent}  {particulars}"
+  notes = row.notes.lines().map(note => "{indent}  * {note}\n").join("")
+  "{head}scanned as {row.scans}; {row.status}\n{notes}"
 }
