@@ -3,12 +3,21 @@ import widgets/tabs
 import widgets/toasts
 import widgets/tooltips
 import ./commands
+import ./deciding
+import ./rules/work { Work }
 import ./state
 import ./views/help { Help }
 import ./views/contents_list { ContentsList }
 import ./views/overview { Overview }
 import ./views/top_bar { TopBar }
 import ./views/workbench { Workbench }
+
+// No handler rules on a boundary or moves a scan, except through the clerk's decision to do so.
+claim never uses Work.rule except [deciding.rule]
+claim never uses Work.confirm except [deciding.confirm, deciding.confirm_all]
+claim never uses Work.reopen except [deciding.reopen]
+claim never uses Work.place except [deciding.place]
+claim never uses Work.take_out except [deciding.place]
 
 view Page() {
   <div class="app" on.keydown={commands.press(event)}>

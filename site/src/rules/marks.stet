@@ -59,8 +59,19 @@ pub data Facts {
   mentions: List<Text> = [],
 }
 
+// Duplicates and absent sheets go by the counter and the reference, so neither is ever made up.
+// Each was read from a mark of its kind.
+pub spec fn are_from(marks: [Mark], facts: Facts) -> Bool {
+  (facts.counter is none or any mark in marks {
+    mark.kind is :counter and read_counter(mark.text) == facts.counter
+  })
+    and (facts.reference is none or any mark in marks {
+      mark.kind is :reference and read_reference(mark.text) == facts.reference
+    })
+}
+
 pub fn facts_of(text: Str, marks: [Mark]) -> Facts {
-  claim result.text == text
+  claim result.text == text and are_from(marks, result)
 
   var facts = Facts { text }
   for index, mark in marks {

@@ -10,7 +10,7 @@ import ./division {
   Division, Document, divide, is_orderly, keeps_filed, keeps_pile, keeps_rulings, places_each_once,
 }
 import ./findings { Finding, find_findings, is_fair, loose_scans, reports_absences }
-import ./marks { Facts, facts_of }
+import ./marks { Facts, are_from, facts_of }
 import ./repeats { original_of }
 import ./work { Work }
 
@@ -74,6 +74,7 @@ pub fn survey_box(texts: [Text], work: Work) -> Survey {
   }
 
   claim result.facts.map(facts => facts.text) == texts
+  claim every scan, facts in result.facts { are_from(work.marks[scan], facts) }
   claim every entry in result.entries { entry.findings.all(it => is_fair(result.facts, it)) }
   claim every entry in result.entries {
     reports_absences(result.facts, entry.document.scans, entry.findings)
