@@ -1,3 +1,4 @@
+import csv
 import test_tabs { BrowserTab, css, open_tab }
 import ../helpers { find_marks, pick }
 
@@ -81,4 +82,23 @@ test "a duplicate that's set aside is still listed, with what it duplicates" {
   tab.click("Contents")
   expect tab.texts(css("tbody tr")).last()
     == "Loose sheet INS/87/031 7 Unplaced Scan 7 duplicates scan 6."
+}
+
+test "the table and both exports have every row, even when each scan has its own" {
+  set_time_limit(60s)
+  tab = open_tab("/")
+  tab.click("Divide")
+  for scan in 2..=24 {
+    if scan is not 3..=5 { tab.click("Cut before scan {scan}") }
+  }
+
+  tab.click("Contents")
+  tab.click("Export CSV")
+  tab.click("Export text")
+  files = tab.downloads()
+  cells = csv.rows(files[0].text(), ',')[1..].map(record => record[4])
+  expect cells == List.filled_by(24, at => "{at + 1}")
+  expect tab.texts(css("tbody td:nth-child(5)")) == cells
+  details = files[1].text().lines().filter(line => line.contains("scanned as"))
+  expect details.map(line => Text(line.cut_text("scanned as ").1?.cut(';').0 else "")) == cells
 }
