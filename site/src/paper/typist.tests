@@ -14,3 +14,8 @@ test "a sheet that's scanned again has the same text, until someone writes on it
   scans = type_up("scan white\nline Pay 40\nagain 1\nagain 1\npencil 9 40 | No")
   expect scans.map(scan => scan.text()) == ["Pay 40", "Pay 40", "Pay 40\nNo"]
 }
+
+test "a stamp on one copy makes its text differ too" {
+  scans = type_up("scan white\nline Pay 40\nagain 1\nstamp 300 600 | PAID | 19 MAY")
+  expect scans.map(scan => scan.text()) == ["Pay 40", "Pay 40\nPAID 19 MAY"]
+}

@@ -21,6 +21,11 @@ test "dates are read with the day first" {
   expect read_date(each("", "March 1987", "31 February 1987", "1? March 1987", "4 Ma 1987")) is none
 }
 
+test "a year of two digits is from 1930 to 2029" {
+  expect ["1.1.30", "1.1.99", "1.1.00", "1.1.29"].map(text => read_date(text)?.year else 0)
+    == [1930, 1999, 2000, 2029]
+}
+
 test "a reference loses its label, and nothing else" {
   expect read_reference(each("Our ref: ENG/87/114", "ref.:eng/87/114", "No. ENG/87/114."))
     == "ENG/87/114"

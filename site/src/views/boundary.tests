@@ -58,6 +58,7 @@ test "reopening a document leaves its confirmed neighbor confirmed" {
   tab.click("Confirm document 1")
   tab.click("Reopen document 1")
   expect tab.texts(css(".standing")) == ["Proposed", "Confirmed", "Proposed", "Proposed"]
+  expect tab.texts(css(".folder.confirmed h3 b")) == ["1.1"]
 }
 
 fn click_at_scan(tab: BrowserTab, scan: Int, button: Str) {

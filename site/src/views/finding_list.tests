@@ -1,4 +1,4 @@
-import test_tabs { css, open_tab }
+import test_tabs { css, open_tab, role }
 import ../helpers { find_marks, folders, pick }
 
 with test_tabs
@@ -57,4 +57,15 @@ test "a comparison shows each scan in order, and says which mark is wanting" {
   tab.click("Remove mark 1")
   tab.click("Compare scans 13 and 14")
   expect tab.texts(css("dialog dd"))[1] == "Not marked on both"
+}
+
+test "a stray is filed in the document itself, and not with another scan that's filed there" {
+  tab = open_tab("/")
+  find_marks(tab, [16, 17, 18, 19, 5, 6, 7, 9])
+  expect tab.texts(css("[aria-label='Document 2'] .absent")) == ["1 of 3–4 absent"]
+  tab.click("Open scan 24")
+  tab.click("File in")
+  tab.click(role(:menuitem, "2 REPORT OF INSPECTION"))
+  tab.click("File scan 17 in document 2")
+  expect folders(tab)[3] == "2: 5 6 7 8 17 9 24"
 }

@@ -95,3 +95,24 @@ test "a filed scan stays in its document when the last of the others is set asid
   tab.click("Return to the run")
   expect pile(tab).is_empty() and folders(tab).last() == "9: 23 24"
 }
+
+test "a scan that's filed from earlier in the box doesn't stand for its document" {
+  set_time_limit(60s)
+  tab = open_tab("/")
+  tab.click("Divide")
+  tab.click("Find typed marks on every scan")
+  tab.click("Open scan 11")
+  file_in(tab, "6 CONTRACT FOR WORKS")
+  tab.click("Open scan 24")
+  file_in(tab, "5 CONTRACT FOR WORKS")
+  tab.click("Open scan 23")
+  tab.click(css("#parent"))
+  tab.click("Under 5 CONTRACT FOR WORKS")
+
+  // The invoice that scan 11 mentions is the first attachment.
+  expect folders(tab).has("5: 16 11 24") and folders(tab).last() == "5.2: 23"
+
+  tab.click("Open scan 11")
+  tab.click("Return to the run")
+  expect folders(tab).has("6: 16 24") and folders(tab).last() == "6.1: 23"
+}
