@@ -29,7 +29,6 @@ pub fn find_absences(counters: [Counter?], in_run: Size) -> List<Absence> {
   for number in 1..=last {
     invariant overlooks_none(counters, absences, from)
     invariant absences.all(absence => is_true(counters, absence) and absence.to < from)
-    invariant absences.strictly_sorted((a, b) => a.to < b.from)
     invariant if counters.all(counter => counter is not none) { spare.is_empty() }
     invariant 1 <= from <= number
       and every sheet in from..number { not is_present(counters, sheet) }

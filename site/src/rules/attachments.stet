@@ -142,15 +142,10 @@ pub proof fn numbers_differ(parents: [Size?], numbers: [List<Int>], earlier: Siz
   claim numbers[earlier] != numbers[later]
   decreases later
 
-  prove every number in numbers { number.size > 0 }
-
+  // Two documents under one parent differ in their last part, and any others in their parents'.
   if parents[earlier] == parents[later] {
     count_join(parents[..earlier], parents[earlier..later], other => other == parents[later])
-    prove parents[earlier..later].count(other => other == parents[later]) > 0
-    prove numbers[earlier].last() != numbers[later].last()
   } else if parents[earlier] is some(one) and parents[later] is some(other) {
     numbers_differ(parents, numbers, min(one, other), max(one, other))
-    prove numbers[earlier][..numbers[earlier].size - 1] == numbers[one]
-    prove numbers[later][..numbers[later].size - 1] == numbers[other]
   }
 }

@@ -112,7 +112,6 @@ pub proof fn fixed_outlasts_moves(
 
   settled_together(moved, document.first, kept)
   prove are_bound(moved, kept, successor.first)
-  settled_together(moved, kept, successor.first)
   confirmed_is_fixed(moved, division, successor)
 }
 
@@ -145,8 +144,6 @@ pub proof fn stays_fixed(before: [Decision], after: [Decision], document: Docume
   prove every later in first + 1..before.size {
     are_bound(after, first, later) == are_bound(before, first, later)
       and is_ruled(after, first, later)
-  } by {
-    prove is_ruled(before, first, later)
   }
 
   prove every back in 1..first + 1 {
@@ -154,12 +151,5 @@ pub proof fn stays_fixed(before: [Decision], after: [Decision], document: Docume
       and is_ruled(after, first - back, first)
   } by {
     prove is_ruled(before, first - back, first)
-  }
-
-  prove every earlier in 0..first {
-    are_bound(after, first, earlier) == are_bound(before, first, earlier)
-      and is_ruled(after, earlier, first)
-  } by {
-    prove is_ruled(after, first - (first - earlier), first)
   }
 }

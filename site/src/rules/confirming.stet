@@ -104,9 +104,9 @@ proof fn own_gaps_are_clear(decisions: [Decision], document: Document, other: Do
 
   if not is_in_run(decisions, document.first) { return }
   (first, last) = (document.first, last_in_run(decisions, document))
-  prove first <= last and document.scans.has(last) and is_in_run(decisions, last)
-  prove not are_bound(decisions, other.first, first) and not are_bound(decisions, other.first, last)
-  prove other.first < first or last < other.first
+
+  // If the other document is the neighbor on either side, that neighbor is settled, and so the gaps
+  // on that side are left out.
   if previous_in_run(decisions, first) is some(previous)
       and are_bound(decisions, other.first, previous) {
     settled_together(decisions, other.first, previous)

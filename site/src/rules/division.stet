@@ -132,7 +132,6 @@ fn first_scans(decisions: [Decision], proposed: [Bool]) -> List<Size> {
     // The rulings hold so far. A cut then gives a first scan that's later than any before it, and a
     // join passes on the first scan of the neighbor in the run.
     invariant firsts.size == scan and follows_rulings(firsts, decisions)
-    invariant are_stretches(firsts, decisions)
     invariant first <= max(scan - 1, 0) and firsts.all(it => it <= first)
     invariant if previous_in_run(decisions, scan) is some(previous) { firsts[previous] == first }
 

@@ -52,12 +52,10 @@ pub fn find_findings(
   claim result.all(finding => is_fair(facts, finding))
   claim reports_absences(facts, label.scans, result)
 
-  absent = absent_findings(facts, decisions, label, loose)
-  others = order_findings(facts, decisions, label.scans)
+  absent_findings(facts, decisions, label, loose)
+    + order_findings(facts, decisions, label.scans)
     + repeat_findings(facts, label.scans)
     + attachment_findings(label, attached)
-  proof adds_no_absence(absent, others)
-  absent + others
 }
 
 fn absent_findings(

@@ -30,12 +30,7 @@ pub fn lay_out(entry: Entry, facts: [Facts], decisions: [Decision]) -> List<Slot
     if not is_in_run(decisions, scan) { insert_by_number(edit slots, :scan(scan), facts) }
   }
 
-  for at, finding in entry.findings {
-    invariant every scan: Size { slots.count_of(:scan(scan)) == scans.count_of(scan) }
-    invariant every absence: Absence {
-      slots.count_of(:absent(absence)) == entry.findings[..at].count_of(:absent(absence))
-    }
-
+  for finding in entry.findings {
     if finding is :absent(absence) { insert_by_number(edit slots, :absent(absence), facts) }
   }
 

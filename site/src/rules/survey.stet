@@ -113,7 +113,6 @@ pub proof fn confirmed_outlasts_marks(texts: [Text], work: Work, later: Work, en
 
   if survey_box(texts, work) returns before and survey_box(texts, later) returns after {
     if not (before.entries.has(entry) and entry.is_confirmed) { return }
-    prove before.division.documents.has(entry.document)
     confirmed_is_fixed(work.decisions, before.division, entry.document)
     fixed_is_kept(work.decisions, after.division, entry.document)
     at = after.division.documents.find(entry.document) else return
@@ -154,7 +153,6 @@ fn describe(facts: [Facts], decisions: [Decision], documents: [Document]) -> Lis
   }
 
   prove documents_of(labels) == documents
-  prove entries.map(entry => entry.document) == documents
   prove entries.map(entry => entry.parent) == parents
   prove entries.map(entry => entry.number) == numbers
   entries

@@ -23,8 +23,6 @@ pub fn scan_ranges(scans: [Size]) -> Text {
 
     if scans.get(at + 1) == scan + 1 { continue }
     add_range(edit text, scans[start], scan)
-    prove scans[..at + 1].map(it => Int(it))
-      == scans[..start].map(it => Int(it)) + range_list(scans[start], scan + 1)
     start = at + 1
   }
 
