@@ -85,6 +85,10 @@ pub fn contents(survey: Survey, notes: [Text]) -> List<Row> {
     any item: Item { is_in(survey, item) and stands_for(row, item) }
   }
 
+  claim if items(survey) returns in_order {
+    result.size == in_order.size and every at, item in in_order { stands_for(result[at], item) }
+  }
+
   listed = items(survey)
   var rows = List<Row>()
   for at, item in listed {

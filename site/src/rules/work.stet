@@ -72,7 +72,11 @@ pub fn Work.remove_mark(edit self, scan: Size, index: Size) {
   _ = @marks[scan].remove(index)
 }
 
-pub fn Work.write_note(edit self, scan: Size, note: Str) { @notes[scan] = note }
+pub fn Work.write_note(edit self, scan: Size, note: Str) {
+  claim @decisions == old @decisions
+
+  @notes[scan] = note
+}
 
 pub fn Work.place(edit self, scan: Size, place: Place) {
   claim @decisions
