@@ -19,20 +19,27 @@ Press `?` for the keys. Undo goes back 200 steps, until you reload, change boxes
 
 ## The rules that it keeps
 
-These are proved, for any scans, marks and decisions.
+What's in bold is proved, for any scans, marks and decisions, and so is what follows it unless it says otherwise. A proof says nothing of a call that panics, and none reaches what's drawn.
 
-- **Every scan is in exactly one document or on the unplaced pile.** A scan that you set aside is on the pile, and one that you leave in the run never is. Putting the contents list in order drops no document and no unplaced scan.
-- **Later marks never move a confirmed boundary.** No document reaches across a confirmed boundary, and none is divided where you've confirmed that it continues. Ruling on a gap takes effect, and no edit to a mark or a note changes a ruling. That *Confirm document* and *Reopen* choose the right gaps is only tested.
-- **Two scans are called duplicates only when their counter, reference and text all match.** A counter or a reference that isn't marked matches nothing. Reading them from the marks is only tested.
-- **Given a document's counters, no sheet that's there is reported absent,** and nor is one that no counter speaks of. If every scan in it has a counter, no absent sheet is overlooked. Gathering the counters, and allowing for scans that have none, are only tested.
-- **An attachment comes after what it's attached to,** so no document is ever under itself.
+- **Every scan is in exactly one document or on the unplaced pile.** It's named exactly once in the Scans column of the contents list, and a folder is laid out with each of its scans once. The CSV reads back with each row's scans and status, and the text export has a paragraph for each row that gives them. That the page draws and downloads just those rows and sheets is only tested.
+- **The pile has the scans that you set aside, and no others.** A scan that you file is in the document that you chose. Moving one scan never puts another on the pile, or takes one off.
+- **Later marks never move a confirmed boundary.** No document reaches across a confirmed boundary, and none is divided where you've confirmed that it continues. Ruling on a gap takes effect, and no mark, note or move of a scan changes a ruling.
+- **A document that's shown as confirmed has the same scans whatever is marked later,** and is still shown as confirmed. Its row in the list says *Confirmed*, and no other document's does. The label on its folder is only tested.
+- **Confirming a document fixes it just as you see it.** Its boundaries then stay where they are, whichever scans you set aside, file or return to the run. Neither confirming nor reopening a document disturbs another confirmed one, and a reopened one is no longer confirmed. Which gaps *Reopen* hands back, and that confirming moves no proposed boundary, are only tested.
+- **Two scans are called duplicates only when their counter, reference and text all match.** A scan's counter and reference come from its own marks, and one that isn't marked matches nothing. Reading a mark's text, which of several marks counts, and gathering a scan's text are only tested.
+- **No sheet that's in a document is reported absent from it,** going by its scans' counters. Nor is one that no counter speaks of, and none is reported twice. If every scan in it has a counter, no absent sheet is overlooked. The folder has a space for each absence. Allowing for scans that have no counter, the wording and the totals are only tested.
+- **An attachment comes after what it's attached to,** in the box and in the list, so no document is ever under itself. It's numbered under its parent, and no two documents share a number. If you attach or detach a document by hand, that comes before the marks. That your choice passes on when its scan leaves the run is only tested.
 
-The rest is only tested: which boundaries and attachments are proposed, which words a box takes, the wording of the list and its exports, saving, Undo, and all that's drawn. The page tests divide both boxes and compare the results with answers worked out by hand.
+The compiler also checks that no handler rules on a gap or moves a scan except through deciding.stet. Undo and *Start this box over* replace the work as a whole, so they can take a ruling back.
+
+The rest is only tested: which boundaries and attachments are proposed, which words a box takes, which scan or document each button acts on, the other columns of the list and its exports, saving, Undo, and all that's drawn. The page tests divide both boxes and compare the results with answers worked out by hand, and rules/clerk.tests takes random steps on a small box.
 
 ## Where the brief was silent
 
 - A scan's *text* is all that's written or stamped on it, so a copy with a note in its margin isn't a duplicate. A duplicate stays in its document, and is noted.
 - Only the clerk puts a scan on the unplaced pile. A boundary that she has confirmed outlasts the scan that it stood before.
+- A filed scan stays in its document when the others are set aside or filed elsewhere. If only filed scans are left, they keep the document's place in the list, and it counts as confirmed, since no mark can change it. They rejoin the scan that left last when it's returned to the run.
+- A scan that's returned to the run goes into a confirmed document only if it lies between that one's boundaries. So a document isn't shown as confirmed while the marks could still decide whether a returning scan joins it.
 - Confirming a document fixes its boundaries. Its title, its findings and what it's attached to still follow the marks, unless she chooses the attachment herself.
 - A mention that gives a reference attaches that document from anywhere later in the box. One that gives a name, such as "Annex A", only attaches a document that follows straight on, or follows the other attachments.
 - A scan with no counter is taken for one of the sheets between the counted scans on either side.
@@ -43,7 +50,7 @@ The rest is only tested: which boundaries and attachments are proposed, which wo
 
 | In site/src | What's there |
 |-|-|
-| rules/ | The rules and their claims, with no page in them. survey.stet puts them together, and clues.stet has the weights behind a proposal |
+| rules/ | The rules and their claims, with no page in them. survey.stet puts them together, confirmed.stet says what *Confirmed* promises, and clues.stet has the weights behind a proposal |
 | paper/ | Where each word is on a scan, and what a drawn box takes |
 | boxes/ | The made-up records, as scripts that paper/typist.stet describes |
 | state.stet, marking.stet, deciding.stet, commands.stet | What's open and saved, and the changes that the clerk can make |
