@@ -63,10 +63,7 @@ test "a filed scan stays in its document when that one's first scan is set aside
 
 // Files scan 24 in the Order, whose only scan in the run is 23, and opens that one.
 fn open_order_with_slip() -> BrowserTab {
-  tab = open_tab("/")
-  tab.click("Divide")
-  tab.click("Find typed marks on every scan")
-  tab.click("Open scan 24")
+  tab = open_marked(24)
   file_in(tab, "9 ORDER OF THE DIRECTOR GENERAL")
   tab.click("Open scan 23")
   tab
@@ -98,10 +95,7 @@ test "a filed scan stays in its document when the last of the others is set asid
 
 test "a scan that's filed from earlier in the box doesn't stand for its document" {
   set_time_limit(60s)
-  tab = open_tab("/")
-  tab.click("Divide")
-  tab.click("Find typed marks on every scan")
-  tab.click("Open scan 11")
+  tab = open_marked(11)
   file_in(tab, "6 CONTRACT FOR WORKS")
   tab.click("Open scan 24")
   file_in(tab, "5 CONTRACT FOR WORKS")
@@ -115,4 +109,49 @@ test "a scan that's filed from earlier in the box doesn't stand for its document
   tab.click("Open scan 11")
   tab.click("Return to the run")
   expect folders(tab).has("6: 16 24") and folders(tab).last() == "6.1: 23"
+}
+
+fn attach(tab: BrowserTab, choice: Str) {
+  tab.click(css("#parent"))
+  tab.click(choice)
+}
+
+// Finds the typed marks on every scan, and opens one.
+fn open_marked(scan: Int) -> BrowserTab {
+  tab = open_tab("/")
+  tab.click("Divide")
+  tab.click("Find typed marks on every scan")
+  tab.click("Open scan {scan}")
+  tab
+}
+
+const under_letter = "Under 1 FLOOD DAMAGE AT PUMP HOUSE 3"
+
+test "a document stays where she last attached it when its first scan is returned" {
+  set_time_limit(60s)
+  (before, meanwhile, folder) = each(
+    ("As the marks propose", under_letter, "1.3: 5 6 7 8 9"),
+    (under_letter, "On its own", "2: 5 6 7 8 9"),
+    (under_letter, "As the marks propose", "2: 5 6 7 8 9"),
+  )
+  tab = open_marked(5)
+  attach(tab, before)
+  tab.click("Set aside")
+  tab.click("Next scan")
+  attach(tab, meanwhile)
+  tab.click("Previous scan")
+  tab.click("Return to the run")
+  expect folders(tab)[3] == folder
+}
+
+test "a first scan that's set aside and returned leaves nothing tied to the second" {
+  tab = open_marked(10)
+  file_in(tab, "4.1 INVOICE")
+  tab.click("Open scan 20")
+  attach(tab, "Under 5 CONTRACT FOR WORKS")
+  tab.click("Set aside")
+  tab.click("Return to the run")
+  tab.click("Next scan")
+  tab.click("Begins here")
+  expect folders(tab)[9..11] == ["5.1: 20 10", "8: 21 22"]
 }
