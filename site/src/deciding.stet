@@ -1,6 +1,7 @@
 // The clerk's decisions about boundaries and documents, each as one step that can be undone.
 import ./rules/decisions { Filing, Place, Ruling }
 import ./rules/division { Document }
+import ./rules/moving { move_scan }
 import ./state
 
 pub fn rule(scan: Size, ruling: Ruling) { state.change(work => work.rule(scan, ruling)) }
@@ -17,14 +18,8 @@ pub fn confirm_all() {
 pub fn reopen(document: Document) { state.change(work => work.reopen(document)) }
 
 pub fn place(scan: Size, wanted: Place) {
-  home = state.survey.entry_of(scan)?.document
-  state.change(work => {
-    if home is some(document) and wanted is not :in_run {
-      work.take_out(document, scan, wanted)
-    } else {
-      work.place(scan, wanted)
-    }
-  })
+  texts = state.box.texts()
+  state.change(work => move_scan(edit work, texts, scan, wanted))
 }
 
 pub fn file(document: Document, filing: Filing) {

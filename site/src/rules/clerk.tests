@@ -2,8 +2,9 @@
 // proposals. Here the steps follow one another, and real marks make the proposals.
 import csv
 import ./contents { as_csv, as_text, contents }
-import ./decisions { Place, Ruling, is_in_run }
+import ./decisions { Filing, Ruling, is_in_run }
 import ./marks { Area, Kind, Mark }
+import ./moving { move_scan }
 import ./survey { Survey, survey_box }
 import ./work { Work }
 
@@ -21,6 +22,16 @@ table Sign    | kind: Kind | text: Str {
   last_sheet  | :counter   | "3 of 3"
 }
 
+type Choice = as_proposed | alone | under(Scan)
+
+fn filing_for(choice: Choice) -> Filing {
+  match choice {
+    :as_proposed => :as_proposed
+    :alone => :alone
+    :under(scan) => :under(scan)
+  }
+}
+
 // A document is named by one of its scans, and the step is skipped if that's on the pile.
 type Step =
   | mark(Scan, Sign)
@@ -31,6 +42,7 @@ type Step =
   | set_aside(Scan)
   | file_in(Scan, Scan)
   | return_to_run(Scan)
+  | attach(Scan, Choice)
 
 // Takes a step as the page's controls do.
 fn take_step(edit work: Work, survey: Survey, step: Step) {
@@ -43,20 +55,15 @@ fn take_step(edit work: Work, survey: Survey, step: Step) {
     :rule(scan, ruling) => if is_in_run(work.decisions, scan) { work.rule(scan, ruling) }
     :confirm(scan) => if survey.entry_of(scan) is some(entry) { work.confirm(entry.document) }
     :reopen(scan) => if survey.entry_of(scan) is some(entry) { work.reopen(entry.document) }
-    :set_aside(scan) => move(edit work, survey, scan, :unplaced)
+    :set_aside(scan) => move_scan(edit work, texts, scan, :unplaced)
     :file_in(scan, other) => if is_filing(survey, scan, other)
         and survey.entry_of(other) is some(entry) {
-      move(edit work, survey, scan, :filed_with(entry.document.first))
+      move_scan(edit work, texts, scan, :filed_with(entry.document.first))
     }
-    :return_to_run(scan) => work.place(scan, :in_run)
-  }
-}
-
-fn move(edit work: Work, survey: Survey, scan: Size, place: Place) {
-  if survey.entry_of(scan) is some(entry) {
-    work.take_out(entry.document, scan, place)
-  } else {
-    work.place(scan, place)
+    :return_to_run(scan) => move_scan(edit work, texts, scan, :in_run)
+    :attach(scan, choice) => if survey.entry_of(scan) is some(entry) {
+      work.file(entry.document.first, filing_for(choice))
+    }
   }
 }
 
@@ -133,9 +140,70 @@ test "a returned scan stays out of a document that was confirmed without it" (
   if entry.is_confirmed { return }
   run = entry.document.scans.filter(scan => is_in_run(work.decisions, scan))
   work.confirm(entry.document)
-  for scan in 0..box_size { work.place(scan, :in_run) }
+  for scan in 0..box_size { move_scan(edit work, texts, scan, :in_run) }
   between = List.filled_by(run[run.size - 1] - run[0] + 1, at => Size(run[0] + at))
   expect confirmed(survey_box(texts, work)).has(between)
+}
+
+// A box of two confirmed documents: scan 0, and the three scans from 1. The rest are on the pile.
+fn letter_and_annex() -> Work {
+  var work = Work(box_size)
+  for scan in [4, 5] { move_scan(edit work, texts, scan, :unplaced) }
+  work.rule(1, :cut)
+  work.confirm(survey_box(texts, work).entries[1].document)
+  work
+}
+
+type AnnexScan = Int where 1 <= it <= 3
+type AnnexStep = set_aside(AnnexScan) | return_to_run(AnnexScan) | attach | detach | leave_to_marks
+
+test "a document is where she last attached it, whichever of its scans come and go" (
+  steps: List<AnnexStep>,
+) {
+  var work = letter_and_annex(), is_attached = false
+  for step in steps {
+    annex = survey_box(texts, work).entries[1].document
+    match step {
+      :set_aside(scan) => if annex.scans.size > 1 { move_scan(edit work, texts, scan, :unplaced) }
+      :return_to_run(scan) => move_scan(edit work, texts, scan, :in_run)
+      :attach => work.file(annex.first, :under(0))
+      :detach => work.file(annex.first, :alone)
+      :leave_to_marks => work.file(annex.first, :as_proposed)
+    }
+
+    if step is not :set_aside(_) | :return_to_run(_) { is_attached = step is :attach }
+    expect survey_box(texts, work).entries[1].label() == if is_attached { "1.1" } else { "2" }
+  }
+}
+
+test "a document whose scans all leave and return, in any order, is still attached" (
+  leaving: List<AnnexScan>,
+  returning: List<AnnexScan>,
+) {
+  var work = letter_and_annex()
+  work.file(1, :under(0))
+  for scan in leaving + [1, 2, 3] { move_scan(edit work, texts, scan, :unplaced) }
+  for scan in returning + [1, 2, 3] { move_scan(edit work, texts, scan, :in_run) }
+  expect survey_box(texts, work).entries[1].label() == "1.1"
+}
+
+test "scans that leave a document and return leave no trace in the work" (
+  leaving: [AnnexScan; 2],
+  is_reversed: Bool,
+) {
+  var work = letter_and_annex()
+  work.file(1, :under(0))
+  move_scan(edit work, texts, 4, :filed_with(1))
+  move_scan(edit work, texts, 5, :in_run)
+  work.file(5, :under(1))
+
+  before = copy work
+  for scan in leaving { move_scan(edit work, texts, scan, :unplaced) }
+  for scan in if is_reversed { leaving.reversed() } else { leaving.map(it => it) } {
+    move_scan(edit work, texts, scan, :in_run)
+  }
+
+  expect work == before
 }
 
 // The scans in a text such as "5–9, 17", as they're numbered there.
