@@ -28,7 +28,7 @@ What's in bold is proved, for any scans, marks and decisions, and so is what fol
 - **Confirming a document fixes it just as you see it.** Its boundaries then stay where they are, whichever scans you set aside, file or return to the run. Neither confirming nor reopening a document disturbs another confirmed one, and a reopened one is no longer confirmed. Which gaps *Reopen* hands back, and that confirming moves no proposed boundary, are only tested.
 - **Two scans are called duplicates only when their counter, reference and text all match.** A scan's counter and reference come from its own marks, and one that isn't marked matches nothing. Reading a mark's text, which of several marks counts, and gathering a scan's text are only tested.
 - **No sheet that's in a document is reported absent from it,** going by its scans' counters. Nor is one that no counter speaks of, and none is reported twice. If every scan in it has a counter, no absent sheet is overlooked. The folder has a space for each absence. Allowing for scans that have no counter, the wording and the totals are only tested.
-- **An attachment comes after what it's attached to,** in the box and in the list, so no document is ever under itself. It's numbered under its parent, and no two documents share a number. If you attach or detach a document by hand, that comes before the marks. That your choice passes on when its scan leaves the run is only tested.
+- **An attachment comes after what it's attached to,** in the box and in the list, so no document is ever under itself. It's numbered under its parent, and no two documents share a number. If you attach or detach a document by hand, that comes before the marks. That your choice stays with the document when its scans leave the run and return is only tested.
 
 The compiler also checks that no handler rules on a gap or moves a scan except through deciding.stet. Undo and *Start this box over* replace the work as a whole, so they can take a ruling back.
 
@@ -40,6 +40,7 @@ The rest is only tested: which boundaries and attachments are proposed, which wo
 - Only the clerk puts a scan on the unplaced pile. A boundary that she has confirmed outlasts the scan that it stood before.
 - A filed scan stays in its document when the others are set aside or filed elsewhere. If only filed scans are left, they keep the document's place in the list, and it counts as confirmed, since no mark can change it. They rejoin the scan that left last when it's returned to the run.
 - A scan that's returned to the run goes into a confirmed document only if it lies between that one's boundaries. So a document isn't shown as confirmed while the marks could still decide whether a returning scan joins it.
+- A document's filed scans, and the attachments that she has chosen by hand, go with its first scan, so the first part keeps them if it's divided. They stay with the document when that scan leaves the run or returns.
 - Confirming a document fixes its boundaries. Its title, its findings and what it's attached to still follow the marks, unless she chooses the attachment herself.
 - A mention that gives a reference attaches that document from anywhere later in the box. One that gives a name, such as "Annex A", only attaches a document that follows straight on, or follows the other attachments.
 - A scan with no counter is taken for one of the sheets between the counted scans on either side.

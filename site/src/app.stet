@@ -18,6 +18,7 @@ claim never uses Work.confirm except [deciding.confirm, deciding.confirm_all]
 claim never uses Work.reopen except [deciding.reopen]
 claim never uses Work.place except [deciding.place]
 claim never uses Work.take_out except [deciding.place]
+claim never uses Work.put_back except [deciding.place]
 
 view Page() {
   <div class="app" on.keydown={commands.press(event)}>

@@ -13,13 +13,26 @@ pub type Place = in_run | unplaced | filed_with(Int)
 // so that the choice outlasts a change in how that one is divided.
 pub type Filing = as_proposed | alone | under(Int)
 
-pub data Decision { ruling: Ruling = :open, place: Place = :in_run, filing: Filing = :as_proposed }
+pub data Decision {
+  ruling: Ruling = :open,
+  place: Place = :in_run,
+  filing: Filing = :as_proposed,
+  // She has taken back a choice of filing, which isn't the same as never having made one.
+  is_handed_back: Bool = false,
+}
+
 pub Decision is Json
+
+pub fn Decision.has_choice(self) -> Bool { @filing is not :as_proposed or @is_handed_back }
+
+pub fn Decision.with_choice_of(self, other: Decision) -> Decision {
+  Decision { ..self, filing: other.filing, is_handed_back: other.is_handed_back }
+}
 
 // The same decision, naming the scan `to` wherever it named `from`.
 pub fn Decision.retied(self, from: Int, to: Int) -> Decision {
   Decision {
-    ruling: @ruling,
+    ..self,
     place: if @place == :filed_with(from) { :filed_with(to) } else { @place },
     filing: if @filing == :under(from) { :under(to) } else { @filing },
   }

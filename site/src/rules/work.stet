@@ -19,7 +19,9 @@ pub type Work {
     rulings(@decisions) == rulings((old self).decisions)
   }
   // Likewise, only her own move takes a scan out of the run, or puts it back.
-  claim every method except [place, take_out] { places(@decisions) == places((old self).decisions) }
+  claim every method except [place, take_out, put_back] {
+    places(@decisions) == places((old self).decisions)
+  }
 
 pub Work is Json
 
@@ -105,16 +107,54 @@ pub fn Work.take_out(edit self, document: Document, scan: Size, place: Place) {
       }
   }
 
-  heir = document.scans.first_where(other => other != scan and is_in_run(@decisions, other))
-  if is_in_run(@decisions, scan) and heir is some(other) {
-    if scan == document.first { @file(other, @decisions[scan].filing) }
+  if is_in_run(@decisions, scan) and @heir_of(document, scan) is some(other) {
+    if scan == document.first { @copy_choice(scan, other) }
     @decisions = @decisions.map(decision => decision.retied(scan, other))
   }
 
   @place(scan, place)
 }
 
-pub fn Work.file(edit self, first: Size, filing: Filing) { @decisions[first].filing = filing }
+// Returns a scan to the run, where it will be in `document`. If it's the first there, it takes over
+// the document's choice of filing and all that's tied to it, which undoes `take_out`.
+pub fn Work.put_back(edit self, document: Document, scan: Size) {
+  claim @decisions[scan].place is :in_run
+
+  // No other scan moves. What was filed with the rest of the document may now be with this one.
+  claim every other, was in old @decisions {
+    other == scan
+      or @decisions[other].place == was.place
+      or (was.place is :filed_with(heir)
+        and document.scans.has(heir)
+        and @decisions[other].place == :filed_with(scan))
+  }
+
+  @place(scan, :in_run)
+  if scan != document.first { return @forget_choice(scan) }
+  heir = @heir_of(document, scan) else return
+  if @decisions[heir].has_choice() { @copy_choice(heir, scan) }
+  @forget_choice(heir)
+  @decisions = @decisions.map(decision => decision.retied(heir, scan))
+}
+
+// The scan that stands for a document while this one is out of the run.
+fn Work.heir_of(self, document: Document, scan: Size) -> Size? {
+  document.scans.first_where(other => other != scan and is_in_run(@decisions, other))
+}
+
+fn Work.copy_choice(edit self, from: Size, to: Size) {
+  @decisions[to] = @decisions[to].with_choice_of(@decisions[from])
+}
+
+fn Work.forget_choice(edit self, scan: Size) {
+  @decisions[scan] = @decisions[scan].with_choice_of(Decision {})
+}
+
+pub fn Work.file(edit self, first: Size, filing: Filing) {
+  edit decision = @decisions[first]
+  decision.is_handed_back = filing is :as_proposed and decision.has_choice()
+  decision.filing = filing
+}
 
 pub fn Work.rule(edit self, scan: Size, ruling: Ruling) {
   claim if previous_in_run(@decisions, scan) is not none {
