@@ -21,7 +21,7 @@ claim never uses Work.take_out except [deciding.place]
 claim never uses Work.put_back except [deciding.place]
 
 view Page() {
-  <div class="app" on.keydown={commands.press(event)}>
+  <div class="app" on.keydown={commands.press(event)} on.focusin={state.end_typing()}>
     <TopBar/>
     <main>
       <tabs.Panel id="screens" class="screen" key={(state.box, state.screen)}>

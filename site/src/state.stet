@@ -29,7 +29,7 @@ live position = storage.slot("position", Position {}, area: :tab, shows_notice: 
 live saved = storage.slot("work", Saved {}, on.outside_change: forget_history())
 var history = undo.History<Work>.new(max_steps: 200)
 
-// The field that's being typed in. Its changes make up one step.
+// The field that's being typed in. Its changes make up one step, until the focus moves.
 var typing_in: Text? = none
 
 pub live box = @position.value.box
@@ -72,6 +72,8 @@ pub fn change(make_change: fn(edit Work), field: Text? = none) {
   @typing_in = field
 }
 
+pub fn end_typing() { @typing_in = none }
+
 pub fn undo_change() {
   @saved.read_again()
   var changed = copy @work
@@ -89,7 +91,7 @@ fn restore(version: Work) {
   affected = @work.differences(version)
   if not affected.has(@scan) and affected.first() is some(first) { go_to(first) }
   save(version)
-  @typing_in = none
+  end_typing()
 }
 
 fn save(version: Work) {
@@ -100,5 +102,5 @@ fn save(version: Work) {
 // Undo would otherwise erase another tab's work, or put one box's work in another.
 fn forget_history() {
   @history.clear()
-  @typing_in = none
+  end_typing()
 }
