@@ -1,5 +1,5 @@
 import test_tabs { css, open_tab }
-import ../helpers { open_at, pick, tags }
+import ../helpers { folders, open_at, pick, tags }
 
 with test_tabs
 
@@ -86,4 +86,15 @@ test "a tab that slept through another's save doesn't overwrite it" {
   tab.store(:local, "work", other.stored(:local, "work"), is_heard: false)
   pick(tab, "Page 1 of 5")
   expect tags(tab) == ["DATE", "COUNTER"]
+}
+
+test "an enclosure is found even if a seal beside it was marked first" {
+  tab = open_tab("/")
+  tab.click(css("#box"))
+  tab.click("Box 9: The Orlec pipeline, 1979")
+  tab.click("Open scan 2")
+  pick(tab, "MINISTRY OF PUBLIC WORKS WATER")
+  tab.click("Divide")
+  tab.click("Find typed marks on every scan")
+  expect folders(tab)[1..3] == ["2: 2", "2.1: 3 4 5"]
 }
