@@ -71,3 +71,11 @@ test "a double click marks once, and doesn't zoom" {
   tab.double_click(css(paper))
   expect tags(tab) == ["DATE"] and tab.is_disabled("Zoom out")
 }
+
+test "a line that runs through a marked seal can be clicked, whatever kind the seal was given" {
+  tab = open_at(2)
+  tab.click("Remove mark 2")
+  tab.type("Kind of mark 4", each("Seal", "Heading"))
+  click_paper(tab, 250.0, 436.0)
+  expect tab.value("Text of mark 5") == "Enc. Annex A: Schedule of repairs"
+}
