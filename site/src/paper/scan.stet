@@ -55,6 +55,10 @@ pub fn Seal.area(self) -> Area {
   area_within_paper(@x - across, @y - down, @x + across, @y + down)
 }
 
+// Whether a mark with this area is of a seal, whatever kind it's been given. Such a mark has taken
+// none of the writing that runs through it.
+pub fn Scan.has_seal_at(self, area: Area) -> Bool { @seals.any(seal => seal.area() == area) }
+
 pub fn Seal.text(self) -> Text { "{@legend} {@detail}" }
 
 // All that's written or stamped on the scan. A copy with a note in its margin has other text.

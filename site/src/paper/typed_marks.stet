@@ -4,11 +4,12 @@ import ../rules/reading { plain_words }
 import ./boxing { mark_phrase }
 import ./scan { Phrase, Scan }
 
-// Leaves out anything that would cover or supersede one of the marks that she has made.
+// Leaves out anything that would repeat or supersede one of the marks that she has made.
 pub fn find_typed_marks(scan: Scan, made: [Mark]) -> List<Mark> {
   scan.phrases.filter_map(sure_mark).filter(found => {
     not made.any(mark => {
-      mark.area.overlaps(found.area) or (mark.kind == found.kind and found.kind is not :mention)
+      has_words = mark.area.overlaps(found.area) and not scan.has_seal_at(mark.area)
+      has_words or (mark.kind == found.kind and found.kind is not :mention)
     })
   })
 }

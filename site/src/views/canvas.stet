@@ -106,7 +106,8 @@ fn mark_under(point: Point) -> Mark? {
   made = marking.marks.filter(mark => mark.area.overlaps(spot))
 
   // A line that runs through a marked seal can still be clicked.
-  made.first_where(mark => mark.kind is not :seal or mark.area == found?.area) else found
+  made.first_where(mark => not marking.sheet.has_seal_at(mark.area) or mark.area == found?.area)
+    else found
 }
 
 // A click on a mark selects it, and gives it the kind of the tool if that has one.
