@@ -79,3 +79,10 @@ test "a line that runs through a marked seal can be clicked, whatever kind the s
   click_paper(tab, 250.0, 436.0)
   expect tab.value("Text of mark 5") == "Enc. Annex A: Schedule of repairs"
 }
+
+test "a box round the end of a blotted counter doesn't take the total for the sheet's number" {
+  tab = open_at(8)
+  draw_box(tab, 512.0, 785.0, 570.0, 810.0)
+  expect tab.value("Text of mark 1") == "of 5" and tags(tab) == ["COUNTER"]
+  expect tab.texts(css(".marks small, #meaning")) == ["Type a counter such as 2, or 2 of 4."]
+}
