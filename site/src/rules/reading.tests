@@ -14,6 +14,19 @@ test "any counter reads back from its label" (counter: Counter) {
   expect read_counter(counter.label()) == if is_possible { counter } else { none }
 }
 
+test "a counter that has lost its number isn't read, and one that's cut short keeps it" (
+  counter: Counter,
+) {
+  (number, total) = (counter.number, max(counter.number, counter.total else 0))
+  for label in ["", "Page ", "Sheet No. ", "p.", "- "] {
+    for between in [" of ", " OF ", "/", " / "] {
+      expect read_counter("{label}{between}{total}") is none
+      expect read_counter("{label}{number}{between}") == Counter { number }
+      expect read_counter("{label}{number}{between}{total}") == Counter { number, total }
+    }
+  }
+}
+
 test "dates are read with the day first" {
   text = each("4 March 1987", "Korvat, 4 MAR 1987", "Date: 04.03.1987", "4/3/87", "1987-03-04")
   expect read_date(text) == time.Date.of(1987, 3, 4)
