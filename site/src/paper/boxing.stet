@@ -88,12 +88,14 @@ fn is_mostly_in(inner: Area, outer: Area) -> Bool {
   across * 5 >= inner.width() * 2 and down * 5 >= inner.height() * 2
 }
 
-// A blot is taken for a digit here, since the kind can be told without knowing which one.
+// A blot is taken for a digit here, and so is the number that a box round "of 5" has missed, since
+// the kind can be told without knowing which one.
 fn guess_kind(text: Str, face: Face) -> Kind {
   filled = text.replace("?", "1")
   words = plain_words(filled)
   if face is :title | :letterhead { return :heading }
   if read_counter(filled) is not none { return :counter }
+  if words.first() == "of" and read_counter("1 {filled}") is not none { return :counter }
   if words.any(word => mention_words.has(word)) { return :mention }
   if read_date(filled) is not none { return :date }
   if words.size <= 3 and words.any(is_code) { :reference } else { :heading }

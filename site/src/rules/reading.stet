@@ -24,12 +24,19 @@ pub fn Counter.label(self) -> Text {
 }
 
 pub fn read_counter(text: Str) -> Counter? {
-  if text.has(illegible) { return none }
+  if text.has(illegible) or lacks_number(text) { return none }
   match tokens(text).filter(token => not counter_words.has(token)) {
     [number] => Counter { number: try read_sheet_number(number) }
     [number, total] => counter_of(try read_sheet_number(number), try read_sheet_number(total))
     else => none
   }
+}
+
+// In "of 4" and "/4", the first figure is the total.
+fn lacks_number(text: Str) -> Bool {
+  figure = text.bytes.find_where(byte => byte.is_digit()) else return true
+  lead = text.first_bytes(figure).trim()
+  lead.ends_with("/") or tokens(lead).has("of")
 }
 
 fn read_sheet_number(token: Str) -> SheetNumber? { SheetNumber.of(try token.to_int()) }
