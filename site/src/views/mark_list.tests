@@ -98,3 +98,11 @@ test "an enclosure is found even if a seal beside it was marked first" {
   tab.click("Find typed marks on every scan")
   expect folders(tab)[1..3] == ["2: 2", "2.1: 3 4 5"]
 }
+
+test "picking a line again keeps the kind that she gave it" {
+  tab = open_at(5)
+  pick(tab, "RECEIVED 26 MAR 1987")
+  tab.type("Kind of mark 1", "Date")
+  pick(tab, "RECEIVED 26 MAR 1987")
+  expect tags(tab) == ["DATE"]
+}
