@@ -1,5 +1,5 @@
 import test_tabs { css }
-import ../helpers { click_paper, draw_box, open_at, paper, start_box, tags }
+import ../helpers { click_paper, draw_box, open_at, paper, pick, start_box, tags }
 
 with test_tabs
 
@@ -85,4 +85,21 @@ test "a box round the end of a blotted counter doesn't take the total for the sh
   draw_box(tab, 512.0, 785.0, 570.0, 810.0)
   expect tab.value("Text of mark 1") == "of 5" and tags(tab) == ["COUNTER"]
   expect tab.texts(css(".marks small, #meaning")) == ["Type a counter such as 2, or 2 of 4."]
+}
+
+test "however a line is marked again, her text stays, and only a tool changes her kind" {
+  set_time_limit(120s)
+  (way, (tool, tag)) = (each("click", "box", "menu"), each(("Auto", "HEADING"), ("Seal", "SEAL")))
+  tab = open_at(5)
+  pick(tab, "24 March 1987")
+  tab.type("Kind of mark 1", "Heading")
+  tab.type("Text of mark 1", "Hers")
+  tab.click(tool)
+  match way {
+    "click" => click_paper(tab, 500.0, 146.0)
+    "box" => draw_box(tab, 420.0, 130.0, 570.0, 165.0)
+    else => pick(tab, "24 March 1987")
+  }
+
+  expect tags(tab) == [tag] and tab.value("Text of mark 1") == "Hers"
 }
