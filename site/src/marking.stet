@@ -31,10 +31,12 @@ pub fn select(mark: Mark) { @chosen = (state.box, state.scan, mark.area) }
 
 pub fn deselect() { @chosen = none }
 
+// What's marked already is selected, and takes the kind of the tool if that has one.
 pub fn add(found: Mark?) {
-  mark = found else return toasts.show("There's no writing or seal inside that box.")
-  scan = state.scan
-  state.change(work => work.add_mark(scan, mark))
+  boxed = found else return toasts.show("There's no writing or seal inside that box.")
+  mark = @marks.first_where(made => made.area == boxed.area) else boxed
+  (scan, kind) = (state.scan, @wanted_kind else mark.kind)
+  state.change(work => work.add_mark(scan, Mark { ..mark, kind }))
   select(mark)
 }
 

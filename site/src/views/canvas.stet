@@ -110,10 +110,9 @@ fn mark_under(point: Point) -> Mark? {
     else found
 }
 
-// A click on a mark selects it, and gives it the kind of the tool if that has one.
 fn click(point: Point) {
   mark = mark_under(point) else return marking.deselect()
-  marking.add(Mark { ..mark, kind: marking.wanted_kind else mark.kind })
+  marking.add(mark)
 }
 
 // Mentions come one under another, so a tag above one would hide the line before.
