@@ -1,10 +1,11 @@
 // All that a clerk has done to one box. This is what's saved, and what Undo steps through.
 import json { Json }
-import ./confirming { confirm, confirms, reopen, spares_others }
+import ./confirmed { is_confirmed }
+import ./confirming { can_reopen, confirm, confirms, reopen, spares_others }
 import ./decisions {
   Decision, Filing, Place, Ruling, is_in_run, previous_in_run, rule, ruling_before,
 }
-import ./division { Document }
+import ./division { Document, is_whole }
 import ./marks { Mark }
 
 // Each list has an entry for every scan.
@@ -172,6 +173,10 @@ pub fn Work.confirm(edit self, document: Document) {
 }
 
 pub fn Work.reopen(edit self, document: Document) {
+  claim if is_whole(document, old @decisions) and can_reopen(old @decisions, document) {
+    not is_confirmed(@decisions, document)
+  }
+
   claim spares_others(old @decisions, @decisions, document)
 
   reopen(edit @decisions, document)
