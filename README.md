@@ -9,26 +9,35 @@ It's written in Stet, whose pages are experimental. It has only been tried in Ch
     stet test --thorough --scripts    # runs the tests
     stet release                      # writes the site to site/dist
 
+## Open questions
+
+The brief doesn't settle these. Each says what the page does today, in Box 14.
+
+- **Should an attachment that's chosen by hand outlast a change in where the document begins?** It lapses, with no warning, when a mark or a ruling puts an earlier scan at the head of the document. Attach scans 13–15 before scan 12 is marked, and marking 12 leaves the Minutes standing alone. Confirming the document first prevents that. If the choice were kept instead, joining an attached slip to the document before would attach all of that one.
+- **Should *Confirmed* mean that the clerk pressed Confirm?** It means that no mark can change the document's scans. So a single scan between two confirmed documents is exported as confirmed, and has no *Reopen*. So is a document that has only filed scans left: file scan 24 in the Order, and set 23 aside.
+- **Should joining a scan to a confirmed document ask first?** *Join* and *Continues* take back the boundary that the two share, and the document may go back to proposed.
+- **Should a filed scan with no counter stand for an absent sheet?** It doesn't, since nothing says which sheet it is. File scan 12 in the rest of the Minutes, and sheet 1 is reported absent. A blank scan in the run does stand for one, until it's set aside.
+
 ## How to use it
 
 1. **Mark.** Click a line, or drag a box round a heading, a reference, a date, a page counter, a seal or a mention of an attachment. The page reads what's inside and guesses its kind, and you can correct both. *Find typed marks* does the easy ones, and leaves handwriting, blots and seals to you. *Pick a line* marks without a pointer.
 2. **Divide.** Each proposed boundary comes with its reasons. Confirm a document, or rule on one gap. You can set a scan aside, file a stray sheet where it belongs, put one document under another, and write a note on any scan.
 3. **Contents.** Print the list, or export it as CSV or text. What you haven't confirmed is listed as proposed.
 
-Press `?` for the keys. Undo goes back 200 steps, until you reload, change boxes or change the work in another tab.
+Press `?` for the keys. Undo goes back 200 steps, until you reload, change boxes or change the work in another tab. What you type in one visit to a field is one step.
 
 ## The rules that it keeps
 
 What's in bold is proved, for any scans, marks and decisions, and so is what follows it unless it says otherwise. A proof says nothing of a call that panics, and none reaches what's drawn.
 
 - **Every scan is in exactly one document or on the unplaced pile.** It's named exactly once in the Scans column of the contents list, and a folder is laid out with each of its scans once. The CSV reads back with each row's scans and status, and the text export has a paragraph for each row that gives them. That the page draws and downloads just those rows and sheets is only tested.
-- **The pile has the scans that you set aside, and no others.** A scan that you file is in the document that you chose. Moving one scan never puts another on the pile, or takes one off.
+- **The pile has the scans that you set aside, and no others.** A scan that you file is in the document that you chose. Moving one scan never puts another on the pile, or takes one off. Which part keeps a filed scan when its document is later divided is only tested.
 - **Later marks never move a confirmed boundary.** No document reaches across a confirmed boundary, and none is divided where you've confirmed that it continues. Ruling on a gap takes effect, and no mark, note or move of a scan changes a ruling.
 - **A document that's shown as confirmed has the same scans whatever is marked later,** and is still shown as confirmed. Its row in the list says *Confirmed*, and no other document's does. The label on its folder is only tested.
-- **Confirming a document fixes it just as you see it.** Its boundaries then stay where they are, whichever scans you set aside, file or return to the run. Neither confirming nor reopening a document disturbs another confirmed one, and a reopened one is no longer confirmed. Which gaps *Reopen* hands back, and that confirming moves no proposed boundary, are only tested.
+- **Confirming a document fixes it just as you see it.** Its boundaries then stay where they are, whichever scans you set aside, file or return to the run. Neither confirming nor reopening a document disturbs another confirmed one, and a reopened one is no longer confirmed. When *Reopen* is offered, which gaps it hands back, and that confirming moves no proposed boundary, are only tested.
 - **Two scans are called duplicates only when their counter, reference and text all match.** A scan's counter and reference come from its own marks, and one that isn't marked matches nothing. Reading a mark's text, which of several marks counts, and gathering a scan's text are only tested.
 - **No sheet that's in a document is reported absent from it,** going by its scans' counters. Nor is one that no counter speaks of, and none is reported twice. If every scan in it has a counter, no absent sheet is overlooked. The folder has a space for each absence. Allowing for scans that have no counter, the wording and the totals are only tested.
-- **An attachment comes after what it's attached to,** in the box and in the list, so no document is ever under itself. It's numbered under its parent, and no two documents share a number. If you attach or detach a document by hand, that comes before the marks. That your choice stays with the document when its scans leave the run and return is only tested.
+- **An attachment comes after what it's attached to,** in the box and in the list, so no document is ever under itself. It's numbered under its parent, and no two documents share a number. If you attach or detach a document by hand, that comes before the marks, as long as it begins at the same scan. That your choice stays with it when that scan leaves the run or returns is only tested.
 
 The compiler also checks that no handler rules on a gap or moves a scan except through deciding.stet. Undo and *Start this box over* replace the work as a whole, so they can take a ruling back.
 
@@ -43,7 +52,8 @@ The rest is only tested: which boundaries and attachments are proposed, which wo
 - A document's filed scans, and the attachments that she has chosen by hand, go with its first scan, so the first part keeps them if it's divided. They stay with the document when that scan leaves the run or returns.
 - Confirming a document fixes its boundaries. Its title, its findings and what it's attached to still follow the marks, unless she chooses the attachment herself.
 - A mention that gives a reference attaches that document from anywhere later in the box. One that gives a name, such as "Annex A", only attaches a document that follows straight on, or follows the other attachments.
-- A scan with no counter is taken for one of the sheets between the counted scans on either side.
+- A scan in the run that has no counter is taken for one of the sheets between the counted scans on either side.
+- Marking the same words again keeps her corrections, unless she has picked a tool of another kind.
 - If a scan has two headings, references, dates or counters, the later mark that can be read counts.
 - Dates have the day first, except in 1987-03-12. A year of two digits is from 1930 to 2029.
 
