@@ -49,3 +49,24 @@ pub fn find_marks(tab: BrowserTab, scans: [Int]) {
     tab.click("Find typed marks")
   }
 }
+
+pub fn file_in(tab: BrowserTab, document: Str) {
+  tab.click("File in")
+  tab.click(role(:menuitem, document))
+}
+
+pub fn attach(tab: BrowserTab, choice: Str) {
+  tab.click(css("#parent"))
+  tab.click(choice)
+}
+
+// Finds the typed marks on every scan, and opens one.
+pub fn open_marked(scan: Int) -> BrowserTab {
+  tab = open_tab("/")
+  tab.click("Divide")
+  tab.click("Find typed marks on every scan")
+  tab.click("Open scan {scan}")
+  tab
+}
+
+pub const under_letter = "Under 1 FLOOD DAMAGE AT PUMP HOUSE 3"

@@ -1,5 +1,5 @@
 import test_tabs { BrowserTab, css, open_tab, role }
-import ../helpers { folders, open_at, pile }
+import ../helpers { attach, file_in, folders, open_at, open_marked, pile, under_letter }
 
 with test_tabs
 
@@ -69,11 +69,6 @@ fn open_order_with_slip() -> BrowserTab {
   tab
 }
 
-fn file_in(tab: BrowserTab, document: Str) {
-  tab.click("File in")
-  tab.click(role(:menuitem, document))
-}
-
 test "a filed scan stays in its document when the last of the others is filed elsewhere" {
   tab = open_order_with_slip()
   file_in(tab, "5 MINUTES OF THE BOARD")
@@ -110,22 +105,6 @@ test "a scan that's filed from earlier in the box doesn't stand for its document
   tab.click("Return to the run")
   expect folders(tab).has("6: 16 24") and folders(tab).last() == "6.1: 23"
 }
-
-fn attach(tab: BrowserTab, choice: Str) {
-  tab.click(css("#parent"))
-  tab.click(choice)
-}
-
-// Finds the typed marks on every scan, and opens one.
-fn open_marked(scan: Int) -> BrowserTab {
-  tab = open_tab("/")
-  tab.click("Divide")
-  tab.click("Find typed marks on every scan")
-  tab.click("Open scan {scan}")
-  tab
-}
-
-const under_letter = "Under 1 FLOOD DAMAGE AT PUMP HOUSE 3"
 
 test "a document stays where she last attached it when its first scan is returned" {
   set_time_limit(60s)

@@ -1,0 +1,55 @@
+import test_tabs { BrowserTab, css, open_tab }
+import ../helpers { attach, find_marks, folders, open_marked, under_letter }
+
+with test_tabs
+
+// The findings on the screen that point out a choice of hers.
+fn lapses(tab: BrowserTab) -> List<Text> {
+  tab.texts(css(".findings span")).filter(text => text.contains("by hand"))
+}
+
+const minutes_lapse = "Scan 13 was attached by hand to document 1, and that no longer holds."
+
+// Puts scans 13–15 under the letter, and then marks scan 12, which turns out to begin them.
+fn open_lapsed_minutes() -> BrowserTab {
+  tab = open_tab("/")
+  find_marks(tab, [11, 14, 15, 16, 13])
+  attach(tab, under_letter)
+  find_marks(tab, [12])
+  tab
+}
+
+test "a choice is pointed out when an earlier scan comes to begin its document" {
+  set_time_limit(60s)
+  tab = open_lapsed_minutes()
+  expect folders(tab).has("4: 12 13 14 15") and lapses(tab) == [minutes_lapse]
+}
+
+test "a choice is pointed out while the other document is set aside" {
+  set_time_limit(60s)
+  tab = open_marked(23)
+  attach(tab, "Under 4 MEMORANDUM")
+  for button in ["Open scan 11", "Set aside", "Open scan 23"] { tab.click(button) }
+  expect folders(tab).has("9: 23")
+  expect lapses(tab) == ["Scan 23 was attached by hand to scan 11, and that no longer holds."]
+
+  for button in ["Open scan 11", "Return to the run", "Open scan 23"] { tab.click(button) }
+  expect folders(tab).has("4.2: 23") and lapses(tab).is_empty()
+}
+
+test "a choice to stand alone is pointed out when its scan joins an attachment" {
+  set_time_limit(60s)
+  tab = open_marked(21)
+  tab.click("Begins here")
+  attach(tab, "On its own")
+  tab.click("Follow marks")
+  expect folders(tab).has("4.1: 20 21 22")
+  expect lapses(tab) == ["Scan 21 was set on its own by hand, and that no longer holds."]
+}
+
+test "there's nothing to point out when a slip is joined to what it was attached to" {
+  tab = open_marked(24)
+  attach(tab, "Under 9 ORDER OF THE DIRECTOR GENERAL")
+  tab.click("Continues")
+  expect folders(tab).last() == "9: 23 24" and tab.count(css(".findings li")) == 0
+}
