@@ -5,7 +5,7 @@ import ./contents { as_csv, as_text, contents }
 import ./decisions { Filing, Ruling, is_in_run }
 import ./marks { Area, Kind, Mark }
 import ./moving { move_scan }
-import ./survey { Survey, survey_box }
+import ./survey { Entry, Survey, survey_box }
 import ./work { Work }
 
 const box_size = 6
@@ -204,6 +204,54 @@ test "scans that leave a document and return leave no trace in the work" (
   }
 
   expect work == before
+}
+
+// Random steps seldom leave several choices in one document. These cut the box apart, make a choice
+// for each scan, and then rule on each gap again.
+fn choose_then_rule(start: [(Choice, Ruling)]) -> List<Step> {
+  var steps = List.filled_by(box_size, scan => Step.rule(scan, :cut))
+  for scan, (choice, _) in start { steps.push(:attach(scan, choice)) }
+  for scan, (_, ruling) in start { steps.push(:rule(scan, ruling)) }
+  steps
+}
+
+// The document that a choice means by this scan.
+fn named_by(survey: Survey, scan: Int) -> Entry? {
+  survey.entries.first_where(entry => entry.document.first == scan) else survey.entry_of(scan)
+}
+
+// What she has to be told about the choice on a scan of this entry, if anything.
+fn warning_for(survey: Survey, entry: Entry, scan: Size, filing: Filing) -> Text? {
+  parent = entry.parent.map(at => survey.entries[at])
+  done = match filing {
+    :as_proposed => return none
+    :alone => if parent is none { return none } else { "set on its own by hand" }
+    :under(named) => match named_by(survey, named) {
+      none => "attached by hand to scan {named + 1}"
+      some(other) if other == entry or other == parent => return none
+      some(other) => "attached by hand to document {other.label()}"
+    }
+  }
+
+  "Scan {scan + 1} was {done}, and that no longer holds."
+}
+
+test "each choice in the run is either in effect or pointed out in the list" (
+  start: [(Choice, Ruling); box_size],
+  steps: List<Step>,
+) {
+  work = play(choose_then_rule(start) + steps, (_, _, _) => {})
+  survey = survey_box(texts, work)
+  for row in contents(survey, work.notes) {
+    expected = match survey.entries.first_where(entry => entry.label() == row.number) {
+      none => List<Text>()
+      some(entry) => entry.document.scans
+        .filter(scan => is_in_run(work.decisions, scan))
+        .filter_map(scan => warning_for(survey, entry, scan, work.decisions[scan].filing))
+    }
+
+    expect row.notes.lines().map(it => Text(it)).filter(it => it.contains("by hand")) == expected
+  }
 }
 
 // The scans in a text such as "5–9, 17", as they're numbered there.
