@@ -13,7 +13,6 @@ It's written in Stet, whose pages are experimental. It has only been tried in Ch
 
 The brief doesn't settle these. Each says what the page does today, in Box 14.
 
-- **Should an attachment that's chosen by hand outlast a change in where the document begins?** It lapses, with no warning, when a mark or a ruling puts an earlier scan at the head of the document. Attach scans 13–15 before scan 12 is marked, and marking 12 leaves the Minutes standing alone. Confirming the document first prevents that. If the choice were kept instead, joining an attached slip to the document before would attach all of that one.
 - **Should *Confirmed* mean that the clerk pressed Confirm?** It means that no mark can change the document's scans. So a single scan between two confirmed documents is exported as confirmed, and has no *Reopen*. So is a document that has only filed scans left: file scan 24 in the Order, and set 23 aside.
 - **Should joining a scan to a confirmed document ask first?** *Join* and *Continues* take back the boundary that the two share, and the document may go back to proposed.
 - **Should a filed scan with no counter stand for an absent sheet?** It doesn't, since nothing says which sheet it is. File scan 12 in the rest of the Minutes, and sheet 1 is reported absent. A blank scan in the run does stand for one, until it's set aside.
@@ -25,6 +24,12 @@ The brief doesn't settle these. Each says what the page does today, in Box 14.
 3. **Contents.** Print the list, or export it as CSV or text. What you haven't confirmed is listed as proposed.
 
 Press `?` for the keys. Undo goes back 200 steps, until you reload, change boxes or change the work in another tab. What you type in one visit to a field is one step.
+
+## A choice that no longer holds
+
+A choice of *Under …* or *On its own* is made on a document's first scan. It has *lapsed* when that scan is in the run, and its document isn't where you chose, as when an earlier scan comes to begin the document, or the other document is set aside. It hasn't lapsed if the document is there anyway, or if the two have become one.
+
+The page doesn't guess whether you still want it. Each lapsed choice is a finding of the document that now has the scan, confirmed or not, on the screens, in the list and in both exports.
 
 ## The rules that it keeps
 

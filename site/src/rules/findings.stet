@@ -3,6 +3,7 @@ import ./absences { Absence, absences_ignore_order, are_absences_of, find_absenc
 import ./attachments { Label, answers }
 import ./decisions { Decision, is_in_run }
 import ./division { Document }
+import ./lapses { Lapse }
 import ./marks { Facts }
 import ./reading { Counter }
 import ./repeats { Likeness, are_duplicates, compare, lookalike_of, original_of }
@@ -16,6 +17,7 @@ pub type Finding =
   | duplicate(scan: Size, original: Size)
   | lookalike(scan: Size, other: Size, likeness: Likeness)
   | no_attachment(mention: Text)
+  | lapsed(Lapse)
 
 pub fn Finding.label(self) -> Text {
   match self {
@@ -27,6 +29,7 @@ pub fn Finding.label(self) -> Text {
     :lookalike(scan, other, likeness) =>
       "Scans {other + 1} and {scan + 1} have the same sheet number, but {difference(likeness)}."
     :no_attachment(mention) => "No attachment matches “{mention}”."
+    :lapsed(lapse) => "{lapse.label()}."
   }
 }
 

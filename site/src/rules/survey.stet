@@ -5,13 +5,15 @@ import ./attachments {
 }
 import ./clues { Seam, find_seams }
 import ./confirmed { confirmed_is_fixed, fixed_is_kept, is_confirmed }
-import ./decisions { Decision }
+import ./decisions { Decision, is_in_run }
 import ./division {
   Division, Document, divide, is_orderly, keeps_filed, keeps_pile, keeps_rulings, places_each_once,
 }
 import ./findings { Finding, find_findings, is_fair, loose_scans, reports_absences }
+import ./lapses { find_lapses, is_in_effect }
 import ./marks { Facts, are_from, facts_of }
 import ./repeats { original_of }
+import ./wording { number_text }
 import ./work { Work }
 
 // A document, with all that's known about it.
@@ -27,7 +29,7 @@ pub data Entry {
   findings: List<Finding>,
 }
 
-pub fn Entry.label(self) -> Text { @number.map(part => "{part}").join(".") }
+pub fn Entry.label(self) -> Text { number_text(@number) }
 pub fn Entry.title(self) -> Text { @heading else "Untitled" }
 
 // `facts` and `seams` go by scan, and `entries` has one for each of the division's documents.
@@ -81,6 +83,7 @@ pub fn survey_box(texts: [Text], work: Work) -> Survey {
   }
 
   claim are_attached(result.entries, work.decisions)
+  claim hide_no_choice(result.entries, work.decisions)
 
   facts = List.filled_by(texts.size, scan => facts_of(texts[scan], work.marks[scan]))
   seams = find_seams(facts, work.decisions)
@@ -99,6 +102,19 @@ pub spec fn are_attached(entries: [Entry], decisions: [Decision]) -> Bool {
       document.first < decisions.size
         and follows_choice(documents[..index], decisions[document.first].filing, parents[index])
     }
+}
+
+// Her choice on any scan in the run is in effect, or else is a finding of that scan's document.
+pub spec fn hide_no_choice(entries: [Entry], decisions: [Decision]) -> Bool {
+  documents = entries.map(entry => entry.document)
+  every index, entry in entries {
+    every scan in entry.document.scans {
+      if is_in_run(decisions, scan) {
+        is_in_effect(decisions[scan].filing, documents, index, entry.parent)
+          or entry.findings.any(finding => finding is :lapsed(lapse) and lapse.scan == scan)
+      }
+    }
+  }
 }
 
 // What "Confirmed" promises: with any other marks and notes, the document is still there, has the
@@ -132,6 +148,7 @@ fn describe(facts: [Facts], decisions: [Decision], documents: [Document]) -> Lis
   }
 
   claim are_attached(result, decisions)
+  claim hide_no_choice(result, decisions)
 
   labels = documents.map(document => label_of(facts, decisions, document))
   parents = find_parents(labels)
@@ -140,6 +157,9 @@ fn describe(facts: [Facts], decisions: [Decision], documents: [Document]) -> Lis
   var entries = List<Entry>()
   for index, document in documents {
     label = labels[index]
+    found = find_findings(facts, decisions, label, attached_to(labels, parents, index), loose)
+    lapsed = find_lapses(decisions, documents, numbers, index, parents[index])
+      .map(lapse => Finding.lapsed(lapse))
     entries.push(Entry {
       document,
       number: numbers[index],
@@ -148,7 +168,7 @@ fn describe(facts: [Facts], decisions: [Decision], documents: [Document]) -> Lis
       reference: label.reference,
       date: own_scans_first(document).filter_map(scan => facts[scan].date).first(),
       is_confirmed: is_confirmed(decisions, document),
-      findings: find_findings(facts, decisions, label, attached_to(labels, parents, index), loose),
+      findings: found + lapsed,
     })
   }
 

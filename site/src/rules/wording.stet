@@ -9,6 +9,8 @@ pub fn date_text(date: time.Date) -> Text { "{date.day} {months[date.month - 1]}
 
 expect time.Date.of(1987, 12, 4).map(date_text) == "4 Dec 1987"
 
+pub fn number_text(number: [Int]) -> Text { number.map(part => "{part}").join(".") }
+
 // Numbers scans from 1, and shortens each run of them, as in "5–9, 17".
 pub fn scan_ranges(scans: [Size]) -> Text {
   claim scans_named(result) == scans.map(scan => Int(scan))

@@ -14,7 +14,7 @@ pub view FindingList(entry: Entry) {
 
   <ul class="findings" tabindex="-1">
     for at, finding in entry.findings key at {
-      <li class.lacking={finding is :absent(_) | :no_attachment(_)}>
+      <li class.lacking={finding is :absent(_) | :no_attachment(_) | :lapsed(_)}>
         <FindingIcon finding={finding}/>
         <span>{finding.label()}</span>
         match finding {
@@ -54,5 +54,6 @@ view FindingIcon(finding: Finding) {
     :duplicate(_, _) => <Icon name={icons.files}/>
     :lookalike(_, _, _) => <Icon name={icons.file_diff}/>
     :no_attachment(_) => <Icon name={icons.paperclip}/>
+    :lapsed(_) => <Icon name={icons.unlink}/>
   }
 }
