@@ -53,3 +53,29 @@ test "there's nothing to point out when a slip is joined to what it was attached
   tab.click("Continues")
   expect folders(tab).last() == "9: 23 24" and tab.count(css(".findings li")) == 0
 }
+
+test "a lapsed choice holds again while the scan before it is set aside" {
+  set_time_limit(60s)
+  tab = open_lapsed_minutes()
+  tab.click("Set aside")
+  tab.click("Divide")
+  expect folders(tab).has("1.3: 13 14 15") and lapses(tab).is_empty()
+
+  tab.click("Open scan 12")
+  tab.click("Return to the run")
+  expect folders(tab).has("4: 12 13 14 15") and lapses(tab) == [minutes_lapse]
+}
+
+test "a slip that was joined to the Order keeps its choice when the Order leaves and returns" {
+  set_time_limit(60s)
+  tab = open_marked(24)
+  attach(tab, "Under 9 ORDER OF THE DIRECTOR GENERAL")
+  for button in ["Continues", "Previous scan", "Set aside", "Next scan"] { tab.click(button) }
+  expect lapses(tab) == ["Scan 24 was attached by hand to scan 23, and that no longer holds."]
+
+  for button in ["Previous scan", "Return to the run", "Next scan", "Begins here"] {
+    tab.click(button)
+  }
+
+  expect folders(tab).last() == "9.1: 24"
+}
