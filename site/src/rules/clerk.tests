@@ -2,7 +2,7 @@
 // proposals. Here the steps follow one another, and real marks make the proposals.
 import csv
 import ./contents { as_csv, as_text, contents }
-import ./decisions { Filing, Ruling, is_in_run }
+import ./decisions { Filing, Place, Ruling, is_in_run }
 import ./marks { Area, Kind, Mark }
 import ./moving { move_scan }
 import ./survey { Entry, Survey, survey_box }
@@ -179,8 +179,10 @@ test "a document is where she last attached it, whichever of its scans come and 
 test "a document whose scans all leave and return, in any order, is still attached" (
   leaving: List<AnnexScan>,
   returning: List<AnnexScan>,
+  lapsed_on: AnnexScan?,
 ) {
   var work = letter_and_annex()
+  if lapsed_on is some(scan) { work.file(scan, :alone) }
   work.file(1, :under(0))
   for scan in leaving + [1, 2, 3] { move_scan(edit work, texts, scan, :unplaced) }
   for scan in returning + [1, 2, 3] { move_scan(edit work, texts, scan, :in_run) }
@@ -251,6 +253,64 @@ test "each choice in the run is either in effect or pointed out in the list" (
     }
 
     expect row.notes.lines().map(it => Text(it)).filter(it => it.contains("by hand")) == expected
+  }
+}
+
+// Whether a step answers the choice on a scan, or puts another of hers in its place.
+fn replaces(step: Step, work: Work, survey: Survey, scan: Size) -> Bool {
+  match step {
+    :attach(other, _) => are_together(survey, scan, other)
+    // A document's own choice outranks one that only attached a part of it to the rest.
+    :set_aside(moved) | :file_in(moved, _) => survey.entry_of(scan)?.document.first == moved
+      and work.decisions[moved].filing is not :as_proposed
+      and work.decisions[scan].filing is :under(named)
+      and are_together(survey, scan, named)
+    else => false
+  }
+}
+
+// A choice may come to name another scan of the same document, but never its own scan.
+fn is_same_choice(was: Filing, now: Filing, scan: Size, surveys: [Survey]) -> Bool {
+  was == now
+    or (was is :under(named)
+      and now is :under(renamed)
+      and (renamed != scan or named > scan)
+      and surveys.any(survey => are_together(survey, named, renamed)))
+}
+
+test "a choice is kept until she replaces it, or takes its scan out of the run" (
+  start: [(Choice, Ruling); box_size],
+  steps: List<Step>,
+) {
+  var work = Work(box_size)
+  for step in choose_then_rule(start) + steps {
+    (earlier, before) = (copy work, survey_box(texts, work))
+    take_step(edit work, before, step)
+    after = survey_box(texts, work)
+    for scan, was in earlier.decisions {
+      if was.filing is :as_proposed or replaces(step, earlier, before, scan) { continue }
+      if was.place is not :in_run or not is_in_run(work.decisions, scan) { continue }
+
+      // A scan that returns to begin the document may take its choice over.
+      first = after.entry_of(scan)?.document.first else panic("it's in the run")
+      is_taken_over = step == :return_to_run(first) and work.decisions[scan].filing is :as_proposed
+      holder = if is_taken_over and was.filing != :under(first) { first } else { scan }
+      expect is_same_choice(was.filing, work.decisions[holder].filing, holder, [before, after])
+    }
+  }
+}
+
+test "a first scan that leaves and returns applies no choice, and drops none" (
+  start: [(Choice, Ruling); box_size],
+  steps: List<Step>,
+) {
+  work = play(choose_then_rule(start) + steps, (_, _, _) => {})
+  before = survey_box(texts, work)
+  for document in before.division.documents {
+    if not is_in_run(work.decisions, document.first) { continue }
+    var moved = copy work
+    for place in [Place.unplaced, :in_run] { move_scan(edit moved, texts, document.first, place) }
+    expect survey_box(texts, moved).entries == before.entries
   }
 }
 
