@@ -31,6 +31,8 @@ A choice of *Under …* or *On its own* is made on a document's first scan. It h
 
 The page doesn't guess whether you still want it. Each lapsed choice is a finding of the document that now has the scan, confirmed or not, on the screens, in the list and in both exports.
 
+Until you answer, the choice holds again if its scan begins a document again, or the other document comes back.
+
 ## The rules that it keeps
 
 What's in bold is proved, for any scans, marks and decisions, and so is what follows it unless it says otherwise. A proof says nothing of a call that panics, and none reaches what's drawn.
@@ -55,6 +57,7 @@ The rest is only tested: which boundaries and attachments are proposed, which wo
 - A filed scan stays in its document when the others are set aside or filed elsewhere. If only filed scans are left, they keep the document's place in the list, and it counts as confirmed, since no mark can change it. They rejoin the scan that left last when it's returned to the run.
 - A scan that's returned to the run goes into a confirmed document only if it lies between that one's boundaries. So a document isn't shown as confirmed while the marks could still decide whether a returning scan joins it.
 - A document's filed scans, and the attachments that she has chosen by hand, go with its first scan, so the first part keeps them if it's divided. They stay with the document when that scan leaves the run or returns.
+- But if the next scan has a choice of its own, that one holds while the first scan is away, and each keeps its own when it returns. A choice that only attached that scan to the rest of its document gives way to one for the whole.
 - Confirming a document fixes its boundaries. Its title, its findings and what it's attached to still follow the marks, unless she chooses the attachment herself.
 - A mention that gives a reference attaches that document from anywhere later in the box. One that gives a name, such as "Annex A", only attaches a document that follows straight on, or follows the other attachments.
 - A scan in the run that has no counter is taken for one of the sheets between the counted scans on either side.

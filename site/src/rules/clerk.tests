@@ -157,6 +157,16 @@ fn letter_and_annex() -> Work {
 type AnnexScan = Int where 1 <= it <= 3
 type AnnexStep = set_aside(AnnexScan) | return_to_run(AnnexScan) | attach | detach | leave_to_marks
 
+test "a choice that she makes while the first scan is away outranks both earlier ones" {
+  var work = letter_and_annex()
+  for scan in [1, 2] { work.file(scan, :alone) }
+  move_scan(edit work, texts, 1, :unplaced)
+  work.file(2, :under(0))
+  move_scan(edit work, texts, 1, :in_run)
+  annex = survey_box(texts, work).entries[1]
+  expect annex.label() == "1.1" and annex.findings.is_empty()
+}
+
 test "a document is where she last attached it, whichever of its scans come and go" (
   steps: List<AnnexStep>,
 ) {
@@ -174,6 +184,15 @@ test "a document is where she last attached it, whichever of its scans come and 
     if step is not :set_aside(_) | :return_to_run(_) { is_attached = step is :attach }
     expect survey_box(texts, work).entries[1].label() == if is_attached { "1.1" } else { "2" }
   }
+}
+
+test "a choice for the whole document outranks one that attached a part to the rest" {
+  var work = letter_and_annex()
+  work.file(2, :under(1))
+  work.file(1, :under(0))
+  move_scan(edit work, texts, 1, :unplaced)
+  annex = survey_box(texts, work).entries[1]
+  expect annex.label() == "1.1" and annex.findings.is_empty()
 }
 
 test "a document whose scans all leave and return, in any order, is still attached" (

@@ -19,14 +19,22 @@ pub data Decision {
   filing: Filing = :as_proposed,
   // She has taken back a choice of filing, which isn't the same as never having made one.
   is_handed_back: Bool = false,
+  // The choice is only for the part of a document from this scan on, so an earlier scan that
+  // returns to the run doesn't take it over.
+  only_from: Int? = none,
 }
 
 pub Decision is Json
 
 pub fn Decision.has_choice(self) -> Bool { @filing is not :as_proposed or @is_handed_back }
 
+// Whether the choice would also be for a document that began at this earlier scan.
+pub fn Decision.has_choice_for(self, first: Size) -> Bool {
+  @has_choice() and @filing != :under(first) and not (@only_from is some(from) and first < from)
+}
+
 pub fn Decision.with_choice_of(self, other: Decision) -> Decision {
-  Decision { ..self, filing: other.filing, is_handed_back: other.is_handed_back }
+  Decision { ..other, ruling: @ruling, place: @place }
 }
 
 // The same decision, naming the scan `to` wherever it named `from`.

@@ -23,11 +23,16 @@ pub type Work {
   claim every method except [place, take_out, put_back] {
     places(@decisions) == places((old self).decisions)
   }
+  // And no mark, note or ruling changes a choice of filing.
+  claim every method except [file, take_out, put_back] {
+    filings(@decisions) == filings((old self).decisions)
+  }
 
 pub Work is Json
 
 spec fn rulings(decisions: [Decision]) -> [Ruling] { decisions.map(decision => decision.ruling) }
 spec fn places(decisions: [Decision]) -> [Place] { decisions.map(decision => decision.place) }
+spec fn filings(decisions: [Decision]) -> [Filing] { decisions.map(decision => decision.filing) }
 
 pub fn Work.new(size: Size) -> Work {
   Work {
@@ -91,6 +96,8 @@ pub fn Work.place(edit self, scan: Size, place: Place) {
 // Moves a scan out of its document. Strays and attachments are tied to a document by one of its
 // scans in the run, so whatever was tied to this one passes to another that stays.
 pub fn Work.take_out(edit self, document: Document, scan: Size, place: Place) {
+  require document.scans.has(scan)
+
   spec stays_in_run = document.scans.any(it => it != scan and is_in_run(old @decisions, it))
   claim @decisions[scan].place == place
 
@@ -108,9 +115,26 @@ pub fn Work.take_out(edit self, document: Document, scan: Size, place: Place) {
       }
   }
 
+  // No other scan loses its choice, unless that was within the document, and this one's replaces
+  // it.
+  claim every other, was in old @decisions {
+    now = @decisions[other].filing
+    is_kept(was.filing, now, document)
+      or (is_within(was.filing, document)
+        and now == old @decisions[scan].filing
+        and now is not :as_proposed)
+  }
+
   if is_in_run(@decisions, scan) and @heir_of(document, scan) is some(other) {
-    if scan == document.first { @copy_choice(scan, other) }
-    @decisions = @decisions.map(decision => decision.retied(scan, other))
+    if scan != document.first {
+      @limit_choice(scan)
+    } else if @keeps_own_choice(document, other) {
+      @limit_choice(other)
+    } else {
+      @copy_choice(scan, other)
+    }
+
+    @retie(scan, other)
   }
 
   @place(scan, place)
@@ -119,6 +143,7 @@ pub fn Work.take_out(edit self, document: Document, scan: Size, place: Place) {
 // Returns a scan to the run, where it will be in `document`. If it's the first there, it takes over
 // the document's choice of filing and all that's tied to it, which undoes `take_out`.
 pub fn Work.put_back(edit self, document: Document, scan: Size) {
+  require document.scans.has(scan)
   claim @decisions[scan].place is :in_run
 
   // No other scan moves. What was filed with the rest of the document may now be with this one.
@@ -130,17 +155,60 @@ pub fn Work.put_back(edit self, document: Document, scan: Size) {
         and @decisions[other].place == :filed_with(scan))
   }
 
+  // No other scan loses its choice, unless this one takes it over.
+  claim every other, was in old @decisions {
+    other == scan
+      or is_kept(was.filing, @decisions[other].filing, document)
+      or (scan == document.first
+        and document.scans.has(other)
+        and @decisions[scan].filing == was.filing)
+  }
+
   @place(scan, :in_run)
   if scan != document.first { return @forget_choice(scan) }
   heir = @heir_of(document, scan) else return
-  if @decisions[heir].has_choice() { @copy_choice(heir, scan) }
-  @forget_choice(heir)
-  @decisions = @decisions.map(decision => decision.retied(heir, scan))
+  if @decisions[heir].has_choice_for(scan) {
+    @copy_choice(heir, scan)
+    @forget_choice(heir)
+  }
+
+  @retie(heir, scan)
+}
+
+// A choice is as it was, or names another scan of the same document.
+spec fn is_kept(was: Filing, now: Filing, document: Document) -> Bool {
+  was is :as_proposed or now == was or (is_within(was, document) and is_within(now, document))
+}
+
+spec fn is_within(filing: Filing, document: Document) -> Bool {
+  filing is :under(scan) and document.scans.any(it => it == scan)
 }
 
 // The scan that stands for a document while this one is out of the run.
 fn Work.heir_of(self, document: Document, scan: Size) -> Size? {
   document.scans.first_where(other => other != scan and is_in_run(@decisions, other))
+}
+
+// When a first scan leaves, its heir's own choice holds again. But one that only attached the heir
+// to the rest of the document gives way to a choice for the whole.
+fn Work.keeps_own_choice(self, document: Document, heir: Size) -> Bool {
+  match @decisions[heir].filing {
+    :as_proposed => false
+    :under(other) if document.scans.any(it => it == other) =>
+      @decisions[document.first].filing is :as_proposed
+    else => true
+  }
+}
+
+// Ties to `to` whatever was tied to `from`, except that no scan is attached to itself.
+fn Work.retie(edit self, from: Size, to: Size) {
+  own = @decisions[to].filing
+  @decisions = @decisions.map(decision => decision.retied(from, to))
+  @decisions[to].filing = own
+}
+
+fn Work.limit_choice(edit self, scan: Size) {
+  if @decisions[scan].has_choice() { @decisions[scan].only_from = scan }
 }
 
 fn Work.copy_choice(edit self, from: Size, to: Size) {
@@ -155,6 +223,7 @@ pub fn Work.file(edit self, first: Size, filing: Filing) {
   edit decision = @decisions[first]
   decision.is_handed_back = filing is :as_proposed and decision.has_choice()
   decision.filing = filing
+  decision.only_from = none
 }
 
 pub fn Work.rule(edit self, scan: Size, ruling: Ruling) {

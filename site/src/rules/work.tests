@@ -54,3 +54,11 @@ test "what was tied to a document stays with it when its first scan is set aside
   expect work.decisions[1].filing == :alone
   expect work.decisions[2].place == :filed_with(1) and work.decisions[4].filing == :under(1)
 }
+
+test "work that an earlier version saved still opens, with its choices" {
+  saved = `{"marks":[[],[]],"notes":["",""],"decisions":[`
+    + `{"ruling":"open","place":"in_run","filing":"as_proposed"},`
+    + `{"ruling":"open","place":"in_run","filing":{"under":0},"is_handed_back":false}]}`
+  work = json.decode<Work>(saved)
+  expect work.decisions == [Decision {}, Decision { filing: :under(0) }]
+}
