@@ -29,9 +29,12 @@ Press `?` for the keys. Undo goes back 200 steps, until you reload, change boxes
 
 A choice of *Under …* or *On its own* is made on a document's first scan. It has *lapsed* when that scan is in the run, and its document isn't where you chose, as when an earlier scan comes to begin the document, or the other document is set aside. It hasn't lapsed if the document is there anyway, or if the two have become one.
 
-The page doesn't guess whether you still want it. Each lapsed choice is a finding of the document that now has the scan, confirmed or not, on the screens, in the list and in both exports.
+The page doesn't guess whether you still want it. Each lapsed choice is a finding of the document that now has the scan, confirmed or not, on the screens, in the list and in both exports. On the Mark and Divide screens you can answer it:
 
-Until you answer, the choice holds again if its scan begins a document again, or the other document comes back.
+- *Apply it* makes it the choice for the whole document. It's offered only if the document can go there, so not under a later document or a scan on the pile.
+- *Drop it* forgets that choice.
+
+Each answer is one step of Undo. Until you answer, the choice holds again if its scan begins a document again, or the other document comes back.
 
 ## The rules that it keeps
 

@@ -26,6 +26,12 @@ pub fn file(document: Document, filing: Filing) {
   state.change(work => work.file(document.first, filing))
 }
 
+pub fn apply_choice(document: Document, scan: Size) {
+  state.change(work => work.apply_choice(document.first, scan))
+}
+
+pub fn drop_choice(scan: Size) { state.change(work => work.drop_choice(scan)) }
+
 pub fn write_note(scan: Size, note: Str) {
   state.change(work => work.write_note(scan, note), field: "note {scan}")
 }

@@ -3,6 +3,7 @@
 import csv
 import ./contents { as_csv, as_text, contents }
 import ./decisions { Filing, Place, Ruling, is_in_run }
+import ./lapses { Lapse }
 import ./marks { Area, Kind, Mark }
 import ./moving { move_scan }
 import ./survey { Entry, Survey, survey_box }
@@ -43,6 +44,8 @@ type Step =
   | file_in(Scan, Scan)
   | return_to_run(Scan)
   | attach(Scan, Choice)
+  | apply(Scan)
+  | drop(Scan)
 
 // Takes a step as the page's controls do.
 fn take_step(edit work: Work, survey: Survey, step: Step) {
@@ -64,7 +67,19 @@ fn take_step(edit work: Work, survey: Survey, step: Step) {
     :attach(scan, choice) => if survey.entry_of(scan) is some(entry) {
       work.file(entry.document.first, filing_for(choice))
     }
+    :apply(scan) => if survey.entry_of(scan) is some(entry)
+        and lapses_of(entry).any(lapse => lapse.scan == scan and lapse.can_apply()) {
+      work.apply_choice(entry.document.first, scan)
+    }
+    :drop(scan) => if survey.entry_of(scan) is some(entry)
+        and lapses_of(entry).any(lapse => lapse.scan == scan) {
+      work.drop_choice(scan)
+    }
   }
+}
+
+fn lapses_of(entry: Entry) -> List<Lapse> {
+  entry.findings.filter_map(finding => if finding is :lapsed(lapse) { some(lapse) } else { none })
 }
 
 fn is_filing(survey: Survey, scan: Size, other: Size) -> Bool {
@@ -279,6 +294,8 @@ test "each choice in the run is either in effect or pointed out in the list" (
 fn replaces(step: Step, work: Work, survey: Survey, scan: Size) -> Bool {
   match step {
     :attach(other, _) => are_together(survey, scan, other)
+    :apply(other) => scan == other or survey.entry_of(other)?.document.first == scan
+    :drop(other) => scan == other
     // A document's own choice outranks one that only attached a part of it to the rest.
     :set_aside(moved) | :file_in(moved, _) => survey.entry_of(scan)?.document.first == moved
       and work.decisions[moved].filing is not :as_proposed
@@ -330,6 +347,31 @@ test "a first scan that leaves and returns applies no choice, and drops none" (
     var moved = copy work
     for place in [Place.unplaced, :in_run] { move_scan(edit moved, texts, document.first, place) }
     expect survey_box(texts, moved).entries == before.entries
+  }
+}
+
+test "an answer settles its choice, and changes no document's scans or standing" (
+  start: [(Choice, Ruling); box_size],
+  steps: List<Step>,
+) {
+  work = play(choose_then_rule(start) + steps, (_, _, _) => {})
+  before = survey_box(texts, work)
+  for at, entry in before.entries {
+    for lapse in lapses_of(entry) {
+      var applying = copy work, dropping = copy work
+      applying.apply_choice(entry.document.first, lapse.scan)
+      dropping.drop_choice(lapse.scan)
+      (applied, dropped) = (survey_box(texts, applying), survey_box(texts, dropping))
+      for after in [applied, dropped] {
+        expect after.division == before.division and confirmed(after) == confirmed(before)
+      }
+
+      // Applying is offered just when it would put the document there.
+      filing = work.decisions[lapse.scan].filing
+      warning = warning_for(applied, applied.entries[at], lapse.scan, filing)
+      expect lapse.can_apply() == (warning is none)
+      expect lapses_of(dropped.entries[at]).all(other => other.scan != lapse.scan)
+    }
   }
 }
 

@@ -5,19 +5,22 @@ import ./division { Document }
 import ./wording { number_text }
 
 // Where she put the scan's document, as that place is known now.
-pub type Chosen = alone | document(number: List<Int>) | unplaced(scan: Int)
+pub type Chosen = alone | document(number: List<Int>, is_earlier: Bool) | unplaced(scan: Int)
 
 pub data Lapse { scan: Size, chosen: Chosen }
 
 pub fn Lapse.label(self) -> Text {
   done = match @chosen {
     :alone => "set on its own by hand"
-    :document(number) => "attached by hand to document {number_text(number)}"
+    :document(number, _) => "attached by hand to document {number_text(number)}"
     :unplaced(other) => "attached by hand to scan {other + 1}"
   }
 
   "Scan {@scan + 1} was {done}, and that no longer holds"
 }
+
+// An attachment has to come after what it's attached to.
+pub fn Lapse.can_apply(self) -> Bool { @chosen is :alone | :document(_, true) }
 
 // The lapsed choices of the document at `index`.
 pub fn find_lapses(
@@ -42,7 +45,7 @@ pub fn find_lapses(
       :alone => if parent is none { continue } else { :alone }
       :under(other) => match named_by(documents, other) {
         some(named) if named == index or named == parent => continue
-        some(named) => :document(numbers[named])
+        some(named) => :document(numbers[named], named < index)
         none => :unplaced(other)
       }
     }

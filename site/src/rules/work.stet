@@ -24,7 +24,7 @@ pub type Work {
     places(@decisions) == places((old self).decisions)
   }
   // And no mark, note or ruling changes a choice of filing.
-  claim every method except [file, take_out, put_back] {
+  claim every method except [file, apply_choice, drop_choice, take_out, put_back] {
     filings(@decisions) == filings((old self).decisions)
   }
 
@@ -224,6 +224,30 @@ pub fn Work.file(edit self, first: Size, filing: Filing) {
   decision.is_handed_back = filing is :as_proposed and decision.has_choice()
   decision.filing = filing
   decision.only_from = none
+}
+
+// Makes the choice on a scan the choice for the whole document that begins at `first`.
+pub fn Work.apply_choice(edit self, first: Size, scan: Size) {
+  claim @marks == old @marks
+  claim every other, was in old @decisions {
+    left = if other == scan { Filing.as_proposed } else { was.filing }
+    @decisions[other].filing == if other == first { old @decisions[scan].filing } else { left }
+  }
+
+  filing = @decisions[scan].filing
+  @drop_choice(scan)
+  @file(first, filing)
+}
+
+pub fn Work.drop_choice(edit self, scan: Size) {
+  claim @marks == old @marks
+  claim every other, was in old @decisions {
+    @decisions[other].filing == if other == scan { Filing.as_proposed } else { was.filing }
+  }
+
+  // A first scan that's set aside may have a copy, which mustn't come again when it returns.
+  @decisions[scan].is_handed_back = true
+  @decisions[scan].filing = :as_proposed
 }
 
 pub fn Work.rule(edit self, scan: Size, ruling: Ruling) {

@@ -1,5 +1,6 @@
+import csv
 import test_tabs { BrowserTab, css, open_tab }
-import ../helpers { attach, find_marks, folders, open_marked, under_letter }
+import ../helpers { attach, file_in, find_marks, folders, open_marked, under_letter }
 
 with test_tabs
 
@@ -22,7 +23,46 @@ fn open_lapsed_minutes() -> BrowserTab {
 test "a choice is pointed out when an earlier scan comes to begin its document" {
   set_time_limit(60s)
   tab = open_lapsed_minutes()
+  tab.click(each("Mark", "Divide"))
   expect folders(tab).has("4: 12 13 14 15") and lapses(tab) == [minutes_lapse]
+  expect tab.texts(css(".answers button")) == ["Apply it", "Drop it"]
+
+  tab.click("Apply it (scan 13)")
+  expect folders(tab).has("1.3: 12 13 14 15") and lapses(tab).is_empty()
+  tab.click("Undo")
+  expect folders(tab).has("4: 12 13 14 15") and lapses(tab) == [minutes_lapse]
+}
+
+test "a choice that's dropped is forgotten, in one step of Undo" {
+  set_time_limit(60s)
+  tab = open_lapsed_minutes()
+  for button in ["Drop it (scan 13)", "Undo"] { tab.click(button) }
+  expect lapses(tab) == [minutes_lapse]
+
+  tab.click("Drop it (scan 13)")
+  expect folders(tab).has("4: 12 13 14 15") and lapses(tab).is_empty()
+  for button in ["Open scan 13", "Begins here"] { tab.click(button) }
+  expect folders(tab).has("5: 13 14 15") and tab.texts(css("#parent")) == ["Stands alone"]
+}
+
+test "a confirmed document's lapsed choice is saved, listed and exported, and can be applied" {
+  set_time_limit(60s)
+  tab = open_lapsed_minutes()
+  tab.click("Confirm document 4")
+  tab.reload()
+  for button in ["Contents", "Export CSV", "Export text"] { tab.click(button) }
+  row = tab.texts(css("tbody tr")).first_where(it => it.starts_with("4 MINUTES")) else ""
+  expect row.contains("12–15 Confirmed") and row.ends_with(minutes_lapse)
+
+  files = tab.downloads()
+  records = csv.rows(files[0].text(), ',').filter(record => record[6].ends_with(minutes_lapse))
+  expect records.map(record => "{record[0]}, {record[5]}") == ["No. 4, Confirmed"]
+  paragraphs = files[1].text().split_text("\n\n").list().map(it => Text(it))
+  expect paragraphs.any(it => it.starts_with("4 MINUTES") and it.ends_with("* {minutes_lapse}"))
+
+  for button in ["Mark", "Apply it (scan 13)"] { tab.click(button) }
+  expect folders(tab).has("1.3: 12 13 14 15")
+  expect tab.texts(css(".folder.confirmed h3 b")) == ["1.3"]
 }
 
 test "a choice is pointed out while the other document is set aside" {
@@ -32,6 +72,7 @@ test "a choice is pointed out while the other document is set aside" {
   for button in ["Open scan 11", "Set aside", "Open scan 23"] { tab.click(button) }
   expect folders(tab).has("9: 23")
   expect lapses(tab) == ["Scan 23 was attached by hand to scan 11, and that no longer holds."]
+  expect tab.texts(css(".answers button")) == ["Drop it"]
 
   for button in ["Open scan 11", "Return to the run", "Open scan 23"] { tab.click(button) }
   expect folders(tab).has("4.2: 23") and lapses(tab).is_empty()
@@ -45,6 +86,21 @@ test "a choice to stand alone is pointed out when its scan joins an attachment" 
   tab.click("Follow marks")
   expect folders(tab).has("4.1: 20 21 22")
   expect lapses(tab) == ["Scan 21 was set on its own by hand, and that no longer holds."]
+
+  tab.click("Apply it (scan 21)")
+  expect folders(tab).has("9: 20 21 22") and lapses(tab).is_empty()
+}
+
+test "a choice can't be applied once the other scan is filed later in the box" {
+  set_time_limit(60s)
+  tab = open_marked(16)
+  attach(tab, "Under 4 MEMORANDUM")
+  tab.click("Open scan 11")
+  file_in(tab, "8 ORDER OF THE DIRECTOR GENERAL")
+  tab.click("Divide")
+  expect folders(tab).has("9: 23 11")
+  expect lapses(tab) == ["Scan 16 was attached by hand to document 9, and that no longer holds."]
+  expect tab.texts(css(".answers button")) == ["Drop it"]
 }
 
 test "there's nothing to point out when a slip is joined to what it was attached to" {

@@ -4,6 +4,7 @@ import ../deciding
 import ../marking
 import ../rules/wording { scan_ranges }
 import ../rules/findings { Finding }
+import ../rules/lapses { Lapse }
 import ../rules/survey { Entry }
 import ./comparison { Comparison }
 
@@ -32,6 +33,7 @@ pub view FindingList(entry: Entry) {
           >
             "Compare"
           </button>
+          :lapsed(lapse) => <Answers entry={entry} lapse={lapse}/>
           else => {}
         }
       </li>
@@ -43,6 +45,27 @@ pub view FindingList(entry: Entry) {
   if @compared is some((earlier, later)) {
     <Comparison earlier={earlier} later={later} on.close={@compared = none}/>
   }
+}
+
+view Answers(entry: Entry, lapse: Lapse) {
+  <div class="answers">
+    if lapse.can_apply() {
+      <button
+        class="link"
+        aria-label="Apply it (scan {lapse.scan + 1})"
+        on.click={deciding.apply_choice(entry.document, lapse.scan)}
+      >
+        "Apply it"
+      </button>
+    }
+    <button
+      class="link"
+      aria-label="Drop it (scan {lapse.scan + 1})"
+      on.click={deciding.drop_choice(lapse.scan)}
+    >
+      "Drop it"
+    </button>
+  </div>
 }
 
 view FindingIcon(finding: Finding) {
