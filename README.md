@@ -33,6 +33,7 @@ The page doesn't guess whether you still want it. Each lapsed choice is a findin
 
 - *Apply it* makes it the choice for the whole document. It's offered only if the document can go there, so not under a later document or a scan on the pile.
 - *Drop it* forgets that choice.
+- Picking anything in the document's attachment menu answers all of its lapsed choices. It also replaces any that would lapse because of it.
 
 Each answer is one step of Undo. Until you answer, the choice holds again if its scan begins a document again, or the other document comes back.
 

@@ -20,6 +20,15 @@ claim never uses Work.place except [deciding.place]
 claim never uses Work.take_out except [deciding.place]
 claim never uses Work.put_back except [deciding.place]
 
+// Nor does one make or forget a choice of attachment.
+claim never uses Work.file except [deciding.file, deciding.apply_choice]
+
+claim never uses Work.drop_choice except [
+  deciding.file,
+  deciding.apply_choice,
+  deciding.drop_choice,
+]
+
 view Page() {
   <div class="app" on.keydown={commands.press(event)} on.focusin={state.end_typing()}>
     <TopBar/>

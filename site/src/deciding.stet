@@ -1,4 +1,5 @@
 // The clerk's decisions about boundaries and documents, each as one step that can be undone.
+import ./rules/choosing { choose_filing }
 import ./rules/decisions { Filing, Place, Ruling }
 import ./rules/division { Document }
 import ./rules/moving { move_scan }
@@ -23,7 +24,8 @@ pub fn place(scan: Size, wanted: Place) {
 }
 
 pub fn file(document: Document, filing: Filing) {
-  state.change(work => work.file(document.first, filing))
+  texts = state.box.texts()
+  state.change(work => choose_filing(edit work, texts, document, filing))
 }
 
 pub fn apply_choice(document: Document, scan: Size) {

@@ -1,6 +1,7 @@
 // A clerk takes random steps on a small box. The claims are about one step at a time, and for any
 // proposals. Here the steps follow one another, and real marks make the proposals.
 import csv
+import ./choosing { choose_filing }
 import ./contents { as_csv, as_text, contents }
 import ./decisions { Filing, Place, Ruling, is_in_run }
 import ./lapses { Lapse }
@@ -65,7 +66,7 @@ fn take_step(edit work: Work, survey: Survey, step: Step) {
     }
     :return_to_run(scan) => move_scan(edit work, texts, scan, :in_run)
     :attach(scan, choice) => if survey.entry_of(scan) is some(entry) {
-      work.file(entry.document.first, filing_for(choice))
+      choose_filing(edit work, texts, entry.document, filing_for(choice))
     }
     :apply(scan) => if survey.entry_of(scan) is some(entry)
         and lapses_of(entry).any(lapse => lapse.scan == scan and lapse.can_apply()) {
@@ -371,6 +372,31 @@ test "an answer settles its choice, and changes no document's scans or standing"
       warning = warning_for(applied, applied.entries[at], lapse.scan, filing)
       expect lapse.can_apply() == (warning is none)
       expect lapses_of(dropped.entries[at]).all(other => other.scan != lapse.scan)
+    }
+  }
+}
+
+test "the menu answers a document's lapsed choices, and keeps those that agree with it" (
+  start: [(Choice, Ruling); box_size],
+  steps: List<Step>,
+  picked: Scan,
+) {
+  work = play(choose_then_rule(start) + steps, (_, _, _) => {})
+  before = survey_box(texts, work)
+  entry = before.entry_of(picked) else return
+  earlier = before.division.documents.filter(other => other.first < entry.document.first)
+  for filing in earlier.map(other => Filing.under(other.first)) + [:as_proposed, :alone] {
+    var chosen = copy work
+    choose_filing(edit chosen, texts, entry.document, filing)
+    after = survey_box(texts, chosen)
+    now = after.entry_of(picked) else panic("a choice moves no scan")
+    expect lapses_of(now).is_empty() and chosen.decisions[entry.document.first].filing == filing
+    for scan in entry.document.scans.filter(it => it != entry.document.first) {
+      was = work.decisions[scan].filing
+      is_answered = is_in_run(work.decisions, scan)
+        and (warning_for(before, entry, scan, was) is not none
+          or warning_for(after, now, scan, was) is not none)
+      expect chosen.decisions[scan].filing == if is_answered { Filing.as_proposed } else { was }
     }
   }
 }

@@ -63,7 +63,12 @@ fn named_by(documents: [Document], scan: Int) -> Size? {
 }
 
 // The document at `index` is where she chose, or has become one with what she attached it to.
-pub spec fn is_in_effect(filing: Filing, documents: [Document], index: Size, parent: Size?) -> Bool {
+pub spec fn is_in_effect(
+  filing: Filing,
+  documents: [Document],
+  index: Size,
+  parent: Size?,
+) -> Bool {
   match filing {
     :as_proposed => true
     :alone => parent is none

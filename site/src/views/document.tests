@@ -45,6 +45,17 @@ test "a choice that's dropped is forgotten, in one step of Undo" {
   expect folders(tab).has("5: 13 14 15") and tab.texts(css("#parent")) == ["Stands alone"]
 }
 
+test "anything in the menu answers a lapsed choice, in one step of Undo" {
+  set_time_limit(60s)
+  (choice, number) =
+    each(("As the marks propose", "4"), ("On its own", "4"), ("Under 3 MEMORANDUM", "3.1"))
+  tab = open_lapsed_minutes()
+  attach(tab, choice)
+  expect folders(tab).has("{number}: 12 13 14 15") and lapses(tab).is_empty()
+  tab.click("Undo")
+  expect folders(tab).has("4: 12 13 14 15") and lapses(tab) == [minutes_lapse]
+}
+
 test "a confirmed document's lapsed choice is saved, listed and exported, and can be applied" {
   set_time_limit(60s)
   tab = open_lapsed_minutes()
