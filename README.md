@@ -9,14 +9,6 @@ It's written in Stet, whose pages are experimental. It has only been tried in Ch
     stet test --thorough --scripts    # runs the tests
     stet release                      # writes the site to site/dist
 
-## Open questions
-
-The brief doesn't settle these. Each says what the page does today, in Box 14.
-
-- **Should *Confirmed* mean that the clerk pressed Confirm?** It means that no mark can change the document's scans. So a single scan between two confirmed documents is exported as confirmed, and has no *Reopen*. So is a document that has only filed scans left: file scan 24 in the Order, and set 23 aside.
-- **Should joining a scan to a confirmed document ask first?** *Join* and *Continues* take back the boundary that the two share, and the document may go back to proposed.
-- **Should a filed scan with no counter stand for an absent sheet?** It doesn't, since nothing says which sheet it is. File scan 12 in the rest of the Minutes, and sheet 1 is reported absent. A blank scan in the run does stand for one, until it's set aside.
-
 ## How to use it
 
 1. **Mark.** Click a line, or drag a box round a heading, a reference, a date, a page counter, a seal or a mention of an attachment. The page reads what's inside and guesses its kind, and you can correct both. *Find typed marks* does the easy ones, and leaves handwriting, blots and seals to you. *Pick a line* marks without a pointer.
@@ -62,9 +54,11 @@ The rest is only tested: which boundaries and attachments are proposed, which wo
 - A scan that's returned to the run goes into a confirmed document only if it lies between that one's boundaries. So a document isn't shown as confirmed while the marks could still decide whether a returning scan joins it.
 - A document's filed scans, and the attachments that she has chosen by hand, go with its first scan, so the first part keeps them if it's divided. They stay with the document when that scan leaves the run or returns.
 - But if the next scan has a choice of its own, that one holds while the first scan is away, and each keeps its own when it returns. A choice that only attached that scan to the rest of its document gives way to one for the whole.
+- *Confirmed* means that no mark can change the document's scans, whether or not she pressed Confirm. So a single scan between two confirmed documents is confirmed too. Where a confirmed document has no *Reopen*, a line in its place says why.
+- *Join* and *Continues* are her own rulings, and don't ask first. They take back a boundary that's shared with a confirmed document, which may go back to proposed.
 - Confirming a document fixes its boundaries. Its title, its findings and what it's attached to still follow the marks, unless she chooses the attachment herself.
 - A mention that gives a reference attaches that document from anywhere later in the box. One that gives a name, such as "Annex A", only attaches a document that follows straight on, or follows the other attachments.
-- A scan in the run that has no counter is taken for one of the sheets between the counted scans on either side.
+- A scan in the run that has no counter is taken for one of the sheets between the counted scans on either side. A filed scan with no counter doesn't stand for an absent sheet, since nothing says which sheet it is.
 - Marking the same words again keeps her corrections, unless she has picked a tool of another kind.
 - If a scan has two headings, references, dates or counters, the later mark that can be read counts.
 - Dates have the day first, except in 1987-03-12. A year of two digits is from 1930 to 2029.

@@ -4,6 +4,7 @@ import widgets/menus
 import ../deciding
 import ../state
 import ../rules/confirming { can_reopen }
+import ../rules/decisions { is_in_run }
 import ../rules/survey { Entry }
 import ../rules/wording { date_text, scan_ranges }
 import ./finding_list { FindingList }
@@ -50,7 +51,20 @@ pub view Confirmation(entry: Entry) {
       >
         "Reopen"
       </button>
+    } else {
+      <p class="no-reopen muted">{why_no_reopen(entry.document.first)}</p>
     }
+  }
+}
+
+// A document that can't be reopened has no scan in the run but its first, if that.
+fn why_no_reopen(first: Size) -> Text {
+  if not is_in_run(state.work.decisions, first) {
+    "It has only filed scans, which no mark can move."
+  } else if first == 0 or first == state.scan_count - 1 {
+    "Its only boundary belongs to the confirmed document beside it."
+  } else {
+    "Its boundaries belong to the confirmed documents beside it."
   }
 }
 

@@ -146,3 +146,29 @@ test "a slip that was joined to the Order keeps its choice when the Order leaves
 
   expect folders(tab).last() == "9.1: 24"
 }
+
+test "a scan between two confirmed documents says why it has no Reopen" {
+  set_time_limit(60s)
+  tab = open_marked(10)
+  for button in ["Divide", "Confirm document 2", "Confirm document 4"] { tab.click(button) }
+  expect tab.texts(css(".folder.confirmed h3 b")) == ["2", "3", "4"] and folders(tab).has("3: 10")
+  expect tab.is_visible("Reopen document 2")
+  for screen in ["Divide", "Mark"] {
+    tab.click(screen)
+    expect not tab.is_visible("Reopen document 3")
+    expect tab.texts(css(".no-reopen"))
+      == ["Its boundaries belong to the confirmed documents beside it."]
+  }
+}
+
+test "so does a scan at the end of the box, and a document of filed scans" {
+  set_time_limit(60s)
+  tab = open_marked(23)
+  for button in ["Confirm document 9", "Next scan"] { tab.click(button) }
+  expect tab.texts(css(".no-reopen"))
+    == ["Its only boundary belongs to the confirmed document beside it."]
+
+  file_in(tab, "9 ORDER OF THE DIRECTOR GENERAL")
+  for button in ["Previous scan", "Set aside", "Next scan"] { tab.click(button) }
+  expect tab.texts(css(".no-reopen")) == ["It has only filed scans, which no mark can move."]
+}
