@@ -127,14 +127,14 @@ pub fn Work.take_out(edit self, document: Document, scan: Size, place: Place) {
 
   if is_in_run(@decisions, scan) and @heir_of(document, scan) is some(other) {
     if scan != document.first {
-      @limit_choice(scan)
+      limit_choice(edit @decisions, scan)
     } else if @keeps_own_choice(document, other) {
-      @limit_choice(other)
+      limit_choice(edit @decisions, other)
     } else {
-      @copy_choice(scan, other)
+      copy_choice(edit @decisions, scan, other)
     }
 
-    @retie(scan, other)
+    retie(edit @decisions, scan, other)
   }
 
   @place(scan, place)
@@ -165,14 +165,14 @@ pub fn Work.put_back(edit self, document: Document, scan: Size) {
   }
 
   @place(scan, :in_run)
-  if scan != document.first { return @forget_choice(scan) }
+  if scan != document.first { return forget_choice(edit @decisions, scan) }
   heir = @heir_of(document, scan) else return
   if @decisions[heir].has_choice_for(scan) {
-    @copy_choice(heir, scan)
-    @forget_choice(heir)
+    copy_choice(edit @decisions, heir, scan)
+    forget_choice(edit @decisions, heir)
   }
 
-  @retie(heir, scan)
+  retie(edit @decisions, heir, scan)
 }
 
 // A choice is as it was, or names another scan of the same document.
@@ -201,22 +201,22 @@ fn Work.keeps_own_choice(self, document: Document, heir: Size) -> Bool {
 }
 
 // Ties to `to` whatever was tied to `from`, except that no scan is attached to itself.
-fn Work.retie(edit self, from: Size, to: Size) {
-  own = @decisions[to].filing
-  @decisions = @decisions.map(decision => decision.retied(from, to))
-  @decisions[to].filing = own
+fn retie(edit decisions: List<Decision>, from: Size, to: Size) {
+  own = decisions[to].filing
+  decisions = decisions.map(decision => decision.retied(from, to))
+  decisions[to].filing = own
 }
 
-fn Work.limit_choice(edit self, scan: Size) {
-  if @decisions[scan].has_choice() { @decisions[scan].only_from = scan }
+fn limit_choice(edit decisions: List<Decision>, scan: Size) {
+  if decisions[scan].has_choice() { decisions[scan].only_from = scan }
 }
 
-fn Work.copy_choice(edit self, from: Size, to: Size) {
-  @decisions[to] = @decisions[to].with_choice_of(@decisions[from])
+fn copy_choice(edit decisions: List<Decision>, from: Size, to: Size) {
+  decisions[to] = decisions[to].with_choice_of(decisions[from])
 }
 
-fn Work.forget_choice(edit self, scan: Size) {
-  @decisions[scan] = @decisions[scan].with_choice_of(Decision {})
+fn forget_choice(edit decisions: List<Decision>, scan: Size) {
+  decisions[scan] = decisions[scan].with_choice_of(Decision {})
 }
 
 pub fn Work.file(edit self, first: Size, filing: Filing) {
