@@ -4,7 +4,7 @@ import ./attachments {
   Label, are_numbers_for, documents_of, point_back, find_parents, follows_choice, number_documents,
 }
 import ./clues { Seam, find_seams }
-import ./confirmed { confirmed_is_fixed, fixed_is_kept, is_confirmed }
+import ./confirmed { confirmed_is_fixed, fixed_is_kept, is_confirmed, stays_fixed }
 import ./decisions { Decision, is_in_run }
 import ./division {
   Division, Document, divide, is_orderly, keeps_filed, keeps_pile, keeps_rulings, places_each_once,
@@ -117,10 +117,14 @@ pub spec fn hide_no_choice(entries: [Entry], decisions: [Decision]) -> Bool {
   }
 }
 
-// What "Confirmed" promises: with any other marks and notes, the document is still there, has the
-// same scans, and is still shown as confirmed.
+// What "Confirmed" promises: with any other marks, notes and choices of attachment, the document is
+// still there, has the same scans, and is still shown as confirmed.
 pub proof fn confirmed_outlasts_marks(texts: [Text], work: Work, later: Work, entry: Entry) {
-  require texts.size == work.size() and later.decisions == work.decisions
+  require texts.size == work.size() and later.size() == work.size()
+  require every scan, was in work.decisions {
+    later.decisions[scan].place == was.place and later.decisions[scan].ruling == was.ruling
+  }
+
   claim if survey_box(texts, work) returns before and survey_box(texts, later) returns after {
     if before.entries.has(entry) and entry.is_confirmed {
       after.entries.any(it => it.document == entry.document and it.is_confirmed)
@@ -130,7 +134,8 @@ pub proof fn confirmed_outlasts_marks(texts: [Text], work: Work, later: Work, en
   if survey_box(texts, work) returns before and survey_box(texts, later) returns after {
     if not (before.entries.has(entry) and entry.is_confirmed) { return }
     confirmed_is_fixed(work.decisions, before.division, entry.document)
-    fixed_is_kept(work.decisions, after.division, entry.document)
+    stays_fixed(work.decisions, later.decisions, entry.document)
+    fixed_is_kept(later.decisions, after.division, entry.document)
     at = after.division.documents.find(entry.document) else return
     prove after.entries[at].document == entry.document and after.entries[at].is_confirmed
   }
