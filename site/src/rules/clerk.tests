@@ -211,6 +211,16 @@ test "a choice for the whole document outranks one that attached a part to the r
   expect annex.label() == "1.1" and annex.findings.is_empty()
 }
 
+test "a choice isn't within its document just because the scan that it names is filed there" {
+  var work = letter_and_annex()
+  work.file(2, :under(0))
+  work.file(1, :alone)
+  move_scan(edit work, texts, 4, :filed_with(0))
+  move_scan(edit work, texts, 0, :filed_with(1))
+  move_scan(edit work, texts, 1, :unplaced)
+  expect survey_box(texts, work).entries.map(entry => entry.label()) == ["1", "1.1"]
+}
+
 test "a document whose scans all leave and return, in any order, is still attached" (
   leaving: List<AnnexScan>,
   returning: List<AnnexScan>,

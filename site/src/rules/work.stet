@@ -194,10 +194,15 @@ fn Work.heir_of(self, document: Document, scan: Size) -> Size? {
 fn Work.keeps_own_choice(self, document: Document, heir: Size) -> Bool {
   match @decisions[heir].filing {
     :as_proposed => false
-    :under(other) if document.scans.any(it => it == other) =>
-      @decisions[document.first].filing is :as_proposed
+    :under(other) if @names(other, document) => @decisions[document.first].filing is :as_proposed
     else => true
   }
+}
+
+// A scan that's filed here still names the document that it left, if that has filed scans.
+fn Work.names(self, scan: Int, document: Document) -> Bool {
+  document.scans.any(it => it == scan)
+    and (is_in_run(@decisions, scan) or @decisions.all(it => it.place != :filed_with(scan)))
 }
 
 // Ties to `to` whatever was tied to `from`, except that no scan is attached to itself.
