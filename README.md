@@ -19,7 +19,7 @@ Press `?` for the keys. Undo goes back 200 steps, until you reload, change boxes
 
 ## A choice that no longer holds
 
-A choice of *Under …* or *On its own* is made on a document's first scan. It has *lapsed* when that scan is in the run, and its document isn't where you chose, as when an earlier scan comes to begin the document, or the other document is set aside. It hasn't lapsed if the document is there anyway, or if the two have become one.
+A choice of *Under …* or *On its own* is made on a document's first scan. It has *lapsed* when that scan is in the run, and its document isn't where you chose, as when an earlier scan comes to begin the document, or the other document is set aside. It hasn't lapsed if the document is there anyway, or if the two have become one. A document that has only filed scans left has none in the run, so its choice is never pointed out.
 
 The page doesn't guess whether you still want it. Each lapsed choice is a finding of the document that now has the scan, confirmed or not, on the screens, in the list and in both exports. On the Mark and Divide screens you can answer it:
 
@@ -41,8 +41,10 @@ What's in bold is proved, for any scans, marks and decisions, and so is what fol
 - **Two scans are called duplicates only when their counter, reference and text all match.** A scan's counter and reference come from its own marks, and one that isn't marked matches nothing. Reading a mark's text, which of several marks counts, and gathering a scan's text are only tested.
 - **No sheet that's in a document is reported absent from it,** going by its scans' counters. Nor is one that no counter speaks of, and none is reported twice. If every scan in it has a counter, no absent sheet is overlooked. The folder has a space for each absence. Allowing for scans that have no counter, the wording and the totals are only tested.
 - **An attachment comes after what it's attached to,** in the box and in the list, so no document is ever under itself. It's numbered under its parent, and no two documents share a number. If you attach or detach a document by hand, that comes before the marks, as long as it begins at the same scan. That your choice stays with it when that scan leaves the run or returns is only tested.
+- **An attachment that you chose by hand is in effect or pointed out,** while its scan is in the run. No mark, note or ruling changes a choice. Moving another scan loses none: it may pass one to a returning first scan, have it name another scan of the same document, or replace one that was within a document by the leaving scan's. That nothing else is pointed out, the finding's wording and its way into the list and the exports, when *Apply it* is offered, and which choices the menu answers, are only tested. So is which document a choice means when the scan that it names has been filed elsewhere.
+- **Applying or dropping a choice changes no mark, ruling or scan's place,** and no other choice but the one that *Apply it* replaces. So the same documents are confirmed, with the same scans. That the proposed ones keep their scans too is only tested.
 
-The compiler also checks that no handler rules on a gap or moves a scan except through deciding.stet. Undo and *Start this box over* replace the work as a whole, so they can take a ruling back.
+The compiler also checks that no handler rules on a gap, moves a scan, or makes or drops a choice except through deciding.stet. Undo and *Start this box over* replace the work as a whole, so they can take a ruling back.
 
 The rest is only tested: which boundaries and attachments are proposed, which words a box takes, which scan or document each button acts on, the other columns of the list and its exports, saving, Undo, and all that's drawn. The page tests divide both boxes and compare the results with answers worked out by hand, and rules/clerk.tests takes random steps on a small box.
 
@@ -54,6 +56,7 @@ The rest is only tested: which boundaries and attachments are proposed, which wo
 - A scan that's returned to the run goes into a confirmed document only if it lies between that one's boundaries. So a document isn't shown as confirmed while the marks could still decide whether a returning scan joins it.
 - A document's filed scans, and the attachments that she has chosen by hand, go with its first scan, so the first part keeps them if it's divided. They stay with the document when that scan leaves the run or returns.
 - But if the next scan has a choice of its own, that one holds while the first scan is away, and each keeps its own when it returns. A choice that only attached that scan to the rest of its document gives way to one for the whole.
+- A choice on a scan that she takes out of the run is forgotten if that scan returns to the middle or the end of a document.
 - *Confirmed* means that no mark can change the document's scans, whether or not she pressed Confirm. So a single scan between two confirmed documents is confirmed too. Where a confirmed document has no *Reopen*, a line in its place says why.
 - *Join* and *Continues* are her own rulings, and don't ask first. They take back a boundary that's shared with a confirmed document, which may go back to proposed.
 - Confirming a document fixes its boundaries. Its title, its findings and what it's attached to still follow the marks, unless she chooses the attachment herself.
