@@ -16,6 +16,22 @@ pub fn confirm(edit decisions: [Decision], document: Document) {
   for gap in max(first, 1)..min(last + 2, decisions.size) {
     decisions[gap].ruling = if first < gap <= last { :joined } else { :cut }
   }
+
+  prove if is_whole(document, old decisions) { is_whole(document, decisions) }
+  prove if is_whole(document, old decisions) {
+    every scan in 0..decisions.size { are_bound(decisions, first, scan) == (first <= scan <= last) }
+  }
+
+  prove if is_whole(document, old decisions) { is_settled(decisions, first) }
+  prove every other: Document {
+    if is_whole(document, old decisions)
+        and are_apart(document, other)
+        and is_fixed(other, old decisions) {
+      is_fixed(other, decisions)
+    }
+  } by {
+    stays_fixed(old decisions, decisions, other)
+  }
 }
 
 // Confirming fixes a document as she sees it, with a boundary right before its first scan and
