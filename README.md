@@ -1,6 +1,6 @@
 # Dividing the Scanned Box
 
-A records office has scanned its boxes as unbroken runs of pages. On this page a clerk marks what she sees on each scan, and the run divides itself into documents, with their attachments and their absent and repeated sheets. There are two boxes of made-up records, and no server: the work is saved in the browser.
+A records office has scanned its boxes as unbroken runs of pages. On this page a clerk marks what she sees on each scan, and the run divides itself into documents, with their attachments and their absent and repeated sheets. There are two boxes of made-up records, and she can bring in others. There's no server: the work is saved in the browser, and handed on as a file.
 
 It's written in Stet, whose pages are experimental. It has only been tried in Chromium.
 
@@ -17,6 +17,25 @@ It's written in Stet, whose pages are experimental. It has only been tried in Ch
 
 Press `?` for the keys. Undo goes back 200 steps, until you reload, change boxes or change the work in another tab. What you type in one visit to a field is one step.
 
+## Bringing a box in
+
+*Bring in a box…*, in the box menu, takes the text that a scanner has recognized: a UTF-8 file with a form feed between scans. Pictures aren't taken.
+
+- A scan with no writing is a blank sheet, but the file's last form feed begins no scan if no writing follows. A byte-order mark and Windows line endings are ignored.
+- The box opens at scan 1, unmarked. It's named after the file, without the extension. If a box has that name, it gets " (2)", or the next free number.
+- Each scan is drawn as a typed sheet, with the file's lines and spacing, shrunk if it wouldn't fit. A tab, or two or more spaces, separates the *pieces* of a line, and a click marks one piece.
+- *Find typed marks* finds references, dates, counters and mentions as in any box. Of the other pieces in a scan's first ten written lines, the heading is the last that's in capitals and has a word of four or more letters.
+- For duplicates, a scan's text is its words in order, whatever the spacing and line breaks.
+- A box may have 300 scans, each of 100 lines of 200 characters. Blank lines at a scan's top and foot don't count.
+
+## Handing it on
+
+*Save to a file* downloads the open box, built in or not, as one file: its name, its scans and all your work, but not Undo's steps. *Bring in a box…* takes that file too, in any browser. It always adds a new box, under the saved name, numbered as above.
+
+*Remove this box…* is for boxes that were brought in. It asks first, and Undo can't bring the box back. Every tab that had it open goes to Box 14.
+
+A file is refused if it isn't UTF-8 text, has no writing, is over a limit, or is a saved box that's damaged or cut short, or if the browser has no room. The message names the file and the reason, and stays until you dismiss it. A refused file changes nothing, and nothing that you do to one box changes another.
+
 ## A choice that no longer holds
 
 A choice of *Under …* or *On its own* is made on a document's first scan. It has *lapsed* when that scan is in the run, and its document isn't where you chose, as when an earlier scan comes to begin the document, or the other document is set aside. It hasn't lapsed if the document is there anyway, or if the two have become one. A document that has only filed scans left has none in the run, so its choice is never pointed out.
@@ -27,7 +46,7 @@ The page doesn't guess whether you still want it. Each lapsed choice is a findin
 - *Drop it* forgets that choice.
 - Picking anything in the document's attachment menu answers all of its lapsed choices. It also replaces any that would lapse because of it.
 
-Each answer is one step of Undo. Until you answer, the choice holds again if its scan begins a document again, or the other document comes back.
+While an *Under …* choice in a document has lapsed, its menu doesn't tick *On its own*. Each answer is one step of Undo. Until you answer, the choice holds again if its scan begins a document again, or the other document comes back.
 
 ## The rules that it keeps
 
