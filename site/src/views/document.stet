@@ -72,6 +72,7 @@ view ParentChoice(entry: Entry) {
   live document = entry.document
   live filing = state.work.decisions[@document.first].filing
   live parent = entry.parent.map(index => state.survey.entries[index])
+  live has_lapsed_under = entry.findings.any(it => it is :lapsed(lapse) and lapse.chosen != :alone)
 
   <menus.Menu id="parent" class="small parent" popup_class="long-menu">
     view label() {
@@ -88,7 +89,7 @@ view ParentChoice(entry: Entry) {
       "As the marks propose"
     </menus.RadioItem>
     <menus.RadioItem
-      checked={@filing is not :as_proposed and @parent is none}
+      checked={@filing is not :as_proposed and @parent is none and not @has_lapsed_under}
       on.click={deciding.file(@document, :alone)}
     >
       "On its own"
