@@ -69,5 +69,12 @@ pub fn find_typed(start: Size, end: Size) {
   })
 
   found = if count == 0 { "Found nothing more" } else { "Found {count.with_noun("mark", "marks")}" }
-  toasts.show("{found}. Handwriting, blots and seals need your eyes.")
+  announce("{found}. Handwriting, blots and seals need your eyes.")
+}
+
+// Only a toast that has a button goes when its action is stopped, which makes way for the next.
+action announce(text: Text) {
+  restart if running
+
+  _ = await toasts.show_with_button(text, "OK", duration: 5s)
 }

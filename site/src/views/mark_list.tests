@@ -1,5 +1,5 @@
-import test_tabs { css, open_tab }
-import ../helpers { folders, open_at, pick, tags }
+import test_tabs { css, open_tab, wait }
+import ../helpers { find_marks, folders, open_at, pick, tags }
 
 with test_tabs
 
@@ -31,9 +31,9 @@ test "a second mark of a kind supersedes the first, until it's changed or remove
 test "typed marks are found once" {
   tab = open_at(5)
   tab.click("Find typed marks")
+  expect tab.is_visible("Found 4 marks. Handwriting, blots and seals need your eyes.")
   tab.click("Find typed marks")
   expect tags(tab) == ["REFERENCE", "DATE", "HEADING", "COUNTER"]
-  expect tab.is_visible("Found 4 marks. Handwriting, blots and seals need your eyes.")
   tab.click("Undo")
   expect tags(tab).is_empty() and tab.is_disabled("Undo")
 }
@@ -105,4 +105,14 @@ test "picking a line again keeps the kind that she gave it" {
   tab.type("Kind of mark 1", "Date")
   pick(tab, "RECEIVED 26 MAR 1987")
   expect tags(tab) == ["DATE"]
+}
+
+test "only the newest notice of what was found shows, and it goes by itself" {
+  tab = open_at(11)
+  find_marks(tab, [11, 12, 13])
+  expect tab.count(css(".toast")) == 1 and tab.has_text(css(".toast"), "Found 2 marks.")
+  tab.click("Find typed marks")
+  expect tab.count(css(".toast")) == 1 and tab.has_text(css(".toast"), "Found nothing more.")
+  wait(6s)
+  expect tab.count(css(".toast")) == 0
 }
