@@ -1,0 +1,51 @@
+// Reads the text that a scanner has recognized, which has a form feed between scans.
+import unicode
+import ./refusal { Refusal, max_characters, max_lines, max_scans }
+
+const form_feed = '\u{c}'
+
+// Each scan's lines, without the blank ones at its top and foot.
+pub fn read_recognized(file: [u8]) -> List<List<Text>> {
+  // UTF-16 can pass for UTF-8, but has a zero beside each Latin letter.
+  if file.has(0) { fail Refusal.not_text }
+  scans = split_scans(tidied(file.utf8() else fail Refusal.not_text))
+  check_scans(scans)
+  scans
+}
+
+// Leaves one kind of line ending and one kind of space. Where files were joined, a byte-order mark
+// may begin any scan.
+fn tidied(text: Str) -> Text {
+  lined = text.replace("\u{feff}", "").replace("\r\n", "\n").replace("\r", "\n")
+  unicode.split_where(lined, is_odd_space).join(" ")
+}
+
+fn is_odd_space(sign: Char) -> Bool { sign is not ' ' | '\t' | '\n' | '\u{c}' and sign.is_space() }
+
+fn split_scans(text: Str) -> List<List<Text>> {
+  var scans = text.split(form_feed).list().map(lines_of)
+  if scans[scans.size - 1].is_empty() { _ = scans.pop() }
+  scans
+}
+
+fn lines_of(scan: Str) -> List<Text> {
+  lines = scan.split('\n').list()
+  first = lines.find_where(line => not line.is_blank()) else return []
+  last = lines.find_last_where(line => not line.is_blank()) else first
+  lines[first..last + 1].map(line => Text(line))
+}
+
+// Fails with the first reason why these can't be a box.
+pub fn check_scans(scans: [List<Text>]) {
+  if scans.all(lines => lines.is_empty()) { fail Refusal.no_writing }
+  if scans.size > max_scans { fail Refusal.too_many_scans(scans.size) }
+  for scan, lines in scans {
+    if lines.size > max_lines { fail Refusal.too_many_lines(scan, lines.size) }
+    if lines.any(line => is_too_long(line)) { fail Refusal.line_too_long(scan) }
+  }
+}
+
+// A letter and its accents are one character, however they're encoded.
+fn is_too_long(line: Str) -> Bool {
+  line.char_count() > max_characters and unicode.grapheme_count(line) > max_characters
+}
