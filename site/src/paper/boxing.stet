@@ -1,14 +1,14 @@
 // Turns a box that's drawn on a scan into a mark: what's written inside, and what it seems to be.
 import ../rules/marks { Area, Kind, Mark }
 import ../rules/reading { illegible, plain_words, read_counter, read_date }
-import ./scan { Face, Phrase, Scan, Seal, area_within_paper }
+import ./scan { Face, Phrase, Scale, Scan, Seal, area_within_paper, columns_of, scaled }
 
 // The space that a mark leaves round its words.
 const padding = 3
 
 const mention_words: List<Text> = ["enc", "encl", "enclosed", "annex", "appendix", "attached"]
 
-data Word { area: Area, text: Text, face: Face }
+data Word { area: Area, text: Text, face: Face, scale: Scale }
 
 // The mark closes in on the words that are mostly inside `area`. A seal that's mostly inside is
 // taken alone, unless she has asked for a kind that's written and there's writing there too.
@@ -22,13 +22,19 @@ pub fn mark_in(scan: Scan, area: Area, kind: Kind?) -> Mark? {
   if words.is_empty() { none } else { mark_words(words, kind) }
 }
 
-// A click takes the whole of the line or the seal that it's on.
+// A click takes the whole of the line or the seal that it's on. In small print it may be within
+// reach of several lines, and takes the nearest.
 pub fn mark_at(scan: Scan, x: Int, y: Int, kind: Kind?) -> Mark? {
   point = area_within_paper(x - padding, y - padding, x + padding, y + padding)
-  phrase = scan.phrases.first_where(phrase => phrase.area().overlaps(point))
+  within_reach = scan.phrases.filter(phrase => phrase.area().overlaps(point))
+  phrase = within_reach.min_by(phrase => distance(phrase.area(), x, y))
   seal = scan.seals.first_where(seal => seal.area().overlaps(point))
   if seal is some(found) and (phrase is none or kind == :seal) { return mark_seal(found, kind) }
   mark_phrase(try phrase, kind)
+}
+
+fn distance(area: Area, x: Int, y: Int) -> Int {
+  max(max(area.left - x, x + 1 - area.right), 0) + max(max(area.top - y, y + 1 - area.bottom), 0)
 }
 
 pub fn mark_phrase(phrase: Phrase, kind: Kind?) -> Mark { mark_words(words_of(phrase), kind) }
@@ -49,25 +55,25 @@ fn mark_words(words: [Word], kind: Kind?) -> Mark {
     area.bottom = max(area.bottom, word.area.bottom)
   }
 
-  Mark { kind: kind else guess_kind(text, words[0].face), area: padded(area), text }
+  area = padded(area, scaled(padding, words[0].scale))
+  Mark { kind: kind else guess_kind(text, words[0].face), area, text }
 }
 
-fn padded(area: Area) -> Area {
-  area_within_paper(
-    area.left - padding,
-    area.top - padding,
-    area.right + padding,
-    area.bottom + padding,
-  )
+fn padded(area: Area, space: Int) -> Area {
+  area_within_paper(area.left - space, area.top - space, area.right + space, area.bottom + space)
 }
 
 fn words_of(phrase: Phrase) -> List<Word> {
   legible = as_read(phrase)
   var words = List<Word>(), start = 0
   for text in legible.split(' ') {
-    area = phrase.area_of(start, start + text.size)
-    if not text.is_empty() { words.push(Word { area, text, face: phrase.face }) }
-    start += text.size + 1
+    end = start + columns_of(text)
+    area = phrase.area_of(start, end)
+    if not text.is_empty() {
+      words.push(Word { area, text, face: phrase.face, scale: phrase.scale })
+    }
+
+    start = end + 1
   }
 
   words
@@ -93,7 +99,7 @@ fn is_mostly_in(inner: Area, outer: Area) -> Bool {
 fn guess_kind(text: Str, face: Face) -> Kind {
   filled = text.replace("?", "1")
   words = plain_words(filled)
-  if face is :title | :letterhead { return :heading }
+  if face is :title | :typed_title | :letterhead { return :heading }
   if read_counter(filled) is not none { return :counter }
   if words.first() == "of" and read_counter("1 {filled}") is not none { return :counter }
   if words.any(word => mention_words.has(word)) { return :mention }

@@ -1,12 +1,25 @@
-// A made-up scan: what's written on it, and where. Its text is ASCII, and each face has a fixed
-// width for a character, so the place of every word is known without measuring anything.
+// A scan: what's written on it, and where. Each face has a fixed width for a column of writing, so
+// the place of every word is known without measuring anything.
+import unicode
 import ../rules/marks { Area, Coordinate }
 
 pub const paper_width = 600
 pub const paper_height = 848
+pub const left_margin = 66
+pub const right_margin = 552
+pub const first_baseline = 78
+pub const last_baseline = 800
+pub const line_height = 23
+
+// How large writing is, in fifteenths of its face's size.
+pub const full_scale = 15
+pub type Scale = Int where 1 <= it <= full_scale
+
+pub fn scaled(length: Int, scale: Scale) -> Int { length * scale / full_scale }
 
 pub table Face | size: Int | advance: F64 {
   typed        | 15        | 9.0
+  typed_title  | 15        | 9.0
   title        | 17        | 11.0
   cell         | 14        | 8.4
   letterhead   | 21        | 15.0
@@ -14,15 +27,24 @@ pub table Face | size: Int | advance: F64 {
   hand         | 21        | 9.4
 }
 
-// A stretch of writing on one baseline. `blot` is the position of a character that ink has covered.
-pub data Phrase { x: Int, y: Int, face: Face, text: Text, blot: Size? = none }
+// A stretch of writing on one baseline. `blot` is the position of a character that ink has covered,
+// and only ASCII has one.
+pub data Phrase {
+  x: Int,
+  y: Int,
+  face: Face,
+  text: Text,
+  blot: Size? = none,
+  scale: Scale = full_scale,
+}
 
 pub type SealShape = round | oblong
 
 // `x` and `y` are its middle.
 pub data Seal { x: Int, y: Int, shape: SealShape, legend: Text, detail: Text }
 
-pub type Stock = white | buff | carbon | lined
+// Recognized text is typed on plain paper.
+pub type Stock = white | buff | carbon | lined | plain
 pub type Drawing = site_plan | route_map
 
 pub data Scan {
@@ -34,21 +56,37 @@ pub data Scan {
   drawing: Drawing? = none,
 }
 
-pub fn Face.width_of(self, characters: Int) -> Int {
-  (F64(characters) * @advance).round().to_int() else panic("a line is only so long")
+// A character takes one column with its accents, or two if it's wide, as Chinese is.
+pub fn columns_of(text: Str) -> Int {
+  if text.chars.all(sign => sign < first_accent) { return text.char_count() }
+  var columns = text.count(" ")
+  for word in text.split(' ') {
+    for sign in unicode.graphemes(word) { columns += unicode.display_width(sign).clamp(1, 2) }
+  }
+
+  columns
 }
 
-// The area of the characters from `start` up to `end`.
-pub fn Phrase.area_of(self, start: Size, end: Size) -> Area {
+const first_accent = '\u{300}'
+
+pub fn Face.width_of(self, columns: Int, scale: Scale = full_scale) -> Int {
+  width = F64(columns) * @advance * (F64(scale) / F64(full_scale))
+  width.round().to_int() else panic("a line is only so long")
+}
+
+pub fn Phrase.font_size(self) -> Int { scaled(@face.size, @scale) }
+
+// The area of the columns from `start` up to `end`.
+pub fn Phrase.area_of(self, start: Int, end: Int) -> Area {
   area_within_paper(
-    @x + @face.width_of(start),
-    @y - @face.size * 4 / 5,
-    @x + @face.width_of(end),
-    @y + @face.size / 4,
+    @x + @face.width_of(start, scale: @scale),
+    @y - @font_size() * 4 / 5,
+    @x + @face.width_of(end, scale: @scale),
+    @y + @font_size() / 4,
   )
 }
 
-pub fn Phrase.area(self) -> Area { @area_of(0, @text.size) }
+pub fn Phrase.area(self) -> Area { @area_of(0, columns_of(@text)) }
 
 pub fn Seal.area(self) -> Area {
   (across, down) = if @shape is :round { (58, 58) } else { (80, 36) }

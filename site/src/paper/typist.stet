@@ -15,14 +15,14 @@
 //
 // A ~ puts a blot on the character after it. Scripts are part of the program, and are typed up as
 // it's built, so a mistake in one stops the build.
-import ./scan { Drawing, Face, Phrase, Scan, Seal, SealShape, Stock, paper_width }
+import ./scan {
+  Drawing, Face, Phrase, Scan, Seal, SealShape, Stock, first_baseline, last_baseline, left_margin,
+  line_height, paper_width, right_margin,
+}
 
-const left_margin = 66
-const right_margin = 552
-const line_height = 23
 const hand_line_height = 32
 
-type Typist { scan: Scan, y: Int = 78, columns: List<Int> = [] }
+type Typist { scan: Scan, y: Int = first_baseline, columns: List<Int> = [] }
 
 pub fn type_up(script: Str) -> List<Scan> {
   var sheets = List<Typist>()
@@ -51,7 +51,7 @@ fn Typist.follow(edit self, instruction: Str, parts: [Text]) {
     "letterhead" => @letterhead(parts[0], parts[1])
     "ends" => @ends(parts[0], parts[1], advance: line_height * 2)
     "foot" => {
-      @y = 800
+      @y = last_baseline
       @ends(parts[0], parts[1], advance: 0)
     }
     "title" => @centered(:title, parts[0], advance: line_height * 2)
