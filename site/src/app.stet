@@ -33,7 +33,7 @@ view Page() {
   <div class="app" on.keydown={commands.press(event)} on.focusin={state.end_typing()}>
     <TopBar/>
     <main>
-      <tabs.Panel id="screens" class="screen" key={(state.box, state.screen)}>
+      <tabs.Panel id="screens" class="screen" key={(state.box_id, state.screen)}>
         match state.screen {
           :mark => <Workbench/>
           :divide => <Overview/>

@@ -19,12 +19,12 @@ pub fn confirm_all() {
 pub fn reopen(document: Document) { state.change(work => work.reopen(document)) }
 
 pub fn place(scan: Size, wanted: Place) {
-  texts = state.box.texts()
+  texts = state.box.texts
   state.change(work => move_scan(edit work, texts, scan, wanted))
 }
 
 pub fn file(document: Document, filing: Filing) {
-  texts = state.box.texts()
+  texts = state.box.texts
   state.change(work => choose_filing(edit work, texts, document, filing))
 }
 

@@ -12,9 +12,9 @@ pub var tool = Tool.guess
 // A mark is remembered by its scan and its area, since its index changes as others come and go.
 var chosen: (BoxName, Size, Area)? = none
 
-pub live sheet = state.box.scans()[state.scan]
+pub live sheet = state.box.scans[state.scan]
 pub live marks = state.work.marks[state.scan]
-pub live selected = @marks.find_where(mark => @chosen == (state.box, state.scan, mark.area))
+pub live selected = @marks.find_where(mark => @chosen == (state.box_id, state.scan, mark.area))
 pub live wanted_kind: Kind? = if @tool is :mark(kind) { kind } else { none }
 
 // The search goes round to the start of the box, and passes over what's been set aside.
@@ -27,7 +27,7 @@ pub live unmarked = List.filled_by(state.scan_count, scan => Size(scan)).filter(
 
 pub fn pick_up(wanted: Tool) { @tool = wanted }
 
-pub fn select(mark: Mark) { @chosen = (state.box, state.scan, mark.area) }
+pub fn select(mark: Mark) { @chosen = (state.box_id, state.scan, mark.area) }
 
 pub fn deselect() { @chosen = none }
 
@@ -57,7 +57,7 @@ pub fn remove(index: Size) {
 
 // Marks what's cleanly typed on the scans from `start` up to `end`, as one step.
 pub fn find_typed(start: Size, end: Size) {
-  sheets = state.box.scans()
+  sheets = state.box.scans
   var count = 0
   state.change(work => {
     for scan in start..end {

@@ -19,12 +19,6 @@ Position is Json
 data Saved { boxes: Map<Text, Work> = Map() }
 Saved is Json
 
-// Work that doesn't fit the box can only have come from another version of the page.
-fn Saved.work_on(self, box: BoxName) -> Work {
-  if @boxes.get(box.name) is some(work) and work.size() == box.scans().size { return work }
-  box.starting_work()
-}
-
 live position = storage.slot("position", Position {}, area: :tab, shows_notice: false)
 live saved = storage.slot("work", Saved {}, on.outside_change: forget_history())
 var history = undo.History<Work>.new(max_steps: 200)
@@ -32,15 +26,25 @@ var history = undo.History<Work>.new(max_steps: 200)
 // The field that's being typed in. Its changes make up one step, until the focus moves.
 var typing_in: Text? = none
 
-pub live box = @position.value.box
+pub live box_id = @position.value.box
+pub live box = Frozen.of(@box_id.open())
 pub live screen = @position.value.screen
-pub live scan_count = @box.scans().size
+pub live scan_count = @box.scans.size
 pub live scan: Size = min(@position.value.scan, @scan_count - 1)
-pub live work = @saved.value.work_on(@box)
-pub live survey = survey_box(@box.texts(), @work)
+pub live work = saved_work()
+pub live survey = survey_box(@box.texts, @work)
 pub live is_untouched = @work == @box.starting_work()
 pub live can_undo = @history.can_undo()
 pub live can_redo = @history.can_redo()
+
+// Work that doesn't fit the box can only have come from another version of the page.
+fn saved_work() -> Work {
+  if @saved.value.boxes.get(@box_id.name) is some(found) and found.size() == @scan_count {
+    return found
+  }
+
+  @box.starting_work()
+}
 
 // Does nothing past either end of the box.
 pub fn go_to(wanted: Int) {
@@ -52,7 +56,7 @@ pub fn show(wanted: Screen) {
 }
 
 pub fn open_box(wanted: BoxName) {
-  if wanted == @box { return }
+  if wanted == @box_id { return }
   @position.set(Position { box: wanted })
   forget_history()
 }
@@ -95,7 +99,7 @@ fn restore(version: Work) {
 }
 
 fn save(version: Work) {
-  name = @box.name
+  name = @box_id.name
   @saved.change(it => it.boxes[name] = version)
 }
 

@@ -1,4 +1,5 @@
-import ../paper/boxing { mark_phrase }
+import ../paper/boxing { mark_phrase, mark_seal }
+import ../paper/typed_marks { find_typed_marks }
 import ../rules/marks { Kind }
 
 expect BoxName.all.map(box => box.scans().size) == [24, 15]

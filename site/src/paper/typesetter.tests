@@ -1,4 +1,3 @@
-import ../rules/marks { Kind }
 import ./boxing { mark_at, mark_in }
 import ./scan { area_within_paper }
 import ./typed_marks { find_typed_marks }

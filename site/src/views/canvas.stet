@@ -73,7 +73,7 @@ pub view Canvas() {
   }
 
   <Picture
-    box={state.box}
+    sheet={marking.sheet}
     index={state.scan}
     id="scan"
     role="img"

@@ -21,7 +21,12 @@ pub view Comparison(earlier: Size, later: Size, on.close) {
     </header>
     <div class="pair">
       for scan in [earlier, later] {
-        <Picture box={state.box} index={scan} role="img" aria-label="Scan {scan + 1}"/>
+        <Picture
+          sheet={state.box.scans[scan]}
+          index={scan}
+          role="img"
+          aria-label="Scan {scan + 1}"
+        />
       }
       <div class="stack">
         <dl>

@@ -16,8 +16,8 @@ const columns = [
 ]
 
 live rows = contents(state.survey, state.work.notes)
-live title = "Contents of {state.box.code}: {state.box.subject}"
-live file_name = "{state.box.code.lower_ascii().replace(" ", "-")}-contents"
+live title = "Contents of {state.box.title()}"
+live file_name = "{state.box.name.lower_ascii().replace(" ", "-")}-contents"
 
 fn download(extension: Str, content_type: Str, text: Str) {
   Files.download(Files.from_bytes("{@file_name}.{extension}", content_type, text))
@@ -44,7 +44,9 @@ pub view ContentsList() {
   <article class="list-sheet">
     <header>
       <hgroup>
-        <p class="office">"Veldra State Waterworks · Records Office"</p>
+        if state.box.source is :made_up(_) {
+          <p class="office">"Veldra State Waterworks · Records Office"</p>
+        }
         <h3>{@title}</h3>
       </hgroup>
       if state.survey.is_finished() { <p class="rubber-stamp">"Divided"</p> }

@@ -8,7 +8,7 @@ import ./folders { Folders }
 pub view Overview() {
   <header class="screen-heading">
     <hgroup>
-      <h2>"{state.box.code}: {state.box.subject}"</h2>
+      <h2>{state.box.title()}</h2>
       <p>
         "Cut between two scans, or join a folder to the one before. Later marks never move a confirmed boundary."
       </p>

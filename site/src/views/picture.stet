@@ -1,28 +1,26 @@
 // Draws a scan, with the slant, the dust and the punched holes that a real one would have.
 import random
-import ../boxes/boxes { BoxName }
-import ../paper/scan { Phrase, Seal, paper_height, paper_width }
+import ../paper/scan { Phrase, Scan, Seal, paper_height, paper_width }
 import ./drawings { DrawingPicture }
 
 // `children` are drawn on the paper, and slant with it.
-pub view Picture(box: BoxName, index: Size, children: view(), ...svg) {
-  live sheet = box.scans()[index]
+pub view Picture(sheet: Scan, index: Size, children: view(), ...svg) {
   live slant = F64(index * 7 % 9 - 4) * 0.13
 
   <svg class="picture" viewBox="0 0 {paper_width} {paper_height}" ...>
     <rect class="bed" width={paper_width} height={paper_height}/>
-    <g class={@sheet.stock.name} transform="rotate({@slant} {paper_width / 2} {paper_height / 2})">
+    <g class={sheet.stock.name} transform="rotate({@slant} {paper_width / 2} {paper_height / 2})">
       <rect class="paper" x="1" y="1" width={paper_width - 2} height={paper_height - 2}/>
-      if @sheet.stock is :lined {
+      if sheet.stock is :lined {
         for y in 83..paper_height by 32 {
           <line class="feint" x1="1" x2={paper_width - 1} y1={y} y2={y}/>
         }
       }
       <Wear index={index}/>
-      for y in @sheet.rulings { <line class="ruling" x1="62" x2="556" y1={y} y2={y}/> }
-      if @sheet.drawing is some(drawing) { <DrawingPicture drawing={drawing}/> }
-      for at, phrase in @sheet.phrases key at { <Writing phrase={phrase}/> }
-      for at, seal in @sheet.seals key at { <Stamp seal={seal}/> }
+      for y in sheet.rulings { <line class="ruling" x1="62" x2="556" y1={y} y2={y}/> }
+      if sheet.drawing is some(drawing) { <DrawingPicture drawing={drawing}/> }
+      for at, phrase in sheet.phrases key at { <Writing phrase={phrase}/> }
+      for at, seal in sheet.seals key at { <Stamp seal={seal}/> }
       children()
     </g>
   </svg>

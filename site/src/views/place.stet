@@ -42,7 +42,7 @@ pub view PlacePanel() {
       </menus.Menu>
     </div>
     <textarea
-      key={(state.box, state.scan)}
+      key={(state.box_id, state.scan)}
       aria-label="Note"
       placeholder="A note for the contents list"
       value={state.work.notes[state.scan]}

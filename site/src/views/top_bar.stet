@@ -58,9 +58,9 @@ view Progress() {
 
 view BoxMenu() {
   <menus.Menu id="box" class="ghost">
-    view label() { {state.box.code} <Icon name={icons.chevron_down}/> }
+    view label() { {state.box.name} <Icon name={icons.chevron_down}/> }
     for box in BoxName.all {
-      <menus.RadioItem checked={box == state.box} on.click={state.open_box(box)}>
+      <menus.RadioItem checked={box == state.box_id} on.click={state.open_box(box)}>
         "{box.code}: {box.subject}"
       </menus.RadioItem>
     }
@@ -74,7 +74,7 @@ action ask_to_start_over() {
 
   detail = "Your marks, rulings and notes on it will be cleared."
   if await dialog.confirm(
-    "Start {state.box.code} over?",
+    "Start {state.box.name} over?",
     detail: detail,
     accept: "Start over",
     is_destructive: true,
