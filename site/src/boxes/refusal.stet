@@ -10,6 +10,7 @@ pub type Refusal =
   | too_many_scans(count: Size)
   | too_many_lines(scan: Size, count: Size)
   | line_too_long(scan: Size)
+  | damaged
 
 pub fn Refusal.reason(self) -> Text {
   match self {
@@ -20,5 +21,6 @@ pub fn Refusal.reason(self) -> Text {
     :too_many_lines(scan, count) =>
       "Scan {scan + 1} has {count} lines, and the limit is {max_lines}."
     :line_too_long(scan) => "Scan {scan + 1} has a line of more than {max_characters} characters."
+    :damaged => "It's a saved box that's damaged or cut short."
   }
 }

@@ -104,6 +104,18 @@ pub fn Scan.text(self) -> Text {
   (@phrases.map(phrase => phrase.text) + @seals.map(seal => seal.text())).join("\n")
 }
 
+// Whether a scan that came from a file can be drawn and marked.
+pub fn Scan.is_sound(self) -> Bool {
+  @seals.all(seal => is_on_paper(seal.x, seal.y)) and @phrases.all(phrase => {
+    bytes = phrase.text.bytes
+    is_on_paper(phrase.x, phrase.y)
+      and bytes.any(byte => byte != ' ')
+      and (phrase.blot is not some(at) or (at < bytes.size and bytes.all(byte => byte < 128)))
+  })
+}
+
+fn is_on_paper(x: Int, y: Int) -> Bool { 0 <= x <= paper_width and 0 <= y <= paper_height }
+
 pub fn area_within_paper(left: Int, top: Int, right: Int, bottom: Int) -> Area {
   Area {
     left: Coordinate(left.clamp(0, paper_width)),

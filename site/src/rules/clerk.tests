@@ -1,6 +1,7 @@
 // A clerk takes random steps on a small box. The claims are about one step at a time, and for any
 // proposals. Here the steps follow one another, and real marks make the proposals.
 import csv
+import ../boxes/box_file { SavedBox, read_file, write_saved }
 import ./choosing { choose_filing }
 import ./contents { as_csv, as_text, contents }
 import ./decisions { Filing, Place, Ruling, is_in_run }
@@ -433,4 +434,12 @@ test "each export has every scan once, whatever she writes in a note" (
   details = as_text("Box 1", rows).lines().filter(line => not line.trim().starts_with("*"))
   expect details.filter_map(line => line.cut_text("scanned as ").1.map(it => Text(it.cut(';').0)))
     == cells
+}
+
+test "whatever she has done can be handed on in a file" (steps: List<Step>, note: Text) {
+  var work = play(steps, (_, _, _) => {})
+  work.write_note(2, note)
+  lines: List<Text> = ["a"]
+  saved = SavedBox { name: "a", source: :recognized(List.filled(box_size, lines)), work }
+  expect read_file("a.box", write_saved(saved)) == saved
 }

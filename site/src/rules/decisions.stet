@@ -33,6 +33,13 @@ pub fn Decision.has_choice_for(self, first: Size) -> Bool {
   @has_choice() and @filing != :under(first) and not (@only_from is some(from) and first < from)
 }
 
+// Whether it names only scans that a box of this size has.
+pub fn Decision.is_within(self, size: Size) -> Bool {
+  (@place is not :filed_with(other) or 0 <= other < size)
+    and (@filing is not :under(parent) or 0 <= parent < size)
+    and (@only_from is not some(first) or 0 <= first < size)
+}
+
 pub fn Decision.with_choice_of(self, other: Decision) -> Decision {
   Decision { ..other, ruling: @ruling, place: @place }
 }

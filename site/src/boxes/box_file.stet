@@ -1,0 +1,83 @@
+// The file that a box is handed on in, and what any file that's brought in holds. A saved box is
+// one line of JSON that ends with a checksum, so that damage shows even inside a word or a note.
+import crc
+import json { Json }
+import ../rules/work { Work }
+import ./recognized { check_scans, read_recognized }
+import ./refusal { Refusal, max_scans }
+import ./scanned_box { Source }
+
+pub data SavedBox { name: Text, source: Source, work: Work }
+pub SavedBox is Json { is_saved = true }
+
+const opening = `{"scanned_box":`
+const check_name = `"scanned_box_check"`
+
+pub fn write_saved(box: SavedBox) -> Text {
+  body = json.encode(box)
+  "{opening}{body}{closing(body)}"
+}
+
+fn closing(body: [u8]) -> Text { ",{check_name}:\"" + Int(crc.crc32(0, body)).hex(8) + `"}` }
+
+// A saved box has its own name, and recognized text is named after its file.
+pub fn read_file(file_name: Str, file: [u8]) -> SavedBox {
+  // Mail or an editor may have added these.
+  trimmed = (file.strip_prefix("\u{feff}") else file).trim()
+  if looks_saved(trimmed) { return read_saved(trimmed) else fail Refusal.damaged }
+
+  scans = read_recognized(file)
+  SavedBox {
+    name: without_extension(file_name),
+    work: Work(scans.size),
+    source: :recognized(scans),
+  }
+}
+
+// Either end is enough, so that a damaged box isn't taken for a scanner's text.
+fn looks_saved(file: [u8]) -> Bool {
+  if file.is_empty() { return false }
+  file.starts_with(opening)
+    or opening.bytes.starts_with(file)
+    or file[max(file.size - 64, 0)..].contains(check_name)
+}
+
+fn read_saved(file: [u8]) -> SavedBox? {
+  rest = try file.strip_prefix(opening)
+  end = try Size.of(rest.size - closing("").size)
+  body = rest[..end]
+  if rest[end..] != closing(body).bytes { return none }
+  box = json.decode_saved<SavedBox>(body) catch _ { return none }
+  if box.is_sound() { box } else { none }
+}
+
+// A checksum can be made for anything, so this is all that the page relies on in a box.
+fn SavedBox.is_sound(self) -> Bool {
+  size = @work.size()
+  not @name.is_empty() and @work.decisions.all(it => it.is_within(size)) and match @source {
+    :made_up(records) => records.scans.size == size
+      and 1 <= size <= max_scans
+      and records.example_size <= size
+      and records.scans.all(scan => scan.is_sound())
+    :recognized(scans) => {
+      check_scans(scans) catch _ { return false }
+      scans.size == size
+    }
+  }
+}
+
+fn without_extension(file_name: Str) -> Str {
+  stem = file_name.cut_last('.').0
+  if stem.is_blank() { file_name } else { stem }
+}
+
+// The name itself if no box has it, or else with the first number from 2 that makes it free.
+pub fn free_name(wanted: Str, taken: [Text]) -> Text {
+  var name = Text(wanted), number = 1
+  while taken.has(name) {
+    number += 1
+    name = "{wanted} ({number})"
+  }
+
+  name
+}

@@ -1,0 +1,70 @@
+import ../paper/scan { Phrase, Scan }
+import ./boxes { BoxName }
+import ./scanned_box { Records }
+
+fn small_box() -> SavedBox {
+  var box = read_file("Řád.txt", "ŘÁD\u{c}Page 2")
+  box.work.write_note(1, "Asked the \"pilot\"\n")
+  box.work.file(1, :under(0))
+  box
+}
+
+test "recognized text comes unmarked, and is named after its file" {
+  expect read_file("harbour.txt", "a\u{c}b")
+    == SavedBox { name: "harbour", source: :recognized([["a"], ["b"]]), work: Work(2) }
+  expect ["v1.2.txt", "README", ".txt"].map(name => read_file(name, "a").name)
+    == ["v1.2", "README", ".txt"]
+  expect read_file("a.json", `{"a":1}`).source == :recognized([[`{"a":1}`]])
+}
+
+test "a name that's taken gets the first free number" {
+  expect free_name("a", ["b", "a (2)"]) == "a"
+  expect free_name("a", ["a (4)", "a", "a (2)"]) == "a (3)"
+  expect free_name("a (2)", ["a (2)"]) == "a (2) (2)"
+}
+
+test "a built-in box reads back as it was saved, whatever its file is called" {
+  box = each(BoxName.all).open()
+  saved = SavedBox { name: box.name, source: box.source, work: box.starting_work() }
+  expect read_file("other.txt", write_saved(saved)) == saved
+}
+
+test "a saved box is taken with a byte-order mark or a last line ending" {
+  expect read_file("a", "\u{feff}{write_saved(small_box())}\r\n") == small_box()
+}
+
+test "a saved box that's cut short anywhere, or has any byte changed or lost, is refused" {
+  file = write_saved(small_box()).into_bytes()
+  for at in 0..file.size {
+    if at > 0 { expect read_file("a", file[..at]) fails :damaged }
+    expect read_file("a", concat([file[..at], file[at + 1..]])) fails :damaged
+    for byte in [file[at] ^ 1, 0, ' ', '\n'] {
+      if byte == file[at] { continue }
+      expect read_file("a", concat([file[..at], [byte], file[at + 1..]])) fails :damaged
+    }
+  }
+}
+
+fn made_up(phrase: Phrase, example_size: Size = 0) -> Source {
+  :made_up(Records { subject: "a", example_size, scans: [Scan { phrases: [phrase] }, Scan {}] })
+}
+
+test "a saved box that the page couldn't work on is refused, though its checksum is right" {
+  phrase = Phrase { x: 9, y: 9, face: :typed, text: "ř" }
+  expect SavedBox { ..small_box(), source: made_up(phrase) }.is_sound()
+
+  var box = small_box()
+  match each(0..9) {
+    0 => box.work = Work(3)
+    1 => box.work.file(1, :under(2))
+    2 => box.work.place(1, :filed_with(-1))
+    3 => box.source = :recognized([["a"], ["a".repeat(201)]])
+    4 => box.source = made_up(phrase, example_size: 3)
+    5 => box.source = made_up(Phrase { ..phrase, text: " " })
+    6 => box.source = made_up(Phrase { ..phrase, blot: 0 })
+    7 => box.source = made_up(Phrase { ..phrase, x: 601 })
+    else => box.name = ""
+  }
+
+  expect read_file("a", write_saved(box)) fails :damaged
+}
