@@ -30,6 +30,10 @@ claim never uses Work.drop_choice except [
 ]
 
 view Page() {
+  if state.is_opening { <p class="empty" role="status">"Opening the box…"</p> } else { <Office/> }
+}
+
+view Office() {
   <div class="app" on.keydown={commands.press(event)} on.focusin={state.end_typing()}>
     <TopBar/>
     <main>

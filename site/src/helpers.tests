@@ -70,3 +70,47 @@ pub fn open_marked(scan: Int) -> BrowserTab {
 }
 
 pub const under_letter = "Under 1 FLOOD DAMAGE AT PUMP HOUSE 3"
+
+// Picks an item from the box menu.
+pub fn choose(tab: BrowserTab, item: Str) {
+  tab.click(css("#box"))
+  tab.click(css("[role^=menuitem]", text: item))
+}
+
+pub fn bring_in(tab: BrowserTab, name: Str, contents: [u8]) {
+  tab.add_file(name, "text/plain", contents)
+  choose(tab, "Bring in a box…")
+  tab.type(css("input[type=file]"), name)
+}
+
+// ␌ stands for a form feed.
+pub const harbour = """
+  KORVAT HARBOUR BOARD
+  Our ref: HB/91/7                4 May 1991
+  DREDGING OF THE NORTH BASIN
+  Mr Dvořák reports <b>silt</b> | ~400 tons.
+  Enc. Annex A: Soundings
+                                  Page 1 of 1
+  ␌
+  Ref: HB/91/7-A
+  ANNEX A: SOUNDINGS
+  Berth one has four metres.
+                                  Page 1 of 3
+  ␌
+  Ref: HB/91/7-A
+  Berth three has two metres.
+                                  Page 3 of 3
+  ␌
+  Ref: HB/91/7-A
+  Berth three has
+  two   metres.
+      Page 3 of 3
+  ␌
+  ␌
+  Ref: HB/91/9                    9 May 1991
+  ŘÁD PŘÍSTAVU
+  ␌
+
+  """.replace("␌", "\u{c}")
+
+pub fn box_name(tab: BrowserTab) -> Text { tab.texts(css("#box")).join("") }

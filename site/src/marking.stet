@@ -1,6 +1,5 @@
 // The tool in the clerk's hand, and what she does with it to the open scan.
 import widgets/toasts
-import ./boxes/boxes { BoxName }
 import ./paper/typed_marks { find_typed_marks }
 import ./rules/marks { Area, Kind, Mark }
 import ./state
@@ -10,7 +9,7 @@ pub type Tool = guess | mark(Kind) | pan
 pub var tool = Tool.guess
 
 // A mark is remembered by its scan and its area, since its index changes as others come and go.
-var chosen: (BoxName, Size, Area)? = none
+var chosen: (state.BoxId, Size, Area)? = none
 
 pub live sheet = state.box.scans[state.scan]
 pub live marks = state.work.marks[state.scan]

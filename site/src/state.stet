@@ -3,9 +3,12 @@
 import json { Json }
 import storage
 import extra/undo
+import widgets/toasts
 import ./boxes/boxes { BoxName }
+import ./boxes/scanned_box { ScannedBox }
 import ./rules/survey { survey_box }
 import ./rules/work { Work }
+import ./shelf
 
 pub table Screen | label: Str {
   mark           | "Mark"
@@ -13,21 +16,47 @@ pub table Screen | label: Str {
   contents       | "Contents"
 }
 
-data Position { box: BoxName = :flood, scan: Size = 0, screen: Screen = :mark }
+pub type BoxId = built_in(BoxName) | brought(Text)
+
+// `box` is open unless `brought` has the id of one from the shelf.
+data Position {
+  box: BoxName = :flood,
+  brought: Text? = none,
+  scan: Size = 0,
+  screen: Screen = :mark,
+}
+
 Position is Json
 
+// The work on the built-in boxes.
 data Saved { boxes: Map<Text, Work> = Map() }
 Saved is Json
 
+// A box from the shelf, and the work that it came with.
+data Fetched { id: Text, box: Frozen<ScannedBox>, work: Work }
+
 live position = storage.slot("position", Position {}, area: :tab, shows_notice: false)
-live saved = storage.slot("work", Saved {}, on.outside_change: forget_history())
+live saved = storage.slot("work", Saved {}, on.outside_change: follow_other_tab())
+
+// There may be more work on the shelf's boxes than a slot holds, so each has a record of its own.
+live shelf_work = storage.records<Work>("shelf-work", on.outside_change: follow_other_tab())
+
+var fetched: Frozen<Fetched>? = none
 var history = undo.History<Work>.new(max_steps: 200)
+
+// The version that this tab saved last, which is where Undo's steps lead from.
+var last_saved: Work? = none
 
 // The field that's being typed in. Its changes make up one step, until the focus moves.
 var typing_in: Text? = none
 
-pub live box_id = @position.value.box
-pub live box = Frozen.of(@box_id.open())
+live built_in = @position.value.box
+
+// After a reload, a box from the shelf takes a moment to come.
+pub live is_opening = @position.value.brought is not none and @fetched is none
+
+pub live box_id: BoxId = if @fetched is some(it) { :brought(it.id) } else { :built_in(@built_in) }
+pub live box = if @fetched is some(it) { it.box } else { Frozen.of(@built_in.open()) }
 pub live screen = @position.value.screen
 pub live scan_count = @box.scans.size
 pub live scan: Size = min(@position.value.scan, @scan_count - 1)
@@ -39,11 +68,13 @@ pub live can_redo = @history.can_redo()
 
 // Work that doesn't fit the box can only have come from another version of the page.
 fn saved_work() -> Work {
-  if @saved.value.boxes.get(@box_id.name) is some(found) and found.size() == @scan_count {
-    return found
+  found = match @box_id {
+    :built_in(name) => @saved.value.boxes.get(name.name)
+    :brought(id) => @shelf_work.all.get(id)
   }
 
-  @box.starting_work()
+  if found is some(it) and it.size() == @scan_count { return it }
+  if @fetched is some(it) { it.work } else { @box.starting_work() }
 }
 
 // Does nothing past either end of the box.
@@ -55,9 +86,37 @@ pub fn show(wanted: Screen) {
   @position.set(Position { ..@position.value, screen: wanted })
 }
 
-pub fn open_box(wanted: BoxName) {
+task reopen {
+  if @position.value.brought is some(id) { open_box(:brought(id)) }
+}
+
+// The box that's open stays so until the other has come.
+pub action open_box(wanted: BoxId) {
+  restart if running
+
   if wanted == @box_id { return }
-  @position.set(Position { box: wanted })
+  match wanted {
+    :built_in(name) => turn_to(Position { box: name }, none)
+    :brought(id) => await open_from_shelf(id)
+  }
+}
+
+fn open_from_shelf(id: Str) {
+  found = await shelf.fetch(id)
+  await until not @shelf_work.is_loading
+  if found is some(it) and not @shelf_work.is_unavailable {
+    scanned = Frozen.of(ScannedBox(it.name, it.source))
+    place = if @is_opening { @position.value } else { Position { brought: id } }
+    turn_to(place, Frozen.of(Fetched { id, box: scanned, work: it.work }))
+  } else {
+    toasts.show("That box couldn't be opened.", kind: :error, duration: 0s)
+    if @is_opening { turn_to(Position {}, none) }
+  }
+}
+
+fn turn_to(place: Position, from_shelf: Frozen<Fetched>?) {
+  @position.set(place)
+  @fetched = from_shelf
   forget_history()
 }
 
@@ -99,8 +158,16 @@ fn restore(version: Work) {
 }
 
 fn save(version: Work) {
-  name = @box_id.name
-  @saved.change(it => it.boxes[name] = version)
+  @last_saved = version
+  match @box_id {
+    :built_in(name) => @saved.change(it => it.boxes[name.name] = version)
+    :brought(id) => @shelf_work.set(id, version)
+  }
+}
+
+// Work on another box leaves this one's steps as they are.
+fn follow_other_tab() {
+  if @work != @last_saved { forget_history() }
 }
 
 // Undo would otherwise erase another tab's work, or put one box's work in another.

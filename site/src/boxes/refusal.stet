@@ -11,6 +11,8 @@ pub type Refusal =
   | too_many_lines(scan: Size, count: Size)
   | line_too_long(scan: Size)
   | damaged
+  | unreadable
+  | no_room
 
 pub fn Refusal.reason(self) -> Text {
   match self {
@@ -22,5 +24,7 @@ pub fn Refusal.reason(self) -> Text {
       "Scan {scan + 1} has {count} lines, and the limit is {max_lines}."
     :line_too_long(scan) => "Scan {scan + 1} has a line of more than {max_characters} characters."
     :damaged => "It's a saved box that's damaged or cut short."
+    :unreadable => "The browser couldn't read it."
+    :no_room => "The browser has no room for it."
   }
 }

@@ -2,7 +2,7 @@
 .picture { display: block; width: 100%; height: auto; user-select: none; }
 .bed { fill: #2b2a27; }
 
-.white { --paper: #f8f5ec; --ink: #26231f; }
+.white, .plain { --paper: #f8f5ec; --ink: #26231f; }
 .buff { --paper: #efe2c2; --ink: #2e271c; }
 .carbon { --paper: #f3e7e4; --ink: #413a73; }
 .lined { --paper: #f1f4f1; --ink: #26231f; }
@@ -22,7 +22,7 @@
 .blot { fill: #33305e; opacity: 0.42; }
 
 text { fill: var(--ink); }
-.typed, .title, .cell { font-family: var(--font-typed); stroke: var(--ink); stroke-width: 0.25; }
+.typed, .typed_title, .title, .cell { font-family: var(--font-typed); stroke: var(--ink); stroke-width: 0.25; }
 .title { font-weight: 700; }
 .letterhead, .small_print { font-family: var(--font-heading); }
 .letterhead { font-weight: 700; }

@@ -44,7 +44,7 @@ view Writing(phrase: Phrase) {
     class={phrase.face.name}
     x={phrase.x}
     y={phrase.y}
-    font-size={phrase.face.size}
+    font-size={phrase.font_size()}
     textLength={phrase.area().width()}
     lengthAdjust="spacingAndGlyphs"
   >

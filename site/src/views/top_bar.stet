@@ -1,9 +1,12 @@
 import icons { Icon }
+import uploads
 import widgets/dialog
 import widgets/menus
 import widgets/tabs
 import ../boxes/boxes { BoxName }
 import ../commands
+import ../handing
+import ../shelf
 import ../state
 
 pub view TopBar() {
@@ -57,16 +60,36 @@ view Progress() {
 }
 
 view BoxMenu() {
-  <menus.Menu id="box" class="ghost">
-    view label() { {state.box.name} <Icon name={icons.chevron_down}/> }
-    for box in BoxName.all {
-      <menus.RadioItem checked={box == state.box_id} on.click={state.open_box(box)}>
-        "{box.code}: {box.subject}"
-      </menus.RadioItem>
+  <menus.Menu id="box" class="ghost" popup_class="long-menu">
+    view label() {
+      <span class="box-name">{state.box.name}</span> <Icon name={icons.chevron_down}/>
     }
+    for box in BoxName.all {
+      <BoxChoice id={:built_in(box)}>"{box.code}: {box.subject}"</BoxChoice>
+    }
+    for box in shelf.boxes { <BoxChoice id={:brought(box.id)}>{box.name}</BoxChoice> }
     <hr/>
+    <menus.MenuItem on.click={Window.click_match("#choose-box", 0)}>
+      "Bring in a box…"
+    </menus.MenuItem>
     <menus.MenuItem on.click={ask_to_start_over()}>"Start this box over…"</menus.MenuItem>
   </menus.Menu>
+
+  // The menu has gone by the time that a file is chosen, so this stands outside it.
+  <uploads.FileButton
+    id="choose-box"
+    hidden
+    multiple={false}
+    on.files={for file in value { handing.bring_in(file) }}
+  >
+    "Choose a file"
+  </uploads.FileButton>
+}
+
+view BoxChoice(id: state.BoxId, children: view()) {
+  <menus.RadioItem checked={id == state.box_id} on.click={state.open_box(id)}>
+    children()
+  </menus.RadioItem>
 }
 
 action ask_to_start_over() {

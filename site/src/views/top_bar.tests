@@ -1,12 +1,7 @@
 import test_tabs { BrowserTab, css }
-import ../helpers { folders, open_at, pick, tags }
+import ../helpers { choose, folders, open_at, pick, tags }
 
 with test_tabs
-
-fn choose(tab: BrowserTab, item: Str) {
-  tab.click(css("#box"))
-  tab.click(item)
-}
 
 test "each box keeps its own work, and Undo doesn't cross between them" {
   tab = open_at(23)

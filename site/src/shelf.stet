@@ -1,0 +1,48 @@
+// The boxes that have been brought into this browser. Each is stored as it came, in one file that's
+// never rewritten, so it's either all there or not there at all.
+import page
+import storage
+import ./boxes/box_file { SavedBox, free_name, read_file, write_saved }
+import ./boxes/boxes { BoxName }
+import ./boxes/refusal { Refusal }
+
+const folder = "box/"
+
+pub data Listing { key id: Text, name: Text }
+
+pub var boxes = List<Listing>()
+
+live other_tabs = storage.watch(folder, on.outside_change: list_soon())
+
+task list_at_start { await list() }
+
+action list_soon() {
+  queue if running
+
+  await list()
+}
+
+// If the browser won't say what it has, the list stays as it was.
+fn list() {
+  files = await Storage.files(folder) else return
+  @boxes = files
+    .map(((path, file)) => Listing { id: path.trim_prefix(folder), name: Files.name(file) })
+    .sorted_by(box => copy box.name)
+}
+
+// Stores the box under a new id, which is returned, and gives it a name that no other has.
+pub fn add(edit box: SavedBox) -> Text {
+  await list()
+  taken = BoxName.all.map(it => Text(it.code)) + @boxes.map(it => it.name)
+  box.name = free_name(box.name, taken)
+  id = page.uuid()
+  file = Files.from_bytes(box.name, "application/json", write_saved(box))
+  if not await Storage.set_file("{folder}{id}", file) { fail Refusal.no_room }
+  await list()
+  id
+}
+
+pub fn fetch(id: Str) -> SavedBox? {
+  :found(file) = await Storage.get_file("{folder}{id}") else return none
+  read_file(Files.name(file), try await Files.read_bytes(file)) catch _ { none }
+}
