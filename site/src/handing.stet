@@ -1,6 +1,6 @@
-// Brings a box in from a file.
+// Brings a box in from a file, and saves one to a file.
 import widgets/toasts
-import ./boxes/box_file { read_file }
+import ./boxes/box_file { SavedBox, read_file, write_saved }
 import ./boxes/refusal { Refusal }
 import ./shelf
 import ./state
@@ -19,4 +19,9 @@ fn take_in(file: File) {
   var box = read_file(Files.name(file), bytes)
   id = await shelf.add(edit box)
   state.open_box(:brought(id))
+}
+
+pub fn save_to_file() {
+  box = SavedBox { name: state.box.name, source: state.box.source, work: state.newest_work() }
+  Files.download(Files.from_bytes("{box.name}.box", "application/octet-stream", write_saved(box)))
 }

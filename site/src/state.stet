@@ -125,9 +125,14 @@ pub fn start_over() {
   change(it => it = fresh)
 }
 
-pub fn change(make_change: fn(edit Work), field: Text? = none) {
+// This tab may not have heard of another's change yet.
+pub fn newest_work() -> Work {
   @saved.read_again()
-  var changed = copy @work
+  @work
+}
+
+pub fn change(make_change: fn(edit Work), field: Text? = none) {
+  var changed = newest_work()
   make_change(edit changed)
   if changed == @work { return }
   if field is none or field != @typing_in { @history.record(@work) }
@@ -138,14 +143,12 @@ pub fn change(make_change: fn(edit Work), field: Text? = none) {
 pub fn end_typing() { @typing_in = none }
 
 pub fn undo_change() {
-  @saved.read_again()
-  var changed = copy @work
+  var changed = newest_work()
   if @history.undo(edit changed) { restore(changed) }
 }
 
 pub fn redo_change() {
-  @saved.read_again()
-  var changed = copy @work
+  var changed = newest_work()
   if @history.redo(edit changed) { restore(changed) }
 }
 

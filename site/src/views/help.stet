@@ -23,7 +23,9 @@ pub view Help() {
         "The contents list has every scan, in a document or on the unplaced pile, with your notes."
       </li>
     </ol>
-    <p class="muted">"The records are made up. Your work is saved in this browser."</p>
+    <p class="muted">
+      "Box 14 and Box 9 are made up. Your work is saved in this browser. From the box menu, you can bring in a scanner's text, or save a box to a file for a colleague."
+    </p>
     <shortcuts.Sheet commands={commands.all}/>
   </dialog.Dialog>
 }

@@ -72,6 +72,8 @@ view BoxMenu() {
     <menus.MenuItem on.click={Window.click_match("#choose-box", 0)}>
       "Bring in a box…"
     </menus.MenuItem>
+    <menus.MenuItem on.click={handing.save_to_file()}>"Save to a file"</menus.MenuItem>
+    <hr/>
     <menus.MenuItem on.click={ask_to_start_over()}>"Start this box over…"</menus.MenuItem>
   </menus.Menu>
 
