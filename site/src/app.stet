@@ -5,6 +5,7 @@ import widgets/tooltips
 import ./commands
 import ./deciding
 import ./rules/work { Work }
+import ./shelf
 import ./state
 import ./views/help { Help }
 import ./views/contents_list { ContentsList }
@@ -28,6 +29,9 @@ claim never uses Work.drop_choice except [
   deciding.apply_choice,
   deciding.drop_choice,
 ]
+
+// A box is only removed once she has said so.
+claim before shelf.remove(_) { dialog.confirm returned true }
 
 view Page() {
   if state.is_opening { <p class="empty" role="status">"Opening the box…"</p> } else { <Office/> }

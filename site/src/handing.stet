@@ -1,4 +1,5 @@
-// Brings a box in from a file, and saves one to a file.
+// Brings a box in from a file, saves one to a file, and removes one.
+import widgets/dialog
 import widgets/toasts
 import ./boxes/box_file { SavedBox, read_file, write_saved }
 import ./boxes/refusal { Refusal }
@@ -24,4 +25,23 @@ fn take_in(file: File) {
 pub fn save_to_file() {
   box = SavedBox { name: state.box.name, source: state.box.source, work: state.newest_work() }
   Files.download(Files.from_bytes("{box.name}.box", "application/octet-stream", write_saved(box)))
+}
+
+pub action ask_to_remove(id: Text, name: Text) {
+  skip if running
+
+  detail =
+    "Its scans and your work on it will be deleted from this browser. Undo can't bring it back."
+  if await dialog.confirm(
+    "Remove {name}?",
+    detail: detail,
+    accept: "Remove",
+    is_destructive: true,
+  ) {
+    if await shelf.remove(id) {
+      state.forget_work(id)
+    } else {
+      toasts.show("The browser wouldn't remove {name}.", kind: :error, duration: 0s)
+    }
+  }
 }

@@ -207,3 +207,81 @@ test "a built-in box comes back as a copy, which goes its own way" {
   choose(tab, "Box 14: The flood at Pump House 3, 1987")
   expect pile(tab) == ["11"] and rows(tab) == listed
 }
+
+fn remove_open_box(tab: BrowserTab) {
+  choose(tab, "Remove this box…")
+  tab.click("Remove")
+}
+
+test "removing a box asks first, and takes every tab that had it open to Box 14" {
+  set_time_limit(120s)
+  one = open_at(23)
+  pick(one, "1 July 1987")
+  bring_in(one, "harbour.txt", harbour)
+  other = open_tab("/")
+  choose(other, "harbour")
+  pick(other, "4 May 1991")
+  choose(one, "Remove this box…")
+  expect one.has_text(css("dialog"), "Undo can't bring it back.")
+  one.click("Cancel")
+  expect tags(one) == ["DATE"] and one.is_disabled("Undo") and other.is_enabled("Undo")
+
+  remove_open_box(one)
+  for tab in [one, other] {
+    expect box_name(tab) == "Box 14" and boxes(tab) == ["Box 14", "Box 9"]
+    tab.click("Open scan 23")
+    expect tags(tab) == ["DATE"] and tab.is_disabled("Undo")
+    tab.click(css("#box"))
+    expect tab.texts(css("[role=menuitem]"))
+      == ["Bring in a box…", "Save to a file", "Start this box over…"]
+    tab.press("escape")
+  }
+
+  bring_in(one, "harbour.txt", harbour)
+  expect box_name(one) == "harbour" and tags(one).is_empty()
+}
+
+test "removing a box leaves the others, and an answer about it doesn't fall on Box 14" {
+  set_time_limit(120s)
+  one = open_at(23)
+  pick(one, "1 July 1987")
+  bring_in(one, "harbour.txt", harbour)
+  find_all(one)
+  bring_in(one, "harbour.txt", harbour)
+  (question, answer) = each(("Start this box over…", "Start over"), ("Remove this box…", "Remove"))
+  choose(one, question)
+
+  other = open_tab("/")
+  choose(other, "harbour (2)")
+  remove_open_box(other)
+  one.click(answer)
+  one.click("Open scan 23")
+  expect boxes(one) == ["Box 14", "Box 9", "harbour"] and tags(one) == ["DATE"]
+  choose(one, "harbour")
+  expect rows(one) == harbour_rows
+}
+
+test "a tab that comes back to a box that's gone opens Box 14" {
+  tab = open_tab("/")
+  tab.store(:tab, "position", `{"box":"pipeline","brought":"gone","scan":3,"screen":"mark"}`)
+  tab.reload()
+  expect box_name(tab) == "Box 14" and tab.texts(css("#position")) == ["Scan 1 of 24"]
+  expect tab.has_text(css(".toast"), "It may have been removed.")
+}
+
+test "the place and the work that an earlier version saved still open" {
+  tab = open_tab("/")
+  in_run = `{"ruling":"open","place":"in_run","filing":"as_proposed"},`.repeat(14)
+  work = `{"marks":[`
+    + "[],".repeat(14)
+    + `[]],"notes":[`
+    + `"",`.repeat(14)
+    + `"Torn"],`
+    + `"decisions":[`
+    + in_run
+    + `{"ruling":"open","place":"unplaced","filing":"as_proposed"}]}`
+  tab.store(:local, "work", `{"boxes":{"pipeline":` + work + `}}`)
+  tab.store(:tab, "position", `{"box":"pipeline","scan":14,"screen":"mark"}`)
+  tab.reload()
+  expect box_name(tab) == "Box 9" and pile(tab) == ["15"] and tab.value("Note") == "Torn"
+}

@@ -42,7 +42,18 @@ pub fn add(edit box: SavedBox) -> Text {
   id
 }
 
+pub fn has(id: Str) -> Bool { @boxes.any(box => box.id == id) }
+
+// The list is brought up to date first, so a box that's fetched is on it until it's removed.
 pub fn fetch(id: Str) -> SavedBox? {
+  await list()
   :found(file) = await Storage.get_file("{folder}{id}") else return none
   read_file(Files.name(file), try await Files.read_bytes(file)) catch _ { none }
+}
+
+// Returns false if the browser refused.
+pub fn remove(id: Str) -> Bool {
+  is_removed = await Storage.set_file("{folder}{id}", none)
+  await list()
+  is_removed
 }

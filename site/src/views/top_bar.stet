@@ -75,6 +75,9 @@ view BoxMenu() {
     <menus.MenuItem on.click={handing.save_to_file()}>"Save to a file"</menus.MenuItem>
     <hr/>
     <menus.MenuItem on.click={ask_to_start_over()}>"Start this box over…"</menus.MenuItem>
+    if state.box_id is :brought(id) {
+      <menus.MenuItem on.click={handing.ask_to_remove(id, state.box.name)}>"Remove this box…"</menus.MenuItem>
+    }
   </menus.Menu>
 
   // The menu has gone by the time that a file is chosen, so this stands outside it.
@@ -97,6 +100,8 @@ view BoxChoice(id: state.BoxId, children: view()) {
 action ask_to_start_over() {
   skip if running
 
+  // Another tab may remove the box while she's being asked.
+  asked_of = copy state.box_id
   detail = "Your marks, rulings and notes on it will be cleared."
   if await dialog.confirm(
     "Start {state.box.name} over?",
@@ -104,6 +109,6 @@ action ask_to_start_over() {
     accept: "Start over",
     is_destructive: true,
   ) {
-    state.start_over()
+    if state.box_id == asked_of { state.start_over() }
   }
 }
