@@ -1,14 +1,12 @@
 // Turns a box that's drawn on a scan into a mark: what's written inside, and what it seems to be.
 import ../rules/marks { Area, Kind, Mark }
 import ../rules/reading { illegible, plain_words, read_counter, read_date }
-import ./scan { Face, Phrase, Scale, Scan, Seal, area_within_paper, columns_of, scaled }
+import ./scan { Face, Phrase, Scan, Seal, Word, area_within_paper, scaled }
 
 // The space that a mark leaves round its words.
 const padding = 3
 
 const mention_words: List<Text> = ["enc", "encl", "enclosed", "annex", "appendix", "attached"]
-
-data Word { area: Area, text: Text, face: Face, scale: Scale }
 
 // The mark closes in on the words that are mostly inside `area`. A seal that's mostly inside is
 // taken alone, unless she has asked for a kind that's written and there's writing there too.
@@ -63,21 +61,7 @@ fn padded(area: Area, space: Int) -> Area {
   area_within_paper(area.left - space, area.top - space, area.right + space, area.bottom + space)
 }
 
-fn words_of(phrase: Phrase) -> List<Word> {
-  legible = as_read(phrase)
-  var words = List<Word>(), start = 0
-  for text in legible.split(' ') {
-    end = start + columns_of(text)
-    area = phrase.area_of(start, end)
-    if not text.is_empty() {
-      words.push(Word { area, text, face: phrase.face, scale: phrase.scale })
-    }
-
-    start = end + 1
-  }
-
-  words
-}
+fn words_of(phrase: Phrase) -> List<Word> { Phrase { ..phrase, text: as_read(phrase) }.words() }
 
 // A person can make out what's under a blot, but the page can't.
 fn as_read(phrase: Phrase) -> Text {

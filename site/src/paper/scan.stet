@@ -2,6 +2,7 @@
 // the place of every word is known without measuring anything.
 import unicode
 import ../rules/marks { Area, Coordinate }
+import ./direction { drawing_order }
 
 pub const paper_width = 600
 pub const paper_height = 848
@@ -58,7 +59,7 @@ pub data Scan {
 
 // A character takes one column with its accents, or two if it's wide, as Chinese is.
 pub fn columns_of(text: Str) -> Int {
-  if text.chars.all(sign => sign < first_accent) { return text.char_count() }
+  if is_plain_latin(text) { return text.char_count() }
   var columns = text.count(" ")
   for word in text.split(' ') {
     for sign in unicode.graphemes(word) { columns += unicode.display_width(sign).clamp(1, 2) }
@@ -67,7 +68,8 @@ pub fn columns_of(text: Str) -> Int {
   columns
 }
 
-const first_accent = '\u{300}'
+// A typewriter's font has these signs, and gives each the same width.
+pub fn is_plain_latin(text: Str) -> Bool { text.chars.all(sign => sign < '\u{300}') }
 
 pub fn Face.width_of(self, columns: Int, scale: Scale = full_scale) -> Int {
   width = F64(columns) * @advance * (F64(scale) / F64(full_scale))
@@ -87,6 +89,29 @@ pub fn Phrase.area_of(self, start: Int, end: Int) -> Area {
 }
 
 pub fn Phrase.area(self) -> Area { @area_of(0, columns_of(@text)) }
+
+pub data Word { area: Area, text: Text, face: Face, scale: Scale }
+
+// They're in the order that they're read.
+pub fn Phrase.words(self) -> List<Word> {
+  texts = @text.split(' ').list()
+  var starts = List.filled(texts.size, 0), column = 0
+  for at in drawing_order(texts) {
+    starts[at] = column
+    column += columns_of(texts[at]) + 1
+  }
+
+  var words = List<Word>()
+  for at, text in texts {
+    area = @area_of(starts[at], starts[at] + columns_of(text))
+    if not text.is_empty() { words.push(Word { area, text, face: @face, scale: @scale }) }
+  }
+
+  words
+}
+
+// A sheet is shrunk as a whole.
+pub fn Scan.scale(self) -> Scale { @phrases.first()?.scale else full_scale }
 
 pub fn Seal.area(self) -> Area {
   (across, down) = if @shape is :round { (58, 58) } else { (80, 36) }

@@ -1,13 +1,17 @@
 // The open scan with its marks, on which the clerk drags a box or clicks a line.
 import ../marking
 import ../paper/boxing { mark_at, mark_in }
-import ../paper/scan { area_within_paper, paper_height, paper_width }
+import ../paper/scan { area_within_paper, full_scale, paper_height, paper_width, scaled }
 import ../rules/marks { Area, Mark, is_used }
 import ../state
 import ./picture { Picture }
 
-// A press that moves less than this, in the paper's units, is a click.
-const least_drag = 7
+// A press that moves less than this, in the paper's units, is a click. It's less on a sheet that's
+// been shrunk, so that a short word can be boxed, but a hand isn't any steadier there.
+live least_drag = max(scaled(7, marking.sheet.scale()), 3)
+
+// Frames and tags shrink with the writing, or they would hide it.
+live shrinkage = F64(marking.sheet.scale()) / F64(full_scale)
 
 data Point { x: Int, y: Int }
 data Drag { pointer: Int, from: Point, to: Point }
@@ -20,13 +24,13 @@ fn point_of(event: PointerEvent) -> Point {
 }
 
 fn Drag.is_click(self) -> Bool {
-  max((@to.x - @from.x).abs(), (@to.y - @from.y).abs()) < least_drag
+  max((@to.x - @from.x).abs(), (@to.y - @from.y).abs()) < canvas.least_drag
 }
 
 // A stroke along a line has no height, so it's given enough to take the words that it crosses.
 fn Drag.area(self) -> Area {
   (top, bottom) = (min(@from.y, @to.y), max(@from.y, @to.y))
-  spare = max(16 - (bottom - top), 0) / 2
+  spare = max(scaled(16, marking.sheet.scale()) - (bottom - top), 0) / 2
   area_within_paper(min(@from.x, @to.x), top - spare, max(@from.x, @to.x), bottom + spare)
 }
 
@@ -79,6 +83,7 @@ pub view Canvas() {
     role="img"
     aria-label="Scan {state.scan + 1}"
     class="canvas"
+    style.--shrinkage={@shrinkage}
     class.drawing={marking.tool is not :pan}
     on.pointerdown={press(event)}
     on.pointermove={follow(event)}
@@ -119,14 +124,14 @@ fn click(point: Point) {
 view Outline(mark: Mark, ...g) {
   live is_beside = mark.kind is :mention and mark.area.right < paper_width - 90
   live corner = if @is_beside {
-    "{mark.area.right + 3} {mark.area.top + 16}"
+    "{mark.area.right + 3} {F64(mark.area.top) + 16.0 * @shrinkage}"
   } else {
     "{mark.area.left} {mark.area.top}"
   }
 
   <g class="outline kind-{mark.kind.name}" ...>
     <Frame area={mark.area} class="frame"/>
-    <g transform="translate({@corner})" class="tag">
+    <g transform="translate({@corner}) scale({@shrinkage})" class="tag">
       <rect x="-1" y="-11" width={mark.kind.label.size * 7 + 8} height="11" rx="2"/>
       <text x="3" y="-2" textLength={mark.kind.label.size * 7}>
         {mark.kind.label.upper_ascii()}

@@ -1,5 +1,5 @@
 import test_tabs { css }
-import ../helpers { click_paper, draw_box, open_at, paper, pick, start_box, tags }
+import ../helpers { bring_in, click_paper, draw_box, open_at, paper, pick, start_box, tags }
 
 with test_tabs
 
@@ -102,4 +102,48 @@ test "however a line is marked again, her text stays, and only a tool changes he
   }
 
   expect tags(tab) == [tag] and tab.value("Text of mark 1") == "Hers"
+}
+
+test "the last of 300 scans has all of its 100 long lines on the paper, and can be marked" {
+  set_time_limit(120s)
+  tab = open_at(1)
+  line = "řeka ".repeat(39)
+  bring_in(tab, "full.txt", "a\u{c}".repeat(299) + "{line}voda.\n".repeat(99) + "{line}ona ř")
+  tab.click("Open scan 300")
+  (sheet, lines) = (tab.bounding_box(css("#scan .paper")), tab.bounding_boxes(css("#scan text")))
+  expect lines.size == 100 and lines.all(it => {
+    sheet.x < it.x
+      and it.x + it.width < sheet.x + sheet.width
+      and sheet.y < it.y
+      and it.y + it.height < sheet.y + sheet.height
+  })
+
+  // The last word is from 544 to 546 across, and its baseline is at 672.
+  draw_box(tab, 543.5, 668.5, 547.5, 673.5)
+  expect tab.value("Text of mark 1") == "ř"
+  draw_box(tab, 533.5, 665.5, 548.0, 665.5)
+  expect tab.value("Text of mark 2") == "voda."
+  click_paper(tab, 300.0, 659.5)
+  expect tab.value("Text of mark 3") == "{line}voda." and tags(tab).size == 3
+}
+
+test "in any alphabet, a box round a word as it's drawn takes that word" {
+  set_time_limit(120s)
+  text = each(
+    "Приказ по гавани",
+    "港の 報告書 です",
+    "דוח על הנמל,",
+    "تقرير عن الميناء",
+    "r\u{30c}a\u{301}d 👩‍🔧 ok",
+  )
+  tab = open_at(1)
+  bring_in(tab, "a.txt", text)
+  sheet = tab.bounding_box(css(paper))
+  for at, drawn in tab.bounding_boxes(css("#scan text")) {
+    left = (drawn.x - sheet.x) * 600.0 / sheet.width
+    draw_box(tab, left, 60.0, left + drawn.width * 600.0 / sheet.width, 90.0)
+    expect tab.value("Text of mark {at + 1}") == text.words().list()[at]
+  }
+
+  expect tags(tab).size == 3
 }

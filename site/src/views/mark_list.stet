@@ -84,7 +84,11 @@ fn meaning(mark: Mark) -> Text? {
 }
 
 fn advice(mark: Mark) -> Str {
-  if mark.text.has(illegible) { return "A blot hides the “?”. Look closely, and type it in." }
+  if mark.text.has(illegible) {
+    if marking.sheet.stock is :plain { return "Type what the “?” stands for." }
+    return "A blot hides the “?”. Look closely, and type it in."
+  }
+
   match mark.kind {
     :date => "Type a date such as 4 March 1987."
     :counter => "Type a counter such as 2, or 2 of 4."

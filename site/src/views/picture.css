@@ -23,6 +23,7 @@
 
 text { fill: var(--ink); }
 .typed, .typed_title, .title, .cell { font-family: var(--font-typed); stroke: var(--ink); stroke-width: 0.25; }
+.plain text { stroke: none; font-variant-ligatures: none; text-rendering: geometricPrecision; }
 .title { font-weight: 700; }
 .letterhead, .small_print { font-family: var(--font-heading); }
 .letterhead { font-weight: 700; }

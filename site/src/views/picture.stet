@@ -1,11 +1,13 @@
 // Draws a scan, with the slant, the dust and the punched holes that a real one would have.
+// Recognized text is drawn straight and clean, since a speck in small print would pass for a sign.
 import random
-import ../paper/scan { Phrase, Scan, Seal, paper_height, paper_width }
+import ../paper/direction { runs_leftward }
+import ../paper/scan { Phrase, Scan, Seal, is_plain_latin, paper_height, paper_width }
 import ./drawings { DrawingPicture }
 
 // `children` are drawn on the paper, and slant with it.
 pub view Picture(sheet: Scan, index: Size, children: view(), ...svg) {
-  live slant = F64(index * 7 % 9 - 4) * 0.13
+  live slant = if sheet.stock is :plain { 0.0 } else { F64(index * 7 % 9 - 4) * 0.13 }
 
   <svg class="picture" viewBox="0 0 {paper_width} {paper_height}" ...>
     <rect class="bed" width={paper_width} height={paper_height}/>
@@ -16,7 +18,7 @@ pub view Picture(sheet: Scan, index: Size, children: view(), ...svg) {
           <line class="feint" x1="1" x2={paper_width - 1} y1={y} y2={y}/>
         }
       }
-      <Wear index={index}/>
+      if sheet.stock is not :plain { <Wear index={index}/> }
       for y in sheet.rulings { <line class="ruling" x1="62" x2="556" y1={y} y2={y}/> }
       if sheet.drawing is some(drawing) { <DrawingPicture drawing={drawing}/> }
       for at, phrase in sheet.phrases key at { <Writing phrase={phrase}/> }
@@ -40,16 +42,24 @@ fn dust(index: Size) -> List<(Int, Int, F64)> {
 
 // `textLength` holds the words where the rules expect them, whichever font the device has.
 view Writing(phrase: Phrase) {
-  <text
-    class={phrase.face.name}
-    x={phrase.x}
-    y={phrase.y}
-    font-size={phrase.font_size()}
-    textLength={phrase.area().width()}
-    lengthAdjust="spacingAndGlyphs"
-  >
-    {phrase.text}
-  </text>
+  if is_plain_latin(phrase.text) {
+    <Lettering phrase={phrase} x={phrase.x} textLength={phrase.area().width()}>{phrase.text}</Lettering>
+  } else {
+    // Another alphabet may come from a font with other widths, so each word is held by itself.
+    <g>
+      for at, word in phrase.words() key at {
+        is_leftward = runs_leftward(word.text) == true
+        <Lettering
+          phrase={phrase}
+          x={if is_leftward { word.area.right } else { word.area.left }}
+          direction={if is_leftward { "rtl" } else { "ltr" }}
+          textLength={word.area.width()}
+        >
+          "{word.text} "
+        </Lettering>
+      }
+    </g>
+  }
   if phrase.blot is some(at) {
     area = phrase.area_of(at, at + 1)
     <path
@@ -58,6 +68,12 @@ view Writing(phrase: Phrase) {
       d="M-7-4q1-7 7-6t7 4q3 5 0 10t-7 6q-2 6-4 0-5-4-3-14zM10-11a1.5 1.5 0 1 0 .1 0z"
     />
   }
+}
+
+view Lettering(phrase: Phrase, children: view(), ...text) {
+  <text class={phrase.face.name} y={phrase.y} font-size={phrase.font_size()} lengthAdjust="spacingAndGlyphs" ...>
+    children()
+  </text>
 }
 
 view Stamp(seal: Seal) {
