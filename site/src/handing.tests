@@ -285,3 +285,10 @@ test "the place and the work that an earlier version saved still open" {
   tab.reload()
   expect box_name(tab) == "Box 9" and pile(tab) == ["15"] and tab.value("Note") == "Torn"
 }
+
+test "a box of one scan isn't said to have others" {
+  tab = open_tab("/")
+  bring_in(tab, "slip.txt", "Paid")
+  expect tab.texts(css(".welcome b, .no-reopen"))
+    == ["slip was scanned as one run of 1 page.", "It's the only scan in the box."]
+}

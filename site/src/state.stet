@@ -109,13 +109,17 @@ fn open_from_shelf(id: Str) {
     place = if @is_opening { @position.value } else { Position { brought: id } }
     turn_to(place, Frozen.of(Fetched { id, box: scanned, work: it.work }))
   } else {
-    toasts.show("That box couldn't be opened. It may have been removed.", kind: :error, duration: 0s)
+    toasts.show(
+      "That box couldn't be opened. It may have been removed.",
+      kind: :error,
+      duration: 0s,
+    )
     if @is_opening { turn_to(Position {}, none) }
   }
 }
 
-// Any tab may have removed it. Each that had it open forgets its work, since one may have saved some
-// in the meantime.
+// Any tab may have removed it. Each that had it open forgets its work, since one may have saved
+// some in the meantime.
 task leave_removed_box {
   run while @fetched is some(it) and not shelf.has(it.id)
 

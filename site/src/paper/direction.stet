@@ -1,4 +1,5 @@
-// Puts the words of a piece in the order that they're drawn, for alphabets that run from right to left.
+// Puts the words of a piece in the order that they're drawn, for alphabets that run from right to
+// left.
 import unicode
 
 // Goes by the word's first letter, and is none for a number or a sign.
@@ -7,8 +8,8 @@ pub fn runs_leftward(word: Str) -> Bool? {
   code is 0x590..=0x8ff | 0xfb1d..=0xfdff | 0xfe70..=0xfeff | 0x10800..=0x10fff | 0x1e800..=0x1efff
 }
 
-// The words' positions, from left to right. The piece runs the way of its first letter, each stretch
-// in it runs its own way, and a word with no letters goes with the one before.
+// The words' positions, from left to right. The piece runs the way of its first letter, each
+// stretch in it runs its own way, and a word with no letters goes with the one before.
 pub fn drawing_order(words: [Str]) -> List<Size> {
   ways = words.map(runs_leftward)
   piece_runs_leftward = ways.filter_map(way => way).first() else false

@@ -120,9 +120,20 @@ fn click(point: Point) {
   marking.add(mark)
 }
 
-// Mentions come one under another, so a tag above one would hide the line before.
+// Mentions come one under another, and so do recognized lines, so a tag above one would hide the
+// line before.
+fn has_tag_beside(mark: Mark) -> Bool {
+  area = mark.area
+  end = area.right + scaled(90, marking.sheet.scale())
+  if marking.sheet.stock is not :plain { return mark.kind is :mention and end < paper_width }
+  end < paper_width
+    and not marking.sheet.phrases.any(
+      it => area.top < it.y <= area.bottom and area.right <= it.x < end
+    )
+}
+
 view Outline(mark: Mark, ...g) {
-  live is_beside = mark.kind is :mention and mark.area.right < paper_width - 90
+  live is_beside = has_tag_beside(mark)
   live corner = if @is_beside {
     "{mark.area.right + 3} {F64(mark.area.top) + 16.0 * @shrinkage}"
   } else {

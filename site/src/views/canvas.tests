@@ -147,3 +147,12 @@ test "in any alphabet, a box round a word as it's drawn takes that word" {
 
   expect tags(tab).size == 3
 }
+
+test "a tag on recognized text goes beside its mark, unless there's writing there" {
+  tab = open_at(1)
+  bring_in(tab, "a.txt", "Ref: A/1  4 May 1991")
+  tab.click("Find typed marks")
+  expect ["reference", "date"].map(
+    kind => tab.attribute(css(".kind-{kind} .tag"), "transform") else ""
+  ) == ["translate(63 63) scale(1)", "translate(252 79) scale(1)"]
+}

@@ -11,7 +11,12 @@ pub view Desk() {
   <section class="desk dark" aria-label="The open scan">
     <Tools/>
     <div class="stage">
-      <Zoomable label="Zoom" fills most={if marking.sheet.scale() < 8 { 16.0 } else { 4.0 }} key={(state.box_id, state.scan)}>
+      <Zoomable
+        label="Zoom"
+        fills
+        most={if marking.sheet.scale() < 8 { 16.0 } else { 4.0 }}
+        key={(state.box_id, state.scan)}
+      >
         <div class="sheet"><Canvas/></div>
       </Zoomable>
     </div>

@@ -61,6 +61,8 @@ pub view Confirmation(entry: Entry) {
 fn why_no_reopen(first: Size) -> Text {
   if not is_in_run(state.work.decisions, first) {
     "It has only filed scans, which no mark can move."
+  } else if state.scan_count == 1 {
+    "It's the only scan in the box."
   } else if first == 0 or first == state.scan_count - 1 {
     "Its only boundary belongs to the confirmed document beside it."
   } else {

@@ -36,7 +36,9 @@ pub view Welcome() {
 
   <section class="panel welcome" aria-label="Getting started">
     <p>
-      <b>"{state.box.name} was scanned as one run of {state.scan_count} pages. "</b>
+      <b>
+        "{state.box.name} was scanned as one run of {state.scan_count.with_noun("page", "pages")}. "
+      </b>
       "Click or box what you see on each, and the run divides itself into documents."
       if @example_size > 0 { " The first {@example_size} are marked as an example." }
     </p>

@@ -43,7 +43,9 @@ fn dust(index: Size) -> List<(Int, Int, F64)> {
 // `textLength` holds the words where the rules expect them, whichever font the device has.
 view Writing(phrase: Phrase) {
   if is_plain_latin(phrase.text) {
-    <Lettering phrase={phrase} x={phrase.x} textLength={phrase.area().width()}>{phrase.text}</Lettering>
+    <Lettering phrase={phrase} x={phrase.x} textLength={phrase.area().width()}>
+      {phrase.text}
+    </Lettering>
   } else {
     // Another alphabet may come from a font with other widths, so each word is held by itself.
     <g>
@@ -71,7 +73,13 @@ view Writing(phrase: Phrase) {
 }
 
 view Lettering(phrase: Phrase, children: view(), ...text) {
-  <text class={phrase.face.name} y={phrase.y} font-size={phrase.font_size()} lengthAdjust="spacingAndGlyphs" ...>
+  <text
+    class={phrase.face.name}
+    y={phrase.y}
+    font-size={phrase.font_size()}
+    lengthAdjust="spacingAndGlyphs"
+    ...
+  >
     children()
   </text>
 }

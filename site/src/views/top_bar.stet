@@ -76,7 +76,9 @@ view BoxMenu() {
     <hr/>
     <menus.MenuItem on.click={ask_to_start_over()}>"Start this box over…"</menus.MenuItem>
     if state.box_id is :brought(id) {
-      <menus.MenuItem on.click={handing.ask_to_remove(id, state.box.name)}>"Remove this box…"</menus.MenuItem>
+      <menus.MenuItem on.click={handing.ask_to_remove(id, state.box.name)}>
+        "Remove this box…"
+      </menus.MenuItem>
     }
   </menus.Menu>
 
