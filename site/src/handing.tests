@@ -292,3 +292,16 @@ test "a box of one scan isn't said to have others" {
   expect tab.texts(css(".welcome b, .no-reopen"))
     == ["slip was scanned as one run of 1 page.", "It's the only scan in the box."]
 }
+
+test "a box of 300 ordinary pages is divided and listed, with light thumbnails" {
+  set_time_limit(120s)
+  prose =
+    "The silt in the north basin has risen again, as Mr Dvořák said that it would.\n".repeat(40)
+  pages = List.filled_by(300, at => "Ref: HB/{at / 3}\n{prose}Page {at % 3 + 1} of 3\u{c}")
+  tab = open_tab("/")
+  bring_in(tab, "long.txt", pages.join(""))
+  find_all(tab)
+  expect tab.count(css(".thumbnail .strokes")) == 300 and tab.count(css(".thumbnail text")) == 0
+  expect rows(tab)
+    == List.filled_by(100, at => "{at + 1} Untitled HB/{at} {at * 3 + 1}–{at * 3 + 3} Proposed")
+}

@@ -10,6 +10,7 @@
 .paper { fill: var(--paper); }
 .feint { stroke: #a9c3d6; stroke-width: 0.7; }
 .ruling { stroke: var(--ink); stroke-width: 0.7; opacity: 0.7; }
+.strokes { stroke: var(--ink); stroke-dasharray: 31 7 17 7 45 7 23 7; opacity: 0.4; }
 .crease { fill: none; stroke: #000; stroke-width: 1.5; opacity: 0.06; }
 .tea {
   fill: none;

@@ -6,7 +6,7 @@ import ../paper/scan { Phrase, Scan, Seal, is_plain_latin, paper_height, paper_w
 import ./drawings { DrawingPicture }
 
 // `children` are drawn on the paper, and slant with it.
-pub view Picture(sheet: Scan, index: Size, children: view(), ...svg) {
+pub view Picture(sheet: Scan, index: Size, is_thumbnail: Bool = false, children: view(), ...svg) {
   live slant = if sheet.stock is :plain { 0.0 } else { F64(index * 7 % 9 - 4) * 0.13 }
 
   <svg class="picture" viewBox="0 0 {paper_width} {paper_height}" ...>
@@ -21,11 +21,26 @@ pub view Picture(sheet: Scan, index: Size, children: view(), ...svg) {
       if sheet.stock is not :plain { <Wear index={index}/> }
       for y in sheet.rulings { <line class="ruling" x1="62" x2="556" y1={y} y2={y}/> }
       if sheet.drawing is some(drawing) { <DrawingPicture drawing={drawing}/> }
-      for at, phrase in sheet.phrases key at { <Writing phrase={phrase}/> }
+      if is_thumbnail and sheet.stock is :plain {
+        <path class="strokes" d={strokes(sheet)} stroke-width={F64(sheet.scale()) * 0.45}/>
+      } else {
+        for at, phrase in sheet.phrases key at { <Writing phrase={phrase}/> }
+      }
       for at, seal in sheet.seals key at { <Stamp seal={seal}/> }
       children()
     </g>
   </svg>
+}
+
+// Letters can't be made out in a thumbnail, and those of 300 take seconds to draw.
+fn strokes(sheet: Scan) -> Text {
+  var path = ""
+  for phrase in sheet.phrases {
+    area = phrase.area()
+    path.add("M{area.left} {(area.top + area.bottom) / 2}H{area.right}")
+  }
+
+  path
 }
 
 view Wear(index: Size) {

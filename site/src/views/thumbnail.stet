@@ -22,7 +22,7 @@ pub view Thumbnail(scan: Size) {
       state.show(:mark)
     }
   >
-    <Picture sheet={state.box.scans[scan]} index={scan} aria-hidden="true">
+    <Picture sheet={state.box.scans[scan]} index={scan} is_thumbnail aria-hidden="true">
       for index, mark in state.work.marks[scan] key index {
         <Frame area={mark.area} class="highlight kind-{mark.kind.name}"/>
       }
