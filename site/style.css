@@ -43,7 +43,11 @@
   letter-spacing: 0.07em;
   text-transform: uppercase;
 }
-.long-menu { max-height: 60vh; overflow-y: auto; }
+.long-menu { max-width: min(40rem, 100vw - 16px); max-height: 60vh; overflow-y: auto; }
+
+/* A file's name, or a recognized line, may be long and have no spaces. */
+.long-menu [role^="menuitem"] { white-space: normal; overflow-wrap: anywhere; }
+.panel, .findings, hgroup, dialog, .toast { overflow-wrap: anywhere; }
 
 .screen-heading {
   display: flex;

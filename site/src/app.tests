@@ -1,4 +1,5 @@
 import test_tabs { BrowserTab, css, open_tab }
+import ./helpers { bring_in }
 
 with test_tabs
 
@@ -20,6 +21,24 @@ test "every screen fits a phone" {
     tab.click(screen)
     expect not tab.overflows_horizontally(css("html, .screen, .top-bar"))
   }
+}
+
+test "a box with a long name and long lines fits a phone too" {
+  set_time_limit(60s)
+  tab = open_tab("/")
+  tab.resize(360, 740)
+  long = "W".repeat(120)
+  bring_in(tab, "{long}.txt", "{long}\nEnc. {long}\u{c}a")
+  tab.click("Find typed marks")
+  for screen in ["Divide", "Contents", "Mark"] {
+    tab.click(screen)
+    expect not tab.overflows_horizontally(css("html, .screen, .top-bar"))
+  }
+
+  tab.click(css("#box"))
+  expect not tab.overflows_horizontally(css(".long-menu"))
+  tab.click("Remove this box…")
+  expect not tab.overflows_horizontally(css("dialog"))
 }
 
 test "a finger can mark a scan on a phone" {

@@ -17,7 +17,12 @@ h1 {
   white-space: nowrap;
 }
 h1 :global(svg) { color: var(--primary-text); }
-.box-name { max-width: 16em; overflow: hidden; text-overflow: ellipsis; white-space: nowrap; }
+.box-name {
+  max-width: clamp(3.6em, 14vw, 16em);
+  overflow: hidden;
+  text-overflow: ellipsis;
+  white-space: nowrap;
+}
 .actions { display: flex; align-items: center; gap: 2px; margin-inline-start: auto; }
 
 .top-bar :global([role="tablist"]) {
