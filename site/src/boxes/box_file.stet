@@ -34,6 +34,12 @@ pub fn read_file(file_name: Str, file: [u8]) -> SavedBox {
   }
 }
 
+// A saved box is read back with the same name, scans and work, whatever its file is called.
+pub proof fn saved_box_reads_back(box: SavedBox, file_name: Str) {
+  require box.is_sound()
+  claim if write_saved(box) returns file { read_file(file_name, file) == box }
+}
+
 // Either end is enough, so that a damaged box isn't taken for a scanner's text.
 fn looks_saved(file: [u8]) -> Bool {
   if file.is_empty() { return false }
@@ -73,6 +79,9 @@ fn without_extension(file_name: Str) -> Str {
 
 // The name itself if no box has it, or else with the first number from 2 that makes it free.
 pub fn free_name(wanted: Str, taken: [Text]) -> Text {
+  claim not taken.has(result)
+  claim if not taken.has(Text(wanted)) { result == wanted }
+
   var name = Text(wanted), number = 1
   while taken.has(name) {
     number += 1

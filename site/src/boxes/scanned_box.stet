@@ -2,7 +2,7 @@
 import ../paper/boxing { mark_seal }
 import ../paper/scan { Scan }
 import ../paper/typed_marks { find_typed_marks }
-import ../paper/typesetter { typeset }
+import ../paper/typesetter { has_words_of, typeset }
 import ../rules/work { Work }
 
 // The first `example_size` scans come marked, as an example.
@@ -20,6 +20,11 @@ pub type ScannedBox {
 }
 
 pub fn ScannedBox.new(name: Str, take source: Source) -> ScannedBox {
+  claim if source is :recognized(sheets) {
+    result.scans.size == sheets.size
+      and every at, lines in sheets { has_words_of(result.scans[at], lines) }
+  }
+
   scans = match source {
     :made_up(records) => copy records.scans
     :recognized(sheets) => sheets.map(lines => typeset(lines))

@@ -17,7 +17,19 @@ const heading_lines = 10
 // Words with single spaces between them, from the column `start` up to `end`.
 data Piece { start: Int, end: Int, text: Text }
 
+// The sheet has every word of the lines, once and in order, and no others.
+pub spec fn has_words_of(scan: Scan, lines: [Text]) -> Bool {
+  scan.phrases.flat_map(phrase_words) == lines.flat_map(line => line_words(line))
+}
+
+spec fn line_words(line: [u8]) -> [List<u8>] { line.parts('\t').flat_map(cell => cell_words(cell)) }
+spec fn cell_words(cell: [u8]) -> [List<u8>] { cell.parts(' ').filter(word => word.size > 0) }
+spec fn piece_words(piece: Piece) -> [List<u8>] { piece.text.parts(' ') }
+spec fn phrase_words(phrase: Phrase) -> [List<u8>] { phrase.text.parts(' ') }
+
 pub fn typeset(lines: [Text]) -> Scan {
+  claim has_words_of(result, lines)
+
   var rows = lines.map(line => pieces_of(line, has_tab_stops: true))
   if widest(rows) > most_columns {
     rows = lines.map(line => pieces_of(line, has_tab_stops: false))
@@ -26,45 +38,80 @@ pub fn typeset(lines: [Text]) -> Scan {
   scale = scale_to_fit(widest(rows), rows.size)
   var phrases = List<Phrase>()
   for at, row in rows {
-    y = first_baseline + at * scaled(line_height, scale)
-    for piece in row {
-      x = left_margin + Face.typed.width_of(piece.start, scale: scale)
-      phrases.push(Phrase { x, y, face: :typed, text: piece.text, scale })
-    }
+    invariant phrases.flat_map(phrase_words) == lines[..at].flat_map(line => line_words(line))
+
+    phrases.append(set_row(row, first_baseline + at * scaled(line_height, scale), scale))
   }
 
   near_top = rows.map(row => row.size).filter(size => size > 0).first_items(heading_lines).sum()
+  spec untitled = phrases
   if phrases[..near_top].find_last_where(could_be_heading) is some(at) {
     phrases[at].face = :typed_title
   }
 
+  proof flat_map_same(phrases, phrase_words, untitled, phrase_words)
   Scan { stock: :plain, phrases }
+}
+
+fn set_row(row: [Piece], y: Int, scale: Scale) -> List<Phrase> {
+  claim result.flat_map(phrase_words) == row.flat_map(piece_words)
+
+  phrases = row.map(piece => {
+    x = left_margin + Face.typed.width_of(piece.start, scale: scale)
+    Phrase { x, y, face: :typed, text: piece.text, scale }
+  })
+
+  proof flat_map_same(phrases, phrase_words, row, piece_words)
+  phrases
 }
 
 // A tab, or two or more spaces, separates the pieces. Without stops, a tab is as wide as two
 // spaces.
 fn pieces_of(line: Str, has_tab_stops: Bool) -> List<Piece> {
+  claim result.flat_map(piece_words) == line_words(line)
+
   var pieces = List<Piece>(), column = 0
-  for cell in line.split('\t') {
-    var follows_word = false
-    for word in cell.split(' ') {
-      end = column + columns_of(word)
-      if follows_word and not word.is_empty() {
-        edit piece = pieces[pieces.size - 1]
-        piece.text.add(" {word}")
-        piece.end = end
-      } else if not word.is_empty() {
-        pieces.push(Piece { start: column, end, text: word })
-      }
+  for at, cell in line.split('\t').list() {
+    invariant pieces.flat_map(piece_words) == line.parts('\t')[..at].flat_map(it => cell_words(it))
 
-      follows_word = not word.is_empty()
-      column = end + 1
-    }
-
-    column = if has_tab_stops { column.ceil_div(tab_stop) * tab_stop } else { column + 1 }
+    pieces.append(pieces_in_cell(cell, column))
+    end = column + columns_of(cell)
+    column = if has_tab_stops { (end / tab_stop + 1) * tab_stop } else { end + 2 }
   }
 
   pieces
+}
+
+// A cell is what lies between two tabs.
+fn pieces_in_cell(cell: Str, start: Int) -> List<Piece> {
+  claim result.flat_map(piece_words) == cell_words(cell)
+
+  var pieces = List<Piece>(), column = start
+  for at, word in cell.split(' ').list() {
+    invariant pieces.flat_map(piece_words) == cell.parts(' ')[..at].filter(it => it.size > 0)
+
+    end = column + columns_of(word)
+    if not word.is_empty() {
+      add_word(edit pieces, Piece { start: column, end, text: word })
+    }
+
+    column = end + 1
+  }
+
+  pieces
+}
+
+fn add_word(edit pieces: List<Piece>, take word: Piece) {
+  proved require not word.text.has(' ')
+  claim pieces.flat_map(piece_words) == (old pieces).flat_map(piece_words) + [word.text.bytes]
+
+  proof parts_one(word.text, ' ')
+  if pieces.last()?.end == word.start - 1 and pieces.pop() is some(last) {
+    proof parts_join(last.text, ' ', word.text)
+    pieces.push(Piece { start: last.start, end: word.end, text: "{last.text} {word.text}" })
+  } else {
+    pieces.push(word)
+  }
 }
 
 fn widest(rows: [List<Piece>]) -> Int { rows.filter_map(row => row.last()?.end).max() else 0 }
