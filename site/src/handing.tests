@@ -206,6 +206,8 @@ test "a built-in box comes back as a copy, which goes its own way" {
 
   choose(tab, "Box 14: The flood at Pump House 3, 1987")
   expect pile(tab) == ["11"] and rows(tab) == listed
+  choose(tab, "Box 14 (2): The flood at Pump House 3, 1987")
+  expect pile(tab).is_empty()
 }
 
 fn remove_open_box(tab: BrowserTab) {

@@ -1,5 +1,6 @@
 // The boxes that have been brought into this browser. Each is stored as it came, in one file that's
 // never rewritten, so it's either all there or not there at all.
+import json { Json }
 import page
 import storage
 import ./boxes/box_file { SavedBox, free_name, read_file, write_saved }
@@ -8,7 +9,11 @@ import ./boxes/refusal { Refusal }
 
 const folder = "box/"
 
-pub data Listing { key id: Text, name: Text }
+// This is stored as the file's name, so that the boxes can be listed without reading them.
+pub data Label { name: Text, title: Text }
+Label is Json { is_saved = true }
+
+pub data Listing { key id: Text, label: Label }
 
 pub var boxes = List<Listing>()
 
@@ -26,17 +31,20 @@ action list_soon() {
 fn list() {
   files = await Storage.files(folder) else return
   @boxes = files
-    .map(((path, file)) => Listing { id: path.trim_prefix(folder), name: Files.name(file) })
-    .sorted_by(box => copy box.name)
+    .filter_map(((path, file)) => {
+      some(Listing { id: path.trim_prefix(folder), label: try json.try_decode<Label>(Files.name(file)) })
+    })
+    .sorted_by(box => copy box.label.name)
 }
 
 // Stores the box under a new id, which is returned, and gives it a name that no other has.
 pub fn add(edit box: SavedBox) -> Text {
   await list()
-  taken = BoxName.all.map(it => Text(it.code)) + @boxes.map(it => it.name)
+  taken = BoxName.all.map(it => Text(it.code)) + @boxes.map(it => it.label.name)
   box.name = free_name(box.name, taken)
   id = page.uuid()
-  file = Files.from_bytes(box.name, "application/json", write_saved(box))
+  label = Label { name: box.name, title: box.source.title_for(box.name) }
+  file = Files.from_bytes(json.encode(label), "application/json", write_saved(box))
   if not await Storage.set_file("{folder}{id}", file) { fail Refusal.no_room }
   await list()
   id

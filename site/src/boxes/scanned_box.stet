@@ -38,9 +38,11 @@ pub fn ScannedBox.new(name: Str, take source: Source) -> ScannedBox {
   ScannedBox { name, source, scans, texts }
 }
 
-pub fn ScannedBox.title(self) -> Text {
-  if @source is :made_up(records) { "{@name}: {records.subject}" } else { @name }
+pub fn Source.title_for(self, name: Str) -> Text {
+  if self is :made_up(records) { "{name}: {records.subject}" } else { name }
 }
+
+pub fn ScannedBox.title(self) -> Text { @source.title_for(@name) }
 
 pub fn ScannedBox.example_size(self) -> Size {
   if @source is :made_up(records) { records.example_size } else { 0 }
