@@ -1,7 +1,7 @@
 // Brings a box in from a file, saves one to a file, and removes one.
 import widgets/dialog
 import widgets/toasts
-import ./boxes/box_file { SavedBox, read_file, write_saved }
+import ./boxes/box_file { SavedBox, extension, read_file, write_saved }
 import ./boxes/refusal { Refusal }
 import ./shelf
 import ./state
@@ -24,7 +24,9 @@ fn take_in(file: File) {
 
 pub fn save_to_file() {
   box = SavedBox { name: state.box.name, source: state.box.source, work: state.newest_work() }
-  Files.download(Files.from_bytes("{box.name}.box", "application/octet-stream", write_saved(box)))
+  Files.download(
+    Files.from_bytes(box.name + extension, "application/octet-stream", write_saved(box))
+  )
 }
 
 pub action ask_to_remove(id: Text, name: Text) {

@@ -10,6 +10,8 @@ import ./scanned_box { Source }
 pub data SavedBox { name: Text, source: Source, work: Work }
 pub SavedBox is Json { is_saved = true }
 
+pub const extension = ".box"
+
 const opening = `{"scanned_box":`
 const check_name = `"scanned_box_check"`
 
@@ -24,7 +26,7 @@ fn closing(body: [u8]) -> Text { ",{check_name}:\"" + Int(crc.crc32(0, body)).he
 pub fn read_file(file_name: Str, file: [u8]) -> SavedBox {
   // Mail or an editor may have added these.
   trimmed = (file.strip_prefix("\u{feff}") else file).trim()
-  if looks_saved(trimmed) { return read_saved(trimmed) else fail Refusal.damaged }
+  if looks_saved(file_name, trimmed) { return read_saved(trimmed) else fail Refusal.damaged }
 
   scans = read_recognized(file)
   SavedBox {
@@ -41,11 +43,10 @@ pub proof fn saved_box_reads_back(box: SavedBox, file_name: Str) {
 }
 
 // Either end is enough, so that a damaged box isn't taken for a scanner's text.
-fn looks_saved(file: [u8]) -> Bool {
-  if file.is_empty() { return false }
-  file.starts_with(opening)
-    or opening.bytes.starts_with(file)
-    or file[max(file.size - 64, 0)..].contains(check_name)
+fn looks_saved(file_name: Str, file: [u8]) -> Bool {
+  // Less than the whole opening could be any text, so then it goes by the name.
+  is_stub = opening.bytes.starts_with(file) and file_name.ends_with(extension)
+  is_stub or file.starts_with(opening) or file[max(file.size - 64, 0)..].contains(check_name)
 }
 
 fn read_saved(file: [u8]) -> SavedBox? {

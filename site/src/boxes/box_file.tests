@@ -1,6 +1,8 @@
+import unicode
 import ../paper/scan { Phrase, Scan }
+import ../paper/typed_marks { find_typed_marks }
 import ./boxes { BoxName }
-import ./scanned_box { Records }
+import ./scanned_box { Records, ScannedBox }
 
 fn small_box() -> SavedBox {
   var box = read_file("Řád.txt", "ŘÁD\u{c}Page 2")
@@ -15,6 +17,11 @@ test "recognized text comes unmarked, and is named after its file" {
   expect ["v1.2.txt", "README", ".txt"].map(name => read_file(name, "a").name)
     == ["v1.2", "README", ".txt"]
   expect read_file("a.json", `{"a":1}`).source == :recognized([[`{"a":1}`]])
+}
+
+test "a scan of a few signs isn't taken for a saved box that's cut short" {
+  text = each("\{", `{"s`)
+  expect read_file("a.txt", "{text}\r\n").source == :recognized([[text]])
 }
 
 test "a name that's taken gets the first free number" {
@@ -36,7 +43,7 @@ test "a saved box is taken with a byte-order mark or a last line ending" {
 test "a saved box that's cut short anywhere, or has any byte changed or lost, is refused" {
   file = write_saved(small_box()).into_bytes()
   for at in 0..file.size {
-    if at > 0 { expect read_file("a", file[..at]) fails :damaged }
+    expect read_file(if at >= opening.size { "a" } else { "a.box" }, file[..at]) fails :damaged
     expect read_file("a", concat([file[..at], file[at + 1..]])) fails :damaged
     for byte in [file[at] ^ 1, 0, ' ', '\n'] {
       if byte == file[at] { continue }
@@ -67,4 +74,48 @@ test "a saved box that the page couldn't work on is refused, though its checksum
   }
 
   expect read_file("a", write_saved(box)) fails :damaged
+}
+
+table Gap   | text: Str {
+  space     | " "
+  spaces    | "   "
+  tab       | "\t"
+  no_break  | "\u{a0}"
+  line      | "\n"
+  windows   | "\r\n"
+  form_feed | "\u{c}"
+}
+
+test "any text has each word on its own scan, and can be marked and handed on" (
+  parts: List<(Text, Gap)>,
+) {
+  text =
+    parts.map(((word, gap)) => "{word.first_chars(9).replace("\u{feff}", "")}{gap.text}").join("")
+  var saved = read_file("a.txt", text) catch refusal {
+    expect match refusal {
+      :not_text => text.has(0)
+      :no_writing => text.is_blank()
+      :line_too_long(_) => text.lines().any(line => line.char_count() > 200)
+      :too_many_lines(_, _) => text.replace("\r\n", "\n").replace("\r", "\n").count("\n") >= 100
+      :too_many_scans(_) => text.count("\u{c}") >= 300
+      :damaged => text.contains(opening) or text.contains(check_name)
+      else => false
+    }
+
+    return
+  }
+
+  box = ScannedBox(saved.name, saved.source)
+  for at, sheet in text.split('\u{c}').list() {
+    shown = box.scans.get(at)?.phrases else []
+    words = shown.flat_map(phrase => phrase.words()).map(word => word.text)
+    expect words.filter(word => not word.is_blank())
+      == unicode.words(sheet).filter(word => not word.is_blank()).map(word => Text(word))
+  }
+
+  for at, scan in box.scans {
+    for mark in find_typed_marks(scan, []) { saved.work.add_mark(at, mark) }
+  }
+
+  expect read_file("b", write_saved(saved)) == saved
 }
