@@ -307,3 +307,29 @@ test "a box of 300 ordinary pages is divided and listed, with light thumbnails" 
   expect rows(tab)
     == List.filled_by(100, at => "{at + 1} Untitled HB/{at} {at * 3 + 1}–{at * 3 + 3} Proposed")
 }
+
+test "odd figures and signs are taken in their stride" {
+  tab = open_tab("/")
+  long = "9007199254740993"
+  bring_in(
+    tab,
+    "Řád Č.1.txt",
+    "{long}\t{long}{long}\t{long} May 1991\t1 {long} 1991\t31 2 1991\n=SUM(A1)\t\u{301}\t\u{1b}\t…\n0 of 0\t999 of 999",
+  )
+  find_all(tab)
+  expect rows(tab) == ["1 Untitled 1 Confirmed Sheets 1–998 are absent."]
+  tab.click("Export CSV")
+  expect tab.downloads()[0].name == "řád-č.1-contents.csv"
+}
+
+test "work that the browser has no room for is reported, and can still be saved to a file" {
+  set_time_limit(60s)
+  tab = open_harbour()
+  tab.set_storage_full(true)
+  find_all(tab)
+  expect tab.screen().contains("Your changes couldn't be saved on this device.")
+
+  his = open_tab("/", browser: "colleague")
+  bring_in(his, "harbour.box", saved_file(tab))
+  expect rows(his) == harbour_rows
+}

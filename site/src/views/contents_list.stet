@@ -1,6 +1,7 @@
 // The screen that shows the contents list as it will be exported.
 import browser
 import icons { Icon }
+import unicode
 import extra/data_table
 import ../rules/contents { Row, as_csv, as_text, contents }
 import ../state
@@ -17,7 +18,7 @@ const columns = [
 
 live rows = contents(state.survey, state.work.notes)
 live title = "Contents of {state.box.title()}"
-live file_name = "{state.box.name.lower_ascii().replace(" ", "-")}-contents"
+live file_name = "{unicode.lower(state.box.name).replace(" ", "-")}-contents"
 
 fn download(extension: Str, content_type: Str, text: Str) {
   Files.download(Files.from_bytes("{@file_name}.{extension}", content_type, text))
