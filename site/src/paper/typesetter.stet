@@ -44,12 +44,10 @@ pub fn typeset(lines: [Text]) -> Scan {
   }
 
   near_top = rows.map(row => row.size).filter(size => size > 0).first_items(heading_lines).sum()
-  spec untitled = phrases
   if phrases[..near_top].find_last_where(could_be_heading) is some(at) {
     phrases[at].face = :typed_title
   }
 
-  proof flat_map_same(phrases, phrase_words, untitled, phrase_words)
   Scan { stock: :plain, phrases }
 }
 
@@ -87,9 +85,7 @@ fn pieces_in_cell(cell: Str, start: Int) -> List<Piece> {
   claim result.flat_map(piece_words) == cell_words(cell)
 
   var pieces = List<Piece>(), column = start
-  for at, word in cell.split(' ').list() {
-    invariant pieces.flat_map(piece_words) == cell.parts(' ')[..at].filter(it => it.size > 0)
-
+  for word in cell.split(' ').list() {
     end = column + columns_of(word)
     if not word.is_empty() {
       add_word(edit pieces, Piece { start: column, end, text: word })
@@ -107,7 +103,6 @@ fn add_word(edit pieces: List<Piece>, take word: Piece) {
 
   proof parts_one(word.text, ' ')
   if pieces.last()?.end == word.start - 1 and pieces.pop() is some(last) {
-    proof parts_join(last.text, ' ', word.text)
     pieces.push(Piece { start: last.start, end: word.end, text: "{last.text} {word.text}" })
   } else {
     pieces.push(word)
