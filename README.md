@@ -9,13 +9,17 @@ It's written in Stet, whose pages are experimental. It has only been tried in Ch
     stet test --thorough --scripts    # runs the tests
     stet release                      # writes the site to site/dist
 
+## An open question
+
+In recognized text, nothing tells a table's cell from a page number. So *Find typed marks* takes any piece that's a bare number up to 999 for a counter, as it does a typed "- 2 -", and a table of figures gets many. Should it pass over bare numbers that share a line with other pieces?
+
 ## How to use it
 
 1. **Mark.** Click a line, or drag a box round a heading, a reference, a date, a page counter, a seal or a mention of an attachment. The page reads what's inside and guesses its kind, and you can correct both. *Find typed marks* does the easy ones, and leaves handwriting, blots and seals to you. *Pick a line* marks without a pointer.
 2. **Divide.** Each proposed boundary comes with its reasons. Confirm a document, or rule on one gap. You can set a scan aside, file a stray sheet where it belongs, put one document under another, and write a note on any scan.
 3. **Contents.** Print the list, or export it as CSV or text. What you haven't confirmed is listed as proposed.
 
-Press `?` for the keys. Undo goes back 200 steps, until you reload, change boxes or change the work in another tab. What you type in one visit to a field is one step.
+Press `?` for the keys. Undo goes back 200 steps, until you reload, change boxes or change that box's work in another tab. What you type in one visit to a field is one step.
 
 ## Bringing a box in
 
@@ -62,10 +66,14 @@ What's in bold is proved, for any scans, marks and decisions, and so is what fol
 - **An attachment comes after what it's attached to,** in the box and in the list, so no document is ever under itself. It's numbered under its parent, and no two documents share a number. If you attach or detach a document by hand, that comes before the marks, as long as it begins at the same scan. That your choice stays with it when that scan leaves the run or returns is only tested.
 - **An attachment that you chose by hand is in effect or pointed out,** while its scan is in the run. No mark, note or ruling changes a choice. Moving another scan loses none: it may pass one to a returning first scan, have it name another scan of the same document, or replace one that was within a document by the leaving scan's. That nothing else is pointed out, the finding's wording and its way into the list and the exports, when *Apply it* is offered, and which choices the menu answers, are only tested. So is which document a choice means when the scan that it names has been filed elsewhere.
 - **Applying or dropping a choice changes no mark, ruling or scan's place,** and no other choice but the one that *Apply it* replaces. So the same documents are confirmed, with the same scans. That the proposed ones keep their scans too is only tested.
+- **Every word that you bring in is on its own scan, once and in order.** The text is divided at its form feeds, each scan has just its own lines, and its sheet has just their words. Evening out line endings, odd spaces and byte-order marks beforehand, where on the sheet each word goes, and passing the scans from the file through the browser's storage to the screen, are only tested. Text is refused by the limits if and only if it's over one or has no writing. Counting a line's characters is only tested.
+- **A saved box reads back with the same name, scans, marks, notes and decisions,** if it's within the limits and its work fits its scans. That every box that the page saves is so, that a damaged file is refused, and that the copy then looks and behaves the same, are only tested.
+- **A new box's name is none of those that it's checked against,** and is the one that was asked for if that's free. Gathering the names and which number it gets are only tested.
+- **A box is only removed after you've answered yes.** That it's the box that you were asked about is only tested.
 
 The compiler also checks that no handler rules on a gap, moves a scan, or makes or drops a choice except through deciding.stet. Undo and *Start this box over* replace the work as a whole, so they can take a ruling back.
 
-The rest is only tested: which boundaries and attachments are proposed, which words a box takes, which scan or document each button acts on, the other columns of the list and its exports, saving, Undo, and all that's drawn. The page tests divide both boxes and compare the results with answers worked out by hand, and rules/clerk.tests takes random steps on a small box.
+The rest is only tested: which boundaries and attachments are proposed, which words a box takes, which scan or document each button acts on, the other columns of the list and its exports, saving, that one box never changes another and a refused file changes nothing, Undo, and all that's drawn. The page tests divide both boxes and compare the results with answers worked out by hand, and rules/clerk.tests takes random steps on a small box.
 
 ## Where the brief was silent
 
@@ -84,15 +92,22 @@ The rest is only tested: which boundaries and attachments are proposed, which wo
 - Marking the same words again keeps her corrections, unless she has picked a tool of another kind.
 - If a scan has two headings, references, dates or counters, the later mark that can be read counts.
 - Dates have the day first, except in 1987-03-12. A year of two digits is from 1930 to 2029.
+- In recognized text, a *character* is a letter with its accents, however it's encoded, and spaces at the end of a line count. Any Unicode space is a space, and a lone carriage return ends a line. A file with a zero byte isn't text.
+- Tab stops are eight columns apart, unless that would make a sheet over 400 columns wide, when a tab is drawn as two spaces. A wide character, as in Chinese, takes two columns. Within a piece, Hebrew and Arabic words run from right to left.
+- A *word of four letters* has four capitals in a row, so an alphabet with no capitals has no heading found. A date, a counter or a reference that has a "?" in it is left for the clerk, as a blotted one is.
+- Recognized sheets are drawn straight and clean, and their thumbnails have a stroke for each piece.
+- A saved box is downloaded as NAME.box. It's known by what's in it, so it can be renamed, and its checksum refuses any edit. A copy of a built-in box keeps its subject and the Waterworks' name on its list, and starts over as the original does. A saved "harbour (2)" whose name is taken becomes "harbour (2) (2)".
+- If two tabs bring in boxes of one name at the same instant, both are kept, and they may share the name.
 
 ## The code
 
 | In site/src | What's there |
 |-|-|
 | rules/ | The rules and their claims, with no page in them. survey.stet puts them together, confirmed.stet says what *Confirmed* promises, and clues.stet has the weights behind a proposal |
-| paper/ | Where each word is on a scan, and what a drawn box takes |
-| boxes/ | The made-up records, as scripts that paper/typist.stet describes |
+| paper/ | Where each word is on a scan, and what a drawn box takes. typesetter.stet sets out recognized text |
+| boxes/ | The made-up records, as scripts that paper/typist.stet describes, and the two kinds of file that can be brought in |
 | state.stet, marking.stet, deciding.stet, commands.stet | What's open and saved, and the changes that the clerk can make |
+| shelf.stet, handing.stet | The boxes that have been brought in, and bringing in, saving and removing one |
 | views/ | What's drawn, each with its styles and its page tests |
 
-It uses Stet's look, panes, zoomable, data_table, diff_view, undo, icons, tabs, menus, dialog, toasts, tooltips and shortcuts. Two parts that might have fitted were left out. extra/sortable reorders rows, and the order of the scans is evidence that mustn't change. extra/tree_view lists an attachment under its parent, where the folders have to stay in the order of the box, and the contents list needs columns.
+It uses Stet's look, panes, zoomable, data_table, diff_view, undo, icons, tabs, menus, dialog, toasts, tooltips, shortcuts and the file button of uploads, whose queue is for a server. Two parts that might have fitted were left out. extra/sortable reorders rows, and the order of the scans is evidence that mustn't change. extra/tree_view lists an attachment under its parent, where the folders have to stay in the order of the box, and the contents list needs columns.
