@@ -333,3 +333,30 @@ test "work that the browser has no room for is reported, and can still be saved 
   bring_in(his, "harbour.box", saved_file(tab))
   expect rows(his) == harbour_rows
 }
+
+test "a box can be opened and removed when the browser is full, and a hidden tab hears of it" {
+  set_time_limit(60s)
+  (one, other) = (open_harbour(), open_tab("/"))
+  choose(other, "harbour")
+  other.hide()
+  choose(one, "Box 9: The Orlec pipeline, 1979")
+  one.set_storage_full(true)
+  choose(one, "harbour")
+  expect box_name(one) == "harbour"
+  remove_open_box(one)
+  other.show()
+  for tab in [one, other] {
+    expect box_name(tab) == "Box 14" and boxes(tab) == ["Box 14", "Box 9"]
+  }
+}
+
+test "the largest box is taken, and outlasts a reload" {
+  set_time_limit(120s)
+  line = "řeka ".repeat(39) + "voda."
+  tab = open_tab("/")
+  bring_in(tab, "full.txt", ("{line}\n".repeat(100) + "\u{c}").repeat(300))
+  tab.click("Open scan 300")
+  tab.reload()
+  expect tab.texts(css("#position")) == ["Scan 300 of 300"]
+  expect tab.texts(css("#scan text")) == List.filled(100, line)
+}

@@ -19,7 +19,14 @@ pub var boxes = List<Listing>()
 
 live other_tabs = storage.watch(folder, on.outside_change: list_soon())
 
-task list_at_start { await list() }
+// A tab isn't told of another's change when the browser is full, so it also looks whenever she
+// comes back to it.
+task keep_listed {
+  loop {
+    list_soon()
+    await Window.wait_for(["focus", "visibilitychange"])
+  }
+}
 
 action list_soon() {
   queue if running
@@ -32,7 +39,10 @@ fn list() {
   files = await Storage.files(folder) else return
   @boxes = files
     .filter_map(((path, file)) => {
-      some(Listing { id: path.trim_prefix(folder), label: try json.try_decode<Label>(Files.name(file)) })
+      some(Listing {
+        id: path.trim_prefix(folder),
+        label: try json.try_decode<Label>(Files.name(file)),
+      })
     })
     .sorted_by(box => copy box.label.name)
 }

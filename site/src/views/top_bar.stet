@@ -67,7 +67,9 @@ view BoxMenu() {
     for box in BoxName.all {
       <BoxChoice id={:built_in(box)}>"{box.code}: {box.subject}"</BoxChoice>
     }
-    for box in shelf.boxes { <BoxChoice id={:brought(box.id)}>{box.label.title}</BoxChoice> }
+    for box in shelf.boxes {
+      <BoxChoice id={:brought(box.id)}>{box.label.title}</BoxChoice>
+    }
     <hr/>
     <menus.MenuItem on.click={Window.click_match("#choose-box", 0)}>
       "Bring in a box…"
