@@ -66,8 +66,8 @@ What's in bold is proved, for any scans, marks and decisions, and so is what fol
 - **An attachment comes after what it's attached to,** in the box and in the list, so no document is ever under itself. It's numbered under its parent, and no two documents share a number. If you attach or detach a document by hand, that comes before the marks, as long as it begins at the same scan. That your choice stays with it when that scan leaves the run or returns is only tested.
 - **An attachment that you chose by hand is in effect or pointed out,** while its scan is in the run. No mark, note or ruling changes a choice. Moving another scan loses none: it may pass one to a returning first scan, have it name another scan of the same document, or replace one that was within a document by the leaving scan's. That nothing else is pointed out, the finding's wording and its way into the list and the exports, when *Apply it* is offered, and which choices the menu answers, are only tested. So is which document a choice means when the scan that it names has been filed elsewhere.
 - **Applying or dropping a choice changes no mark, ruling or scan's place,** and no other choice but the one that *Apply it* replaces. So the same documents are confirmed, with the same scans. That the proposed ones keep their scans too is only tested.
-- **Every word that you bring in is on its own scan, once and in order.** The text is divided at its form feeds, each scan has just its own lines, and its sheet has just their words. Evening out line endings, odd spaces and byte-order marks beforehand, where on the sheet each word goes, and passing the scans from the file through the browser's storage to the screen, are only tested. Text is refused by the limits if and only if it's over one or has no writing. Counting a line's characters is only tested.
-- **A saved box reads back with the same name, scans, marks, notes and decisions,** if it's within the limits and its work fits its scans. That every box that the page saves is so, that a damaged file is refused, and that the copy then looks and behaves the same, are only tested.
+- **Every word that you bring in is on its own scan, once and in order.** The text is divided at its form feeds, each scan has just its own lines, and its sheet has just their words. Evening out line endings, odd spaces and byte-order marks beforehand, where on the sheet each word goes, and passing the scans from the file through the browser's storage to the screen, are only tested. The check of the limits refuses just the boxes that are over one or have no writing. Which lines are too long, and that nothing else refuses a good file, are only tested.
+- **A saved box reads back with the same name, scans, marks, notes and decisions,** if it passes the page's own check that it's within the limits, can be drawn, and has work that fits its scans. That every box that the page saves passes, that a damaged file is refused, and that the copy then looks and behaves the same, are only tested.
 - **A new box's name is none of those that it's checked against,** and is the one that was asked for if that's free. Gathering the names and which number it gets are only tested.
 - **A box is only removed after you've answered yes.** That it's the box that you were asked about is only tested.
 
