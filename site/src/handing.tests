@@ -1,7 +1,7 @@
 import test_tabs { BrowserTab, css, open_tab, wait }
 import ./helpers {
   attach, box_name, bring_in, folders, open_marked, pile, choose, click_paper, draw_box, harbour,
-  open_at, paper, pick, tags,
+  open_at, paper, pick, tags, find_all, rows, saved_file,
 }
 
 with test_tabs
@@ -10,15 +10,6 @@ fn open_harbour() -> BrowserTab {
   tab = open_tab("/")
   bring_in(tab, "harbour.txt", harbour)
   tab
-}
-
-fn find_all(tab: BrowserTab) {
-  for button in ["Divide", "Find typed marks on every scan"] { tab.click(button) }
-}
-
-fn rows(tab: BrowserTab) -> List<Text> {
-  tab.click("Contents")
-  tab.texts(css("tbody tr"))
 }
 
 fn boxes(tab: BrowserTab) -> List<Text> {
@@ -131,11 +122,6 @@ test "tabs share a box and its work, and only work on the open box clears Undo" 
   choose(one, "harbour")
   pick(one, "Page 1 of 1")
   expect tags(other) == ["DATE", "COUNTER"] and other.is_disabled("Undo") and one.is_enabled("Undo")
-}
-
-fn saved_file(tab: BrowserTab) -> List<u8> {
-  choose(tab, "Save to a file")
-  tab.downloads().last()?.body else panic("nothing was downloaded")
 }
 
 fn csv_file(tab: BrowserTab) -> List<u8> {

@@ -114,3 +114,17 @@ pub const harbour = """
   """.replace("␌", "\u{c}")
 
 pub fn box_name(tab: BrowserTab) -> Text { tab.texts(css("#box")).join("") }
+
+pub fn find_all(tab: BrowserTab) {
+  for button in ["Divide", "Find typed marks on every scan"] { tab.click(button) }
+}
+
+pub fn rows(tab: BrowserTab) -> List<Text> {
+  tab.click("Contents")
+  tab.texts(css("tbody tr"))
+}
+
+pub fn saved_file(tab: BrowserTab) -> List<u8> {
+  choose(tab, "Save to a file")
+  tab.downloads().last()?.body else panic("nothing was downloaded")
+}

@@ -1,6 +1,10 @@
+import crc
+import json
+import ../helpers { harbour }
 import ../paper/boxing { mark_phrase, mark_seal }
 import ../paper/typed_marks { find_typed_marks }
 import ../rules/marks { Kind }
+import ./recognized { read_recognized }
 
 expect BoxName.all.map(box => box.scans().size) == [24, 15]
 
@@ -29,4 +33,19 @@ test "marking one line or seal, as any kind, hides no typed line of another kind
       }
     }
   }
+}
+
+// How many marks each scan gets, and a checksum of their kinds, areas and texts.
+fn found_in(box: ScannedBox) -> (List<Int>, Int) {
+  marks = box.scans.map(scan => find_typed_marks(scan, []))
+  (marks.map(found => Int(found.size)), Int(crc.crc32(0, json.encode(marks))))
+}
+
+test "the built-in boxes and harbour.txt get the marks that they always have" {
+  expect found_in(BoxName.flood.open())
+    == ([4, 4, 3, 3, 4, 2, 2, 1, 2, 0, 5, 3, 2, 2, 2, 4, 2, 2, 2, 3, 0, 0, 4, 0], 986523850)
+  expect found_in(BoxName.pipeline.open())
+    == ([2, 6, 4, 3, 1, 3, 4, 2, 4, 2, 4, 4, 3, 1, 2], 1266219808)
+  expect found_in(ScannedBox("harbour", :recognized(read_recognized(harbour))))
+    == ([5, 3, 2, 2, 0, 3], 1387303315)
 }
