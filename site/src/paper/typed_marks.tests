@@ -1,4 +1,5 @@
 import ../rules/marks { Area }
+import ./typesetter { typeset }
 import ./typist { type_up }
 
 const letter = type_up("""
@@ -20,4 +21,29 @@ test "nothing is found twice, or in place of her own mark" {
 
   hers = Mark { kind: :heading, area: Area { left: 0, top: 0, right: 9, bottom: 9 }, text: "Mine" }
   expect find_typed_marks(letter, [hers]).map(it => it.text) == ["Ref: A/1", "Enc. Annex A"]
+}
+
+fn found_on(lines: [Text]) -> List<Text> {
+  find_typed_marks(typeset(lines), []).map(mark => "{mark.kind.name}: {mark.text}")
+}
+
+test "a piece that says it's a counter is found wherever it stands" {
+  piece = each("Page 2", "SHEET 2 OF 3", "p. 2", "Sheet No. 2", "- 2 -", "–2–")
+  expect found_on(["Minutes", "Dues    {piece}", "Signed"]) == ["counter: {piece}"]
+}
+
+test "a figure in the body of a scan isn't a counter" {
+  piece = each("2", "(2)", "2.", "2/3", "2 of 3", "2.50", "2-3", "12,400")
+  expect found_on(["Minutes", "Dues    {piece}", "Signed"]).is_empty()
+}
+
+test "a plain counter is found alone on the first or last line" {
+  piece = each("2", "(2)", "2/3", "2 of 3")
+  expect found_on(["Minutes", piece]) == ["counter: {piece}"]
+  expect found_on([piece, "Minutes"]) == ["counter: {piece}"]
+}
+
+test "other figures aren't counters even there" {
+  line = each("2.", "2.50", "2-3", "12,400", "1991", "2    Dues")
+  expect found_on(["Minutes", line]).is_empty() and found_on([line, "Minutes"]).is_empty()
 }
