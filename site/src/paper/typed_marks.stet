@@ -7,12 +7,24 @@ import ./scan { Phrase, Scan }
 
 // Leaves out anything that would repeat or supersede one of the marks that she has made.
 pub fn find_typed_marks(scan: Scan, made: [Mark]) -> List<Mark> {
+  claim every found in result { scan.stock is not :plain or is_no_stray_figure(scan, found) }
+
   scan.phrases.filter_map(sure_mark).filter(found => {
     not made.any(mark => {
       has_words = mark.area.overlaps(found.area) and not scan.has_seal_at(mark.area)
       has_words or (mark.kind == found.kind and found.kind is not :mention)
     })
   })
+}
+
+// A counter that has nothing but digits, points and commas is a whole number with a line to itself.
+// So it's never a paragraph's number, a price or a quantity in a table.
+spec fn is_no_stray_figure(scan: Scan, mark: Mark) -> Bool {
+  is_figure = every byte in mark.text.bytes { byte is '0'..='9' | '.' | ',' }
+  if mark.kind is not :counter or not is_figure { return true }
+  (every byte in mark.text.bytes { byte is '0'..='9' }) and any piece in scan.phrases {
+    mark_phrase(piece, none) == mark and scan.phrases.count(other => other.y == piece.y) == 1
+  }
 }
 
 // A "?" in recognized text leaves a date or a counter as unsure as a blot does.

@@ -47,3 +47,53 @@ test "other figures aren't counters even there" {
   line = each("2.", "2.50", "2-3", "12,400", "1991", "2    Dues")
   expect found_on(["Minutes", line]).is_empty() and found_on([line, "Minutes"]).is_empty()
 }
+
+// Where a piece of each form is a counter. N and M stand for numbers.
+type Reach = anywhere | at_an_end | nowhere
+
+table Form   | text: Str      | reach: Reach {
+  page       | "Page N"       | :anywhere
+  sheet      | "sheet N of M" | :anywhere
+  short      | "P.N/M"        | :anywhere
+  hyphens    | "- N -"        | :anywhere
+  dashes     | "—N—"          | :anywhere
+  bare       | "N"            | :at_an_end
+  bracketed  | "(N)"          | :at_an_end
+  stroke     | "N/M"          | :at_an_end
+  out_of     | "N OF M"       | :at_an_end
+  paragraph  | "N."           | :nowhere
+  item       | "N)"           | :nowhere
+  price      | "N.M"          | :nowhere
+  thousands  | "N,M"          | :nowhere
+  range      | "N-M"          | :nowhere
+  negative   | "-N"           | :nowhere
+  debit      | "(N.M)"        | :nowhere
+  dashed_sum | "- N.M -"      | :nowhere
+  shillings  | "N/-"          | :nowhere
+  pence      | "N p"          | :nowhere
+  share      | "N%"           | :nowhere
+  prose      | "Dues"         | :nowhere
+}
+
+type Cell { form: Form, number: u8, more: u8 }
+
+fn Cell.text(self) -> Text {
+  number = Int(@number) + 1
+  @form.text.replace("N", "{number}").replace("M", "{number + @more}")
+}
+
+test "on any sheet of figures, just the counters are found" (drawn: List<List<Cell>>) {
+  rows = drawn.first_items(6).map(row => row.first_items(3))
+  written = rows.filter(row => not row.is_empty())
+  var expected = List<Text>()
+  for at, row in written {
+    is_alone_at_an_end = row.size == 1 and (at == 0 or at == written.size - 1)
+    for cell in row {
+      if cell.form.reach is :anywhere or (cell.form.reach is :at_an_end and is_alone_at_an_end) {
+        expected.push("counter: {cell.text()}")
+      }
+    }
+  }
+
+  expect found_on(rows.map(row => row.map(cell => cell.text()).join("  "))) == expected
+}
