@@ -9,10 +9,6 @@ It's written in Stet, whose pages are experimental. It has only been tried in Ch
     stet test --thorough --scripts    # runs the tests
     stet release                      # writes the site to site/dist
 
-## An open question
-
-In recognized text, nothing tells a table's cell from a page number. So *Find typed marks* takes any piece that's a bare number up to 999 for a counter, as it does a typed "- 2 -", and a table of figures gets many. Should it pass over bare numbers that share a line with other pieces?
-
 ## How to use it
 
 1. **Mark.** Click a line, or drag a box round a heading, a reference, a date, a page counter, a seal or a mention of an attachment. The page reads what's inside and guesses its kind, and you can correct both. *Find typed marks* does the easy ones, and leaves handwriting, blots and seals to you. *Pick a line* marks without a pointer.
@@ -28,9 +24,22 @@ Press `?` for the keys. Undo goes back 200 steps, until you reload, change boxes
 - A scan with no writing is a blank sheet, but the file's last form feed begins no scan if no writing follows. A byte-order mark and Windows line endings are ignored.
 - The box opens at scan 1, unmarked. It's named after the file, without the extension. If a box has that name, it gets " (2)", or the next free number.
 - Each scan is drawn as a typed sheet, with the file's lines and spacing, shrunk if it wouldn't fit. A tab, or two or more spaces, separates the *pieces* of a line, and a click marks one piece.
-- *Find typed marks* finds references, dates, counters and mentions as in any box. Of the other pieces in a scan's first ten written lines, the heading is the last that's in capitals and has a word of four or more letters.
 - For duplicates, a scan's text is its words in order, whatever the spacing and line breaks.
 - A box may have 300 scans, each of 100 lines of 200 characters. Blank lines at a scan's top and foot don't count.
+
+## What *Find typed marks* takes
+
+In recognized text, it finds references, dates and mentions as in any box, and keeps to these rules:
+
+- A piece is a counter only if it can be read as one, and either:
+  - it begins with "Page", "Sheet" or "p.", in capitals or not, or is a whole number between dashes, such as "- 2 -", wherever it stands; or
+  - it has the form "2", "(2)", "2/3" or "2 of 3", and is the only piece on the scan's first or last written line.
+- Of the other pieces in a scan's first ten written lines, the heading is the last that's in capitals and has a word of four or more letters. A piece that's passed over doesn't become the heading.
+
+The text can't always settle what a figure is, so the rules have limits. You can mark any piece by hand as any kind, and marks that are already made stay, even if they wouldn't be found now.
+
+- A page number is missed if it has no label and shares its line, as beside a running title, or if it has another form, such as "2.", "2 / 3" or "(Page 2)".
+- A total such as "40", or a reference such as "12/91", is taken for a counter if it's alone on the first or last line. So is a piece such as "p. 12" in an index, wherever it stands.
 
 ## Handing it on
 

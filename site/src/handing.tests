@@ -300,7 +300,7 @@ test "odd figures and signs are taken in their stride" {
   bring_in(
     tab,
     "Řád Č.1.txt",
-    "{long}\t{long}{long}\t{long} May 1991\t1 {long} 1991\t31 2 1991\n=SUM(A1)\t\u{301}\t\u{1b}\t…\n0 of 0\t999 of 999",
+    "{long}\t{long}{long}\t{long} May 1991\t1 {long} 1991\t31 2 1991\n=SUM(A1)\t\u{301}\t\u{1b}\t…\n0 of 0\n999 of 999",
   )
   find_all(tab)
   expect rows(tab) == ["1 Untitled 1 Confirmed Sheets 1–998 are absent."]

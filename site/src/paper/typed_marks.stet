@@ -1,7 +1,7 @@
 // Finds the marks that a machine could be sure of. Handwriting, blots and seals need the clerk.
 import unicode
 import ../rules/marks { Mark }
-import ../rules/reading { plain_words }
+import ../rules/reading { is_bare_counter, is_labeled_counter, plain_words }
 import ./boxing { mark_phrase }
 import ./scan { Phrase, Scan }
 
@@ -9,8 +9,15 @@ import ./scan { Phrase, Scan }
 pub fn find_typed_marks(scan: Scan, made: [Mark]) -> List<Mark> {
   claim every found in result { scan.stock is not :plain or is_no_stray_figure(scan, found) }
 
-  scan.phrases.filter_map(sure_mark).filter(found => {
-    not made.any(mark => {
+  typed = if scan.stock is :plain {
+    recognized_marks(scan)
+  } else {
+    scan.phrases.filter_map(typed_mark)
+  }
+
+  // A "?" in recognized text leaves a date or a counter as unsure as a blot does.
+  typed.filter(found => {
+    found.is_readable() and not made.any(mark => {
       has_words = mark.area.overlaps(found.area) and not scan.has_seal_at(mark.area)
       has_words or (mark.kind == found.kind and found.kind is not :mention)
     })
@@ -27,10 +34,27 @@ spec fn is_no_stray_figure(scan: Scan, mark: Mark) -> Bool {
   }
 }
 
-// A "?" in recognized text leaves a date or a counter as unsure as a blot does.
-fn sure_mark(phrase: Phrase) -> Mark? {
-  mark = try typed_mark(phrase)
-  if mark.is_readable() { mark } else { none }
+// Recognized text has one face for everything, so only a piece's form and its place can tell it
+// from a table's cell.
+fn recognized_marks(scan: Scan) -> List<Mark> {
+  claim every mark in result { is_no_stray_figure(scan, mark) }
+
+  (top, foot) = (scan.phrases.first()?.y, scan.phrases.last()?.y)
+  has_one_at_top = scan.phrases.count(other => other.y == top) == 1
+  has_one_at_foot = scan.phrases.count(other => other.y == foot) == 1
+  var marks = List<Mark>()
+  for piece in scan.phrases {
+    mark = typed_mark(piece) else continue
+    is_alone = (piece.y == top and has_one_at_top) or (piece.y == foot and has_one_at_foot)
+    is_taken = match mark.kind {
+      :counter => is_labeled_counter(mark.text) or (is_alone and is_bare_counter(mark.text))
+      else => true
+    }
+
+    if is_taken { marks.push(mark) }
+  }
+
+  marks
 }
 
 // Recognized text has no bold type to show which piece is the heading.
@@ -48,6 +72,8 @@ fn has_four_capitals(text: Str) -> Bool {
 }
 
 fn typed_mark(phrase: Phrase) -> Mark? {
+  claim if result is some(mark) { mark == mark_phrase(phrase, none) }
+
   if phrase.face is not :typed | :title | :typed_title or phrase.blot is not none { return none }
   mark = mark_phrase(phrase, none)
   words = plain_words(phrase.text)

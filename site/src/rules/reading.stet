@@ -12,6 +12,8 @@ pub data Counter { number: SheetNumber, total: SheetNumber? = none }
 pub const illegible = '?'
 
 const counter_words: List<Text> = ["page", "p", "sheet", "no", "of"]
+const counter_labels: List<Text> = ["page", "sheet", "p."]
+const dashes: List<Text> = ["-", "–", "—"]
 const reference_labels: List<Text> = ["our", "ref", "reference", "no", "file"]
 
 const months: List<Text> = [
@@ -44,6 +46,36 @@ fn read_sheet_number(token: Str) -> SheetNumber? { SheetNumber.of(try token.to_i
 fn counter_of(number: SheetNumber, total: SheetNumber) -> Counter? {
   if number <= total { Counter { number, total } } else { none }
 }
+
+// "Page 2", "Sheet 2 of 3", "p. 2" and "- 2 -" say by themselves that they're counters.
+pub fn is_labeled_counter(text: Str) -> Bool {
+  claim if result { text.size > 0 and text[0] is not '0'..='9' | '.' | ',' }
+
+  counter_labels.any(label => text.bytes.starts_with_no_case_ascii(label))
+    or is_between_dashes(text)
+}
+
+fn is_between_dashes(text: Str) -> Bool {
+  dashes.any(dash => text.starts_with(dash))
+    and dashes.any(dash => text.ends_with(dash))
+    and is_whole_number(with_hyphens(text).bytes.trim_chars(ascii_set("- ")))
+}
+
+fn with_hyphens(text: Str) -> Text { text.replace("–", "-").replace("—", "-") }
+
+// "2", "(2)", "2/3" and "2 of 3" may be counters, or may be quantities.
+pub fn is_bare_counter(text: Str) -> Bool {
+  claim if result {
+    is_whole_number(text) or any byte in text.bytes { byte is '(' | '/' | ' ' }
+  }
+
+  if text.strip_prefix("(")?.strip_suffix(")") is some(inside) { return is_whole_number(inside) }
+  lower = text.lower_ascii()
+  (number, total) = if text.has('/') { lower.cut('/') } else { lower.cut_text(" of ") }
+  is_whole_number(number) and (total is not some(it) or is_whole_number(it))
+}
+
+fn is_whole_number(text: [u8]) -> Bool { not text.is_empty() and text.all(byte => byte.is_digit()) }
 
 // Finds the first date in the text. The day comes before the month, except in 1987-03-12.
 pub fn read_date(text: Str) -> time.Date? {
@@ -100,7 +132,7 @@ fn trim_punctuation(word: [u8]) -> Text {
 
 // The runs of letters and digits, in lower case.
 fn tokens(text: Str) -> List<Text> {
-  spaced = text.replace("–", " ").replace("—", " ").bytes.map(byte => {
+  spaced = with_hyphens(text).bytes.map(byte => {
     if is_word_byte(byte) { byte } else { ' ' }
   })
 
