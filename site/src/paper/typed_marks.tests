@@ -97,3 +97,10 @@ test "on any sheet of figures, just the counters are found" (drawn: List<List<Ce
 
   expect found_on(rows.map(row => row.map(cell => cell.text()).join("  "))) == expected
 }
+
+test "a number after No. is a reference, unless it is a sheet's" {
+  expect found_on(["ORDER", "No. 12/91"]) == ["heading: ORDER", "reference: No. 12/91"]
+  expect found_on(["Minutes", "No. 2"]) == ["reference: No. 2"]
+  expect found_on(["No. 2", "Minutes"]) == ["reference: No. 2"]
+  expect found_on(["Minutes", "Sheet No. 2"]) == ["counter: Sheet No. 2"]
+}
