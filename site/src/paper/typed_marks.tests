@@ -1,4 +1,5 @@
-import ../rules/marks { Area }
+import ../rules/marks { Area, Facts, Kind, facts_of }
+import ./boxing { mark_at }
 import ./typesetter { typeset }
 import ./typist { type_up }
 
@@ -103,4 +104,26 @@ test "a number after No. is a reference, unless it is a sheet's" {
   expect found_on(["Minutes", "No. 2"]) == ["reference: No. 2"]
   expect found_on(["No. 2", "Minutes"]) == ["reference: No. 2"]
   expect found_on(["Minutes", "Sheet No. 2"]) == ["counter: Sheet No. 2"]
+}
+
+// A piece that's alone on a scan is found as this kind, and a click on it makes the same mark, both
+// in recognized text and in a made-up box. Returns what the scan is then known by.
+fn facts_from(piece: Str, kind: Kind) -> Facts {
+  (recognized, made_up) = (typeset([piece]), type_up("scan white\nline {piece}")[0])
+  marks = find_typed_marks(recognized, [])
+  expect marks.map(mark => mark.kind) == [kind] and find_typed_marks(made_up, []) == marks
+  for scan in [recognized, made_up] { expect mark_at(scan, 70, 74, none) == marks[0] }
+  facts_of("", marks)
+}
+
+// Small parts could be a counter's or a date's.
+type Part = Int where 1 <= it <= 120
+
+test "any number that follows No. is the scan's reference" (first: Part, rest: List<Part>) {
+  for between in ["/", "-", "."] {
+    number = ([first] + rest.first_items(2)).map(part => part.zero_pad(2)).join(between)
+    for label in ["No. ", "NO. ", "no. ", "No.", "No ", "No: "] {
+      expect facts_from("{label}{number}", :reference) == Facts { reference: number }
+    }
+  }
 }
