@@ -29,7 +29,11 @@ Press `?` for the keys. Undo goes back 200 steps, until you reload, change boxes
 
 ## What *Find typed marks* takes
 
-In recognized text, it finds references, dates and mentions as in any box, and keeps to these rules:
+In any box, whether a piece is found or clicked:
+
+- "No." followed only by a number, as in "No. 12/91" or "No. 12", is a reference, with or without the point or the space. "Sheet No. 2" is a counter.
+
+In recognized text, *Find typed marks* also keeps to these rules:
 
 - A piece is a counter only if it can be read as one, and either:
   - it begins with "Page", "Sheet" or "p.", in capitals or not, or is a whole number between dashes, such as "- 2 -", wherever it stands; or

@@ -1,6 +1,6 @@
 // Turns a box that's drawn on a scan into a mark: what's written inside, and what it seems to be.
 import ../rules/marks { Area, Kind, Mark }
-import ../rules/reading { illegible, plain_words, read_counter, read_date }
+import ../rules/reading { illegible, plain_words, read_counter, read_date, serial_number }
 import ./scan { Face, Phrase, Scan, Seal, Word, area_within_paper, scaled }
 
 // The space that a mark leaves round its words.
@@ -84,6 +84,7 @@ fn guess_kind(text: Str, face: Face) -> Kind {
   filled = text.replace("?", "1")
   words = plain_words(filled)
   if face is :title | :typed_title | :letterhead { return :heading }
+  if serial_number(filled) is not none { return :reference }
   if read_counter(filled) is not none { return :counter }
   if words.first() == "of" and read_counter("1 {filled}") is not none { return :counter }
   if words.any(word => mention_words.has(word)) { return :mention }

@@ -1,7 +1,7 @@
 // Finds the marks that a machine could be sure of. Handwriting, blots and seals need the clerk.
 import unicode
 import ../rules/marks { Mark }
-import ../rules/reading { is_bare_counter, is_labeled_counter, plain_words }
+import ../rules/reading { is_bare_counter, is_labeled_counter, plain_words, serial_number }
 import ./boxing { mark_phrase }
 import ./scan { Phrase, Scan }
 
@@ -81,7 +81,7 @@ fn typed_mark(phrase: Phrase) -> Mark? {
     :heading => phrase.face is :title | :typed_title
     :mention => words.first() == "enc"
     :date => words.size <= 3
-    :reference => words.has("ref") or words.has("no")
+    :reference => words.has("ref") or words.has("no") or serial_number(mark.text) is not none
     :counter => true
     :seal => false
   }

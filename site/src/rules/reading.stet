@@ -112,9 +112,20 @@ fn read_month(token: Str) -> Int? {
 // A reference without its label and in capitals, so that two can be compared as they are.
 pub fn read_reference(text: Str) -> Text? {
   if text.has(illegible) { return none }
-  words = plain_words(text)
+  words = plain_words(serial_number(text) else text)
   start = try words.find_where(word => not reference_labels.has(word))
   unicode.upper(words[start..].join(" "))
+}
+
+// The number, if the text is just "No." and a number, such as "No. 12/91".
+pub fn serial_number(text: Str) -> Str? {
+  start = try text.bytes.find_where(byte => byte.is_digit())
+  parts = tokens(text)
+  if parts.first() == "no" and parts[1..].all(part => is_whole_number(part)) {
+    text[start..]
+  } else {
+    none
+  }
 }
 
 // The words of a text in lower case, without the punctuation round them. What's inside a word
