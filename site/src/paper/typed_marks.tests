@@ -127,3 +127,9 @@ test "any number that follows No. is the scan's reference" (first: Part, rest: L
     }
   }
 }
+
+test "the first date is found, and the first reference that isn't the other party's" {
+  expect found_on(["Our ref: HB/91/12", "Your ref: MT/204/91"]) == ["reference: Our ref: HB/91/12"]
+  expect found_on(["Ref: NT/88  9 May 1991", "23 April 1991  Bolts"])
+    == ["reference: Ref: NT/88", "date: 9 May 1991"]
+}

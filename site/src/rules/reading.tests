@@ -49,3 +49,7 @@ test "a reference loses its label, and nothing else" {
 test "any text can be read without a panic" (text: Text) {
   _ = (read_counter(text), read_date(text), read_reference(text))
 }
+
+test "the other party's reference loses its label too" {
+  expect read_reference(each("Your ref: MT/204/91", "YOUR REFERENCE MT/204/91")) == "MT/204/91"
+}
