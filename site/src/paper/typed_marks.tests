@@ -133,3 +133,43 @@ test "the first date is found, and the first reference that isn't the other part
   expect found_on(["Ref: NT/88  9 May 1991", "23 April 1991  Bolts"])
     == ["reference: Ref: NT/88", "date: 9 May 1991"]
 }
+
+// What a piece is to the person who reads the sheet. # stands for a day's number.
+table Entry      | text: Str                   | kind: Kind? {
+  our_ref        | "Our ref: HB/#"             | :reference
+  ref            | "REF: PORT/#"               | :reference
+  serial         | "No. #"                     | :reference
+  dated_ref      | "Ref: HB/#/5/91"            | :reference
+  unclear_ref    | "Ref: HB/#?"                | :reference
+  your_ref       | "Your ref: MT/#"            | none
+  your_dated_ref | "Your ref #.5.91"           | none
+  your_capitals  | "YOUR REF: MT/#"            | none
+  your_number    | "YOUR REF. #"               | none
+  your_reference | "YOUR REFERENCE: MT/#"      | none
+  date           | "# May 1991"                | :date
+  date_capitals  | "# JULY 1991"               | :date
+  unclear_date   | "# May 199?"                | :date
+  heading        | "ORDER #"                   | :heading
+  your_heading   | "YOUR REFUND #"             | :heading
+  testimonial    | "YOUR REFERENCE FOR HIM"    | :heading
+  prose          | "It was sent on # May 1991" | none
+}
+
+type Day = Int where 1 <= it <= 28
+
+test "a sheet gets its own first reference and date, and its last heading" (
+  drawn: List<List<(Entry, Day)>>,
+) {
+  rows = drawn.first_items(10).map(row => {
+    row.first_items(3).map(((entry, day)) => (entry.kind, entry.text.replace("#", "{day}")))
+  })
+
+  pieces = rows.flat_map(row => row)
+  marks = find_typed_marks(typeset(rows.map(row => row.map(piece => piece.1).join("  "))), [])
+  for kind in Kind.all {
+    texts = pieces.filter(piece => piece.0 == kind).map(piece => piece.1)
+    chosen = if kind is :heading { texts.last_items(1) } else { texts.first_items(1) }
+    expect marks.filter(mark => mark.kind == kind).map(mark => mark.text)
+      == chosen.filter(text => not text.has('?'))
+  }
+}
