@@ -32,18 +32,22 @@ Press `?` for the keys. Undo goes back 200 steps, until you reload, change boxes
 In any box, whether a piece is found or clicked:
 
 - "No." followed only by a number, as in "No. 12/91" or "No. 12", is a reference, with or without the point or the space. "Sheet No. 2" is a counter.
+- A piece such as "Ref: HB/12/5/91" is a reference, though it has a date in it.
+- If you mark "Your ref: MT/204/91" yourself, the reference is MT/204/91.
 
 In recognized text, *Find typed marks* also keeps to these rules:
 
 - A piece is a counter only if it can be read as one, and either:
   - it begins with "Page", "Sheet" or "p.", in capitals or not, or is a whole number between dashes, such as "- 2 -", wherever it stands; or
   - it has the form "2", "(2)", "2/3" or "2 of 3", and is the only piece on the scan's first or last written line.
+- It takes only the first date on a scan, and only the first reference, passing over any piece that begins "Your ref". If that first one has a "?" in it, or you've marked it as something else, no later one is taken in its place.
 - Of the other pieces in a scan's first ten written lines, the heading is the last that's in capitals and has a word of four or more letters. A piece that's passed over doesn't become the heading.
 
 The text can't always settle what a figure is, so the rules have limits. You can mark any piece by hand as any kind, and marks that are already made stay, even if they wouldn't be found now.
 
 - A page number is missed if it has no label and shares its line, as beside a running title, or if it has another form, such as "2.", "2 / 3" or "(Page 2)".
 - A total such as "40", or a reference such as "12/91", is taken for a counter if it's alone on the first or last line. So is a piece such as "p. 12" in an index, wherever it stands.
+- A date is only found as a piece of up to three words, so not in a sentence or in "Date: 9 May 1991". The first that's found may be from a table's row, as on a continuation sheet. Likewise, a "No. 5" in a table may be the first reference.
 
 ## Handing it on
 

@@ -88,9 +88,13 @@ fn guess_kind(text: Str, face: Face) -> Kind {
   if read_counter(filled) is not none { return :counter }
   if words.first() == "of" and read_counter("1 {filled}") is not none { return :counter }
   if words.any(word => mention_words.has(word)) { return :mention }
+  has_code = words.size <= 3 and words.any(is_code)
+  if has_code and has_reference_label(words) { return :reference }
   if read_date(filled) is not none { return :date }
-  if words.size <= 3 and words.any(is_code) { :reference } else { :heading }
+  if has_code { :reference } else { :heading }
 }
+
+pub fn has_reference_label(words: [Text]) -> Bool { words.has("ref") or words.has("no") }
 
 fn is_code(word: Text) -> Bool {
   word.bytes.any(byte => byte.is_digit()) and (word.has('/') or word.has('-'))

@@ -1,8 +1,10 @@
 // Finds the marks that a machine could be sure of. Handwriting, blots and seals need the clerk.
 import unicode
 import ../rules/marks { Mark }
-import ../rules/reading { is_bare_counter, is_labeled_counter, plain_words, serial_number }
-import ./boxing { mark_phrase }
+import ../rules/reading {
+  is_bare_counter, is_labeled_counter, is_other_reference, plain_words, serial_number,
+}
+import ./boxing { has_reference_label, mark_phrase }
 import ./scan { Phrase, Scan }
 
 // Leaves out anything that would repeat or supersede one of the marks that she has made.
@@ -48,6 +50,8 @@ fn recognized_marks(scan: Scan) -> List<Mark> {
     is_alone = (piece.y == top and has_one_at_top) or (piece.y == foot and has_one_at_foot)
     is_taken = match mark.kind {
       :counter => is_labeled_counter(mark.text) or (is_alone and is_bare_counter(mark.text))
+      :date | :reference =>
+        not marks.any(earlier => earlier.kind == mark.kind) and not is_other_reference(mark.text)
       else => true
     }
 
@@ -60,7 +64,10 @@ fn recognized_marks(scan: Scan) -> List<Mark> {
 // Recognized text has no bold type to show which piece is the heading.
 pub fn could_be_heading(piece: Phrase) -> Bool {
   is_in_capitals = piece.text.chars.all(sign => unicode.upper_char(sign) == sign)
-  is_in_capitals and has_four_capitals(piece.text) and typed_mark(piece) is none
+  is_in_capitals
+    and has_four_capitals(piece.text)
+    and typed_mark(piece) is none
+    and not is_other_reference(piece.text)
 }
 
 fn has_four_capitals(text: Str) -> Bool {
@@ -81,7 +88,7 @@ fn typed_mark(phrase: Phrase) -> Mark? {
     :heading => phrase.face is :title | :typed_title
     :mention => words.first() == "enc"
     :date => words.size <= 3
-    :reference => words.has("ref") or words.has("no") or serial_number(mark.text) is not none
+    :reference => has_reference_label(words) or serial_number(mark.text) is not none
     :counter => true
     :seal => false
   }

@@ -14,7 +14,7 @@ pub const illegible = '?'
 const counter_words: List<Text> = ["page", "p", "sheet", "no", "of"]
 const counter_labels: List<Text> = ["page", "sheet", "p."]
 const dashes: List<Text> = ["-", "–", "—"]
-const reference_labels: List<Text> = ["our", "ref", "reference", "no", "file"]
+const reference_labels: List<Text> = ["our", "your", "ref", "reference", "no", "file"]
 
 const months: List<Text> = [
   "january", "february", "march", "april", "may", "june", "july", "august", "september", "october",
@@ -115,6 +115,15 @@ pub fn read_reference(text: Str) -> Text? {
   words = plain_words(serial_number(text) else text)
   start = try words.find_where(word => not reference_labels.has(word))
   unicode.upper(words[start..].join(" "))
+}
+
+// "Your ref" brings in the other party's number. "Your reference" may also begin a sentence.
+pub fn is_other_reference(text: Str) -> Bool {
+  match tokens(text) {
+    ["your", "ref", ..] => true
+    ["your", "reference", ..] => text.bytes.any(byte => byte.is_digit())
+    else => false
+  }
 }
 
 // The number, if the text is just "No." and a number, such as "No. 12/91".
