@@ -173,3 +173,17 @@ test "a sheet gets its own first reference and date, and its last heading" (
       == chosen.filter(text => not text.has('?'))
   }
 }
+
+test "a notice in capitals has its own reference, and its first date though that's an ordinal" {
+  expect found_on([
+    "NOTICE",
+    "YOUR REF: MT/9",
+    "OUR REF: HB/3    1ST JUNE 1991",
+    "REF: HB/4",
+    "22 JULY 1991",
+  ]) == ["heading: NOTICE", "reference: OUR REF: HB/3", "date: 1ST JUNE 1991"]
+}
+
+test "Encl. is found" {
+  expect found_on(["Encl. Statement of account"]) == ["mention: Encl. Statement of account"]
+}

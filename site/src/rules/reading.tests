@@ -53,3 +53,10 @@ test "any text can be read without a panic" (text: Text) {
 test "the other party's reference loses its label too" {
   expect read_reference(each("Your ref: MT/204/91", "YOUR REFERENCE MT/204/91")) == "MT/204/91"
 }
+
+test "a date's day may be an ordinal" {
+  expect read_date("12th June 1991") == time.Date.of(1991, 6, 12)
+  expect read_date(each("31st June 1991", "th June 1991", "12x June 1991", "1stth June 1991"))
+    is none
+  expect read_date(each("12 6th 1991", "12 June 91st")) is none
+}
