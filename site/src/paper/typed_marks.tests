@@ -1,3 +1,4 @@
+import time
 import ../rules/marks { Area, Facts, Kind, facts_of }
 import ./boxing { mark_at }
 import ./typesetter { typeset }
@@ -186,4 +187,23 @@ test "a notice in capitals has its own reference, and its first date though that
 
 test "Encl. is found" {
   expect found_on(["Encl. Statement of account"]) == ["mention: Encl. Statement of account"]
+}
+
+test "any day is the scan's date, however it ends, and is found or clicked in any box" (
+  day: Day,
+  month: u8,
+) {
+  (number, name) = [(1, "Jan"), (5, "May"), (6, "JUNE"), (9, "Sept."), (12, "December")][month % 5]
+  for ending in ["", "st", "nd", "rd", "th", "ST", "ND", "RD", "TH"] {
+    for year in [" 1991", ", 1991", " 91"] {
+      expect facts_from("{day}{ending} {name}{year}", :date)
+        == Facts { date: time.Date.of(1991, number, day) }
+    }
+  }
+}
+
+test "an enclosure is a mention, however it's shortened, and is found or clicked in any box" {
+  label = each("Enc.", "Encl.", "ENC.", "ENCL.", "enc", "encl", "Enc:", "Encl.:")
+  piece = label + each("", " Annex A", " STATEMENT", " Ref: NT/88", " Letter of 9th May 1991")
+  expect facts_from(piece, :mention) == Facts { mentions: [piece] }
 }
