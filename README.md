@@ -29,11 +29,13 @@ Press `?` for the keys. Undo goes back 200 steps, until you reload, change boxes
 
 ## What *Find typed marks* takes
 
-In any box, whether a piece is found or clicked:
+In any box:
 
-- "No." followed only by a number, as in "No. 12/91" or "No. 12", is a reference, with or without the point or the space. "Sheet No. 2" is a counter.
+- "No." followed only by a number, as in "No. 12/91" or "No. 12", is a reference, whether it's found or clicked. The point or the space may be missing. "Sheet No. 2" is a counter.
 - A piece such as "Ref: HB/12/5/91" is a reference, though it has a date in it.
 - If you mark "Your ref: MT/204/91" yourself, the reference is MT/204/91.
+- A date's day may end in st, nd, rd or th.
+- A mention is found if its first word is "Enc." or "Encl."
 
 In recognized text, *Find typed marks* also keeps to these rules:
 

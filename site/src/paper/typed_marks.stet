@@ -86,7 +86,7 @@ fn typed_mark(phrase: Phrase) -> Mark? {
   words = plain_words(phrase.text)
   is_sure = match mark.kind {
     :heading => phrase.face is :title | :typed_title
-    :mention => words.first() == "enc"
+    :mention => words.first() == "enc" or words.first() == "encl"
     :date => words.size <= 3
     :reference => has_reference_label(words) or serial_number(mark.text) is not none
     :counter => true

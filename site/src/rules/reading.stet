@@ -15,6 +15,7 @@ const counter_words: List<Text> = ["page", "p", "sheet", "no", "of"]
 const counter_labels: List<Text> = ["page", "sheet", "p."]
 const dashes: List<Text> = ["-", "–", "—"]
 const reference_labels: List<Text> = ["our", "your", "ref", "reference", "no", "file"]
+const day_endings: List<Text> = ["st", "nd", "rd", "th"]
 
 const months: List<Text> = [
   "january", "february", "march", "april", "may", "june", "july", "august", "september", "october",
@@ -83,7 +84,8 @@ pub fn read_date(text: Str) -> time.Date? {
   parts = tokens(text)
   for at in 0..parts.size - 2 {
     (first, month, last) = (parts[at], parts[at + 1], parts[at + 2])
-    date = if first.size == 4 { date_of(first, month, last) } else { date_of(last, month, first) }
+    is_year_first = first.size == 4 and is_whole_number(first)
+    date = if is_year_first { date_of(first, month, last) } else { date_of(last, month, first) }
     if date is not none { return date }
   }
 
@@ -91,7 +93,12 @@ pub fn read_date(text: Str) -> time.Date? {
 }
 
 fn date_of(year: Str, month: Str, day: Str) -> time.Date? {
-  time.Date.of(try read_year(year), try read_month(month), try day.to_int())
+  time.Date.of(try read_year(year), try read_month(month), try read_day(day))
+}
+
+fn read_day(token: Str) -> Int? {
+  has_ending = day_endings.any(ending => token.ends_with(ending))
+  if has_ending { token[..token.size - 2].to_int() } else { token.to_int() }
 }
 
 fn read_year(token: Str) -> Int? {
