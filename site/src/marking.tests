@@ -1,5 +1,5 @@
-import test_tabs { open_tab }
-import ./helpers { bring_in, find_all, rows, tags }
+import test_tabs { BrowserTab, css, open_tab }
+import ./helpers { box_name, bring_in, click_paper, find_all, pick, rows, saved_file, tags }
 
 with test_tabs
 
@@ -19,4 +19,108 @@ test "marks that are already made stay, and are read as they were" {
   tab.reload()
   expect tags(tab) == ["COUNTER", "COUNTER"]
   expect rows(tab) == ["1 Untitled 1 Confirmed Sheets 1–17 are absent. Sheets 19–75 are absent."]
+}
+
+// ␌ stands for a form feed.
+const pier = """
+  KORVAT HARBOUR BOARD
+  Our ref: HB/91/12               14 May 1991
+  Your ref: MT/204/91
+  REPAIRS TO THE EAST PIER
+  1.  The Board has had the pier surveyed.
+  2.  Eleven piles are rotten.
+  3.  We ask for a grant.
+  ␌
+  - 2 -
+  4.  Work could begin in July.
+  5.  I should be grateful for an early reply.
+  Encl. Statement of account
+  ␌
+  STATEMENT OF ACCOUNT
+  Ref: NT/88                      9 May 1991
+  2 April 1991     Oak piles     11     42.50
+  23 April 1991    Bolts         88      1.25
+  1/2
+  ␌
+  Ref: NT/88
+  30 April 1991    Carriage       1     18.75
+  2/2
+  ␌
+  ORDER
+  No. 12/91                       12th June 1991
+  The east pier is closed.
+  """.replace("␌", "\u{c}")
+
+const pier_rows: List<Text> = [
+  "1 REPAIRS TO THE EAST PIER HB/91/12 14 May 1991 1–2 Proposed",
+  "1.1 STATEMENT OF ACCOUNT NT/88 9 May 1991 3–4 Proposed",
+  "2 ORDER 12/91 12 Jun 1991 5 Proposed",
+]
+
+fn open_pier() -> BrowserTab {
+  tab = open_tab("/")
+  bring_in(tab, "pier.txt", pier)
+  tab
+}
+
+// Each of the open scan's marks, as in "DATE 9 May 1991".
+fn marks_of(tab: BrowserTab) -> List<Text> {
+  kinds = tags(tab)
+  List.filled_by(kinds.size, at => "{kinds[at]} " + tab.value("Text of mark {at + 1}"))
+}
+
+test "five sheets of ordinary office paper are three documents, with no findings" {
+  set_time_limit(60s)
+  tab = open_pier()
+  find_all(tab)
+  expect tab.has_text(css(".toast"), "Found 15 marks.")
+  find_all(tab)
+  expect tab.has_text(css(".toast"), "Found nothing more.")
+
+  found = [1, 2, 3, 4, 5].map(scan => {
+    tab.click("Open scan {scan}")
+    marks_of(tab)
+  })
+
+  expect found == [
+    ["REFERENCE Our ref: HB/91/12", "DATE 14 May 1991", "HEADING REPAIRS TO THE EAST PIER"],
+    ["COUNTER - 2 -", "ATTACHMENT Encl. Statement of account"],
+    ["HEADING STATEMENT OF ACCOUNT", "REFERENCE Ref: NT/88", "DATE 9 May 1991", "COUNTER 1/2"],
+    ["REFERENCE Ref: NT/88", "DATE 30 April 1991", "COUNTER 2/2"],
+    ["HEADING ORDER", "REFERENCE No. 12/91", "DATE 12th June 1991"],
+  ]
+  expect rows(tab) == pier_rows
+}
+
+test "the references that she clicks are kept, even the other party's" {
+  set_time_limit(60s)
+  tab = open_pier()
+  click_paper(tab, 100.0, 120.0)
+  expect marks_of(tab) == ["REFERENCE Your ref: MT/204/91"]
+  tab.click("Open scan 5")
+  click_paper(tab, 100.0, 97.0)
+  expect marks_of(tab) == ["REFERENCE No. 12/91"]
+
+  find_all(tab)
+  expect tab.has_text(css(".toast"), "Found 13 marks.")
+  expect rows(tab) == pier_rows.map(row => row.replace("HB/91/12", "MT/204/91"))
+}
+
+test "a paragraph's number that she marks as a counter stays one, and is handed on" {
+  set_time_limit(60s)
+  tab = open_pier()
+  tab.click("Counter")
+  pick(tab, "3.")
+  tab.click("Find typed marks")
+  expect tab.has_text(css(".toast"), "Found 3 marks.")
+  made: List<Text> = [
+    "COUNTER 3.",
+    "REFERENCE Our ref: HB/91/12",
+    "DATE 14 May 1991",
+    "HEADING REPAIRS TO THE EAST PIER",
+  ]
+  expect marks_of(tab) == made
+
+  bring_in(tab, "pier.box", saved_file(tab))
+  expect box_name(tab) == "pier (2)" and marks_of(tab) == made
 }
