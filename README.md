@@ -42,7 +42,7 @@ In recognized text, *Find typed marks* also keeps to these rules:
 - A piece is a counter only if it can be read as one, and either:
   - it begins with "Page", "Sheet" or "p.", in capitals or not, or is a whole number between dashes, such as "- 2 -", wherever it stands; or
   - it has the form "2", "(2)", "2/3" or "2 of 3", and is the only piece on the scan's first or last written line.
-- It takes only the first date on a scan, and only the first reference, passing over any piece that begins "Your ref". If that first one has a "?" in it, or you've marked it as something else, no later one is taken in its place.
+- It takes only the first date on a scan, and only the first reference, passing over any piece that begins with the words "Your ref", or with "Your reference" if it has a number. If that first one has a "?" in it, or you've marked it as something else, no later one is taken in its place.
 - Of the other pieces in a scan's first ten written lines, the heading is the last that's in capitals and has a word of four or more letters. A piece that's passed over doesn't become the heading.
 
 The text can't always settle what a figure is, so the rules have limits. You can mark any piece by hand as any kind, and marks that are already made stay, even if they wouldn't be found now.
@@ -86,6 +86,8 @@ What's in bold is proved, for any scans, marks and decisions, and so is what fol
 - **An attachment that you chose by hand is in effect or pointed out,** while its scan is in the run. No mark, note or ruling changes a choice. Moving another scan loses none: it may pass one to a returning first scan, have it name another scan of the same document, or replace one that was within a document by the leaving scan's. That nothing else is pointed out, the finding's wording and its way into the list and the exports, when *Apply it* is offered, and which choices the menu answers, are only tested. So is which document a choice means when the scan that it names has been filed elsewhere.
 - **Applying or dropping a choice changes no mark, ruling or scan's place,** and no other choice but the one that *Apply it* replaces. So the same documents are confirmed, with the same scans. That the proposed ones keep their scans too is only tested.
 - **Every word that you bring in is on its own scan, once and in order.** The text is divided at its form feeds, each scan has just its own lines, and its sheet has just their words. Evening out line endings, odd spaces and byte-order marks beforehand, where on the sheet each word goes, and passing the scans from the file through the browser's storage to the screen, are only tested. The check of the limits refuses just the boxes that are over one or have no writing. Which lines are too long, and that nothing else refuses a good file, are only tested.
+- **On a recognized sheet, *Find typed marks* never makes a counter of a figure such as "3.", "18.75" or "12,400", or of a bare number that shares its line.** If it finds a counter that has only digits, points and commas, that's a whole number, and the only piece at its height on the sheet. Dividing a file's lines into pieces, that real counters are found, and the other rules for what it takes, are only tested.
+- **Finding a scan's typed marks never removes, changes or supersedes a mark that's already there,** on that scan or another, **and finding them again at once adds none.** That each button does this for the right scans, and nothing else, is only tested.
 - **A saved box reads back with the same name, scans, marks, notes and decisions,** if it passes the page's own check that it's within the limits, can be drawn, and has work that fits its scans. That every box that the page saves passes, that a damaged file is refused, and that the copy then looks and behaves the same, are only tested.
 - **A new box's name is none of those that it's checked against,** and is the one that was asked for if that's free. Gathering the names and which number it gets are only tested.
 - **A box is only removed after you've answered yes.** That it's the box that you were asked about is only tested.

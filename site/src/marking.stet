@@ -1,6 +1,6 @@
 // The tool in the clerk's hand, and what she does with it to the open scan.
 import widgets/toasts
-import ./paper/typed_marks { find_typed_marks }
+import ./paper/typed_marks { add_typed_marks }
 import ./rules/marks { Area, Kind, Mark }
 import ./state
 
@@ -59,12 +59,7 @@ pub fn find_typed(start: Size, end: Size) {
   sheets = state.box.scans
   var count = 0
   state.change(work => {
-    for scan in start..end {
-      for mark in find_typed_marks(sheets[scan], work.marks[scan]) {
-        work.add_mark(scan, mark)
-        count += 1
-      }
-    }
+    for scan in start..end { count += add_typed_marks(edit work, scan, sheets[scan]) }
   })
 
   found = if count == 0 { "Found nothing more" } else { "Found {count.with_noun("mark", "marks")}" }

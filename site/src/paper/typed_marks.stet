@@ -1,29 +1,72 @@
 // Finds the marks that a machine could be sure of. Handwriting, blots and seals need the clerk.
 import unicode
-import ../rules/marks { Mark }
+import ../rules/marks { Mark, is_used }
 import ../rules/reading {
   is_bare_counter, is_labeled_counter, is_other_reference, plain_words, serial_number,
 }
+import ../rules/work { Work }
 import ./boxing { has_reference_label, mark_phrase }
 import ./scan { Phrase, Scan }
+
+// Adds the typed marks of `scan`, which is at `at` in the box, and returns how many there were.
+pub fn add_typed_marks(edit work: Work, at: Size, scan: Scan) -> Size {
+  // No mark that's there is removed, changed or superseded, on this scan or another.
+  claim every index, mark in old work.marks[at] {
+    work.marks[at].get(index) == mark
+      and is_used(work.marks[at], index) == is_used(old work.marks[at], index)
+  }
+
+  claim work.marks == (old work.marks).with_item_at(at, work.marks[at])
+
+  // Finding them again adds none.
+  claim find_typed_marks(scan, work.marks[at]).is_empty()
+
+  found = find_typed_marks(scan, work.marks[at])
+  for index, mark in found {
+    invariant work.marks == (old work.marks).with_item_at(at, work.marks[at])
+    invariant only_adds(old work.marks[at], work.marks[at])
+    invariant every done in found[..index] {
+      any made in work.marks[at] { made.area == done.area }
+    }
+
+    work.add_mark(at, mark)
+  }
+
+  found.size
+}
+
+// What's added is a mention, or of a kind that the scan didn't have.
+spec fn only_adds(before: [Mark], after: [Mark]) -> Bool {
+  after.size >= before.size and every index, mark in after {
+    if index < before.size {
+      mark == before[index]
+    } else {
+      mark.kind is :mention or every made in before { made.kind != mark.kind }
+    }
+  }
+}
 
 // Leaves out anything that would repeat or supersede one of the marks that she has made.
 pub fn find_typed_marks(scan: Scan, made: [Mark]) -> List<Mark> {
   claim every found in result { scan.stock is not :plain or is_no_stray_figure(scan, found) }
 
+  sure_marks(scan).filter(found => not made.any(mark => clashes(scan, mark, found)))
+}
+
+fn clashes(scan: Scan, mark: Mark, found: Mark) -> Bool {
+  has_words = mark.area.overlaps(found.area) and not scan.has_seal_at(mark.area)
+  mark.area == found.area or has_words or (mark.kind == found.kind and found.kind is not :mention)
+}
+
+// A "?" in recognized text leaves a date or a counter as unsure as a blot does.
+fn sure_marks(scan: Scan) -> List<Mark> {
   typed = if scan.stock is :plain {
     recognized_marks(scan)
   } else {
     scan.phrases.filter_map(typed_mark)
   }
 
-  // A "?" in recognized text leaves a date or a counter as unsure as a blot does.
-  typed.filter(found => {
-    found.is_readable() and not made.any(mark => {
-      has_words = mark.area.overlaps(found.area) and not scan.has_seal_at(mark.area)
-      has_words or (mark.kind == found.kind and found.kind is not :mention)
-    })
-  })
+  typed.filter(mark => mark.is_readable())
 }
 
 // A counter that has nothing but digits, points and commas is a whole number with a line to itself.
