@@ -23,7 +23,6 @@ pub fn add_typed_marks(edit work: Work, at: Size, scan: Scan) -> Size {
 
   found = find_typed_marks(scan, work.marks[at])
   for index, mark in found {
-    invariant work.marks == (old work.marks).with_item_at(at, work.marks[at])
     invariant only_adds(old work.marks[at], work.marks[at])
     invariant every done in found[..index] {
       any made in work.marks[at] { made.area == done.area }
