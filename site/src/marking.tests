@@ -124,3 +124,12 @@ test "a paragraph's number that she marks as a counter stays one, and is handed 
   bring_in(tab, "pier.box", saved_file(tab))
   expect box_name(tab) == "pier (2)" and marks_of(tab) == made
 }
+
+test "a notice with several references and dates is listed under its own" {
+  tab = open_tab("/")
+  notice = "NOTICE\nYOUR REF: MT/9\nOUR REF: HB/3    1ST JUNE 1991\nREF: HB/4\n22 JULY 1991"
+  bring_in(tab, "notice.txt", notice)
+  find_all(tab)
+  expect tab.has_text(css(".toast"), "Found 3 marks.")
+  expect rows(tab) == ["1 NOTICE HB/3 1 Jun 1991 1 Confirmed"]
+}
