@@ -15,7 +15,7 @@ It's written in Stet, whose pages are experimental. It has only been tried in Ch
 2. **Divide.** Each proposed boundary comes with its reasons. Confirm a document, or rule on one gap. You can set a scan aside, file a stray sheet where it belongs, put one document under another, and write a note on any scan.
 3. **Contents.** Print the list, or export it as CSV or text. What you haven't confirmed is listed as proposed.
 
-Press `?` for the keys. Undo goes back 200 steps, until you reload, change boxes or change that box's work in another tab. What you type in one visit to a field is one step.
+Press `?` for the keys. Undo goes back 200 steps, until you reload, change boxes, add scans or change that box's work in another tab. What you type in one visit to a field is one step.
 
 ## Bringing a box in
 
@@ -26,6 +26,16 @@ Press `?` for the keys. Undo goes back 200 steps, until you reload, change boxes
 - Each scan is drawn as a typed sheet, with the file's lines and spacing, shrunk if it wouldn't fit. A tab, or two or more spaces, separates the *pieces* of a line, and a click marks one piece.
 - For duplicates, a scan's text is its words in order, whatever the spacing and line breaks.
 - A box may have 300 scans, each of 100 lines of 200 characters. Blank lines at a scan's top and foot don't count.
+
+## Adding scans to a box
+
+*Add scans…*, in the box menu, adds a later batch or a late sheet to the open box. It's for boxes of recognized text, so not for Boxes 14 and 9 or copies of them. It reads a file of recognized text just as *Bring in a box…* does, and asks first, since scans can't be taken out again.
+
+- The file's scans go after the box's last, in the run and unmarked, and are numbered on from it. The page opens the first of them on the Mark screen.
+- The box keeps its name and all your work. Undo's earlier steps are forgotten, in every tab that has it open.
+- From then on they're scans like any others. They're there after a reload, in every tab and in the file that you save, and *Start this box over* keeps them.
+- If the box ends with a confirmed document, that stays confirmed and keeps its scans, so the first new scan begins a document. That goes for one that's confirmed without your pressing Confirm too, such as a box's only scan. If the new scan belongs to it, press *Join* or *Continues*.
+- A file is refused for the same reasons as when it's brought in, and also if it's a saved box, or would take the box over 300 scans. The message names the file and the reason, and stays until you dismiss it. A refused file changes nothing.
 
 ## What *Find typed marks* takes
 
