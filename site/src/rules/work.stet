@@ -1,6 +1,6 @@
 // All that a clerk has done to one box. This is what's saved, and what Undo steps through.
 import json { Json }
-import ./confirmed { is_confirmed }
+import ./confirmed { is_confirmed, is_settled }
 import ./confirming { can_reopen, confirm, confirms, reopen, spares_others }
 import ./decisions {
   Decision, Filing, Place, Ruling, is_in_run, previous_in_run, rule, ruling_before,
@@ -43,6 +43,38 @@ pub fn Work.new(size: Size) -> Work {
 }
 
 pub fn Work.size(self) -> Size { @decisions.size }
+
+// The same work, once the box has had scans added. The end of the box was the boundary of a
+// confirmed last document, so a cut takes its place.
+pub fn Work.grown_to(self, size: Size) -> Work {
+  require size >= @size()
+  claim result.size() == size and result.extends(self)
+
+  var added = Work(size - @size())
+  if 0 < @size() < size and is_settled(@decisions, @size() - 1) { added.decisions[0].ruling = :cut }
+  Work {
+    marks: @marks + added.marks,
+    decisions: @decisions + added.decisions,
+    notes: @notes + added.notes,
+  }
+}
+
+// The earlier scans have just the work that they had. The rest are in the run with none, and no gap
+// between two of them is ruled on.
+pub spec fn Work.extends(self, earlier: Work) -> Bool {
+  earlier.size() <= @size() and every scan in 0..@size() {
+    if scan < earlier.size() {
+      @marks[scan] == earlier.marks[scan]
+        and @decisions[scan] == earlier.decisions[scan]
+        and @notes[scan] == earlier.notes[scan]
+    } else {
+      @marks[scan].is_empty()
+        and @notes[scan].is_empty()
+        and (@decisions[scan] == Decision {}
+          or (scan == earlier.size() and @decisions[scan] == Decision { ruling: :cut }))
+    }
+  }
+}
 
 // The scans on which two versions of the work on a box differ.
 pub fn Work.differences(self, other: Work) -> List<Size> {

@@ -32,6 +32,28 @@ test "confirming a document moves nothing, and it then stays whatever is propose
   }
 }
 
+test "added scans leave a confirmed document as it is, and confirm no other" (
+  steps: List<Step>,
+  proposed: [Bool; 8],
+) {
+  before = work_after(steps)
+  after = before.grown_to(8)
+  documents = divide(after.decisions, proposed).documents
+  for document in divide(before.decisions, proposed[..6]).documents {
+    expect is_confirmed(after.decisions, document) == is_confirmed(before.decisions, document)
+    if is_confirmed(before.decisions, document) { expect documents.has(document) }
+  }
+}
+
+test "the gap before added scans is left to the marks, unless the last document is confirmed" {
+  var work = Work(3)
+  work.rule(1, :cut)
+  expect work.grown_to(5).decisions[3..] == [Decision {}, Decision {}]
+  work.rule(2, :joined)
+  expect work.grown_to(5).decisions[3..] == [Decision { ruling: :cut }, Decision {}]
+  expect work.grown_to(3) == work
+}
+
 test "boxing the same words twice leaves one mark, and keeps its correction" {
   area = Area { left: 1, top: 1, right: 9, bottom: 9 }
   var work = Work(1)
