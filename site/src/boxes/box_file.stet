@@ -24,9 +24,9 @@ fn closing(body: [u8]) -> Text { ",{check_name}:\"" + Int(crc.crc32(0, body)).he
 
 // A saved box has its own name, and recognized text is named after its file.
 pub fn read_file(file_name: Str, file: [u8]) -> SavedBox {
-  // Mail or an editor may have added these.
-  trimmed = (file.strip_prefix("\u{feff}") else file).trim()
-  if looks_saved(file_name, trimmed) { return read_saved(trimmed) else fail Refusal.damaged }
+  if looks_saved(file_name, trimmed(file)) {
+    return read_saved(trimmed(file)) else fail Refusal.damaged
+  }
 
   scans = read_recognized(file)
   SavedBox {
@@ -34,6 +34,42 @@ pub fn read_file(file_name: Str, file: [u8]) -> SavedBox {
     work: Work(scans.size),
     source: :recognized(scans),
   }
+}
+
+// Mail or an editor may have added these.
+fn trimmed(file: [u8]) -> [u8] { (file.strip_prefix("\u{feff}") else file).trim() }
+
+// The scans in a file that's to be added to a box.
+pub fn read_batch(file_name: Str, file: [u8]) -> List<List<Text>> {
+  claim if succeeds { read_recognized(file) == result }
+
+  box = read_file(file_name, file)
+  if box.source is :recognized(scans) and not looks_saved(file_name, trimmed(file)) { return scans }
+  fail Refusal.saved_box
+}
+
+pub fn check_room(scan_count: Size, batch: [List<Text>]) {
+  claim succeeds == (scan_count + batch.size <= 300)
+
+  total = scan_count + batch.size
+  if total > max_scans { fail Refusal.overfills_box(total) }
+}
+
+// Puts the batch after the box's last scan.
+pub fn SavedBox.add_scans(edit self, batch: [List<Text>]) {
+  require @source is :recognized(scans) and scans.size == @work.size()
+  claim succeeds == (old @work.size() + batch.size <= 300)
+  claim if fails { identical(self, old self) }
+  claim if succeeds and old @source is :recognized(had) {
+    @source is :recognized(now) and now == had + batch and now.size == @work.size()
+  }
+
+  claim @name == old @name and @work.extends(old @work)
+
+  :recognized(scans) = @source else panic("only recognized text has scans added")
+  check_room(scans.size, batch)
+  @work = @work.grown_to(scans.size + batch.size)
+  @source = :recognized(scans + batch)
 }
 
 // A saved box is read back with the same name, scans and work, whatever its file is called.

@@ -76,6 +76,32 @@ test "a saved box that the page couldn't work on is refused, though its checksum
   expect read_file("a", write_saved(box)) fails :damaged
 }
 
+test "a batch goes after the last scan, and blank sheets at the join are kept" {
+  var box = read_file("a.txt", "One\u{c}\u{c}")
+  box.work.write_note(1, "Torn")
+  box.add_scans(read_batch("b.txt", "\u{c}Two"))
+  expect box.name == "a" and box.source == :recognized([["One"], [], [], ["Two"]])
+  expect box.work.notes == ["", "Torn", "", ""] and read_file("c", write_saved(box)) == box
+}
+
+test "a saved box is no batch, whatever is in it and whatever it's called" {
+  copied = SavedBox {
+    ..small_box(),
+    source: made_up(Phrase { x: 9, y: 9, face: :typed, text: "a" }),
+  }
+
+  file = write_saved(each(small_box(), copy copied))
+  expect read_batch("a.txt", "\u{feff}{file}\n") fails :saved_box
+  expect read_batch("a.txt", file.bytes[..file.size / 2]) fails :damaged
+}
+
+test "a batch may fill a box, and no more" {
+  var box = read_file("a.txt", "a\u{c}".repeat(298))
+  expect box.add_scans([["b"], [], ["c"]]) fails :overfills_box(301)
+  box.add_scans([["b"], ["c"]])
+  expect box.work.size() == 300 and box.is_sound()
+}
+
 table Gap   | text: Str {
   space     | " "
   spaces    | "   "
@@ -118,4 +144,24 @@ test "any text has each word on its own scan, and can be marked and handed on" (
   }
 
   expect read_file("b", write_saved(saved)) == saved
+}
+
+test "any text is added as the scans that it would be brought in as, or refused alike" (
+  parts: List<(Text, Gap)>,
+) {
+  text = parts.map(((word, gap)) => "{word.first_chars(9)}{gap.text}").join("")
+  alone = read_file("a.txt", text) catch refusal {
+    _ = read_batch("a.txt", text) catch other {
+      expect other == refusal
+      return
+    }
+
+    panic("a file that can't be brought in was added")
+  }
+
+  var box = small_box()
+  box.add_scans(read_batch("a.txt", text))
+  expect ScannedBox("a", box.source).scans
+    == ScannedBox("a", small_box().source).scans + ScannedBox("a", alone.source).scans
+  expect read_file("b", write_saved(box)) == box
 }

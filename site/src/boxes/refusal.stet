@@ -11,6 +11,8 @@ pub type Refusal =
   | too_many_lines(scan: Size, count: Size)
   | line_too_long(scan: Size)
   | damaged
+  | saved_box
+  | overfills_box(total: Size)
   | unreadable
   | no_room
 
@@ -24,6 +26,8 @@ pub fn Refusal.reason(self) -> Text {
       "Scan {scan + 1} has {count} lines, and the limit is {max_lines}."
     :line_too_long(scan) => "Scan {scan + 1} has a line of more than {max_characters} characters."
     :damaged => "It's a saved box that's damaged or cut short."
+    :saved_box => "It's a saved box, and only recognized text can be added."
+    :overfills_box(total) => "It would take the box to {total} scans, and the limit is {max_scans}."
     :unreadable => "The browser couldn't read it."
     :no_room => "The browser has no room for it."
   }
