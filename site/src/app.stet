@@ -2,6 +2,7 @@ import widgets/dialog
 import widgets/tabs
 import widgets/toasts
 import widgets/tooltips
+import ./boxes/box_file { SavedBox }
 import ./commands
 import ./deciding
 import ./rules/work { Work }
@@ -32,6 +33,10 @@ claim never uses Work.drop_choice except [
 
 // A box is only removed once she has said so.
 claim before shelf.remove(_) { dialog.confirm returned true }
+
+// Likewise for adding scans, which can't be taken out again.
+claim before shelf.add_scans(_, _) { dialog.confirm returned true }
+claim never uses SavedBox.add_scans except [shelf.add_scans]
 
 view Page() {
   if state.is_opening { <p class="empty" role="status">"Opening the box…"</p> } else { <Office/> }

@@ -1,7 +1,7 @@
-// Brings a box in from a file, saves one to a file, and removes one.
+// Brings a box in from a file, adds scans to one, saves one to a file, and removes one.
 import widgets/dialog
 import widgets/toasts
-import ./boxes/box_file { SavedBox, extension, read_file, write_saved }
+import ./boxes/box_file { SavedBox, check_room, extension, read_batch, read_file, write_saved }
 import ./boxes/refusal { Refusal }
 import ./shelf
 import ./state
@@ -20,6 +20,42 @@ fn take_in(file: File) {
   var box = read_file(Files.name(file), bytes)
   id = await shelf.add(edit box)
   state.open_box(:brought(id))
+}
+
+// A box that scans can be added to.
+pub data Target { id: Text, name: Text, scan_count: Size }
+
+pub live target: Target? = if state.box_id is :brought(id) and state.box.source is :recognized(_) {
+  Target { id, name: state.box.name, scan_count: state.scan_count }
+} else {
+  none
+}
+
+pub action ask_to_add(box: Target, file: File) {
+  queue if running
+
+  await add_from(box, file) catch refusal {
+    message = "“{Files.name(file)}” wasn't added. {refusal.reason()}"
+    toasts.show(message, kind: :error, duration: 0s)
+  }
+}
+
+fn add_from(box: Target, file: File) {
+  bytes = await Files.read_bytes(file) else fail Refusal.unreadable
+  batch = read_batch(Files.name(file), bytes)
+  check_room(box.scan_count, batch)
+  if not await dialog.confirm(
+    "Add {batch.size.with_noun("scan", "scans")} from {Files.name(file)} to {box.name}?",
+    detail: "Scans can't be taken out again, and Undo's earlier steps will be forgotten.",
+    accept: "Add",
+  ) {
+    return
+  }
+
+  grown = await shelf.add_scans(box.id, batch)
+  (first, end) = (grown.work.size() - batch.size, grown.work.size())
+  state.open_added(box.id, grown, first)
+  toasts.show(if batch.size == 1 { "Added scan {end}" } else { "Added scans {first + 1}–{end}" })
 }
 
 pub fn save_to_file() {

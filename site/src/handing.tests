@@ -1,7 +1,7 @@
 import test_tabs { BrowserTab, css, open_tab, wait }
 import ./helpers {
   attach, box_name, bring_in, folders, open_marked, pile, choose, click_paper, draw_box, harbour,
-  open_at, paper, pick, tags, find_all, rows, saved_file,
+  open_at, paper, pick, tags, find_all, rows, saved_file, choose_file, file_in,
 }
 
 with test_tabs
@@ -77,9 +77,9 @@ test "a name that any box has is numbered, and each box keeps its own work" {
 
 // Tries a file, and checks that it changes nothing, and that its message stays until it's
 // dismissed.
-fn refusal(tab: BrowserTab, name: Str, contents: [u8]) -> Text {
+fn refusal(tab: BrowserTab, name: Str, contents: [u8], item: Str = "Bring in a box…") -> Text {
   before = tab.screen()
-  bring_in(tab, name, contents)
+  choose_file(tab, item, name, contents)
   wait(60s)
   message = tab.texts(css(".toast[data-kind=error]")).join("")
   tab.click("Dismiss")
@@ -345,4 +345,188 @@ test "the largest box is taken, and outlasts a reload" {
   tab.reload()
   expect tab.texts(css("#position")) == ["Scan 300 of 300"]
   expect tab.texts(css("#scan text")) == List.filled(100, line)
+}
+
+const first_batch = """
+  ORDER
+  No. 12/91        12 June 1991
+  The east pier is closed.
+  ␌
+  SURVEY REPORT
+  Ref: SV/91/3     9 May 1991
+  Page 1 of 4
+  ␌
+  Ref: SV/91/3
+  Piles 1 to 6 are sound.
+  Page 2 of 4
+
+  """.replace("␌", "\u{c}")
+
+const second_batch = """
+  Ref: SV/91/3
+  We advise repairs.
+  Page 4 of 4
+  ␌
+  INVOICE
+  No. 17/91        3 June 1991
+
+  """.replace("␌", "\u{c}")
+
+const late_sheet = "Ref: SV/91/3\nPiles 7 to 17 are rotten.\nPage 3 of 4\n"
+
+const order_row = "1 ORDER 12/91 12 Jun 1991 1 Proposed"
+const invoice_row = "3 INVOICE 17/91 3 Jun 1991 5 Proposed"
+const report = "2 SURVEY REPORT SV/91/3 9 May 1991"
+
+fn open_first() -> BrowserTab {
+  tab = open_tab("/")
+  bring_in(tab, "first.txt", first_batch)
+  find_all(tab)
+  tab.click("Open scan 2")
+  tab.type("Note", "Torn corner")
+  tab
+}
+
+fn offer(tab: BrowserTab, name: Str, contents: [u8]) {
+  choose_file(tab, "Add scans…", name, contents)
+}
+
+fn add_scans(tab: BrowserTab, name: Str, contents: [u8]) {
+  offer(tab, name, contents)
+  tab.click("Add")
+}
+
+fn position(tab: BrowserTab) -> Text { tab.texts(css("#position")).join("") }
+
+test "a second batch is added once she says yes, and completes a report" {
+  set_time_limit(120s)
+  tab = open_first()
+  listed = rows(tab)
+  expect listed == [order_row, "{report} 2–3 Proposed Sheets 3–4 are absent. Scan 2: Torn corner"]
+  offer(tab, "second.txt", second_batch)
+  expect tab.is_visible("Add 2 scans from second.txt to first?")
+  tab.click("Cancel")
+  expect rows(tab) == listed and tab.is_enabled("Undo")
+
+  add_scans(tab, "second.txt", second_batch)
+  expect tab.is_visible("Added scans 4–5") and position(tab) == "Scan 4 of 5"
+  expect tags(tab).is_empty() and box_name(tab) == "first" and tab.is_disabled("Undo")
+  tab.click("Open scan 2")
+  expect tags(tab).size == 4 and tab.value("Note") == "Torn corner"
+
+  find_all(tab)
+  expect tab.has_text(css(".toast"), "Found 5 marks.")
+  expect rows(tab)
+    == [order_row, "{report} 2–4 Proposed Sheet 3 is absent. Scan 2: Torn corner", invoice_row]
+}
+
+test "a late sheet is filed in its document, and is a duplicate if it comes again" {
+  set_time_limit(120s)
+  tab = open_first()
+  add_scans(tab, "second.txt", second_batch)
+  find_all(tab)
+  offer(tab, "late.txt", late_sheet)
+  expect tab.is_visible("Add 1 scan from late.txt to first?")
+  tab.click("Add")
+  expect tab.is_visible("Added scan 6")
+  tab.click("Find typed marks")
+  expect rows(tab)[1].contains("Sheet 3 is absent. Scan 6 may be an absent sheet.")
+
+  tab.click("Mark")
+  file_in(tab, "2 SURVEY REPORT")
+  filed = "{report} 2–4, 6 Proposed Scan 6 was filed here from elsewhere in the box."
+  expect rows(tab) == [order_row, "{filed} Scan 2: Torn corner", invoice_row]
+
+  add_scans(tab, "late.txt", late_sheet)
+  tab.click("Find typed marks")
+  listed = rows(tab)
+  expect listed[3].starts_with("4 Untitled SV/91/3 7 Proposed")
+    and listed[3].contains("Scan 7 duplicates scan 6.")
+  tab.reload()
+  expect rows(tab) == listed
+
+  bring_in(tab, "first.box", saved_file(tab))
+  expect box_name(tab) == "first (2)" and rows(tab) == listed
+  add_scans(tab, "late.txt", late_sheet)
+  expect position(tab) == "Scan 8 of 8"
+  choose(tab, "first")
+  expect position(tab) == "Scan 1 of 7" and rows(tab) == listed
+  choose(tab, "Start this box over…")
+  tab.click("Start over")
+  expect rows(tab) == ["1 Untitled 1–7 Proposed"]
+}
+
+test "blank sheets at the end of a box and the start of a batch are kept" {
+  tab = open_tab("/")
+  bring_in(tab, "one.txt", "One\u{c}\u{c}")
+  add_scans(tab, "two.txt", "\u{c}Two")
+  expect tab.is_visible("Added scans 3–4")
+  tab.reload()
+  expect [1, 2, 3, 4].map(scan => {
+    tab.click("Open scan {scan}")
+    tab.texts(css("#scan text")).join(" ")
+  }) == ["One", "", "", "Two"]
+}
+
+test "a confirmed last document keeps its scans, batch after batch, until she joins one" {
+  set_time_limit(120s)
+  tab = open_first()
+  tab.click("Confirm document 2")
+  for _ in 0..2 { add_scans(tab, "late.txt", late_sheet) }
+  tab.reload()
+  expect folders(tab) == ["1: 1", "2: 2 3", "3: 4", "4: 5"]
+  find_all(tab)
+  expect folders(tab) == ["1: 1", "2: 2 3", "3: 4", "4: 5"] and tab.is_visible("4 of 4 confirmed")
+
+  for button in ["Open scan 4", "Continues"] { tab.click(button) }
+  expect folders(tab) == ["1: 1", "2: 2 3 4", "3: 5"]
+}
+
+test "a refused batch leaves the box, its work and Undo as they were" {
+  set_time_limit(240s)
+  tab = open_tab("/")
+  bring_in(tab, "long.txt", "Paid\u{c}".repeat(299))
+  pick(tab, "Paid")
+  saved = saved_file(tab)
+  refused = [
+    (Text(second_batch).into_bytes(), "It would take the box to 301 scans, and the limit is 300."),
+    (saved, "It's a saved box, and only recognized text can be added."),
+    (concat([" \u{c}\n"]), "It has no writing."),
+    (concat([[0xff, 0xfe], "a"]), "It isn't UTF-8 text."),
+    ("a\n".repeat(101).into_bytes(), "Scan 1 has 101 lines, and the limit is 100."),
+  ]
+
+  for (contents, reason) in refused {
+    expect refusal(tab, "a.txt", contents, item: "Add scans…") == "“a.txt” wasn't added. {reason}"
+  }
+
+  tab.set_storage_full(true)
+  add_scans(tab, "late.txt", late_sheet)
+  expect tab.is_visible("“late.txt” wasn't added. The browser has no room for it.")
+  tab.set_storage_full(false)
+  expect saved_file(tab) == saved
+  tab.click("Undo")
+  expect tags(tab).is_empty()
+
+  add_scans(tab, "late.txt", late_sheet)
+  expect tab.is_visible("Added scan 300") and position(tab) == "Scan 300 of 300"
+}
+
+fn offers_adding(tab: BrowserTab) -> Bool {
+  tab.click(css("#box"))
+  is_offered = tab.texts(css("[role=menuitem]")).has("Add scans…")
+  tab.press("escape")
+  is_offered
+}
+
+test "only a box of recognized text is offered more scans" {
+  set_time_limit(60s)
+  tab = open_tab("/")
+  expect not offers_adding(tab)
+  bring_in(tab, "copy.box", saved_file(tab))
+  expect box_name(tab) == "Box 14 (2)" and not offers_adding(tab)
+  choose(tab, "Box 9: The Orlec pipeline, 1979")
+  expect not offers_adding(tab)
+  bring_in(tab, "first.txt", first_batch)
+  expect offers_adding(tab)
 }

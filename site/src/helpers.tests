@@ -77,10 +77,15 @@ pub fn choose(tab: BrowserTab, item: Str) {
   tab.click(css("[role^=menuitem]", text: item))
 }
 
-pub fn bring_in(tab: BrowserTab, name: Str, contents: [u8]) {
+// Picks an item that asks for a file, and gives it one.
+pub fn choose_file(tab: BrowserTab, item: Str, name: Str, contents: [u8]) {
   tab.add_file(name, "text/plain", contents)
-  choose(tab, "Bring in a box…")
+  choose(tab, item)
   tab.type(css("input[type=file]"), name)
+}
+
+pub fn bring_in(tab: BrowserTab, name: Str, contents: [u8]) {
+  choose_file(tab, "Bring in a box…", name, contents)
 }
 
 // ␌ stands for a form feed.

@@ -1,5 +1,5 @@
-// The boxes that have been brought into this browser. Each is stored as it came, in one file that's
-// never rewritten, so it's either all there or not there at all.
+// The boxes that have been brought into this browser. Each is stored in one file, which is replaced
+// whole when scans are added. So a box or a batch is either all there or not there at all.
 import json { Json }
 import page
 import storage
@@ -53,11 +53,23 @@ pub fn add(edit box: SavedBox) -> Text {
   taken = BoxName.all.map(it => Text(it.code)) + @boxes.map(it => it.label.name)
   box.name = free_name(box.name, taken)
   id = page.uuid()
+  await store(id, box)
+  id
+}
+
+// Adds to the box as it's stored now, since another tab may have added to it, and returns it.
+pub fn add_scans(id: Str, batch: [List<Text>]) -> SavedBox {
+  var box = await fetch(id) else fail Refusal.no_box
+  box.add_scans(batch)
+  await store(id, box)
+  box
+}
+
+fn store(id: Str, box: SavedBox) {
   label = Label { name: box.name, title: box.source.title_for(box.name) }
   file = Files.from_bytes(json.encode(label), "application/json", write_saved(box))
   if not await Storage.set_file("{folder}{id}", file) { fail Refusal.no_room }
   await list()
-  id
 }
 
 pub fn has(id: Str) -> Bool { @boxes.any(box => box.id == id) }

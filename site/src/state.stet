@@ -4,6 +4,7 @@ import json { Json }
 import storage
 import extra/undo
 import widgets/toasts
+import ./boxes/box_file { SavedBox }
 import ./boxes/boxes { BoxName }
 import ./boxes/scanned_box { ScannedBox }
 import ./rules/survey { survey_box }
@@ -66,7 +67,8 @@ pub live is_untouched = @work == @box.starting_work()
 pub live can_undo = @history.can_undo()
 pub live can_redo = @history.can_redo()
 
-// Work that doesn't fit the box can only have come from another version of the page.
+// Work that was saved before scans were added grows as it's read, so adding them takes one write.
+// Any other that doesn't fit the box can only have come from another version of the page.
 fn saved_work() -> Work {
   found = match @box_id {
     :built_in(name) => @saved.value.boxes.get(name.name)
@@ -74,6 +76,10 @@ fn saved_work() -> Work {
   }
 
   if found is some(it) and it.size() == @scan_count { return it }
+  if found is some(it) and it.size() < @scan_count and @box.source is :recognized(_) {
+    return it.grown_to(@scan_count)
+  }
+
   if @fetched is some(it) { it.work } else { @box.starting_work() }
 }
 
@@ -105,9 +111,8 @@ fn open_from_shelf(id: Str) {
   found = await shelf.fetch(id)
   await until not @shelf_work.is_loading
   if found is some(it) and not @shelf_work.is_unavailable {
-    scanned = Frozen.of(ScannedBox(it.name, it.source))
     place = if @is_opening { @position.value } else { Position { brought: id } }
-    turn_to(place, Frozen.of(Fetched { id, box: scanned, work: it.work }))
+    turn_to(place, unpacked(id, it))
   } else {
     toasts.show(
       "That box couldn't be opened. It may have been removed.",
@@ -116,6 +121,24 @@ fn open_from_shelf(id: Str) {
     )
     if @is_opening { turn_to(Position {}, none) }
   }
+}
+
+fn unpacked(id: Str, stored: SavedBox) -> Frozen<Fetched> {
+  Frozen.of(Fetched {
+    id,
+    box: Frozen.of(ScannedBox(stored.name, stored.source)),
+    work: stored.work,
+  })
+}
+
+// Opens a box at the first of the scans that have just been added to it.
+pub fn open_added(id: Str, grown: SavedBox, first: Size) {
+  // Work grows by one batch at a time, since the batch before may be a confirmed document.
+  if @shelf_work.all.get(id) is some(it) and it.size() < first {
+    @shelf_work.set(id, it.grown_to(first))
+  }
+
+  turn_to(Position { brought: id, scan: first }, unpacked(id, grown))
 }
 
 // Any tab may have removed it. Each that had it open forgets its work, since one may have saved

@@ -15,6 +15,7 @@ pub type Refusal =
   | overfills_box(total: Size)
   | unreadable
   | no_room
+  | no_box
 
 pub fn Refusal.reason(self) -> Text {
   match self {
@@ -30,5 +31,6 @@ pub fn Refusal.reason(self) -> Text {
     :overfills_box(total) => "It would take the box to {total} scans, and the limit is {max_scans}."
     :unreadable => "The browser couldn't read it."
     :no_room => "The browser has no room for it."
+    :no_box => "The box couldn't be opened. It may have been removed."
   }
 }

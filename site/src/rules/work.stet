@@ -46,9 +46,9 @@ pub fn Work.size(self) -> Size { @decisions.size }
 
 // The same work, once the box has had scans added. The end of the box was the boundary of a
 // confirmed last document, so a cut takes its place.
-pub fn Work.grown_to(self, size: Size) -> Work {
+pub fn Work.grown_to(take self, size: Size) -> Work {
   require size >= @size()
-  claim result.size() == size and result.extends(self)
+  claim result.size() == size and result.extends(old self)
 
   var added = Work(size - @size())
   if 0 < @size() < size and is_settled(@decisions, @size() - 1) { added.decisions[0].ruling = :cut }

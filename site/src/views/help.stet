@@ -24,7 +24,7 @@ pub view Help() {
       </li>
     </ol>
     <p class="muted">
-      "Box 14 and Box 9 are made up. Your work is saved in this browser. From the box menu, you can bring in a scanner's text, or save a box to a file for a colleague."
+      "Box 14 and Box 9 are made up. Your work is saved in this browser. From the box menu, you can bring in a scanner's text, add later scans to it, or save a box to a file for a colleague."
     </p>
     <shortcuts.Sheet commands={commands.all}/>
   </dialog.Dialog>

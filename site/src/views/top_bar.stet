@@ -60,6 +60,18 @@ view Progress() {
 }
 
 view BoxMenu() {
+  // The box that the file she's choosing is for, or none if it's to be a new one.
+  var adding_to: handing.Target? = none
+
+  fn choose_file(target: handing.Target?) {
+    @adding_to = target
+    Window.click_match("#choose-box", 0)
+  }
+
+  fn take_file(file: File) {
+    if @adding_to is some(box) { handing.ask_to_add(box, file) } else { handing.bring_in(file) }
+  }
+
   <menus.Menu id="box" class="ghost" popup_class="long-menu">
     view label() {
       <span class="box-name">{state.box.name}</span> <Icon name={icons.chevron_down}/>
@@ -71,9 +83,12 @@ view BoxMenu() {
       <BoxChoice id={:brought(box.id)}>{box.label.title}</BoxChoice>
     }
     <hr/>
-    <menus.MenuItem on.click={Window.click_match("#choose-box", 0)}>
+    <menus.MenuItem on.click={choose_file(none)}>
       "Bring in a box…"
     </menus.MenuItem>
+    if handing.target is some(box) {
+      <menus.MenuItem on.click={choose_file(box)}>"Add scans…"</menus.MenuItem>
+    }
     <menus.MenuItem on.click={handing.save_to_file()}>"Save to a file"</menus.MenuItem>
     <hr/>
     <menus.MenuItem on.click={ask_to_start_over()}>"Start this box over…"</menus.MenuItem>
@@ -89,7 +104,7 @@ view BoxMenu() {
     id="choose-box"
     hidden
     multiple={false}
-    on.files={for file in value { handing.bring_in(file) }}
+    on.files={for file in value { take_file(file) }}
   >
     "Choose a file"
   </uploads.FileButton>
