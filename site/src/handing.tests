@@ -530,3 +530,37 @@ test "only a box of recognized text is offered more scans" {
   bring_in(tab, "first.txt", first_batch)
   expect offers_adding(tab)
 }
+
+test "a tab that has the box open gets its new scans, keeps its place, and forgets Undo" {
+  set_time_limit(120s)
+  (one, other, elsewhere) = (open_first(), open_tab("/"), open_at(23))
+  pick(elsewhere, "1 July 1987")
+  choose(other, "first")
+  other.click("Open scan 3")
+  other.type("Note", "Faint")
+  add_scans(one, "second.txt", second_batch)
+  expect position(other) == "Scan 3 of 5" and other.value("Note") == "Faint"
+  expect other.is_disabled("Undo") and not other.is_visible("Added scans 4–5")
+
+  other.click("Contents")
+  for _ in 0..2 { add_scans(one, "late.txt", late_sheet) }
+  find_all(one)
+  expect other.texts(css("tbody tr")) == rows(one) and rows(one).size == 4
+  expect other.texts(css(".totals dd"))[0] == "7"
+  expect tags(elsewhere) == ["DATE"] and elsewhere.is_enabled("Undo")
+}
+
+test "a hidden tab loses none of the work that was done on the new scans" {
+  set_time_limit(120s)
+  (one, other) = (open_first(), open_tab("/"))
+  choose(other, "first")
+  other.hide()
+  add_scans(one, "second.txt", second_batch)
+  one.type("Note", "Second batch")
+  other.show()
+  other.type("Note", "Stapled")
+  expect rows(one)[..2] == [
+    "{order_row} Scan 1: Stapled",
+    "{report} 2–5 Proposed Scan 2: Torn corner Scan 4: Second batch",
+  ]
+}

@@ -9,8 +9,9 @@ import ./boxes/refusal { Refusal }
 
 const folder = "box/"
 
-// This is stored as the file's name, so that the boxes can be listed without reading them.
-pub data Label { name: Text, title: Text }
+// This is stored as the file's name, so that the boxes can be listed without reading them. The
+// count is 0 for a box that an earlier version stored.
+pub data Label { name: Text, title: Text, scan_count: Size = 0 }
 Label is Json { is_saved = true }
 
 pub data Listing { key id: Text, label: Label }
@@ -59,14 +60,19 @@ pub fn add(edit box: SavedBox) -> Text {
 
 // Adds to the box as it's stored now, since another tab may have added to it, and returns it.
 pub fn add_scans(id: Str, batch: [List<Text>]) -> SavedBox {
-  var box = await fetch(id) else fail Refusal.no_box
+  var box = await read_stored(id) else fail Refusal.no_box
   box.add_scans(batch)
   await store(id, box)
   box
 }
 
 fn store(id: Str, box: SavedBox) {
-  label = Label { name: box.name, title: box.source.title_for(box.name) }
+  label = Label {
+    name: box.name,
+    title: box.source.title_for(box.name),
+    scan_count: box.work.size(),
+  }
+
   file = Files.from_bytes(json.encode(label), "application/json", write_saved(box))
   if not await Storage.set_file("{folder}{id}", file) { fail Refusal.no_room }
   await list()
@@ -74,9 +80,17 @@ fn store(id: Str, box: SavedBox) {
 
 pub fn has(id: Str) -> Bool { @boxes.any(box => box.id == id) }
 
+pub fn has_more_scans(id: Str, count: Size) -> Bool {
+  @boxes.any(box => box.id == id and box.label.scan_count > count)
+}
+
 // The list is brought up to date first, so a box that's fetched is on it until it's removed.
 pub fn fetch(id: Str) -> SavedBox? {
   await list()
+  await read_stored(id)
+}
+
+pub fn read_stored(id: Str) -> SavedBox? {
   :found(file) = await Storage.get_file("{folder}{id}") else return none
   read_file(Files.name(file), try await Files.read_bytes(file)) catch _ { none }
 }
@@ -86,4 +100,8 @@ pub fn remove(id: Str) -> Bool {
   is_removed = await Storage.set_file("{folder}{id}", none)
   await list()
   is_removed
+}
+
+test "a label that an earlier version stored is still read" {
+  expect json.try_decode<Label>(`{"name":"a","title":"b"}`) == Label { name: "a", title: "b" }
 }

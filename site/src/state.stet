@@ -53,8 +53,13 @@ var typing_in: Text? = none
 
 live built_in = @position.value.box
 
-// After a reload, a box from the shelf takes a moment to come.
-pub live is_opening = @position.value.brought is not none and @fetched is none
+// After a reload, a box from the shelf takes a moment to come. So do the scans that another tab has
+// added, and if its work on them comes first, a change here would erase that.
+pub live is_opening = @position.value.brought is some(id)
+  and (@fetched is none
+    or (@lacks_scans and @shelf_work.all.get(id) is some(it) and it.size() > @scan_count))
+
+live lacks_scans = @fetched is some(it) and shelf.has_more_scans(it.id, it.box.scans.size)
 
 pub live box_id: BoxId = if @fetched is some(it) { :brought(it.id) } else { :built_in(@built_in) }
 pub live box = if @fetched is some(it) { it.box } else { Frozen.of(@built_in.open()) }
@@ -103,15 +108,15 @@ pub action open_box(wanted: BoxId) {
   if wanted == @box_id { return }
   match wanted {
     :built_in(name) => turn_to(Position { box: name }, none)
-    :brought(id) => await open_from_shelf(id)
+    :brought(id) => await open_from_shelf(id, await shelf.fetch(id))
   }
 }
 
-fn open_from_shelf(id: Str) {
-  found = await shelf.fetch(id)
+fn open_from_shelf(id: Str, found: SavedBox?) {
   await until not @shelf_work.is_loading
+  is_reopening = @position.value.brought == id
   if found is some(it) and not @shelf_work.is_unavailable {
-    place = if @is_opening { @position.value } else { Position { brought: id } }
+    place = if is_reopening { @position.value } else { Position { brought: id } }
     turn_to(place, unpacked(id, it))
   } else {
     toasts.show(
@@ -119,7 +124,7 @@ fn open_from_shelf(id: Str) {
       kind: :error,
       duration: 0s,
     )
-    if @is_opening { turn_to(Position {}, none) }
+    if is_reopening { turn_to(Position {}, none) }
   }
 }
 
@@ -139,6 +144,14 @@ pub fn open_added(id: Str, grown: SavedBox, first: Size) {
   }
 
   turn_to(Position { brought: id, scan: first }, unpacked(id, grown))
+}
+
+// Another tab has added them.
+task follow_added_scans {
+  run while @lacks_scans
+  restart on @box_id, @scan_count
+
+  if @box_id is :brought(id) { await open_from_shelf(id, await shelf.read_stored(id)) }
 }
 
 // Any tab may have removed it. Each that had it open forgets its work, since one may have saved

@@ -83,9 +83,7 @@ view BoxMenu() {
       <BoxChoice id={:brought(box.id)}>{box.label.title}</BoxChoice>
     }
     <hr/>
-    <menus.MenuItem on.click={choose_file(none)}>
-      "Bring in a box…"
-    </menus.MenuItem>
+    <menus.MenuItem on.click={choose_file(none)}>"Bring in a box…"</menus.MenuItem>
     if handing.target is some(box) {
       <menus.MenuItem on.click={choose_file(box)}>"Add scans…"</menus.MenuItem>
     }
