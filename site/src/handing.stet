@@ -34,28 +34,34 @@ pub live target: Target? = if state.box_id is :brought(id) and state.box.source 
 pub action ask_to_add(box: Target, file: File) {
   queue if running
 
-  await add_from(box, file) catch refusal {
-    message = "“{Files.name(file)}” wasn't added. {refusal.reason()}"
-    toasts.show(message, kind: :error, duration: 0s)
-  }
-}
-
-fn add_from(box: Target, file: File) {
-  bytes = await Files.read_bytes(file) else fail Refusal.unreadable
-  batch = read_batch(Files.name(file), bytes)
-  check_room(box.scan_count, batch)
-  if not await dialog.confirm(
+  batch = await batch_for(box, file) catch refusal { return refuse_batch(file, refusal) }
+  if await dialog.confirm(
     "Add {batch.size.with_noun("scan", "scans")} from {Files.name(file)} to {box.name}?",
     detail: "Scans can't be taken out again, and Undo's earlier steps will be forgotten.",
     accept: "Add",
   ) {
-    return
+    await shelf.in_turn(box.id, () => {
+      await add_batch(box.id, batch) catch refusal { refuse_batch(file, refusal) }
+    })
   }
+}
 
-  grown = await shelf.add_scans(box.id, batch)
+fn batch_for(box: Target, file: File) -> List<List<Text>> {
+  bytes = await Files.read_bytes(file) else fail Refusal.unreadable
+  batch = read_batch(Files.name(file), bytes)
+  check_room(box.scan_count, batch)
+  batch
+}
+
+fn add_batch(id: Str, batch: [List<Text>]) {
+  grown = await shelf.add_scans(id, batch)
   (first, end) = (grown.work.size() - batch.size, grown.work.size())
-  state.open_added(box.id, grown, first)
+  state.open_added(id, grown, first)
   toasts.show(if batch.size == 1 { "Added scan {end}" } else { "Added scans {first + 1}–{end}" })
+}
+
+fn refuse_batch(file: File, refusal: Refusal) {
+  toasts.show("“{Files.name(file)}” wasn't added. {refusal.reason()}", kind: :error, duration: 0s)
 }
 
 pub fn save_to_file() {
@@ -76,10 +82,12 @@ pub action ask_to_remove(id: Text, name: Text) {
     accept: "Remove",
     is_destructive: true,
   ) {
-    if await shelf.remove(id) {
-      state.forget_work(id)
-    } else {
-      toasts.show("The browser wouldn't remove {name}.", kind: :error, duration: 0s)
-    }
+    await shelf.in_turn(id, () => {
+      if await shelf.remove(id) {
+        state.forget_work(id)
+      } else {
+        toasts.show("The browser wouldn't remove {name}.", kind: :error, duration: 0s)
+      }
+    })
   }
 }

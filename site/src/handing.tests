@@ -564,3 +564,44 @@ test "a hidden tab loses none of the work that was done on the new scans" {
     "{report} 2–5 Proposed Scan 2: Torn corner Scan 4: Second batch",
   ]
 }
+
+// Two tabs, each of which is asking whether to add a scan to the same box.
+fn both_asking(scan_count: Int) -> (BrowserTab, BrowserTab) {
+  (one, other) = (open_tab("/"), open_tab("/"))
+  bring_in(one, "box.txt", "Paid\u{c}".repeat(scan_count))
+  choose(other, "box")
+  offer(one, "a.txt", "Alpha")
+  offer(other, "b.txt", "Beta")
+  (one, other)
+}
+
+test "two tabs that add to a box at the same time lose neither batch" {
+  set_time_limit(60s)
+  (one, other) = both_asking(2)
+  for tab in [one, other] { tab.click("Add") }
+  expect one.is_visible("Added scan 3") and other.is_visible("Added scan 4")
+  expect position(one) == "Scan 3 of 4" and one.texts(css("#scan text")) == ["Alpha"]
+  expect position(other) == "Scan 4 of 4" and other.texts(css("#scan text")) == ["Beta"]
+}
+
+test "a batch is refused if another tab fills the box while she's being asked" {
+  set_time_limit(120s)
+  (one, other) = both_asking(299)
+  for tab in [one, other] { tab.click("Add") }
+  expect other.is_visible(
+    "“b.txt” wasn't added. It would take the box to 301 scans, and the limit is 300."
+  )
+  expect position(other) == "Scan 1 of 300"
+}
+
+test "a batch doesn't bring back a box that's removed while she's being asked" {
+  set_time_limit(60s)
+  (one, other) = both_asking(2)
+  one.click("Cancel")
+  remove_open_box(one)
+  other.click("Add")
+  expect other.is_visible(
+    "“b.txt” wasn't added. The box couldn't be opened. It may have been removed."
+  )
+  expect boxes(other) == ["Box 14", "Box 9"] and position(other) == "Scan 1 of 24"
+}

@@ -1,5 +1,6 @@
 // The boxes that have been brought into this browser. Each is stored in one file, which is replaced
 // whole when scans are added. So a box or a batch is either all there or not there at all.
+import browser
 import json { Json }
 import page
 import storage
@@ -56,6 +57,13 @@ pub fn add(edit box: SavedBox) -> Text {
   id = page.uuid()
   await store(id, box)
   id
+}
+
+// Tabs take turns to change a stored box, so that none loses another's scans or brings back a box
+// that was removed. A page that's served by plain HTTP has no locks.
+pub fn in_turn(id: Str, change: fn()) {
+  if not navigator.supports("locks") { return await change() }
+  _ = await navigator.locks.request("{folder}{id}", _ => await change())
 }
 
 // Adds to the box as it's stored now, since another tab may have added to it, and returns it.
