@@ -66,6 +66,9 @@ pub fn SavedBox.add_scans(edit self, batch: [List<Text>]) {
 
   claim @name == old @name and @work.extends(old @work)
 
+  // The box still opens afterward.
+  claim if (old self).is_sound() and check_scans(batch) returns _ { @is_sound() }
+
   :recognized(scans) = @source else panic("only recognized text has scans added")
   check_room(scans.size, batch)
   @work = @work.grown_to(scans.size + batch.size)

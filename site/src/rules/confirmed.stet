@@ -153,3 +153,16 @@ pub proof fn stays_fixed(before: [Decision], after: [Decision], document: Docume
     prove is_ruled(before, first - back, first)
   }
 }
+
+// Scans that are added to the run leave a fixed document as it is, if a settled last scan is cut
+// off from them.
+pub proof fn fixed_outlasts_growth(before: [Decision], after: [Decision], document: Document) {
+  require is_fixed(document, before) and before.all(decision => decision.is_within(before.size))
+  require before.size <= after.size and every scan, decision in after {
+    if scan < before.size { decision == before[scan] } else { decision.place is :in_run }
+  }
+
+  require if before.size < after.size { after[before.size].ruling is not :joined }
+  require every scan in 0..before.size { is_settled(after, scan) == is_settled(before, scan) }
+  claim is_fixed(document, after)
+}

@@ -4,7 +4,9 @@ import ./attachments {
   Label, are_numbers_for, documents_of, point_back, find_parents, follows_choice, number_documents,
 }
 import ./clues { Seam, find_seams }
-import ./confirmed { confirmed_is_fixed, fixed_is_kept, is_confirmed, stays_fixed }
+import ./confirmed {
+  confirmed_is_fixed, fixed_is_kept, fixed_outlasts_growth, is_confirmed, stays_fixed,
+}
 import ./decisions { Decision, is_in_run }
 import ./division {
   Division, Document, divide, is_orderly, keeps_filed, keeps_pile, keeps_rulings, places_each_once,
@@ -135,6 +137,38 @@ pub proof fn confirmed_outlasts_marks(texts: [Text], work: Work, later: Work, en
     if not (before.entries.has(entry) and entry.is_confirmed) { return }
     confirmed_is_fixed(work.decisions, before.division, entry.document)
     stays_fixed(work.decisions, later.decisions, entry.document)
+    fixed_is_kept(later.decisions, after.division, entry.document)
+    at = after.division.documents.find(entry.document) else return
+    prove after.entries[at].document == entry.document and after.entries[at].is_confirmed
+  }
+}
+
+// Nor do added scans change a confirmed document, whatever is then marked on them or on any other.
+pub proof fn confirmed_outlasts_added_scans(
+  texts: [Text],
+  work: Work,
+  more_texts: [Text],
+  later: Work,
+  entry: Entry,
+) {
+  require texts.size == work.size() <= later.size() and more_texts.size == later.size()
+  require every scan, was in work.grown_to(later.size()).decisions {
+    later.decisions[scan].place == was.place and later.decisions[scan].ruling == was.ruling
+  }
+
+  require work.decisions.all(decision => decision.is_within(work.size()))
+  claim if survey_box(texts, work) returns before and survey_box(more_texts, later) returns after {
+    if before.entries.has(entry) and entry.is_confirmed {
+      after.entries.any(it => it.document == entry.document and it.is_confirmed)
+    }
+  }
+
+  grown = work.grown_to(later.size())
+  if survey_box(texts, work) returns before and survey_box(more_texts, later) returns after {
+    if not (before.entries.has(entry) and entry.is_confirmed) { return }
+    confirmed_is_fixed(work.decisions, before.division, entry.document)
+    fixed_outlasts_growth(work.decisions, grown.decisions, entry.document)
+    stays_fixed(grown.decisions, later.decisions, entry.document)
     fixed_is_kept(later.decisions, after.division, entry.document)
     at = after.division.documents.find(entry.document) else return
     prove after.entries[at].document == entry.document and after.entries[at].is_confirmed

@@ -49,6 +49,9 @@ pub fn Work.size(self) -> Size { @decisions.size }
 pub fn Work.grown_to(take self, size: Size) -> Work {
   require size >= @size()
   claim result.size() == size and result.extends(old self)
+  claim every scan in 0..old @size() {
+    is_settled(result.decisions, scan) == is_settled(old @decisions, scan)
+  }
 
   var added = Work(size - @size())
   if 0 < @size() < size and is_settled(@decisions, @size() - 1) { added.decisions[0].ruling = :cut }
