@@ -448,7 +448,7 @@ test "a late sheet is filed in its document, and is a duplicate if it comes agai
   bring_in(tab, "first.box", saved_file(tab))
   expect box_name(tab) == "first (2)" and rows(tab) == listed
   add_scans(tab, "late.txt", late_sheet)
-  expect position(tab) == "Scan 8 of 8"
+  expect position(tab) == "Scan 8 of 8" and rows(tab)[..3] == listed[..3]
   choose(tab, "first")
   expect position(tab) == "Scan 1 of 7" and rows(tab) == listed
   choose(tab, "Start this box over…")
@@ -604,4 +604,15 @@ test "a batch doesn't bring back a box that's removed while she's being asked" {
     "“b.txt” wasn't added. The box couldn't be opened. It may have been removed."
   )
   expect boxes(other) == ["Box 14", "Box 9"] and position(other) == "Scan 1 of 24"
+}
+
+test "the largest batch is added, and outlasts a reload" {
+  set_time_limit(120s)
+  line = "řeka ".repeat(39) + "voda."
+  tab = open_tab("/")
+  bring_in(tab, "slip.txt", "Paid")
+  add_scans(tab, "full.txt", ("{line}\n".repeat(100) + "\u{c}").repeat(299))
+  expect tab.is_visible("Added scans 2–300")
+  tab.reload()
+  expect position(tab) == "Scan 2 of 300" and tab.texts(css("#scan text")) == List.filled(100, line)
 }
