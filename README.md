@@ -99,10 +99,12 @@ What's in bold is proved, for any scans, marks and decisions, and so is what fol
 - **On a recognized sheet, *Find typed marks* never makes a counter of a figure such as "3.", "18.75" or "12,400", or of a bare number that shares its line.** If it finds a counter that has only digits, points and commas, that's a whole number, and the only piece at its height on the sheet. Dividing a file's lines into pieces, that real counters are found, and the other rules for what it takes, are only tested.
 - **Finding a scan's typed marks never removes, changes or supersedes a mark that's already there,** on that scan or another, **and finding them again at once adds none.** That each button does this for the right scans, and nothing else, is only tested.
 - **A saved box reads back with the same name, scans, marks, notes and decisions,** if it passes the page's own check that it's within the limits, can be drawn, and has work that fits its scans. That every box that the page saves passes, that a damaged file is refused, and that the copy then looks and behaves the same, are only tested.
+- **Adding scans puts the file's after the box's last, and leaves the box's name and every earlier scan's number, words, marks, note and decisions as they were.** The file is read as if it were brought in, and its scans are in the run, with no marks or notes. They're refused if they would take the box over 300, and the box is then as it was. A box that passed the page's own check still does. Refusing a saved box, storing the longer box, matching your stored work to it and showing it in every tab are only tested.
+- **A document that's shown as confirmed keeps its scans when more are added,** whatever is then marked, and is still shown as confirmed, given work that names only the box's own scans. That the page's work always does, and that the marks decide the gap after a last document that isn't confirmed, are only tested.
 - **A new box's name is none of those that it's checked against,** and is the one that was asked for if that's free. Gathering the names and which number it gets are only tested.
-- **A box is only removed after you've answered yes.** That it's the box that you were asked about is only tested.
+- **A box is only removed, or has scans added, after you've answered yes.** That it's the box that you were asked about is only tested.
 
-The compiler also checks that no handler rules on a gap, moves a scan, or makes or drops a choice except through deciding.stet. Undo and *Start this box over* replace the work as a whole, so they can take a ruling back.
+The compiler also checks that no handler rules on a gap, moves a scan, or makes or drops a choice except through deciding.stet. Undo and *Start this box over* replace the work as a whole, so they can take a ruling back. Adding scans rules on one gap, the one after a confirmed last document.
 
 The rest is only tested: which boundaries and attachments are proposed, which words a box takes, which scan or document each button acts on, the other columns of the list and its exports, saving, that one box never changes another and a refused file changes nothing, Undo, and all that's drawn. The page tests divide both boxes and compare the results with answers worked out by hand, and rules/clerk.tests takes random steps on a small box.
 
@@ -129,6 +131,8 @@ The rest is only tested: which boundaries and attachments are proposed, which wo
 - Recognized sheets are drawn straight and clean, and their thumbnails have a stroke for each piece.
 - A saved box is downloaded as NAME.box. It's known by what's in it, so it can be renamed, and its checksum refuses any edit. A copy of a built-in box keeps its subject and the Waterworks' name on its list, and starts over as the original does. A saved "harbour (2)" whose name is taken becomes "harbour (2) (2)".
 - If two tabs bring in boxes of one name at the same instant, both are kept, and they may share the name.
+- If two tabs add scans to one box, both batches are kept, in the order that you said yes, unless the second no longer fits. Tabs take turns by the browser's lock, which needs HTTPS or localhost. Without it, one of two batches that are added at the same instant may be lost.
+- Another tab that has the box open stays at its scan and screen when scans are added. *Start this box over* also clears the boundary after what was a confirmed last document.
 
 ## The code
 
@@ -138,7 +142,7 @@ The rest is only tested: which boundaries and attachments are proposed, which wo
 | paper/ | Where each word is on a scan, and what a drawn box takes. typesetter.stet sets out recognized text |
 | boxes/ | The made-up records, as scripts that paper/typist.stet describes, and the two kinds of file that can be brought in |
 | state.stet, marking.stet, deciding.stet, commands.stet | What's open and saved, and the changes that the clerk can make |
-| shelf.stet, handing.stet | The boxes that have been brought in, and bringing in, saving and removing one |
+| shelf.stet, handing.stet | The boxes that have been brought in, and bringing in, adding to, saving and removing one |
 | views/ | What's drawn, each with its styles and its page tests |
 
 It uses Stet's look, panes, zoomable, data_table, diff_view, undo, icons, tabs, menus, dialog, toasts, tooltips, shortcuts and the file button of uploads, whose queue is for a server. Two parts that might have fitted were left out. extra/sortable reorders rows, and the order of the scans is evidence that mustn't change. extra/tree_view lists an attachment under its parent, where the folders have to stay in the order of the box, and the contents list needs columns.
