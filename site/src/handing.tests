@@ -422,7 +422,8 @@ test "a second batch is added once she says yes, and completes a report" {
 
 test "a late sheet is filed in its document, and is a duplicate if it comes again" {
   set_time_limit(120s)
-  tab = open_first()
+  (tab, other) = (open_first(), open_tab("/"))
+  choose(other, "first")
   add_scans(tab, "second.txt", second_batch)
   find_all(tab)
   offer(tab, "late.txt", late_sheet)
@@ -442,6 +443,7 @@ test "a late sheet is filed in its document, and is a duplicate if it comes agai
   listed = rows(tab)
   expect listed[3].starts_with("4 Untitled SV/91/3 7 Proposed")
     and listed[3].contains("Scan 7 duplicates scan 6.")
+  expect position(other) == "Scan 1 of 7" and rows(other) == listed
   tab.reload()
   expect rows(tab) == listed
 
