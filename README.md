@@ -83,30 +83,59 @@ While an *Under …* choice in a document has lapsed, its menu doesn't tick *On 
 
 ## The rules that it keeps
 
-What's in bold is proved, for any scans, marks and decisions, and so is what follows it unless it says otherwise. A proof says nothing of a call that panics, and none reaches what's drawn.
+Each rule below is proved, for any scans, marks and decisions, apart from what it calls *only tested*. A proof says nothing of a step that stops with an error, and none reaches these:
 
-- **Every scan is in exactly one document or on the unplaced pile.** It's named exactly once in the Scans column of the contents list, and a folder is laid out with each of its scans once. The CSV reads back with each row's scans and status, and the text export has a paragraph for each row that gives them. That the page draws and downloads just those rows and sheets is only tested.
-- **The pile has the scans that you set aside, and no others.** A scan that you file is in the document that you chose. Moving one scan never puts another on the pile, or takes one off. Which part keeps a filed scan when its document is later divided is only tested.
-- **Later marks never move a confirmed boundary.** No document reaches across a confirmed boundary, and none is divided where you've confirmed that it continues. Ruling on a gap takes effect, and no mark, note or move of a scan changes a ruling.
-- **A document that's shown as confirmed has the same scans whatever is marked later,** and is still shown as confirmed. Its row in the list says *Confirmed*, and no other document's does. The label on its folder is only tested.
-- **Confirming a document fixes it just as you see it.** Its boundaries then stay where they are, whichever scans you set aside, file or return to the run. Neither confirming nor reopening a document disturbs another confirmed one, and a reopened one is no longer confirmed. When *Reopen* is offered, which gaps it hands back, and that confirming moves no proposed boundary, are only tested.
-- **Two scans are called duplicates only when their counter, reference and text all match.** A scan's counter and reference come from its own marks, and one that isn't marked matches nothing. Reading a mark's text, which of several marks counts, and gathering a scan's text are only tested.
-- **No sheet that's in a document is reported absent from it,** going by its scans' counters. Nor is one that no counter speaks of, and none is reported twice. If every scan in it has a counter, no absent sheet is overlooked. The folder has a space for each absence. Allowing for scans that have no counter, the wording and the totals are only tested.
-- **An attachment comes after what it's attached to,** in the box and in the list, so no document is ever under itself. It's numbered under its parent, and no two documents share a number. If you attach or detach a document by hand, that comes before the marks, as long as it begins at the same scan. That your choice stays with it when that scan leaves the run or returns is only tested.
-- **An attachment that you chose by hand is in effect or pointed out,** while its scan is in the run. No mark, note or ruling changes a choice. Moving another scan loses none: it may pass one to a returning first scan, have it name another scan of the same document, or replace one that was within a document by the leaving scan's. That nothing else is pointed out, the finding's wording and its way into the list and the exports, when *Apply it* is offered, and which choices the menu answers, are only tested. So is which document a choice means when the scan that it names has been filed elsewhere.
-- **Applying or dropping a choice changes no mark, ruling or scan's place,** and no other choice but the one that *Apply it* replaces. So the same documents are confirmed, with the same scans. That the proposed ones keep their scans too is only tested.
-- **Every word that you bring in is on its own scan, once and in order.** The text is divided at its form feeds, each scan has just its own lines, and its sheet has just their words. Evening out line endings, odd spaces and byte-order marks beforehand, where on the sheet each word goes, and passing the scans from the file through the browser's storage to the screen, are only tested. The check of the limits refuses just the boxes that are over one or have no writing. Which lines are too long, and that nothing else refuses a good file, are only tested.
-- **On a recognized sheet, *Find typed marks* never makes a counter of a figure such as "3.", "18.75" or "12,400", or of a bare number that shares its line.** If it finds a counter that has only digits, points and commas, that's a whole number, and the only piece at its height on the sheet. Dividing a file's lines into pieces, that real counters are found, and the other rules for what it takes, are only tested.
-- **Finding a scan's typed marks never removes, changes or supersedes a mark that's already there,** on that scan or another, **and finding them again at once adds none.** That each button does this for the right scans, and nothing else, is only tested.
-- **A saved box reads back with the same name, scans, marks, notes and decisions,** if it passes the page's own check that it's within the limits, can be drawn, and has work that fits its scans. That every box that the page saves passes, that a damaged file is refused, and that the copy then looks and behaves the same, are only tested.
-- **Adding scans puts the file's after the box's last, and leaves the box's name and every earlier scan's number, words, marks, note and decisions as they were.** The file is read as if it were brought in, and its scans are in the run, with no marks or notes. They're refused if they would take the box over 300, and the box is then as it was. A box that passed the page's own check still does. Refusing a saved box, storing the longer box, matching your stored work to it and showing it in every tab are only tested.
-- **A document that's shown as confirmed keeps its scans when more are added,** whatever is then marked, and is still shown as confirmed, given work that names only the box's own scans. That the page's work always does, and that the marks decide the gap after a last document that isn't confirmed, are only tested.
-- **A new box's name is none of those that it's checked against,** and is the one that was asked for if that's free. Gathering the names and which number it gets are only tested.
-- **A box is only removed, or has scans added, after you've answered yes.** That it's the box that you were asked about is only tested.
+- **What a mark is read as.** The rules go by the counter and the reference as the page read them. That it reads them rightly, and which of several marks counts, are only tested.
+- **The screens and the buttons.** What's drawn and downloaded, and that each button or menu does its job on the right scan, document or box, are only tested. Printing isn't tested, and the printed list can be cut off (see REVIEWS.md).
+- **The browser's storage.** That your scans and work are there after a reload and in other tabs, that one box never changes another, and that a refused file changes nothing, are only tested. So is Undo.
+- **The proposals.** Where the marks suggest that a document begins, and what they suggest it's attached to, are only tested.
+
+### Documents and the list
+
+- **Every scan is in exactly one document or on the unplaced pile.** It's named once in the list's Scans column, and a folder has each of its scans once. Both exports give each row's scans and status. Titles, references, dates, notes and totals are only tested.
+- **The pile has the scans that you set aside, and no others.** Moving one scan never puts another on the pile, or takes one off.
+- **A scan that you file is in the document that you chose.** Which part keeps it if that document is later divided is only tested.
+
+### Confirming
+
+- **Later marks never move a confirmed boundary.** Once you've ruled that a document begins or continues at a scan, it does. No mark, note or move of a scan changes that ruling.
+- **A confirmed document stays confirmed, with the same scans, whatever is marked later.** The list says *Confirmed* of just those documents. Their titles and attachments can still change.
+- **Confirming a document fixes its boundaries just as you see them,** whichever scans you then set aside, file or return. That it moves no other proposed boundary is only tested.
+- **A reopened document is no longer confirmed.** Neither confirming nor reopening disturbs another confirmed document. When *Reopen* is offered, and which boundaries it frees, are only tested.
+
+### Duplicate and absent sheets
+
+- **Two scans are called duplicates only when their counter, reference and text all match.** The counter and the reference have to be marked on both. Gathering a scan's text is only tested.
+- **A sheet is reported absent only if the document's counters call for it, and none of its scans has that number.** It's reported once, and has a space in the folder. The wording is only tested.
+- **If every scan in a document has a counter, no absent sheet is overlooked.** Otherwise one can be, since a scan with no counter, even a blank one, may be taken for it. How many are then reported is only tested.
+
+### Attachments
+
+- **An attachment comes after what it's attached to,** in the box and in the list, and is numbered under it. No two documents share a number.
+- **Attaching or detaching a document by hand overrules the marks,** as long as it begins at the same scan. That your choice stays with it when that scan leaves the run or returns is only tested.
+- **A choice that you made by hand is in effect or pointed out,** while its scan is in the run. Only tested: that no other is pointed out, how the finding is worded and listed, and which document is meant once the scan that you attached to is filed elsewhere.
+- **No mark, note or ruling changes such a choice, and moving another scan doesn't lose it.** It may pass to a first scan that returns, or come to name another scan of the same document. One that only attached a document to a part of itself may give way to the choice on a scan that leaves.
+- ***Apply it* and *Drop it* change no mark, ruling or scan's place,** and no other choice but the one that *Apply it* replaces. Confirmed documents keep their scans. Only tested: that proposed ones do too, when *Apply it* is offered, and which lapsed choices the attachment menu answers.
+
+### Finding typed marks
+
+- **In recognized text, it never makes a counter of a figure such as "3.", "18.75" or "12,400", or of a bare number that shares its line.** Dividing a line into pieces, that real counters are found, and all else about what it takes, are only tested.
+- **It never removes, changes or supersedes a mark that's already there,** and doing it again at once adds none.
+
+### Files and boxes
+
+- **Every word that you bring in is on the scan that it came from, once and in order.** Evening out line endings, odd spaces and byte-order marks beforehand, and where on the sheet each word goes, are only tested.
+- **The check of the limits refuses just the text that's over one, or has no writing.** Only tested: measuring a line, that every file goes through this check, and that nothing else refuses a good file.
+- **A saved box reads back with the same name, scans, marks, notes and decisions,** if it passes the check that the page makes of any saved box. That every box that you save passes, that a damaged file is refused, and that the copy behaves the same, are only tested.
+- **Added scans go after the box's last, in the run, with no marks or notes.** The file is read as if it were brought in. The box keeps its name, and every earlier scan keeps its number, words, marks, note and decisions. A box that passed the check of a saved box still does.
+- **Scans that would take a box over 300 are refused,** and the box stays as it was. That a saved box can't be added is only tested.
+- **A confirmed document stays confirmed, with the same scans, when more are added,** whatever is then marked. This assumes that your decisions name only scans that the box has, which is only tested. So is that an unconfirmed last document can take in the new scans.
+- **A new box gets the name that was asked for if that's free, and otherwise one that is.** Finding out which names are taken, and which number it gets, are only tested.
+- **A box is only removed, or has scans added, after you've answered yes.**
 
 The compiler also checks that no handler rules on a gap, moves a scan, or makes or drops a choice except through deciding.stet. Undo and *Start this box over* replace the work as a whole, so they can take a ruling back. Adding scans rules on one gap, the one after a confirmed last document.
 
-The rest is only tested: which boundaries and attachments are proposed, which words a box takes, which scan or document each button acts on, the other columns of the list and its exports, saving, that one box never changes another and a refused file changes nothing, Undo, and all that's drawn. The page tests divide both boxes and compare the results with answers worked out by hand, and rules/clerk.tests takes random steps on a small box.
+Anything else is only tested. The page tests divide both boxes and compare the results with answers worked out by hand, and rules/clerk.tests takes random steps on a small box.
 
 ## Where the brief was silent
 
