@@ -52,3 +52,54 @@ These may be deliberate, and README.md names most of them, but each can hurt a c
 - **Two late sheets of one report aren't suggested for it.** Add sheets 3 and 4 in one file, to a box in which an invoice follows sheets 1 and 2. They make a document of their own, neither "may be an absent sheet", and the totals have four absent sheets where none is.
 - **Figures still become wrong marks.** A total of `40` on an invoice's last line gives "Sheets 1–39 are absent." A `No. 5` in a table is listed in place of a later `Ref: HB/91/2`. README.md doesn't name these three: the clause number `2.1.10` dates a contract 2 Jan 2010, and the time `10:05:30` dates a fax 10 May 1930, each in place of the real date after it, and `Ref: 4471` isn't found.
 - **On plain HTTP, one of two batches added at the same instant is lost,** though both tabs say "Added scan 3". Both were kept when they came 200 ms apart, or on localhost.
+
+## 9 January 2027, a second look, at e7fa60a
+
+The code is as it was for the review above, so its findings stand and aren't repeated. I read the rules and the views, and drove the released site in Chromium. I tried some 55 short boxes, mostly on mentions, headings and labels, and also double clicks, a killed browser and a full one. These held up: a tab that was frozen, or left and gone back to, while another worked; a box removed while another tab compared its scans; odd file names, saved and brought in again; a note with a formula, quotes and line breaks in both exports; and printing in dark mode, and of 300 rows. A full browser warns that work isn't saved. The slowest thing was typing a note, at about 0.35 s a key, in 300 letters that each lack three enclosures.
+
+`⏎`, `␌` and the steps are as above, and `⇥` is a tab.
+
+### Bugs, worst first
+
+1. **A mention that gives a reference attaches documents that have other references, and hides that the enclosure is missing.**
+   - Input: `LETTER⏎Ref: HB/91/7⏎Enc. Invoice No. 17/91␌INVOICE⏎No. 18/91␌INVOICE⏎No. 19/91`
+   - Right: three documents that stand alone, and "No attachment matches…" on the letter. README.md says that a mention that gives a reference attaches *that* document, and 17/91 isn't in the box.
+   - Seen: 18/91 is 1.1 and 19/91 is 1.2, with no finding, even after *Confirm all*. If 17/91 comes after them, all three are attached.
+
+2. **An annex or a schedule is taken for a different one, which hides that the right one is missing.**
+   - Input: `LETTER⏎Ref: HB/91/7⏎Enc. Annex No. 2␌ANNEX NO. 1⏎Soundings`
+   - Right: the annex stands alone, and the letter has "No attachment matches…", as when it mentions Annex B and only Annex A is there.
+   - Seen: ANNEX NO. 1 is 1.1, with no finding. In the same way, `Enc. Schedule for dredging` takes `SCHEDULE FOR NIGHT WATCHMEN`, and `Enc. Annex to order 12/91` takes `ANNEX TO CONTRACT 5/88`.
+
+3. **A missing enclosure isn't reported if its line also names one that's there.**
+   - Input: `LETTER⏎Ref: HB/91/7⏎Enc. Annex A and Annex B␌ANNEX A⏎Soundings`
+   - Right: a finding that Annex B is missing, as there is when each has its own "Enc." line.
+   - Seen: no finding, so the list shows the letter as complete. `Enc. Order 12/91 and invoice 17/91`, with only the order, goes the same way.
+
+4. **A heading with its number splits a whole document in two, and both of its sheets are reported absent.**
+   - Input: `ORDER No. 12/91⏎12 June 1991⏎Page 1 of 2␌No. 12/91⏎Page 2 of 2`
+   - Right: one document, 12/91, with nothing absent. Both sheets have that number, and the counter follows on.
+   - Seen: two Untitled documents, `ORDER NO 12/91` with "Sheet 2 is absent." and `12/91` with "Sheet 1 is absent." Neither is offered the other's scan. `My ref: HB/91/7` and then `Ref: HB/91/7` split in the same way, and `Enc. Copy of 12/91` doesn't find such an order.
+
+5. **A browser crash silently loses the latest work on Box 14.**
+   - Input: in a new browser, write a note on each of Box 14's first ten scans, 3 s apart. Bring in a box, and write a note on that. A second later, kill the browser, and open the page again.
+   - Right: all eleven notes, since the page says that her work is saved. They're all there after an ordinary quit.
+   - Seen: only the notes on scans 1 and 2 are left in Box 14, though the later one on the other box is kept. Another run lost seven of eleven.
+
+6. **A double click on a mark's × removes the next mark too.**
+   - Input: the ticket's first.txt. Find the marks, open scan 2, and double-click the × of the heading.
+   - Right: only the heading goes. A double click on the scan marks once, and one on *Reopen*, *Join* or *Set aside* acts once.
+   - Seen: the reference goes as well, without a word. The list still has SV/91/3, from scan 3, so the loss is easy to miss.
+
+7. **The same words count as different if their accents are encoded differently.**
+   - Input: `Ref: SV/91/3⏎Dvořák⏎Page 2 of 2` on two scans, the second with combining accents (`r` U+030C, `a` U+0301), as another scanner may write them.
+   - Right: "Scan 2 duplicates scan 1." README.md says that a scan's text is its words, and that a character is a letter with its accents, however it's encoded.
+   - Seen: "Scans 1 and 2 have the same sheet number, but different text." Likewise, `Enc. Řád přístavu` doesn't match that heading in the other encoding.
+
+### For the owner to decide
+
+- **A second counter on a sheet hides an absent one.** `REPORT⏎Ref: SV/91/3    Page 1 of 3⏎- 1 -␌Ref: SV/91/3    Page 2 of 3⏎- 2 -` has no finding, since the later mark counts and has no total. By the same rule, a sentence whose last line is `page 40.` overrules "Page 1 of 2" above it, and a whole document is said to lack sheets 1 and 3–39. Should a counter that has a total win?
+- **A tab after a label parts it from its value,** though letters are often typed so. `Our ref:⇥HB/91/7⏎Dear Sir␌Our ref:⇥HB/91/8⏎Dear Madam` is one document with no reference. `Enc.⇥Annex A` attaches nothing, and the list says "No attachment matches “Enc.”." README.md's limits name neither.
+- **A signature or a date in capitals becomes the title,** since the last such piece in ten lines is taken. A short SURVEY REPORT that's signed `HARBOUR MASTER` is listed as that, and a NOTICE of `JUNE 12, 1991` has that for its title, and no date.
+- **Attaching by hand doesn't answer a mention.** `Enc. Annexes A and B` matches neither ANNEX A nor ANNEX B. Once she has put both under the letter, the list still says "No attachment matches…", right above them.
+- **A sheet that's scanned again adds absent sheets that are in the box.** In the ticket's case 4, the duplicate also has "Sheets 1–2 are absent." and "Sheet 4 is absent.", and the totals say 3, though the report is whole.
