@@ -124,6 +124,14 @@ pub fn find_all(tab: BrowserTab) {
   for button in ["Divide", "Find typed marks on every scan"] { tab.click(button) }
 }
 
+// Brings in a text that has ⏎ for a new line and ␌ for a form feed, and finds its typed marks.
+pub fn open_text(text: Str) -> BrowserTab {
+  tab = open_tab("/")
+  bring_in(tab, "box.txt", text.replace("⏎", "\n").replace("␌", "\u{c}"))
+  find_all(tab)
+  tab
+}
+
 pub fn rows(tab: BrowserTab) -> List<Text> {
   tab.click("Contents")
   tab.texts(css("tbody tr"))

@@ -1,6 +1,6 @@
 import csv
 import test_tabs { BrowserTab, css, open_tab }
-import ../helpers { find_marks, pick }
+import ../helpers { find_marks, open_text, pick }
 
 with test_tabs
 
@@ -101,4 +101,42 @@ test "the table and both exports have every row, even when each scan has its own
   expect tab.texts(css("tbody td:nth-child(5)")) == cells
   details = files[1].text().lines().filter(line => line.contains("scanned as"))
   expect details.map(line => Text(line.cut_text("scanned as ").1?.cut(';').0 else "")) == cells
+}
+
+// What upright A4 has between the browser's usual margins, in pixels.
+const paper_width = 718
+
+// The list's rows as they're printed. Every cell has to be on the paper, with all that it holds.
+fn printed_rows(tab: BrowserTab) -> List<Text> {
+  tab.click("Contents")
+  tab.resize(paper_width, 1047)
+  tab.set_printing(true)
+  for cell in tab.bounding_boxes(css("th, td, td > *")) {
+    expect cell.x >= 0.0 and cell.x + cell.width <= F64(paper_width)
+  }
+
+  expect not tab.overflows_horizontally(css("html, th, td, td > *"))
+  expect tab.texts(css("th")) == ["No.", "Title", "Reference", "Date", "Scans", "Status", "Notes"]
+  tab.texts(css("tbody tr"))
+}
+
+test "a report whose blank backs are set aside is printed whole" {
+  set_time_limit(240s)
+  sheets = List.filled_by(39, at => "Ref: SV/91/3⏎Page {at + 2} of 41␌␌").join("")
+  tab = open_text(
+    "ORDER⏎No. 12/91    12 June 1991␌SURVEY REPORT⏎Ref: SV/91/3    9 May 1991⏎Page 1 of 41␌␌{sheets}INVOICE⏎No. 17/91"
+  )
+  tab.click("Open scan 2")
+  tab.type("Note", "Torn corner")
+  for scan in 3..=81 by 2 {
+    for button in ["Open scan {scan}", "Set aside"] { tab.click(button) }
+  }
+
+  scans = List.filled_by(40, at => "{at * 2 + 2}").join(", ")
+  expect printed_rows(tab)
+    == [
+      "1 ORDER 12/91 12 Jun 1991 1 Proposed",
+      "2 SURVEY REPORT SV/91/3 9 May 1991 {scans} Proposed Sheet 41 is absent. Scan 2: Torn corner",
+      "3 INVOICE 17/91 82 Proposed",
+    ] + List.filled_by(40, at => "Blank sheet {at * 2 + 3} Unplaced")
 }
