@@ -1,6 +1,9 @@
 import csv
 import test_tabs { BrowserTab, css, open_tab }
-import ../helpers { find_marks, open_text, pick }
+import ../boxes/box_file { SavedBox, write_saved }
+import ../helpers { bring_in, find_marks, open_text, pick, rows }
+import ../rules/marks { Area, Kind, Mark }
+import ../rules/work { Work }
 
 with test_tabs
 
@@ -139,4 +142,49 @@ test "a report whose blank backs are set aside is printed whole" {
       "2 SURVEY REPORT SV/91/3 9 May 1991 {scans} Proposed Sheet 41 is absent. Scan 2: Torn corner",
       "3 INVOICE 17/91 82 Proposed",
     ] + List.filled_by(40, at => "Blank sheet {at * 2 + 3} Unplaced")
+}
+
+// What has no limit on the list. A date and a status are always short.
+type Part = box_name | number | title | reference | scans | finding | note
+
+// A box in which these parts are long. The ones that are text have `words`.
+fn box_with_long(parts: [Part], words: Str) -> SavedBox {
+  size = 60
+  var work = Work(size)
+  for part in parts {
+    match part {
+      :box_name => {}
+      :number => for scan in 40..size {
+        work.rule(scan, :cut)
+        work.file(scan, :under(scan - 1))
+      }
+      :title => add_mark(edit work, :heading, words)
+      :reference => add_mark(edit work, :reference, words)
+      :scans => for scan in 1..38 by 2 { work.place(scan, :unplaced) }
+      :finding => add_mark(edit work, :mention, words)
+      :note => work.write_note(0, words)
+    }
+  }
+
+  add_mark(edit work, :date, "30 May 1990")
+  name = if parts.has(:box_name) { words } else { "box" }
+  SavedBox { name, source: :recognized(List.filled(size, ["Paid"])), work }
+}
+
+fn add_mark(edit work: Work, kind: Kind, text: Str) {
+  work.add_mark(0, Mark { kind, area: Area { left: 0, top: 0, right: 9, bottom: Int(kind) }, text })
+}
+
+test "the paper has all that the list has, whatever is long, in type of the usual size" {
+  set_time_limit(240s)
+  parts = each(Part.all.map(part => List.filled(1, part)) + [Part.all])
+  words = each("W".repeat(150), "Oak piles, ".repeat(100))
+  tab = open_tab("/")
+  bring_in(tab, "long.box", write_saved(box_with_long(parts, words)))
+  listed = rows(tab)
+  expect printed_rows(tab) == listed
+
+  // No cell is squeezed to a letter or two, and none has small print.
+  expect tab.bounding_boxes(css(".title, .notes")).all(text => text.width >= 70.0)
+  expect tab.bounding_boxes(css("td > *")).all(text => text.height >= 14.0)
 }
