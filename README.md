@@ -13,7 +13,7 @@ It's written in Stet, whose pages are experimental. It has only been tried in Ch
 
 1. **Mark.** Click a line, or drag a box round a heading, a reference, a date, a page counter, a seal or a mention of an attachment. The page reads what's inside and guesses its kind, and you can correct both. *Find typed marks* does the easy ones, and leaves handwriting, blots and seals to you. *Pick a line* marks without a pointer.
 2. **Divide.** Each proposed boundary comes with its reasons. Confirm a document, or rule on one gap. You can set a scan aside, file a stray sheet where it belongs, put one document under another, and write a note on any scan.
-3. **Contents.** Print the list, or export it as CSV or text. What you haven't confirmed is listed as proposed.
+3. **Contents.** Print the list, or export it as CSV or text. What you haven't confirmed is listed as proposed. On paper, a long cell goes on to more lines.
 
 Press `?` for the keys. Undo goes back 200 steps, until you reload, change boxes, add scans or change that box's work in another tab. What you type in one visit to a field is one step.
 
@@ -86,7 +86,7 @@ While an *Under …* choice in a document has lapsed, its menu doesn't tick *On 
 Each rule below is proved, for any scans, marks and decisions, apart from what it calls *only tested*. A proof says nothing of a step that stops with an error, and none reaches these:
 
 - **What a mark is read as.** The rules go by the counter and the reference as the page read them. That it reads them rightly, and which of several marks counts, are only tested.
-- **The screens and the buttons.** What's drawn and downloaded, and that each button or menu does its job on the right scan, document or box, are only tested. Printing isn't tested, and the printed list can be cut off (see REVIEWS.md).
+- **The screens and the buttons.** What's drawn and downloaded, and that each button or menu does its job on the right scan, document or box, are only tested. So is that the whole list fits across upright A4, however long a cell is. Where it breaks between sheets of paper isn't tested.
 - **The browser's storage.** That your scans and work are there after a reload and in other tabs, that one box never changes another, and that a refused file changes nothing, are only tested. So is Undo.
 - **The proposals.** Where the marks suggest that a document begins, and what they suggest it's attached to, are only tested.
 

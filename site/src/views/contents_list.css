@@ -53,7 +53,12 @@ h3 { margin: 0; font: 700 23px var(--font-heading); }
 
 .list-sheet :global(:is(table, tr, th, td)) { background: none; }
 .code { white-space: nowrap; }
-.title { font-size: 13px; font-weight: 600; overflow-wrap: anywhere; }
+.title {
+  margin-inline-start: var(--indent);
+  font-size: 13px;
+  font-weight: 600;
+  overflow-wrap: anywhere;
+}
 .title.attached { font-weight: 400; }
 .notes { padding-block: 4px; font-size: 13px; overflow-wrap: anywhere; white-space: pre-line; }
 
@@ -63,4 +68,17 @@ h3 { margin: 0; font: 700 23px var(--font-heading); }
 @media print {
   .list-sheet { margin: 0; padding: 0; box-shadow: none; }
   .totals { display: flex; justify-content: space-between; }
+
+  /* Paper can't be scrolled, so no cell may widen its column. Titles and notes share what's left. */
+  .list-sheet :global(.data-table) { margin: 0; padding: 0; }
+  .list-sheet :global(table) { width: 100%; table-layout: fixed; }
+  .list-sheet :global(th:nth-child(1)) { width: 46px; }
+  .list-sheet :global(th:nth-child(3)) { width: 15%; }
+  .list-sheet :global(th:nth-child(4)) { width: 98px; }
+  .list-sheet :global(th:nth-child(5)) { width: 10%; }
+  .list-sheet :global(th:nth-child(6)) { width: 94px; }
+  .list-sheet :global(td) { min-width: 0; padding-block: 8px; line-height: 18px; vertical-align: top; }
+  .code { white-space: normal; overflow-wrap: anywhere; }
+  .title { margin-inline-start: min(var(--indent), 30%); }
+  .notes { padding-block: 0; }
 }

@@ -86,7 +86,7 @@ view Cell(row: Row, field: Str, text: Str) {
     "title" => <div
       class="title"
       class.attached={row.depth > 0}
-      style.margin-inline-start="{row.depth * 14}px"
+      style.--indent="{row.depth * 14}px"
     >
       {text}
     </div>
