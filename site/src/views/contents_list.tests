@@ -106,6 +106,19 @@ test "the table and both exports have every row, even when each scan has its own
   expect details.map(line => Text(line.cut_text("scanned as ").1?.cut(';').0 else "")) == cells
 }
 
+test "a reference keeps its brackets and its colon, in the list and in both exports" {
+  tab = open_text(
+    "NOTICE⏎Ref: SV/91/3(a)␌LETTER⏎Ref: HB/91/7 (2)␌MEMO⏎Ref: HB:91/8␌ORDER⏎(Ref: HB/91/9)."
+  )
+  for button in ["Contents", "Export CSV", "Export text"] { tab.click(button) }
+  files = tab.downloads()
+  references: List<Text> = ["SV/91/3(A)", "HB/91/7 (2)", "HB:91/8", "HB/91/9"]
+  expect tab.texts(css("tbody td:nth-child(3)")) == references
+  expect csv.rows(files[0].text(), ',')[1..].map(record => record[2]) == references
+  details = files[1].text().lines().filter(line => line.contains("scanned as"))
+  expect details.map(line => Text(line.cut(';').0.trim())) == references
+}
+
 // What upright A4 has between the browser's usual margins, in pixels.
 const paper_width = 718
 
