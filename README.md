@@ -153,6 +153,7 @@ Anything else is only tested. The page tests divide both boxes and compare the r
 - A scan in the run that has no counter is taken for one of the sheets between the counted scans on either side. A filed scan with no counter doesn't stand for an absent sheet, since nothing says which sheet it is.
 - Marking the same words again keeps her corrections, unless she has picked a tool of another kind.
 - If a scan has two headings, references, dates or counters, the later mark that can be read counts.
+- A reference is put in capitals, and loses its label and the punctuation round it. It keeps every sign inside it, and a bracket at either end whose partner is inside it, as in SV/91/3(A) or (A)91/3.
 - Dates have the day first, except in 1987-03-12. A year of two digits is from 1930 to 2029.
 - In recognized text, a *character* is a letter with its accents, however it's encoded, and spaces at the end of a line count. Any Unicode space is a space, and a lone carriage return ends a line. A file with a zero byte isn't text.
 - Tab stops are eight columns apart, unless that would make a sheet over 400 columns wide, when a tab is drawn as two spaces. A wide character, as in Chinese, takes two columns. Within a piece, Hebrew and Arabic words run from right to left.

@@ -15,6 +15,9 @@ const counter_words: List<Text> = ["page", "p", "sheet", "no", "of"]
 const counter_labels: List<Text> = ["page", "sheet", "p."]
 const dashes: List<Text> = ["-", "–", "—"]
 const reference_labels: List<Text> = ["our", "your", "ref", "reference", "no", "file"]
+const label_ends = ascii_set(": \t\r\n")
+const brackets: List<(u8, u8)> = [('(', ')'), ('[', ']'), ('{', '}'), ('<', '>')]
+const printers_signs = "“”„‘’‚«»‹›–—…".char_list()
 const day_endings: List<Text> = ["st", "nd", "rd", "th"]
 
 const months: List<Text> = [
@@ -119,9 +122,44 @@ fn read_month(token: Str) -> Int? {
 // A reference without its label and in capitals, so that two can be compared as they are.
 pub fn read_reference(text: Str) -> Text? {
   if text.has(illegible) { return none }
-  words = plain_words(serial_number(text) else text)
-  start = try words.find_where(word => not reference_labels.has(word))
-  unicode.upper(words[start..].join(" "))
+  reference = without_punctuation(without_label(serial_number(text) else text))
+  if reference.is_empty() { none } else { unicode.upper(reference.words().list().join(" ")) }
+}
+
+// Each word of a label ends at a space or a colon.
+fn without_label(text: Str) -> Str {
+  var rest = text
+  loop {
+    (word, after) = rest.cut_in(label_ends)
+    bare = without_punctuation(word)
+    if not bare.is_empty() and not reference_labels.has(bare.lower_ascii()) { return rest }
+    rest = after else return ""
+  }
+}
+
+// Takes off what's round a text. A bracket stays if its partner is inside, as in "3(a)".
+fn without_punctuation(text: Str) -> Str {
+  (before, rest) = unicode.split_prefix_where(text, is_punctuation)
+  (inside, _) = unicode.split_suffix_where(rest, is_punctuation)
+  (first, last) = (before.size, before.size + inside.size - 1)
+  var start = first, end = last + 1
+  for (opening, closing) in brackets {
+    var open = List<Size>()
+    for at, byte in text.bytes {
+      if byte == opening { open.push(at) }
+      if byte == closing and open.pop() is some(partner) {
+        if first <= partner <= last { end = max(end, at + 1) }
+        if first <= at <= last { start = min(start, partner) }
+      }
+    }
+  }
+
+  text[start..end]
+}
+
+fn is_punctuation(sign: Char) -> Bool {
+  (sign < '\u{80}' and not unicode.is_letter(sign) and not sign.is_digit())
+    or printers_signs.has(sign)
 }
 
 // "Your ref" brings in the other party's number. "Your reference" may also begin a sentence.
@@ -145,7 +183,7 @@ pub fn serial_number(text: Str) -> Str? {
 }
 
 // The words of a text in lower case, without the punctuation round them. What's inside a word
-// stays, so that a reference is one word.
+// stays, apart from a colon, which divides it.
 pub fn plain_words(text: Str) -> List<Text> {
   lower = unicode.lower(text).replace(":", " ")
   lower.words().list().map(trim_punctuation).filter(word => not word.is_empty())
