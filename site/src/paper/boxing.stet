@@ -1,6 +1,6 @@
 // Turns a box that's drawn on a scan into a mark: what's written inside, and what it seems to be.
 import ../rules/marks { Area, Kind, Mark }
-import ../rules/reading { illegible, plain_words, read_counter, read_date, serial_number }
+import ../rules/reading { illegible, is_code, plain_words, read_counter, read_date, serial_number }
 import ./scan { Face, Phrase, Scan, Seal, Word, area_within_paper, scaled }
 
 // The space that a mark leaves round its words.
@@ -88,14 +88,10 @@ fn guess_kind(text: Str, face: Face) -> Kind {
   if read_counter(filled) is not none { return :counter }
   if words.first() == "of" and read_counter("1 {filled}") is not none { return :counter }
   if words.any(word => mention_words.has(word)) { return :mention }
-  has_code = words.size <= 3 and words.any(is_code)
+  has_code = words.size <= 3 and words.any(word => is_code(word))
   if has_code and has_reference_label(words) { return :reference }
   if read_date(filled) is not none { return :date }
   if has_code { :reference } else { :heading }
 }
 
 pub fn has_reference_label(words: [Text]) -> Bool { words.has("ref") or words.has("no") }
-
-fn is_code(word: Text) -> Bool {
-  word.bytes.any(byte => byte.is_digit()) and (word.has('/') or word.has('-'))
-}

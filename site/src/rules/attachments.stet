@@ -2,7 +2,7 @@
 // is called. Documents are known here by their position in the box.
 import ./decisions { Filing }
 import ./division { Document }
-import ./reading { plain_words }
+import ./reading { plain_words, reference_words, references_in }
 
 // What matters about a document for this. `filing` is the clerk's choice.
 pub data Label {
@@ -21,6 +21,13 @@ pub fn find_parents(labels: [Label]) -> List<Size?> {
   claim result.size == labels.size and point_back(result)
   claim every index, label in labels {
     follows_choice(documents_of(labels)[..index], label.filing, result[index])
+  }
+
+  // The marks only put a document under one that has a mention which may be of it.
+  claim every index, label in labels {
+    if label.filing is :as_proposed and result[index] is some(parent) {
+      not is_ruled_out(label, labels[parent].mentions)
+    }
   }
 
   var parents = List<Size?>()
@@ -52,6 +59,10 @@ pub spec fn follows_choice(earlier: [Document], filing: Filing, parent: Size?) -
       not earlier.any(other => other.scans.any(held => held == scan))
     }
   }
+}
+
+spec fn is_ruled_out(label: Label, mentions: [Text]) -> Bool {
+  mentions.all(mention => is_for_another(mention, label))
 }
 
 pub spec fn documents_of(labels: [Label]) -> [Document] {
@@ -91,6 +102,17 @@ fn propose_parent(earlier: [Label], parents: [Size?], label: Label) -> Size? {
 // Whether a document is the one that a mention speaks of.
 pub fn answers(label: Label, mention: Str) -> Bool {
   cites(mention, label) or names(mention, label)
+}
+
+// Whether the mention gives a reference, and the document has only others.
+pub fn is_for_another(mention: Str, label: Label) -> Bool {
+  (given, in_heading) = (references_in(mention), references_in(label.heading else ""))
+  if given.is_empty() or in_heading.any(reference => given.has(reference)) { return false }
+  marked = reference_words(label.reference else return not in_heading.is_empty())
+
+  // A marked reference has to be given whole, apart from the name in "Invoice No. 17/91".
+  number = if marked.find("NO") is some(at) { marked[at + 1..] } else { marked[..] }
+  not (has_phrase(reference_words(mention), number) and number.any(word => given.has(word)))
 }
 
 fn cites(mention: Str, label: Label) -> Bool {

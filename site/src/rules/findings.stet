@@ -1,6 +1,6 @@
 // What's amiss in a document, or worth telling whoever reads the contents list.
 import ./absences { Absence, absences_ignore_order, are_absences_of, find_absences }
-import ./attachments { Label, answers }
+import ./attachments { Label, answers, is_for_another }
 import ./decisions { Decision, is_in_run }
 import ./division { Document }
 import ./lapses { Lapse }
@@ -54,6 +54,11 @@ pub fn find_findings(
 ) -> List<Finding> {
   claim result.all(finding => is_fair(facts, finding))
   claim reports_absences(facts, label.scans, result)
+
+  // However they came to be attached, documents with other references hide no missing enclosure.
+  claim every mention in label.mentions {
+    if attached.all(it => is_for_another(mention, it)) { result.has(:no_attachment(mention)) }
+  }
 
   absent_findings(facts, decisions, label, loose)
     + order_findings(facts, decisions, label.scans)

@@ -162,11 +162,58 @@ fn is_punctuation(sign: Char) -> Bool {
     or printers_signs.has(sign)
 }
 
+// The references that a mention or a heading gives: each number after "No.", and each word that has
+// a digit and a "/" or "-" and isn't a date.
+pub fn references_in(text: Str) -> List<Text> {
+  words = reference_words(text)
+  var found = List<Text>()
+  for at, word in words {
+    is_number = at > 0 and words[at - 1] == "NO" and has_digit(word)
+    if is_number or (is_code(word) and not is_date(word)) { found.push(word) }
+  }
+
+  found
+}
+
+pub fn is_code(word: Str) -> Bool { has_digit(word) and (word.has('/') or word.has('-')) }
+
+fn has_digit(text: Str) -> Bool { text.bytes.any(byte => byte.is_digit()) }
+
+// "HB/12/5/91" only has a date in it.
+fn is_date(word: Str) -> Bool { tokens(word).size == 3 and read_date(word) is not none }
+
+// The words of a text, each as it would be in a reference. A label is a word of its own, even if
+// it runs into its number.
+pub fn reference_words(text: Str) -> List<Text> {
+  var words = List<Text>()
+  for written in unicode.upper(text).words() {
+    word = without_punctuation(written)
+    (label, rest) = unicode.split_prefix_where(word, unicode.is_letter)
+    if runs_into(label, rest) {
+      words.push(label)
+      words.push(without_punctuation(rest))
+    } else if not word.is_empty() {
+      words.push(word)
+    }
+  }
+
+  words
+}
+
+// "No.12", "No12" and "Ref:HB/7" begin with a label, but "NO/12" doesn't.
+fn runs_into(label: Str, rest: Str) -> Bool {
+  match rest.get(0) {
+    some('.' | ':') => label is "ENC" | "ENCL" or reference_labels.has(label.lower_ascii())
+    some('0'..='9') => label == "NO"
+    else => false
+  }
+}
+
 // "Your ref" brings in the other party's number. "Your reference" may also begin a sentence.
 pub fn is_other_reference(text: Str) -> Bool {
   match tokens(text) {
     ["your", "ref", ..] => true
-    ["your", "reference", ..] => text.bytes.any(byte => byte.is_digit())
+    ["your", "reference", ..] => has_digit(text)
     else => false
   }
 }
