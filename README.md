@@ -61,6 +61,20 @@ The text can't always settle what a figure is, so the rules have limits. You can
 - A total such as "40", or a reference such as "12/91", is taken for a counter if it's alone on the first or last line. So is a piece such as "p. 12" in an index, wherever it stands.
 - A date is only found as a piece of up to three words, so not in a sentence or in "Date: 9 May 1991". The first that's found may be from a table's row, as on a continuation sheet. Likewise, a "No. 5" in a table may be the first reference.
 
+## Which document a mention means
+
+A mention that has a document's marked reference attaches it from anywhere later in the box. One that has its name, such as "Annex A", only attaches a document that follows straight on, or follows the other attachments. Your own choice overrules both.
+
+- A mention or a heading *gives a reference* when it has a number after "No.", or a word that has a digit and a "/" or "-" and isn't a date. Any other whole number, such as the 12 of "12 April", is no reference.
+- A mention that gives a reference never matches a document that has only other references, counting its heading's and its marked one. If you attach that document by hand, "No attachment matches…" stays. A document that has none can still match by name.
+
+Words can't always settle which document is meant, so the rule has limits:
+
+- "Enc. Invoice 4471" and "Enc. Order 12/4/91" give no reference, so either takes any invoice or order that follows straight on. The first doesn't find No. 4471 further off. After "No.", any word with a digit counts, even one like a date.
+- Any word of the right form counts, so "Enc. 3-page survey" doesn't match a survey that has a reference. Nor does "Enc. Annex to order 12/91" match an annex that has only its own.
+- A marked reference has to be given whole, apart from a name before its "No.". So "87/114" doesn't match FIN 87/114, nor "HB/91/7" HB/91/7 (2). But only spaces divide a mention's words, so "HB/91/7 (2)" does match HB/91/7, and "Invoice:17/91" doesn't match 17/91.
+- A heading's reference doesn't attach its document from further off.
+
 ## Handing it on
 
 *Save to a file* downloads the open box, built in or not, as one file: its name, its scans and all your work, but not Undo's steps. *Bring in a box…* takes that file too, in any browser. It always adds a new box, under the saved name, numbered as above.
@@ -112,6 +126,7 @@ Each rule below is proved, for any scans, marks and decisions, apart from what i
 ### Attachments
 
 - **An attachment comes after what it's attached to,** in the box and in the list, and is numbered under it. No two documents share a number.
+- **A mention that gives a reference neither attaches, nor is answered by, a document that has only other references.** Only tested: reading the references and telling whether they're the same, gathering a document's mentions and attachments, and that the right document is found.
 - **Attaching or detaching a document by hand overrules the marks,** as long as it begins at the same scan. That your choice stays with it when that scan leaves the run or returns is only tested.
 - **A choice that you made by hand is in effect or pointed out,** while its scan is in the run. Only tested: that no other is pointed out, how the finding is worded and listed, and which document is meant once the scan that you attached to is filed elsewhere.
 - **No mark, note or ruling changes such a choice, and moving another scan doesn't lose it.** It may pass to a first scan that returns, or come to name another scan of the same document. One that only attached a document to a part of itself may give way to the choice on a scan that leaves.
@@ -149,7 +164,6 @@ Anything else is only tested. The page tests divide both boxes and compare the r
 - *Confirmed* means that no mark can change the document's scans, whether or not she pressed Confirm. So a single scan between two confirmed documents is confirmed too. Where a confirmed document has no *Reopen*, a line in its place says why.
 - *Join* and *Continues* are her own rulings, and don't ask first. They take back a boundary that's shared with a confirmed document, which may go back to proposed.
 - Confirming a document fixes its boundaries. Its title, its findings and what it's attached to still follow the marks, unless she chooses the attachment herself.
-- A mention that gives a reference attaches that document from anywhere later in the box. One that gives a name, such as "Annex A", only attaches a document that follows straight on, or follows the other attachments.
 - A scan in the run that has no counter is taken for one of the sheets between the counted scans on either side. A filed scan with no counter doesn't stand for an absent sheet, since nothing says which sheet it is.
 - Marking the same words again keeps her corrections, unless she has picked a tool of another kind.
 - If a scan has two headings, references, dates or counters, the later mark that can be read counts.

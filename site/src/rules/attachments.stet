@@ -1,8 +1,9 @@
 // Works out which documents belong under others, by matching what one mentions with what another
 // is called. Documents are known here by their position in the box.
+import unicode
 import ./decisions { Filing }
 import ./division { Document }
-import ./reading { plain_words, reference_words, references_in }
+import ./reading { is_whole_number, plain_words, reference_words, references_in }
 
 // What matters about a document for this. `filing` is the clerk's choice.
 pub data Label {
@@ -86,10 +87,11 @@ fn parent_of(earlier: [Label], parents: [Size?], label: Label) -> Size? {
 fn propose_parent(earlier: [Label], parents: [Size?], label: Label) -> Size? {
   claim if result is some(parent) { parent < earlier.size }
 
+  reference = reference_words(label.reference else "")
   var open = if earlier.is_empty() { none } else { Size.of(earlier.size - 1) }
   for index in reverse 0..earlier.size {
     mentions = earlier[index].mentions
-    if mentions.any(mention => cites(mention, label)) { return index }
+    if mentions.any(mention => cites(mention, label, reference)) { return index }
     if open == index {
       if mentions.any(mention => names(mention, label)) { return index }
       open = parents[index]
@@ -101,7 +103,7 @@ fn propose_parent(earlier: [Label], parents: [Size?], label: Label) -> Size? {
 
 // Whether a document is the one that a mention speaks of.
 pub fn answers(label: Label, mention: Str) -> Bool {
-  cites(mention, label) or names(mention, label)
+  cites(mention, label, reference_words(label.reference else "")) or names(mention, label)
 }
 
 // Whether the mention gives a reference, and the document has only others.
@@ -115,8 +117,18 @@ pub fn is_for_another(mention: Str, label: Label) -> Bool {
   not (has_phrase(reference_words(mention), number) and number.any(word => given.has(word)))
 }
 
-fn cites(mention: Str, label: Label) -> Bool {
-  has_phrase(plain_words(mention), plain_words(label.reference else return false))
+// `reference` has the words of the document's marked one.
+fn cites(mention: Str, label: Label, reference: [Text]) -> Bool {
+  // Every mention is tried on every later document, so most are ruled out without being read.
+  unicode.upper(mention).contains(reference.last() else return false)
+    and has_phrase(reference_words(mention), reference)
+    and not is_for_another(mention, label)
+    and not is_mere_figure(reference, mention)
+}
+
+// The 12 of "12 April" is no reference, though a document may be No. 12.
+fn is_mere_figure(words: [Text], mention: Str) -> Bool {
+  words.all(word => is_whole_number(word)) and references_in(mention).is_empty()
 }
 
 // "Annex A" is matched by those two words alone, and any other heading has to be mentioned whole.
@@ -124,6 +136,7 @@ fn names(mention: Str, label: Label) -> Bool {
   heading = plain_words(label.heading else return false)
   is_lettered = heading.size > 2 and attachment_words.has(heading[0]) and heading[1] != "of"
   has_phrase(plain_words(mention), if is_lettered { heading[..2] } else { heading[..] })
+    and not is_for_another(mention, label)
 }
 
 fn has_phrase(words: [Text], phrase: [Text]) -> Bool {
