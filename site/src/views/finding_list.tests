@@ -1,5 +1,5 @@
 import test_tabs { css, open_tab, role }
-import ../helpers { find_marks, folders, pick }
+import ../helpers { open_text, rows, find_marks, folders, pick }
 
 with test_tabs
 
@@ -68,4 +68,19 @@ test "a stray is filed in the document itself, and not with another scan that's 
   tab.click(role(:menuitem, "2 REPORT OF INSPECTION"))
   tab.click("File scan 17 in document 2")
   expect folders(tab)[3] == "2: 5 6 7 8 17 9 24"
+}
+
+test "a blank back doesn't hide an absent sheet, and stays in its document" {
+  (text, listed, absent) = each(
+    ("Page 1 of 3␌␌Ref: SV/91/3⏎Page 3 of 3", "1–3 Proposed Sheet 2 is absent.", "1"),
+    ("Page 1 of 2␌␌INVOICE⏎No. 17/91", "1–2 Proposed Sheet 2 is absent.", "1"),
+    (
+      "Page 1 of 4␌␌Piles are sound.␌␌Ref: SV/91/3⏎Page 4 of 4",
+      "1–5 Proposed 1 of sheets 2–3 is absent.",
+      "1",
+    ),
+    ("Page 1 of 2␌␌Ref: SV/91/3⏎Page 2 of 2", "1–3 Proposed", "0"),
+  )
+  tab = open_text("REPORT⏎Ref: SV/91/3⏎{text}")
+  expect rows(tab)[0] == "1 REPORT SV/91/3 {listed}" and tab.texts(css(".totals dd"))[3] == absent
 }
