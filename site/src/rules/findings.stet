@@ -101,8 +101,11 @@ pub spec fn reports_absences(facts: [Facts], scans: [Size], findings: [Finding])
   are_absences_of(counters_of(facts, scans), absences_in(findings))
 }
 
+// A blank scan isn't among them, so it can't be taken for a sheet that has no counter.
 spec fn counters_of(facts: [Facts], scans: [Size]) -> [Counter?] {
-  scans.map(scan => facts.get(scan)?.counter)
+  scans
+    .filter(scan => facts.get(scan)?.counter is not none or facts.get(scan)?.text != "")
+    .map(scan => facts.get(scan)?.counter)
 }
 
 pub spec fn absences_in(findings: [Finding]) -> [Absence] {

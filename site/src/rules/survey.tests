@@ -74,3 +74,30 @@ test "a document that has only filed scans left keeps its attachment" {
   expect entries.map(entry => entry.label()) == ["1", "2", "2.1"]
   expect entries[1].document.scans == [3]
 }
+
+type Front = counted | uncounted | lost
+type Back = not_scanned | blank | blank_and_filed
+
+test "as many sheets are reported as were lost, whichever blank backs were scanned" (
+  first_back: Back,
+  sheets: [(Front, Back); 5],
+) {
+  var scans = List<(Str, Str, Str)>(), filed = List<Size>()
+  counters = ["1/6", "2/6", "3/6", "4/6", "5/6", "6/6"]
+  for at, (front, back) in List.filled(1, (Front.counted, first_back)) + sheets[..] {
+    if front is not :lost {
+      scans.push(("x", "A", if front is :counted { counters[at] } else { "" }))
+    }
+
+    if back is :blank_and_filed { filed.push(scans.size) }
+    if back is not :not_scanned { scans.push(("", "", "")) }
+  }
+
+  (texts, start) = marked(scans)
+  var work = start
+  for scan in 1..scans.size { work.rule(scan, :joined) }
+  for scan in filed { work.place(scan, :filed_with(0)) }
+  survey = survey_box(texts, work)
+  expect survey.entries.map(entry => entry.document.scans.size) == [scans.size]
+  expect survey.absent_count() == sheets.count(((front, _)) => front is :lost)
+}
