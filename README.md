@@ -121,7 +121,7 @@ Each rule below is proved, for any scans, marks and decisions, apart from what i
 
 - **Two scans are called duplicates only when their counter, reference and text all match.** The counter and the reference have to be marked on both. Gathering a scan's text is only tested.
 - **A sheet is reported absent only if the document's counters call for it, and none of its scans has that number.** It's reported once, and has a space in the folder. The wording is only tested.
-- **If every scan in a document has a counter, no absent sheet is overlooked.** Otherwise one can be, since a scan with no counter, even a blank one, may be taken for it. How many are then reported is only tested.
+- **If every scan in a document is blank or has a counter, no absent sheet is overlooked.** Otherwise one can be, since a scan that has writing but no counter may be taken for it. How many are then reported is only tested.
 
 ### Attachments
 
@@ -164,7 +164,7 @@ Anything else is only tested. The page tests divide both boxes and compare the r
 - *Confirmed* means that no mark can change the document's scans, whether or not she pressed Confirm. So a single scan between two confirmed documents is confirmed too. Where a confirmed document has no *Reopen*, a line in its place says why.
 - *Join* and *Continues* are her own rulings, and don't ask first. They take back a boundary that's shared with a confirmed document, which may go back to proposed.
 - Confirming a document fixes its boundaries. Its title, its findings and what it's attached to still follow the marks, unless she chooses the attachment herself.
-- A scan in the run that has no counter is taken for one of the sheets between the counted scans on either side. A filed scan with no counter doesn't stand for an absent sheet, since nothing says which sheet it is.
+- A scan with nothing written or stamped on it never stands for a sheet, and stays in its document until she moves it. Any other scan in the run that has no counter is taken for one of the sheets between the counted scans on either side. A filed scan with no counter doesn't stand for an absent sheet, since nothing says which sheet it is.
 - Marking the same words again keeps her corrections, unless she has picked a tool of another kind.
 - If a scan has two headings, references, dates or counters, the later mark that can be read counts.
 - A reference is put in capitals, and loses its label and the punctuation round it. It keeps every sign inside it, and a bracket at either end whose partner is inside it, as in SV/91/3(A) or (A)91/3.

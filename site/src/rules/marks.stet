@@ -59,6 +59,9 @@ pub data Facts {
   mentions: List<Text> = [],
 }
 
+// A scan with nothing written or stamped on it is the back of a sheet, or a slip between two.
+pub fn Facts.may_be_sheet(self) -> Bool { @counter is not none or not @text.is_empty() }
+
 // Duplicates and absent sheets go by the counter and the reference, so neither is ever made up.
 // Each was read from a mark of its kind.
 pub spec fn are_from(marks: [Mark], facts: Facts) -> Bool {
