@@ -1,0 +1,112 @@
+#!/usr/bin/env node
+// Works on the built page in Chromium, kills the browser, and opens the page again. A page test
+// can close a tab, but only a real browser shows what had reached the disk.
+import assert from "node:assert/strict";
+import { spawn } from "node:child_process";
+import { once } from "node:events";
+import { mkdtempSync, readFile, rmSync } from "node:fs";
+import { createServer } from "node:http";
+import { tmpdir } from "node:os";
+import { join } from "node:path";
+import { setTimeout as sleep } from "node:timers/promises";
+
+const { SITE, PORT, CHROME, CHROME_PATH } = process.env;
+const types = { html: "text/html", js: "text/javascript", css: "text/css", svg: "image/svg+xml" };
+const profile = mkdtempSync(join(tmpdir(), "crash-"));
+
+const server = createServer((request, response) => {
+  const file = request.url === "/" ? "index.html" : request.url;
+  readFile(join(SITE, file), (error, body) => {
+    response.writeHead(error ? 404 : 200, { "content-type": types[file.split(".").pop()] ?? "" });
+    response.end(body);
+  });
+}).listen(PORT, "127.0.0.1");
+
+// Opens the page, takes some steps, and kills all of the browser's processes at once.
+async function untilKilled(steps) {
+  const flags = ["--headless", "--no-sandbox", "--remote-debugging-pipe", "--window-size=1400,1000"];
+  const browser = spawn(CHROME ?? CHROME_PATH ?? "chromium", [...flags, `--user-data-dir=${profile}`], {
+    stdio: ["ignore", "ignore", "ignore", "pipe", "pipe"],
+    detached: true,
+  });
+  try {
+    const send = connect(browser.stdio[3], browser.stdio[4]);
+    const { targetId } = await send("Target.createTarget", { url: `http://127.0.0.1:${PORT}/` });
+    const { sessionId } = await send("Target.attachToTarget", { targetId, flatten: true });
+    return await steps(controls((method, params) => send(method, params, sessionId)));
+  } finally {
+    process.kill(-browser.pid, "SIGKILL");
+    await once(browser, "exit");
+  }
+}
+
+// The DevTools protocol, whose messages each end with a zero.
+function connect(input, output) {
+  const waiting = new Map();
+  let unread = "";
+  output.setEncoding("utf8").on("data", (data) => {
+    const messages = (unread + data).split("\0");
+    unread = messages.pop();
+    for (const message of messages.map((text) => JSON.parse(text))) waiting.get(message.id)?.(message);
+  });
+  return (method, params, sessionId) => new Promise((resolve) => {
+    const id = waiting.size + 1;
+    waiting.set(id, (message) => resolve(message.result));
+    input.write(`${JSON.stringify({ id, method, params, sessionId })}\0`);
+  });
+}
+
+function controls(send) {
+  // Runs a function in the page until it gives an answer, since what it needs may not be drawn yet.
+  async function run(step, ...values) {
+    const expression = `(${step})(...${JSON.stringify(values)})`;
+    for (let tries = 0; tries < 600; tries++) {
+      const answer = await send("Runtime.evaluate", { expression, returnByValue: true });
+      if (!answer?.exceptionDetails && answer?.result.value) return answer.result.value;
+      await sleep(50);
+    }
+    throw new Error(`The page never answered ${expression}`);
+  }
+
+  const click = (label) => run((label) => {
+    const all = [...document.querySelectorAll("button, [role^=menuitem]")];
+    all.find((it) => (it.ariaLabel ?? it.textContent.trim()) === label).click();
+    return true;
+  }, label);
+
+  async function writeNote(scan, text) {
+    await click(`Open scan ${scan}`);
+    await run((scan) => {
+      document.querySelector("textarea").focus();
+      return document.querySelector("#position").textContent.startsWith(`Scan ${scan} `);
+    }, scan);
+    await send("Input.insertText", { text });
+  }
+
+  async function list() {
+    await click("Contents");
+    return run(() => document.querySelector("tbody").innerText);
+  }
+
+  return { click, writeNote, list };
+}
+
+try {
+  const listed = await untilKilled(async (page) => {
+    for (let scan = 1; scan <= 10; scan++) {
+      await page.writeNote(scan, `Note ${scan}`);
+      await sleep(3000);
+    }
+    return page.list();
+  });
+  assert.equal(listed.match(/Scan (\d+): Note \1\b/g).length, 10);
+
+  await untilKilled(async (page) => {
+    // What the crash took is put back a moment after the page opens.
+    for (let tries = 0; tries < 50 && (await page.list()) !== listed; tries++) await sleep(100);
+    assert.equal(await page.list(), listed);
+  });
+} finally {
+  server.close();
+  rmSync(profile, { recursive: true, force: true, maxRetries: 5 });
+}
