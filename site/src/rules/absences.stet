@@ -19,7 +19,8 @@ pub fn Absence.label(self) -> Text {
 data Uncounted { after: Int, before: Int }
 
 // `counters` has an entry for each of a document's scans that isn't blank. The first `in_run` are
-// in the order that they were scanned, and the rest were filed here, so where they lie says nothing.
+// in the order that they were scanned, and the rest were filed here, so where they lie says
+// nothing.
 pub fn find_absences(counters: [Counter?], in_run: Size) -> List<Absence> {
   require in_run <= counters.size
   claim are_absences_of(counters, result)

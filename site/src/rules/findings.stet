@@ -77,7 +77,8 @@ fn absent_findings(
 
   elsewhere = loose.filter(scan => not label.scans.has(scan))
   sheets = label.scans.filter(scan => facts[scan].may_be_sheet())
-  counters = sheets.sorted_by(scan => not is_in_run(decisions, scan)).map(scan => facts[scan].counter)
+  counters =
+    sheets.sorted_by(scan => not is_in_run(decisions, scan)).map(scan => facts[scan].counter)
   absences = find_absences(counters, sheets.count(scan => is_in_run(decisions, scan)))
   proof absences_ignore_order(counters, counters_of(facts, label.scans), absences)
 

@@ -79,7 +79,9 @@ pub fn is_bare_counter(text: Str) -> Bool {
   is_whole_number(number) and (total is not some(it) or is_whole_number(it))
 }
 
-pub fn is_whole_number(text: [u8]) -> Bool { not text.is_empty() and text.all(byte => byte.is_digit()) }
+pub fn is_whole_number(text: [u8]) -> Bool {
+  not text.is_empty() and text.all(byte => byte.is_digit())
+}
 
 // Finds the first date in the text. The day comes before the month, except in 1987-03-12.
 pub fn read_date(text: Str) -> time.Date? {
