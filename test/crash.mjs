@@ -13,6 +13,7 @@ import { setTimeout as sleep } from "node:timers/promises";
 const { SITE, PORT, CHROME, CHROME_PATH } = process.env;
 const types = { html: "text/html", js: "text/javascript", css: "text/css", svg: "image/svg+xml" };
 const profile = mkdtempSync(join(tmpdir(), "crash-"));
+const forgetProfile = () => rmSync(profile, { recursive: true, force: true, maxRetries: 5 });
 
 const server = createServer((request, response) => {
   const file = request.url === "/" ? "index.html" : request.url;
@@ -88,10 +89,33 @@ function controls(send) {
     return run(() => document.querySelector("tbody").innerText);
   }
 
-  return { click, writeNote, list };
+  // What a crash took is put back a moment after the page opens.
+  async function expectList(listed) {
+    for (let tries = 0; tries < 50 && (await list()) !== listed; tries++) await sleep(100);
+    assert.equal(await list(), listed);
+  }
+
+  async function bringIn(name, text) {
+    await run((name, text) => {
+      const chosen = new DataTransfer();
+      chosen.items.add(new File([text], `${name}.txt`));
+      const field = document.querySelector("input[type=file]");
+      field.files = chosen.files;
+      return field.dispatchEvent(new Event("change", { bubbles: true }));
+    }, name, text);
+    await run((name) => document.querySelector("#box").innerText.trim() === name, name);
+  }
+
+  async function openBox(title) {
+    await run(() => document.querySelector("#box").click() ?? true);
+    await click(title);
+    await run((title) => title.startsWith(document.querySelector("#box").innerText.trim()), title);
+  }
+
+  return { click, writeNote, list, expectList, bringIn, openBox };
 }
 
-try {
+async function notesOutlastCrash() {
   const listed = await untilKilled(async (page) => {
     for (let scan = 1; scan <= 10; scan++) {
       await page.writeNote(scan, `Note ${scan}`);
@@ -99,14 +123,44 @@ try {
     }
     return page.list();
   });
+
   assert.equal(listed.match(/Scan (\d+): Note \1\b/g).length, 10);
+  await untilKilled((page) => page.expectList(listed));
+}
+
+// Marks, a ruling, a move, a note and an Undo, with the crash two seconds after the last of them.
+async function allWorkOutlastsCrash() {
+  const boxes = ["slips", "Box 9: The Orlec pipeline, 1979", "Box 14: The flood at Pump House 3, 1987"];
+  const lists = new Map();
+  await untilKilled(async (page) => {
+    await page.bringIn("slips", [..."ABCDEFGHIJKL"].map((file) => `SLIP\nRef: ${file}/91`).join("\f"));
+    for (const box of boxes) {
+      await page.openBox(box);
+      const steps = ["Divide", "Find typed marks on every scan", "Confirm document 1", "Open scan 11"];
+      for (const label of [...steps, "Set aside"]) await page.click(label);
+      await page.writeNote(12, "Kept");
+      await page.writeNote(11, "Undone");
+      await page.click("Undo");
+      lists.set(box, await page.list());
+      assert.match(lists.get(box), /Confirmed.*Scan 12: Kept.*Unplaced\s*$/s);
+    }
+    await sleep(2000);
+  });
 
   await untilKilled(async (page) => {
-    // What the crash took is put back a moment after the page opens.
-    for (let tries = 0; tries < 50 && (await page.list()) !== listed; tries++) await sleep(100);
-    assert.equal(await page.list(), listed);
+    for (const [box, listed] of lists) {
+      await page.openBox(box);
+      await page.expectList(listed);
+    }
   });
+}
+
+try {
+  for (const test of [allWorkOutlastsCrash, notesOutlastCrash]) {
+    await test();
+    forgetProfile();
+  }
 } finally {
   server.close();
-  rmSync(profile, { recursive: true, force: true, maxRetries: 5 });
+  forgetProfile();
 }
