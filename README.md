@@ -6,7 +6,7 @@ It's written in Stet, whose pages are experimental. It has only been tried in Ch
 
     stet run --watch                  # serves it at http://127.0.0.1:8080, and needs Node 22.15 or later
     stet prove --thorough             # proves the claims
-    stet test --thorough --scripts    # runs the tests
+    stet test --thorough --scripts    # runs the tests, and needs Chromium
     stet release                      # writes the site to site/dist
 
 ## How to use it
@@ -16,6 +16,8 @@ It's written in Stet, whose pages are experimental. It has only been tried in Ch
 3. **Contents.** Print the list, or export it as CSV or text. What you haven't confirmed is listed as proposed. On paper, a long cell goes on to more lines.
 
 Press `?` for the keys. Undo goes back 200 steps, until you reload, change boxes, add scans or change that box's work in another tab. What you type in one visit to a field is one step.
+
+Your work on every box outlasts a crash of the browser, apart from the last two seconds at most. What an earlier version of the page saved still opens. Reload any tab that has that version, since its changes to Box 14 or 9 aren't seen once you've changed that box in this one.
 
 ## Bringing a box in
 
@@ -101,7 +103,7 @@ Each rule below is proved, for any scans, marks and decisions, apart from what i
 
 - **What a mark is read as.** The rules go by the counter and the reference as the page read them. That it reads them rightly, and which of several marks counts, are only tested.
 - **The screens and the buttons.** What's drawn and downloaded, and that each button or menu does its job on the right scan, document or box, are only tested. So is that the whole list fits across upright A4, however long a cell is. Where it breaks between sheets of paper isn't tested.
-- **The browser's storage.** That your scans and work are there after a reload and in other tabs, that one box never changes another, and that a refused file changes nothing, are only tested. So is Undo.
+- **The browser's storage.** That your scans and work are there after a reload or a crash and in other tabs, that one box never changes another, and that a refused file changes nothing, are only tested. So is Undo.
 - **The proposals.** Where the marks suggest that a document begins, and what they suggest it's attached to, are only tested.
 
 ### Documents and the list
@@ -150,7 +152,7 @@ Each rule below is proved, for any scans, marks and decisions, apart from what i
 
 The compiler also checks that no handler rules on a gap, moves a scan, or makes or drops a choice except through deciding.stet. Undo and *Start this box over* replace the work as a whole, so they can take a ruling back. Adding scans rules on one gap, the one after a confirmed last document.
 
-Anything else is only tested. The page tests divide both boxes and compare the results with answers worked out by hand, and rules/clerk.tests takes random steps on a small box.
+Anything else is only tested. The page tests divide both boxes and compare the results with answers worked out by hand, rules/clerk.tests takes random steps on a small box, and test/crash.mjs kills Chromium in the middle of the work.
 
 ## Where the brief was silent
 

@@ -43,6 +43,9 @@ async function untilKilled(steps) {
 
 // The DevTools protocol, whose messages each end with a zero.
 function connect(input, output) {
+  // Killing the browser may reset the pipes.
+  for (const pipe of [input, output]) pipe.on("error", (error) => assert.equal(error.code, "ECONNRESET"));
+
   const waiting = new Map();
   let unread = "";
   output.setEncoding("utf8").on("data", (data) => {

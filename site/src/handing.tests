@@ -274,6 +274,35 @@ test "the place and the work that an earlier version saved still open" {
   expect box_name(tab) == "Box 9" and pile(tab) == ["15"] and tab.value("Note") == "Torn"
 }
 
+test "an earlier version's work on each box is kept until she changes that box" {
+  set_time_limit(120s)
+  (box_14, box_9) = ("Box 14: The flood at Pump House 3, 1987", "Box 9: The Orlec pipeline, 1979")
+  earlier = open_tab("/", browser: "earlier")
+  lists = [box_9, box_14].map(box => {
+    choose(earlier, box)
+    find_all(earlier)
+    for button in ["Confirm document 2", "Open scan 1"] { earlier.click(button) }
+    earlier.type("Note", "Torn")
+    rows(earlier)
+  })
+
+  tab = open_tab("/")
+  tab.store(:local, "work", earlier.stored(:unsent, "work"))
+  tab.reload()
+  expect rows(tab) == lists[1]
+  for button in ["Mark", "Open scan 24"] { tab.click(button) }
+  tab.type("Note", "New")
+  tab.reload()
+  expect rows(tab) == lists[1][..12] + ["10 Untitled 24 Proposed Scan 24: New"]
+
+  choose(tab, box_9)
+  expect rows(tab) == lists[0]
+  choose(tab, "Start this box over…")
+  tab.click("Start over")
+  tab.reload()
+  expect rows(tab) == ["1 Untitled 1–15 Proposed"]
+}
+
 test "a box of one scan isn't said to have others" {
   tab = open_tab("/")
   bring_in(tab, "slip.txt", "Paid")

@@ -37,7 +37,12 @@ Saved is Json
 data Fetched { id: Text, box: Frozen<ScannedBox>, work: Work }
 
 live position = storage.slot("position", Position {}, area: :tab, shows_notice: false)
-live saved = storage.slot("work", Saved {}, on.outside_change: follow_other_tab())
+
+// This is the one area of a slot that outlasts a crash.
+live saved = storage.slot("work", Saved {}, area: :unsent, on.outside_change: follow_other_tab())
+
+// Where earlier versions saved it. A box's work is read from here until it's next changed.
+live saved_earlier = storage.slot("work", Saved {}, on.outside_change: follow_other_tab())
 
 // There may be more work on the shelf's boxes than a slot holds, so each has a record of its own.
 live shelf_work = storage.records<Work>("shelf-work", on.outside_change: follow_other_tab())
@@ -76,7 +81,7 @@ pub live can_redo = @history.can_redo()
 // Any other that doesn't fit the box can only have come from another version of the page.
 fn saved_work() -> Work {
   found = match @box_id {
-    :built_in(name) => @saved.value.boxes.get(name.name)
+    :built_in(name) => @saved.value.boxes.get(name.name) else @saved_earlier.value.boxes.get(name.name)
     :brought(id) => @shelf_work.all.get(id)
   }
 
@@ -179,6 +184,7 @@ pub fn start_over() {
 // This tab may not have heard of another's change yet.
 pub fn newest_work() -> Work {
   @saved.read_again()
+  @saved_earlier.read_again()
   @work
 }
 

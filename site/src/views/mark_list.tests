@@ -1,4 +1,4 @@
-import test_tabs { css, open_tab, wait }
+import test_tabs { TabStorageArea, css, open_tab, wait }
 import ../helpers { find_marks, folders, open_at, pick, tags }
 
 with test_tabs
@@ -57,7 +57,7 @@ test "two tabs share the work, and neither can undo the other's" {
 test "saved work that's damaged, or doesn't fit the box, gives a fresh start" {
   tab = open_tab("/")
   tab.store(
-    :local,
+    each(TabStorageArea.unsent, :local),
     "work",
     each(
       "[",
@@ -83,7 +83,8 @@ test "a tab that slept through another's save doesn't overwrite it" {
   pick(other, "24 March 1987")
 
   tab = open_at(5)
-  tab.store(:local, "work", other.stored(:local, "work"), is_heard: false)
+  area = each(TabStorageArea.unsent, :local)
+  tab.store(area, "work", other.stored(:unsent, "work"), is_heard: false)
   pick(tab, "Page 1 of 5")
   expect tags(tab) == ["DATE", "COUNTER"]
 }
