@@ -1,7 +1,7 @@
 import csv
 import test_tabs { BrowserTab, css, open_tab }
 import ../boxes/box_file { SavedBox, write_saved }
-import ../helpers { bring_in, find_marks, open_text, pick, rows }
+import ../helpers { bring_in, choose, find_all, find_marks, open_text, pick, rows }
 import ../rules/marks { Area, Kind, Mark }
 import ../rules/work { Work }
 
@@ -50,6 +50,39 @@ test "the first box, divided and listed" {
   ]
   expect tab.texts(css(".totals dd")) == ["24", "10", "3", "1", "1", "2"]
   expect tab.is_visible("Every division is confirmed.") and tab.count(css(".rubber-stamp")) == 1
+}
+
+test "both boxes, listed from their typed marks alone" {
+  tab = open_tab("/")
+  find_all(tab)
+  expect rows(tab) == [
+    "1 FLOOD DAMAGE AT PUMP HOUSE 3 ENG/87/114 12 Mar 1987 1–2 Proposed",
+    "1.1 ANNEX A: SCHEDULE OF REPAIRS ENG/87/114-A 3 Proposed",
+    "1.2 ANNEX B: SITE PLAN ENG/87/114-B 4 Proposed",
+    "2 REPORT OF INSPECTION INS/87/031 24 Mar 1987 5–9 Proposed 1 of sheets 3–4 is absent. Scan 17 may be an absent sheet. Scan 7 duplicates scan 6.",
+    "3 Untitled 10 Proposed",
+    "4 MEMORANDUM FIN/87/208 21 May 1987 11 Proposed No attachment matches “Enc. Delivery note”.",
+    "4.1 INVOICE KM-4471 11 May 1987 20–22 Proposed",
+    "5 MINUTES OF THE BOARD BRD/87/04 2 Apr 1987 12–15 Proposed Sheet 3 is absent. Scans 13 and 14 have the same sheet number, but different text.",
+    "6 CONTRACT FOR WORKS CON/87/019 14 Apr 1987 16 Proposed Sheets 2–3 are absent.",
+    "7 Untitled INS/87/031 17 Proposed Sheets 1–2 are absent. Sheets 4–5 are absent.",
+    "8 Untitled CON/87/019 18–19 Proposed Sheet 1 is absent. Scan 16 may be an absent sheet.",
+    "9 ORDER OF THE DIRECTOR GENERAL ORD/87/052 1 Jul 1987 23 Proposed",
+    "10 Untitled 24 Proposed",
+  ]
+
+  choose(tab, "Box 9: The Orlec pipeline, 1979")
+  find_all(tab)
+  expect rows(tab) == [
+    "1 Untitled PLN/79/007 1 Proposed Sheet 1 is absent.",
+    "2 APPROVAL OF THE ORLEC PIPELINE MPW/79/1630 6 Feb 1979 2 Proposed No attachment matches “Enc. Conditions of grant”.",
+    "2.1 SURVEY REPORT SUR/78/44 30 Nov 1978 3–5 Proposed Sheet 2 is absent.",
+    "2.1.1 APPENDIX 1: ROUTE MAP SUR/78/44-1 6 Proposed",
+    "3 DEED OF WAYLEAVE WAY/79/12 19 Mar 1979 7–10 Proposed Scan 9 duplicates scan 7. Scan 10 duplicates scan 8.",
+    "4 PERMIT TO BLAST BL-201 7 May 1979 11 Proposed",
+    "5 PERMIT TO BLAST BL-202 7 May 1979 12 Proposed",
+    "6 CERTIFICATE OF COMPLETION ENG/79/388 22 Oct 1979 13–15 Proposed 2 of sheets 2–4 are absent.",
+  ]
 }
 
 test "an unfinished box can be exported, and says that it's only proposed" {
