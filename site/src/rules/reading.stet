@@ -16,7 +16,7 @@ const counter_labels: List<Text> = ["page", "sheet", "p."]
 const dashes: List<Text> = ["-", "–", "—"]
 const reference_labels: List<Text> = ["our", "your", "ref", "reference", "no", "file"]
 const label_ends = ascii_set(": \t\r\n")
-const brackets: List<(u8, u8)> = [('(', ')'), ('[', ']'), ('{', '}'), ('<', '>')]
+const brackets: List<(Char, Char)> = [('(', ')'), ('[', ']'), ('{', '}'), ('<', '>')]
 const printers_signs = "“”„‘’‚«»‹›–—…".char_list()
 const day_endings: List<Text> = ["st", "nd", "rd", "th"]
 
@@ -123,6 +123,10 @@ fn read_month(token: Str) -> Int? {
 
 // A reference without its label and in capitals, so that two can be compared as they are.
 pub fn read_reference(text: Str) -> Text? {
+  // The claims about which marks count rely on this.
+  claim never panics
+  claim terminates
+
   if text.has(illegible) { return none }
   reference = without_punctuation(without_label(serial_number(text) else text))
   if reference.is_empty() { none } else { unicode.upper(reference.words().list().join(" ")) }
@@ -140,23 +144,23 @@ fn without_label(text: Str) -> Str {
 }
 
 // Takes off what's round a text. A bracket stays if its partner is inside, as in "3(a)".
-fn without_punctuation(text: Str) -> Str {
-  (before, rest) = unicode.split_prefix_where(text, is_punctuation)
-  (inside, _) = unicode.split_suffix_where(rest, is_punctuation)
-  (first, last) = (before.size, before.size + inside.size - 1)
+fn without_punctuation(text: Str) -> Text {
+  signs = text.char_list()
+  first = signs.find_where(sign => not is_punctuation(sign)) else return ""
+  last = signs.find_last_where(sign => not is_punctuation(sign)) else first
   var start = first, end = last + 1
   for (opening, closing) in brackets {
     var open = List<Size>()
-    for at, byte in text.bytes {
-      if byte == opening { open.push(at) }
-      if byte == closing and open.pop() is some(partner) {
+    for at, sign in signs {
+      if sign == opening { open.push(at) }
+      if sign == closing and open.pop() is some(partner) {
         if first <= partner <= last { end = max(end, at + 1) }
         if first <= at <= last { start = min(start, partner) }
       }
     }
   }
 
-  text[start..end]
+  Text.from_chars(signs[start..end])
 }
 
 fn is_punctuation(sign: Char) -> Bool {
