@@ -36,7 +36,7 @@ Your work on every box outlasts a crash of the browser, apart from the last two 
 - The file's scans go after the box's last, in the run and unmarked, and are numbered on from it. The page opens the first of them on the Mark screen.
 - The box keeps its name and all your work. Undo's earlier steps are forgotten, in every tab that has it open.
 - From then on they're scans like any others. They're there after a reload, in every tab and in the file that you save, and *Start this box over* keeps them.
-- If the box ends with a confirmed document, that stays confirmed and keeps its scans, so the first new scan begins a document. That goes for one that's confirmed without your pressing Confirm too, such as a box's only scan. If the new scan belongs to it, press *Join* or *Continues*.
+- If the box ends with a confirmed document, that stays confirmed and keeps its scans, so the first new scan begins a document. That goes for one that's confirmed without your pressing Confirm too, such as a box's only scan. If the new scan belongs to it, open that scan on the Mark screen and press *Continues*.
 - A file is refused for the same reasons as when it's brought in, and also if it's a saved box, or would take the box over 300 scans. The message names the file and the reason, and stays until you dismiss it. A refused file changes nothing.
 
 ## What *Find typed marks* takes
@@ -62,6 +62,10 @@ The text can't always settle what a figure is, so the rules have limits. You can
 - A page number is missed if it has no label and shares its line, as beside a running title, or if it has another form, such as "2.", "2 / 3" or "(Page 2)".
 - A total such as "40", or a reference such as "12/91", is taken for a counter if it's alone on the first or last line. So is a piece such as "p. 12" in an index, wherever it stands.
 - A date is only found as a piece of up to three words, so not in a sentence or in "Date: 9 May 1991". The first that's found may be from a table's row, as on a continuation sheet. Likewise, a "No. 5" in a table may be the first reference.
+- A clause number such as "2.1.10", or a time such as "10:05:30", may be taken for the date, and "Tel. No. 555-0142" for the reference, which can make two letters one.
+- "Ref: 4471" isn't found, nor is a labeled reference of over three words, such as "Our ref: HB/91/7 (2)". One whose label is spelled "Reference" is missed, or becomes the date or the heading.
+- A tab after "Our ref:" or "Enc." parts it from what follows, so the reference or the enclosure is lost.
+- A signature or a date in capitals may become the heading.
 
 ## Which document a mention means
 
@@ -76,6 +80,9 @@ Words can't always settle which document is meant, so the rule has limits:
 - Any word of the right form counts, so "Enc. 3-page survey" doesn't match a survey that has a reference. Nor does "Enc. Annex to order 12/91" match an annex that has only its own.
 - A marked reference has to be given whole, apart from a name before its "No.". So "87/114" doesn't match FIN 87/114, nor "HB/91/7" HB/91/7 (2). But only spaces divide a mention's words, so "HB/91/7 (2)" does match HB/91/7, and "Invoice:17/91" doesn't match 17/91.
 - A heading's reference doesn't attach its document from further off.
+- A heading of three or more words that begins like "Annex" or "Schedule" is named by its first two, unless the second is "of". So "Enc. Schedule for dredging" takes SCHEDULE FOR NIGHT WATCHMEN.
+- One document answers a whole line, so "Enc. Annex A and Annex B" doesn't report that one of them is missing.
+- "Enc. Annexes A and B", or a name in curly quotes, matches nothing, and attaching the documents by hand doesn't answer it.
 
 ## Handing it on
 
@@ -96,6 +103,18 @@ The page doesn't guess whether you still want it. Each lapsed choice is a findin
 - Picking anything in the document's attachment menu answers all of its lapsed choices. It also replaces any that would lapse because of it.
 
 While an *Under …* choice in a document has lapsed, its menu doesn't tick *On its own*. Each answer is one step of Undo. Until you answer, the choice holds again if its scan begins a document again, or the other document comes back.
+
+## Other limits
+
+REVIEWS.md has an input for each of these.
+
+- A document can be *Confirmed* though you never confirmed it, as can both halves of a report that came in two batches. *Continues* makes them one.
+- "ORDER No. 12/91" and "No. 12/91" are different references, as are "My ref: HB/91/7" and "Ref: HB/91/7". That can split a document, and report sheets absent from both parts.
+- Of two counters on a scan the later counts, so a "- 2 -" at the foot overrules "Page 2 of 3", and can hide that sheet 3 is absent.
+- A sheet that's scanned again, or two late sheets of one report, can make a document of their own, whose absent sheets are counted though they're in the box. Two such sheets aren't suggested for their report.
+- A first sheet that's added late and filed doesn't replace its document's title or date.
+- Words whose accents are encoded differently count as different, for duplicates and for mentions.
+- A double click on a mark's × removes the next mark too.
 
 ## The rules that it keeps
 
@@ -164,7 +183,7 @@ Anything else is only tested. The page tests divide both boxes and compare the r
 - But if the next scan has a choice of its own, that one holds while the first scan is away, and each keeps its own when it returns. A choice that only attached that scan to the rest of its document gives way to one for the whole.
 - A choice on a scan that she takes out of the run is forgotten if that scan returns to the middle or the end of a document.
 - *Confirmed* means that no mark can change the document's scans, whether or not she pressed Confirm. So a single scan between two confirmed documents is confirmed too. Where a confirmed document has no *Reopen*, a line in its place says why.
-- *Join* and *Continues* are her own rulings, and don't ask first. They take back a boundary that's shared with a confirmed document, which may go back to proposed.
+- *Join*, which only a proposed document has, and *Continues* are her own rulings, and don't ask first. They take back a boundary that's shared with a confirmed document, which may go back to proposed.
 - Confirming a document fixes its boundaries. Its title, its findings and what it's attached to still follow the marks, unless she chooses the attachment herself.
 - A scan with nothing written or stamped on it never stands for a sheet, and stays in its document until she moves it. Any other scan in the run that has no counter is taken for one of the sheets between the counted scans on either side. A filed scan with no counter doesn't stand for an absent sheet, since nothing says which sheet it is.
 - Marking the same words again keeps her corrections, unless she has picked a tool of another kind.
