@@ -81,7 +81,8 @@ pub live can_redo = @history.can_redo()
 // Any other that doesn't fit the box can only have come from another version of the page.
 fn saved_work() -> Work {
   found = match @box_id {
-    :built_in(name) => @saved.value.boxes.get(name.name) else @saved_earlier.value.boxes.get(name.name)
+    :built_in(name) =>
+      @saved.value.boxes.get(name.name) else @saved_earlier.value.boxes.get(name.name)
     :brought(id) => @shelf_work.all.get(id)
   }
 
