@@ -10,7 +10,7 @@ import { tmpdir } from "node:os";
 import { join } from "node:path";
 import { setTimeout as sleep } from "node:timers/promises";
 
-const { SITE, PORT, CHROME, CHROME_PATH } = process.env;
+const { SITE, CHROME, CHROME_PATH } = process.env;
 const types = { html: "text/html", js: "text/javascript", css: "text/css", svg: "image/svg+xml" };
 const profile = mkdtempSync(join(tmpdir(), "crash-"));
 const forgetProfile = () => rmSync(profile, { recursive: true, force: true, maxRetries: 5 });
@@ -21,21 +21,28 @@ const server = createServer((request, response) => {
     response.writeHead(error ? 404 : 200, { "content-type": types[file.split(".").pop()] ?? "" });
     response.end(body);
   });
-}).listen(PORT, "127.0.0.1");
+}).listen(0, "127.0.0.1");
+await once(server, "listening");
+const url = `http://127.0.0.1:${server.address().port}/`;
 
 // Opens the page, takes some steps, and kills all of the browser's processes at once.
 async function untilKilled(steps) {
   const flags = ["--headless", "--no-sandbox", "--remote-debugging-pipe", "--window-size=1400,1000"];
   const browser = spawn(CHROME ?? CHROME_PATH ?? "chromium", [...flags, `--user-data-dir=${profile}`], {
-    stdio: ["ignore", "ignore", "ignore", "pipe", "pipe"],
+    stdio: ["ignore", "ignore", "pipe", "pipe", "pipe"],
     detached: true,
   });
+  let log = "";
+  browser.stderr.on("data", (data) => (log += data));
+  const endedEarly = () => assert.fail(`Chromium ended by itself:\n${log}`);
+  browser.on("exit", endedEarly);
   try {
     const send = connect(browser.stdio[3], browser.stdio[4]);
-    const { targetId } = await send("Target.createTarget", { url: `http://127.0.0.1:${PORT}/` });
+    const { targetId } = await send("Target.createTarget", { url });
     const { sessionId } = await send("Target.attachToTarget", { targetId, flatten: true });
     return await steps(controls((method, params) => send(method, params, sessionId)));
   } finally {
+    browser.off("exit", endedEarly);
     process.kill(-browser.pid, "SIGKILL");
     await once(browser, "exit");
   }
@@ -53,7 +60,8 @@ function connect(input, output) {
     unread = messages.pop();
     for (const message of messages.map((text) => JSON.parse(text))) waiting.get(message.id)?.(message);
   });
-  return (method, params, sessionId) => new Promise((resolve) => {
+  return (method, params, sessionId) => new Promise((resolve, reject) => {
+    setTimeout(() => reject(new Error(`Chromium didn't answer ${method}`)), 60_000).unref();
     const id = waiting.size + 1;
     waiting.set(id, (message) => resolve(message.result));
     input.write(`${JSON.stringify({ id, method, params, sessionId })}\0`);
