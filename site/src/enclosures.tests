@@ -1,6 +1,6 @@
 // Which document a letter's mention of an enclosure is taken to mean, read back from the list.
 import test_tabs
-import ./helpers { attach, open_text, rows }
+import ./helpers { attach, open_text, pick, rows }
 
 with test_tabs
 
@@ -57,4 +57,52 @@ test "references that differ only in their brackets are told apart" {
   text = "{letter}Enc. Notice SV/91/3(a)␌NOTICE⏎Ref: SV/91/3(b)␌NOTICE⏎Ref: SV/91/3(a)"
   expect rows(open_text(text))
     == [letter_row, "1.1 NOTICE SV/91/3(A) 3 Proposed", "2 NOTICE SV/91/3(B) 2 Proposed"]
+}
+
+test "a document that two letters mention goes under the later, and the earlier lacks it" {
+  mention = "Enc. Invoice No. 17/91"
+  text = "{letter}{mention}␌REMINDER⏎Ref: HB/91/8⏎{mention}␌INVOICE⏎No. 17/91"
+  expect rows(open_text(text))
+    == [lacking(mention), "2 REMINDER HB/91/8 2 Proposed", "2.1 INVOICE 17/91 3 Proposed"]
+}
+
+test "a document that comes before the letter isn't attached to it" {
+  expect rows(open_text("INVOICE⏎No. 17/91␌{letter}Enc. Invoice No. 17/91")) == [
+    "1 INVOICE 17/91 1 Proposed",
+    "2 LETTER HB/91/7 2 Proposed No attachment matches “Enc. Invoice No. 17/91”.",
+  ]
+}
+
+test "a blank back parts a letter from its annex, until it's set aside" {
+  tab = open_text("{letter}Enc. Annex A⏎Page 1 of 1␌␌ANNEX A⏎Soundings")
+  expect rows(tab) == [lacking("Enc. Annex A"), "2 Untitled 2 Proposed", "3 ANNEX A 3 Proposed"]
+
+  for button in ["Mark", "Open scan 2", "Set aside"] { tab.click(button) }
+  expect rows(tab) == [letter_row, "1.1 ANNEX A 3 Proposed", "Blank sheet 2 Unplaced"]
+}
+
+test "a schedule of one thing isn't taken for a schedule of another" {
+  expect rows(open_text("{letter}Enc. Schedule of dues␌SCHEDULE OF REPAIRS⏎Oak piles"))
+    == [lacking("Enc. Schedule of dues"), "2 SCHEDULE OF REPAIRS 2 Proposed"]
+}
+
+test "a heading's reference doesn't attach its document from further off" {
+  expect rows(open_text("{letter}Enc. Annex No. 2␌INVOICE⏎No. 17/91␌ANNEX NO. 2⏎Soundings"))
+    == [lacking("Enc. Annex No. 2"), "2 INVOICE 17/91 2 Proposed", "3 ANNEX NO. 2 3 Proposed"]
+}
+
+test "a mention that's on two sheets is reported once" {
+  text = "{letter}Enc. Site plan⏎Page 1 of 2␌Ref: HB/91/7⏎Enc. Site plan⏎Page 2 of 2"
+  expect rows(open_text(text))
+    == ["1 LETTER HB/91/7 1–2 Proposed No attachment matches “Enc. Site plan”."]
+}
+
+test "a mention that runs into its reference isn't found, but attaches once she marks it" {
+  tab = open_text("{letter}Enc.HB/91/3␌ORDER⏎No. 12␌MEMO⏎Ref: HB/91/3")
+  expect rows(tab) == [letter_row, "2 ORDER 12 2 Proposed", "3 MEMO HB/91/3 3 Proposed"]
+
+  tab.click("Mark")
+  pick(tab, "Enc.HB/91/3")
+  tab.type("Kind of mark 3", "Attachment")
+  expect rows(tab) == [letter_row, "1.1 MEMO HB/91/3 3 Proposed", "2 ORDER 12 2 Proposed"]
 }

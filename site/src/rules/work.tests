@@ -84,3 +84,26 @@ test "work that an earlier version saved still opens, with its choices" {
   work = json.decode<Work>(saved)
   expect work.decisions == [Decision {}, Decision { filing: :under(0) }]
 }
+
+test "each state of a choice is saved in the words that it always was, and reads back" {
+  var work = Work(5)
+  for scan in 1..5 {
+    work.file(scan, if scan == 1 { :alone } else { :under(0) })
+  }
+
+  for scan in [3, 4] {
+    work.take_out(Document { first: 2, scans: [2, 3, 4] }, scan, :unplaced)
+  }
+
+  work.drop_choice(3)
+  work.file(4, :as_proposed)
+
+  saved = `{"marks":[[],[],[],[],[]],"decisions":[`
+    + `{"ruling":"open","place":"in_run","filing":"as_proposed","is_handed_back":false},`
+    + `{"ruling":"open","place":"in_run","filing":"alone","is_handed_back":false},`
+    + `{"ruling":"open","place":"in_run","filing":{"under":0},"is_handed_back":false},`
+    + `{"ruling":"open","place":"unplaced","filing":"as_proposed","is_handed_back":true,"only_from":3},`
+    + `{"ruling":"open","place":"unplaced","filing":"as_proposed","is_handed_back":true}],`
+    + `"notes":["","","","",""]}`
+  expect json.encode(work) == saved and json.decode<Work>(saved) == work
+}

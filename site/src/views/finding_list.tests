@@ -84,3 +84,23 @@ test "a blank back doesn't hide an absent sheet, and stays in its document" {
   tab = open_text("REPORT⏎Ref: SV/91/3⏎{text}")
   expect rows(tab)[0] == "1 REPORT SV/91/3 {listed}" and tab.texts(css(".totals dd"))[3] == absent
 }
+
+test "two sheets with the same counter and text aren't duplicates without a reference" {
+  tab = open_text("REPORT⏎Page 1 of 2␌Piles are sound.⏎Page 2 of 2␌Piles are sound.⏎Page 2 of 2")
+  expect rows(tab) == [
+    "1 REPORT 1–3 Proposed Scans 2 and 3 have the same sheet number, but a reference isn't marked on both.",
+  ]
+  expect tab.texts(css(".totals dd")) == ["3", "1", "0", "0", "0", "0"]
+}
+
+test "a sheet with another total begins a document, and is pointed out if she joins it" {
+  tab = open_text(
+    "REPORT⏎Ref: SV/91/3⏎Page 1 of 2␌Ref: SV/91/3⏎Page 2 of 2␌Ref: SV/91/3⏎Page 2 of 3"
+  )
+  expect folders(tab) == ["1: 1 2", "2: 3"]
+
+  for button in ["Open scan 3", "Continues"] { tab.click(button) }
+  expect rows(tab) == [
+    "1 REPORT SV/91/3 1–3 Proposed Sheet 3 is absent. Scans 2 and 3 have the same sheet number, but different totals.",
+  ]
+}
