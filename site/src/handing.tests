@@ -1,8 +1,9 @@
 import test_tabs { BrowserTab, css, open_tab, wait }
 import ./helpers {
-  attach, box_name, bring_in, folders, open_marked, pile, choose, click_paper, draw_box, harbour,
-  open_at, paper, pick, tags, find_all, rows, saved_file, choose_file, file_in,
+  attach, box_name, bring_in, folders, open_marked, pile, choose, click_paper, draw_box, open_at,
+  paper, pick, tags, find_all, rows, saved_file, choose_file, file_in,
 }
+import ./samples { harbour, scanned }
 
 with test_tabs
 
@@ -376,7 +377,7 @@ test "the largest box is taken, and outlasts a reload" {
   expect tab.texts(css("#scan text")) == List.filled(100, line)
 }
 
-const first_batch = """
+const first_batch = scanned("""
   ORDER
   No. 12/91        12 June 1991
   The east pier is closed.
@@ -389,9 +390,9 @@ const first_batch = """
   Piles 1 to 6 are sound.
   Page 2 of 4
 
-  """.replace("␌", "\u{c}")
+  """)
 
-const second_batch = """
+const second_batch = scanned("""
   Ref: SV/91/3
   We advise repairs.
   Page 4 of 4
@@ -399,7 +400,7 @@ const second_batch = """
   INVOICE
   No. 17/91        3 June 1991
 
-  """.replace("␌", "\u{c}")
+  """)
 
 const late_sheet = "Ref: SV/91/3\nPiles 7 to 17 are rotten.\nPage 3 of 4\n"
 

@@ -1,5 +1,6 @@
 // Steps that the page tests share. Points on a scan are in the paper's units.
 import test_tabs { BrowserTab, css, open_tab, role }
+import ./samples { scanned }
 
 pub const paper = "#scan"
 
@@ -88,36 +89,6 @@ pub fn bring_in(tab: BrowserTab, name: Str, contents: [u8]) {
   choose_file(tab, "Bring in a box…", name, contents)
 }
 
-// ␌ stands for a form feed.
-pub const harbour = """
-  KORVAT HARBOUR BOARD
-  Our ref: HB/91/7                4 May 1991
-  DREDGING OF THE NORTH BASIN
-  Mr Dvořák reports <b>silt</b> | ~400 tons.
-  Enc. Annex A: Soundings
-                                  Page 1 of 1
-  ␌
-  Ref: HB/91/7-A
-  ANNEX A: SOUNDINGS
-  Berth one has four metres.
-                                  Page 1 of 3
-  ␌
-  Ref: HB/91/7-A
-  Berth three has two metres.
-                                  Page 3 of 3
-  ␌
-  Ref: HB/91/7-A
-  Berth three has
-  two   metres.
-      Page 3 of 3
-  ␌
-  ␌
-  Ref: HB/91/9                    9 May 1991
-  ŘÁD PŘÍSTAVU
-  ␌
-
-  """.replace("␌", "\u{c}")
-
 pub fn box_name(tab: BrowserTab) -> Text { tab.texts(css("#box")).join("") }
 
 pub fn find_all(tab: BrowserTab) {
@@ -127,7 +98,7 @@ pub fn find_all(tab: BrowserTab) {
 // Brings in a text that has ⏎ for a new line and ␌ for a form feed, and finds its typed marks.
 pub fn open_text(text: Str) -> BrowserTab {
   tab = open_tab("/")
-  bring_in(tab, "box.txt", text.replace("⏎", "\n").replace("␌", "\u{c}"))
+  bring_in(tab, "box.txt", scanned(text))
   find_all(tab)
   tab
 }

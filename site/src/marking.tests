@@ -1,5 +1,6 @@
 import test_tabs { BrowserTab, css, open_tab }
 import ./helpers { box_name, bring_in, click_paper, find_all, pick, rows, saved_file, tags }
+import ./samples { scanned }
 
 with test_tabs
 
@@ -21,8 +22,7 @@ test "marks that are already made stay, and are read as they were" {
   expect rows(tab) == ["1 Untitled 1 Confirmed Sheets 1–17 are absent. Sheets 19–75 are absent."]
 }
 
-// ␌ stands for a form feed.
-const pier = """
+const pier = scanned("""
   KORVAT HARBOUR BOARD
   Our ref: HB/91/12               14 May 1991
   Your ref: MT/204/91
@@ -49,7 +49,7 @@ const pier = """
   ORDER
   No. 12/91                       12th June 1991
   The east pier is closed.
-  """.replace("␌", "\u{c}")
+  """)
 
 const pier_rows: List<Text> = [
   "1 REPAIRS TO THE EAST PIER HB/91/12 14 May 1991 1–2 Proposed",

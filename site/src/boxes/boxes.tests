@@ -1,9 +1,9 @@
 import crc
 import json
-import ../helpers { harbour }
 import ../paper/boxing { mark_phrase, mark_seal }
 import ../paper/typed_marks { find_typed_marks }
 import ../rules/marks { Kind }
+import ../samples { harbour }
 import ./recognized { read_recognized }
 
 expect BoxName.all.map(box => box.scans().size) == [24, 15]

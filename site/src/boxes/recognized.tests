@@ -1,5 +1,6 @@
-// ␌ stands for a form feed.
-fn scans_in(text: Str) -> List<List<Text>> { read_recognized(text.replace("␌", "\u{c}")) }
+import ../samples { scanned }
+
+fn scans_in(text: Str) -> List<List<Text>> { read_recognized(scanned(text)) }
 
 test "a scan with no writing is a blank sheet, unless it follows the last form feed" {
   expect scans_in("a") == [["a"]]

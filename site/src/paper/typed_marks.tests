@@ -1,5 +1,6 @@
 import time
-import ../rules/marks { Area, Facts, Kind, facts_of }
+import ../rules/marks { Facts, Kind, facts_of }
+import ../samples { mark_of }
 import ./boxing { mark_at }
 import ./typesetter { typeset }
 import ./typist { type_up }
@@ -21,7 +22,7 @@ test "prose, handwriting, blots and seals are left for the clerk" {
 test "nothing is found twice, or in place of her own mark" {
   expect find_typed_marks(letter, find_typed_marks(letter, [])).is_empty()
 
-  hers = Mark { kind: :heading, area: Area { left: 0, top: 0, right: 9, bottom: 9 }, text: "Mine" }
+  hers = mark_of(:heading, "Mine")
   expect find_typed_marks(letter, [hers]).map(it => it.text) == ["Ref: A/1", "Enc. Annex A"]
 }
 

@@ -2,11 +2,12 @@
 // proposals. Here the steps follow one another, and real marks make the proposals.
 import csv
 import ../boxes/box_file { SavedBox, read_file, write_saved }
+import ../samples { mark_of }
 import ./choosing { choose_filing }
 import ./contents { as_csv, as_text, contents }
 import ./decisions { Filing, Place, Ruling, is_in_run }
 import ./lapses { Lapse }
-import ./marks { Area, Kind, Mark }
+import ./marks { Kind }
 import ./moving { move_scan }
 import ./survey { Entry, Survey, survey_box }
 import ./work { Work }
@@ -52,10 +53,7 @@ type Step =
 // Takes a step as the page's controls do.
 fn take_step(edit work: Work, survey: Survey, step: Step) {
   match step {
-    :mark(scan, sign) => {
-      area = Area { left: 0, top: 0, right: 9, bottom: Int(sign) }
-      work.add_mark(scan, Mark { kind: sign.kind, area, text: sign.text })
-    }
+    :mark(scan, sign) => work.add_mark(scan, mark_of(sign.kind, sign.text, spot: Int(sign)))
     :unmark(scan) => if not work.marks[scan].is_empty() { work.remove_mark(scan, 0) }
     :rule(scan, ruling) => if is_in_run(work.decisions, scan) { work.rule(scan, ruling) }
     :confirm(scan) => if survey.entry_of(scan) is some(entry) { work.confirm(entry.document) }

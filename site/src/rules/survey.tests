@@ -1,5 +1,6 @@
+import ../samples { mark_of }
 import ./decisions { Place }
-import ./marks { Area, Kind, Mark }
+import ./marks { Kind }
 
 // Each scan is given as its text, its reference and its counter.
 fn marked(scans: [(Str, Str, Str)]) -> (List<Text>, Work) {
@@ -13,8 +14,7 @@ fn marked(scans: [(Str, Str, Str)]) -> (List<Text>, Work) {
 }
 
 fn add(edit work: Work, scan: Size, kind: Kind, text: Str) {
-  area = Area { left: 0, top: 0, right: 9, bottom: work.marks[scan].size }
-  work.add_mark(scan, Mark { kind, area, text })
+  work.add_mark(scan, mark_of(kind, text, spot: work.marks[scan].size))
 }
 
 fn findings(texts: [Text], work: Work) -> List<List<Text>> {

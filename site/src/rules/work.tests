@@ -1,5 +1,5 @@
+import ../samples { mark_of }
 import ./division { divide }
-import ./marks { Area }
 
 type Scan = Int where 0 <= it < 6
 type Step = rule(Scan, Ruling) | set_aside(Scan) | file_with(Scan, Scan)
@@ -55,11 +55,10 @@ test "the gap before added scans is left to the marks, unless the last document 
 }
 
 test "boxing the same words twice leaves one mark, and keeps its correction" {
-  area = Area { left: 1, top: 1, right: 9, bottom: 9 }
   var work = Work(1)
-  work.add_mark(0, Mark { kind: :heading, area, text: "3 of 4" })
-  expect work.add_mark(0, Mark { kind: :counter, area, text: "? of 4" }) == 0
-  expect work.marks[0] == [Mark { kind: :counter, area, text: "3 of 4" }]
+  work.add_mark(0, mark_of(:heading, "3 of 4"))
+  expect work.add_mark(0, mark_of(:counter, "? of 4")) == 0
+  expect work.marks[0] == [mark_of(:counter, "3 of 4")]
 }
 
 test "work is read back as it was saved" (steps: List<Step>) {

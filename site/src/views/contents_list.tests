@@ -2,8 +2,9 @@ import csv
 import test_tabs { BrowserTab, css, open_tab }
 import ../boxes/box_file { SavedBox, write_saved }
 import ../helpers { bring_in, choose, find_all, find_marks, open_text, pick, rows }
-import ../rules/marks { Area, Kind, Mark }
+import ../rules/marks { Kind }
 import ../rules/work { Work }
+import ../samples { mark_of }
 
 with test_tabs
 
@@ -218,7 +219,7 @@ fn box_with_long(parts: [Part], words: Str) -> SavedBox {
 }
 
 fn add_mark(edit work: Work, kind: Kind, text: Str) {
-  work.add_mark(0, Mark { kind, area: Area { left: 0, top: 0, right: 9, bottom: Int(kind) }, text })
+  work.add_mark(0, mark_of(kind, text, spot: Int(kind)))
 }
 
 test "the paper has all that the list has, whatever is long, in type of the usual size" {
