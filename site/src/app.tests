@@ -1,5 +1,5 @@
 import test_tabs { BrowserTab, css, open_tab }
-import ./helpers { bring_in }
+import ./helpers { bring_in, find_all, position }
 
 with test_tabs
 
@@ -8,15 +8,14 @@ test "the scans can be leafed through, and a reload keeps the place" {
   expect tab.has_text(css("#scan"), "FLOOD DAMAGE") and tab.is_disabled("Previous scan")
   tab.click("Next scan")
   tab.reload()
-  expect tab.texts(css("#position")) == ["Scan 2 of 24"]
+  expect position(tab) == "Scan 2 of 24"
   expect tab.has_text(css("#scan"), "Yours faithfully,")
 }
 
 test "every screen fits a phone" {
   tab = open_tab("/")
   tab.resize(360, 740)
-  tab.click("Divide")
-  tab.click("Find typed marks on every scan")
+  find_all(tab)
   for screen in ["Mark", "Divide", "Contents"] {
     tab.click(screen)
     expect not tab.overflows_horizontally(css("html, .screen, .top-bar"))

@@ -1,5 +1,5 @@
 import test_tabs { css, open_tab }
-import ./helpers { click_paper, folders, open_at, pile, start_box, tags }
+import ./helpers { click_paper, folders, open_at, pile, position, start_box, tags }
 
 with test_tabs
 
@@ -21,7 +21,7 @@ test "the keys still work after a click on the scan" {
   expect tags(tab).is_empty()
   tab.press("right")
   tab.press("right")
-  expect tab.texts(css("#position")) == ["Scan 7 of 24"]
+  expect position(tab) == "Scan 7 of 24"
 }
 
 test "turning the page in the middle of a drag marks neither scan" {
@@ -29,7 +29,7 @@ test "turning the page in the middle of a drag marks neither scan" {
   start_box(tab, 50.0, 60.0, 250.0, 165.0)
   tab.press("right")
   tab.pointer_up()
-  expect tab.texts(css("#position")) == ["Scan 6 of 24"] and tab.is_disabled("Undo")
+  expect position(tab) == "Scan 6 of 24" and tab.is_disabled("Undo")
 }
 
 test "keys that are meant for a control, or for another screen, change nothing" {
@@ -42,7 +42,7 @@ test "keys that are meant for a control, or for another screen, change nothing" 
   tab.press_in("Mark", "right")
   tab.press("u")
   tab.press_in("Divide", "left")
-  expect tab.texts(css("#position")) == ["Scan 2 of 24"] and pile(tab).is_empty()
+  expect position(tab) == "Scan 2 of 24" and pile(tab).is_empty()
 }
 
 test "help opens and closes" {
@@ -61,5 +61,5 @@ test "a newcomer is led to the first unmarked scan, and then to the next" {
   expect tab.count(css(".welcome")) == 0 and tab.is_visible("Not marked yet: 6–24")
   tab.click("Open scan 24")
   tab.click("Next unmarked")
-  expect tab.texts(css("#position")) == ["Scan 6 of 24"]
+  expect position(tab) == "Scan 6 of 24"
 }

@@ -1,24 +1,12 @@
 import test_tabs { BrowserTab, css, open_tab, wait }
 import ./helpers {
-  attach, box_name, bring_in, folders, open_marked, pile, choose, click_paper, draw_box, open_at,
-  paper, pick, tags, find_all, rows, saved_file, choose_file, file_in,
+  attach, box_14, box_9, box_commands, box_name, box_names, bring_in, choose, choose_file,
+  click_paper, draw_box, file_in, find_all, folders, last_download, open_at, open_file, open_marked,
+  open_text, pick, pile, position, rows, saved_file, start_over, tags,
 }
 import ./samples { harbour, scanned }
 
 with test_tabs
-
-fn open_harbour() -> BrowserTab {
-  tab = open_tab("/")
-  bring_in(tab, "harbour.txt", harbour)
-  tab
-}
-
-fn boxes(tab: BrowserTab) -> List<Text> {
-  tab.click(css("#box"))
-  found = tab.texts(css("[role=menuitemradio]")).map(title => Text(title.cut(':').0))
-  tab.press("escape")
-  found
-}
 
 const harbour_rows: List<Text> = [
   "1 DREDGING OF THE NORTH BASIN HB/91/7 4 May 1991 1 Proposed",
@@ -31,7 +19,7 @@ test "a scanner's text opens unmarked, is shown as it is, and can be marked" {
   set_time_limit(60s)
   tab = open_at(9)
   bring_in(tab, "harbour.txt", each(copy harbour, "\u{feff}" + harbour.replace("\n", "\r\n")))
-  expect box_name(tab) == "harbour" and tab.texts(css("#position")) == ["Scan 1 of 6"]
+  expect box_name(tab) == "harbour" and position(tab) == "Scan 1 of 6"
   expect tab.texts(css("#scan text")).has("Mr Dvořák reports <b>silt</b> | ~400 tons.")
   expect tab.count(css("#scan .blot")) == 0
   expect rows(tab) == ["1 Untitled 1–6 Proposed"]
@@ -45,8 +33,7 @@ test "a scanner's text opens unmarked, is shown as it is, and can be marked" {
 }
 
 test "its typed marks divide it, under its own name, and that outlasts a reload" {
-  tab = open_harbour()
-  find_all(tab)
+  tab = open_text(harbour, name: "harbour.txt")
   expect tab.has_text(css(".toast"), "Found 15 marks.") and tab.texts(css("h2")) == ["harbour"]
   expect rows(tab) == harbour_rows
   tab.reload()
@@ -61,16 +48,14 @@ test "its typed marks divide it, under its own name, and that outlasts a reload"
 
 test "a name that any box has is numbered, and each box keeps its own work" {
   set_time_limit(60s)
-  tab = open_harbour()
-  find_all(tab)
+  tab = open_text(harbour, name: "harbour.txt")
   for name in ["Box 9.txt", "harbour.text"] { bring_in(tab, name, harbour) }
-  expect boxes(tab) == ["Box 14", "Box 9", "Box 9 (2)", "harbour", "harbour (2)"]
+  expect box_names(tab) == ["Box 14", "Box 9", "Box 9 (2)", "harbour", "harbour (2)"]
   expect box_name(tab) == "harbour (2)" and rows(tab) == ["1 Untitled 1–6 Proposed"]
   choose(tab, "harbour")
   expect rows(tab) == harbour_rows and tab.is_disabled("Undo")
 
-  choose(tab, "Start this box over…")
-  tab.click("Start over")
+  start_over(tab)
   expect rows(tab) == ["1 Untitled 1–6 Proposed"]
   tab.click("Undo")
   expect rows(tab) == harbour_rows
@@ -109,7 +94,7 @@ test "each refusal has its own reason, and leaves the boxes, the open scan and U
   tab.click("Undo")
   expect tags(tab).is_empty()
   tab.reload()
-  expect boxes(tab) == ["Box 14", "Box 9"] and tab.texts(css("#position")) == ["Scan 23 of 24"]
+  expect box_names(tab) == ["Box 14", "Box 9"] and position(tab) == "Scan 23 of 24"
 }
 
 test "tabs share a box and its work, and only work on the open box clears Undo" {
@@ -127,13 +112,12 @@ test "tabs share a box and its work, and only work on the open box clears Undo" 
 
 fn csv_file(tab: BrowserTab) -> List<u8> {
   for button in ["Contents", "Export CSV"] { tab.click(button) }
-  tab.downloads().last()?.body else panic("nothing was downloaded")
+  last_download(tab)
 }
 
 test "a box that's half done is handed to another browser, if all of its file arrives" {
   set_time_limit(120s)
-  hers = open_harbour()
-  find_all(hers)
+  hers = open_text(harbour, name: "harbour.txt")
   for button in ["Open scan 5", "Set aside", "Open scan 2", "Confirm document 1.1"] {
     hers.click(button)
   }
@@ -187,11 +171,10 @@ test "a built-in box comes back as a copy, which goes its own way" {
 
   for button in ["Mark", "Open scan 11", "Return to the run"] { tab.click(button) }
   expect folders(tab).has("4.2: 23") and pile(tab).is_empty()
-  choose(tab, "Start this box over…")
-  tab.click("Start over")
+  start_over(tab)
   expect folders(tab)[..3] == ["1: 1 2", "1.1: 3", "1.2: 4"] and folders(tab).size == 4
 
-  choose(tab, "Box 14: The flood at Pump House 3, 1987")
+  choose(tab, box_14)
   expect pile(tab) == ["11"] and rows(tab) == listed
   choose(tab, "Box 14 (2): The flood at Pump House 3, 1987")
   expect pile(tab).is_empty()
@@ -217,13 +200,10 @@ test "removing a box asks first, and takes every tab that had it open to Box 14"
 
   remove_open_box(one)
   for tab in [one, other] {
-    expect box_name(tab) == "Box 14" and boxes(tab) == ["Box 14", "Box 9"]
+    expect box_name(tab) == "Box 14" and box_names(tab) == ["Box 14", "Box 9"]
     tab.click("Open scan 23")
     expect tags(tab) == ["DATE"] and tab.is_disabled("Undo")
-    tab.click(css("#box"))
-    expect tab.texts(css("[role=menuitem]"))
-      == ["Bring in a box…", "Save to a file", "Start this box over…"]
-    tab.press("escape")
+    expect box_commands(tab) == ["Bring in a box…", "Save to a file", "Start this box over…"]
   }
 
   bring_in(one, "harbour.txt", harbour)
@@ -245,7 +225,7 @@ test "removing a box leaves the others, and an answer about it doesn't fall on B
   remove_open_box(other)
   one.click(answer)
   one.click("Open scan 23")
-  expect boxes(one) == ["Box 14", "Box 9", "harbour"] and tags(one) == ["DATE"]
+  expect box_names(one) == ["Box 14", "Box 9", "harbour"] and tags(one) == ["DATE"]
   choose(one, "harbour")
   expect rows(one) == harbour_rows
 }
@@ -254,7 +234,7 @@ test "a tab that comes back to a box that's gone opens Box 14" {
   tab = open_tab("/")
   tab.store(:tab, "position", `{"box":"pipeline","brought":"gone","scan":3,"screen":"mark"}`)
   tab.reload()
-  expect box_name(tab) == "Box 14" and tab.texts(css("#position")) == ["Scan 1 of 24"]
+  expect box_name(tab) == "Box 14" and position(tab) == "Scan 1 of 24"
   expect tab.has_text(css(".toast"), "It may have been removed.")
 }
 
@@ -277,7 +257,6 @@ test "the place and the work that an earlier version saved still open" {
 
 test "an earlier version's work on each box is kept until she changes that box" {
   set_time_limit(120s)
-  (box_14, box_9) = ("Box 14: The flood at Pump House 3, 1987", "Box 9: The Orlec pipeline, 1979")
   earlier = open_tab("/", browser: "earlier")
   lists = [box_9, box_14].map(box => {
     choose(earlier, box)
@@ -298,15 +277,13 @@ test "an earlier version's work on each box is kept until she changes that box" 
 
   choose(tab, box_9)
   expect rows(tab) == lists[0]
-  choose(tab, "Start this box over…")
-  tab.click("Start over")
+  start_over(tab)
   tab.reload()
   expect rows(tab) == ["1 Untitled 1–15 Proposed"]
 }
 
 test "a box of one scan isn't said to have others" {
-  tab = open_tab("/")
-  bring_in(tab, "slip.txt", "Paid")
+  tab = open_file("slip.txt", "Paid")
   expect tab.texts(css(".welcome b, .no-reopen"))
     == ["slip was scanned as one run of 1 page.", "It's the only scan in the box."]
 }
@@ -316,23 +293,18 @@ test "a box of 300 ordinary pages is divided and listed, with light thumbnails" 
   prose =
     "The silt in the north basin has risen again, as Mr Dvořák said that it would.\n".repeat(40)
   pages = List.filled_by(300, at => "Ref: HB/{at / 3}\n{prose}Page {at % 3 + 1} of 3\u{c}")
-  tab = open_tab("/")
-  bring_in(tab, "long.txt", pages.join(""))
-  find_all(tab)
+  tab = open_text(pages.join(""), name: "long.txt")
   expect tab.count(css(".thumbnail .strokes")) == 300 and tab.count(css(".thumbnail text")) == 0
   expect rows(tab)
     == List.filled_by(100, at => "{at + 1} Untitled HB/{at} {at * 3 + 1}–{at * 3 + 3} Proposed")
 }
 
 test "odd figures and signs are taken in their stride" {
-  tab = open_tab("/")
   long = "9007199254740993"
-  bring_in(
-    tab,
-    "Řád Č.1.txt",
+  tab = open_text(
     "{long}\t{long}{long}\t{long} May 1991\t1 {long} 1991\t31 2 1991\n=SUM(A1)\t\u{301}\t\u{1b}\t…\n0 of 0\n999 of 999",
+    name: "Řád Č.1.txt",
   )
-  find_all(tab)
   expect rows(tab) == ["1 Untitled 1 Confirmed Sheets 1–998 are absent."]
   tab.click("Export CSV")
   expect tab.downloads()[0].name == "řád-č.1-contents.csv"
@@ -340,7 +312,7 @@ test "odd figures and signs are taken in their stride" {
 
 test "work that the browser has no room for is reported, and can still be saved to a file" {
   set_time_limit(60s)
-  tab = open_harbour()
+  tab = open_file("harbour.txt", harbour)
   tab.set_storage_full(true)
   find_all(tab)
   expect tab.screen().contains("Your changes couldn't be saved on this device.")
@@ -352,28 +324,27 @@ test "work that the browser has no room for is reported, and can still be saved 
 
 test "a box can be opened and removed when the browser is full, and a hidden tab hears of it" {
   set_time_limit(60s)
-  (one, other) = (open_harbour(), open_tab("/"))
+  (one, other) = (open_file("harbour.txt", harbour), open_tab("/"))
   choose(other, "harbour")
   other.hide()
-  choose(one, "Box 9: The Orlec pipeline, 1979")
+  choose(one, box_9)
   one.set_storage_full(true)
   choose(one, "harbour")
   expect box_name(one) == "harbour"
   remove_open_box(one)
   other.show()
   for tab in [one, other] {
-    expect box_name(tab) == "Box 14" and boxes(tab) == ["Box 14", "Box 9"]
+    expect box_name(tab) == "Box 14" and box_names(tab) == ["Box 14", "Box 9"]
   }
 }
 
 test "the largest box is taken, and outlasts a reload" {
   set_time_limit(120s)
   line = "řeka ".repeat(39) + "voda."
-  tab = open_tab("/")
-  bring_in(tab, "full.txt", ("{line}\n".repeat(100) + "\u{c}").repeat(300))
+  tab = open_file("full.txt", ("{line}\n".repeat(100) + "\u{c}").repeat(300))
   tab.click("Open scan 300")
   tab.reload()
-  expect tab.texts(css("#position")) == ["Scan 300 of 300"]
+  expect position(tab) == "Scan 300 of 300"
   expect tab.texts(css("#scan text")) == List.filled(100, line)
 }
 
@@ -408,10 +379,9 @@ const order_row = "1 ORDER 12/91 12 Jun 1991 1 Proposed"
 const invoice_row = "3 INVOICE 17/91 3 Jun 1991 5 Proposed"
 const report = "2 SURVEY REPORT SV/91/3 9 May 1991"
 
-fn open_first() -> BrowserTab {
-  tab = open_tab("/")
-  bring_in(tab, "first.txt", first_batch)
-  find_all(tab)
+// The first batch, with its typed marks and a note on the report.
+fn open_torn_report() -> BrowserTab {
+  tab = open_text(first_batch, name: "first.txt")
   tab.click("Open scan 2")
   tab.type("Note", "Torn corner")
   tab
@@ -426,11 +396,9 @@ fn add_scans(tab: BrowserTab, name: Str, contents: [u8]) {
   tab.click("Add")
 }
 
-fn position(tab: BrowserTab) -> Text { tab.texts(css("#position")).join("") }
-
 test "a second batch is added once she says yes, and completes a report" {
   set_time_limit(120s)
-  tab = open_first()
+  tab = open_torn_report()
   listed = rows(tab)
   expect listed == [order_row, "{report} 2–3 Proposed Sheets 3–4 are absent. Scan 2: Torn corner"]
   offer(tab, "second.txt", second_batch)
@@ -452,7 +420,7 @@ test "a second batch is added once she says yes, and completes a report" {
 
 test "a late sheet is filed in its document, and is a duplicate if it comes again" {
   set_time_limit(120s)
-  (tab, other) = (open_first(), open_tab("/"))
+  (tab, other) = (open_torn_report(), open_tab("/"))
   choose(other, "first")
   add_scans(tab, "second.txt", second_batch)
   find_all(tab)
@@ -483,14 +451,12 @@ test "a late sheet is filed in its document, and is a duplicate if it comes agai
   expect position(tab) == "Scan 8 of 8" and rows(tab)[..3] == listed[..3]
   choose(tab, "first")
   expect position(tab) == "Scan 1 of 7" and rows(tab) == listed
-  choose(tab, "Start this box over…")
-  tab.click("Start over")
+  start_over(tab)
   expect rows(tab) == ["1 Untitled 1–7 Proposed"]
 }
 
 test "blank sheets at the end of a box and the start of a batch are kept" {
-  tab = open_tab("/")
-  bring_in(tab, "one.txt", "One\u{c}\u{c}")
+  tab = open_file("one.txt", "One\u{c}\u{c}")
   add_scans(tab, "two.txt", "\u{c}Two")
   expect tab.is_visible("Added scans 3–4")
   tab.reload()
@@ -502,7 +468,7 @@ test "blank sheets at the end of a box and the start of a batch are kept" {
 
 test "a confirmed last document keeps its scans, batch after batch, until she joins one" {
   set_time_limit(120s)
-  tab = open_first()
+  tab = open_torn_report()
   tab.click("Confirm document 2")
   for _ in 0..2 { add_scans(tab, "late.txt", late_sheet) }
   tab.reload()
@@ -516,8 +482,7 @@ test "a confirmed last document keeps its scans, batch after batch, until she jo
 
 test "a refused batch leaves the box, its work and Undo as they were" {
   set_time_limit(240s)
-  tab = open_tab("/")
-  bring_in(tab, "long.txt", "Paid\u{c}".repeat(299))
+  tab = open_file("long.txt", "Paid\u{c}".repeat(299))
   pick(tab, "Paid")
   saved = saved_file(tab)
   refused = [
@@ -544,28 +509,21 @@ test "a refused batch leaves the box, its work and Undo as they were" {
   expect tab.is_visible("Added scan 300") and position(tab) == "Scan 300 of 300"
 }
 
-fn offers_adding(tab: BrowserTab) -> Bool {
-  tab.click(css("#box"))
-  is_offered = tab.texts(css("[role=menuitem]")).has("Add scans…")
-  tab.press("escape")
-  is_offered
-}
-
 test "only a box of recognized text is offered more scans" {
   set_time_limit(60s)
   tab = open_tab("/")
-  expect not offers_adding(tab)
+  expect not box_commands(tab).has("Add scans…")
   bring_in(tab, "copy.box", saved_file(tab))
-  expect box_name(tab) == "Box 14 (2)" and not offers_adding(tab)
-  choose(tab, "Box 9: The Orlec pipeline, 1979")
-  expect not offers_adding(tab)
+  expect box_name(tab) == "Box 14 (2)" and not box_commands(tab).has("Add scans…")
+  choose(tab, box_9)
+  expect not box_commands(tab).has("Add scans…")
   bring_in(tab, "first.txt", first_batch)
-  expect offers_adding(tab)
+  expect box_commands(tab).has("Add scans…")
 }
 
 test "a tab that has the box open gets its new scans, keeps its place, and forgets Undo" {
   set_time_limit(120s)
-  (one, other, elsewhere) = (open_first(), open_tab("/"), open_at(23))
+  (one, other, elsewhere) = (open_torn_report(), open_tab("/"), open_at(23))
   pick(elsewhere, "1 July 1987")
   choose(other, "first")
   other.click("Open scan 3")
@@ -584,7 +542,7 @@ test "a tab that has the box open gets its new scans, keeps its place, and forge
 
 test "a hidden tab loses none of the work that was done on the new scans" {
   set_time_limit(120s)
-  (one, other) = (open_first(), open_tab("/"))
+  (one, other) = (open_torn_report(), open_tab("/"))
   choose(other, "first")
   other.hide()
   add_scans(one, "second.txt", second_batch)
@@ -635,14 +593,13 @@ test "a batch doesn't bring back a box that's removed while she's being asked" {
   expect other.is_visible(
     "“b.txt” wasn't added. The box couldn't be opened. It may have been removed."
   )
-  expect boxes(other) == ["Box 14", "Box 9"] and position(other) == "Scan 1 of 24"
+  expect box_names(other) == ["Box 14", "Box 9"] and position(other) == "Scan 1 of 24"
 }
 
 test "the largest batch is added, and outlasts a reload" {
   set_time_limit(120s)
   line = "řeka ".repeat(39) + "voda."
-  tab = open_tab("/")
-  bring_in(tab, "slip.txt", "Paid")
+  tab = open_file("slip.txt", "Paid")
   add_scans(tab, "full.txt", ("{line}\n".repeat(100) + "\u{c}").repeat(299))
   expect tab.is_visible("Added scans 2–300")
   tab.reload()

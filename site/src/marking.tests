@@ -1,5 +1,7 @@
-import test_tabs { BrowserTab, css, open_tab }
-import ./helpers { box_name, bring_in, click_paper, find_all, pick, rows, saved_file, tags }
+import test_tabs { BrowserTab, css }
+import ./helpers {
+  box_name, bring_in, click_paper, find_all, open_file, open_text, pick, rows, saved_file, tags,
+}
 import ./samples { scanned }
 
 with test_tabs
@@ -13,8 +15,7 @@ const dues = `{"scanned_box":{"name":"dues","source":{"recognized":[["No. 12/91"
   + `"notes":[""]}},"scanned_box_check":"585d5458"}`
 
 test "marks that are already made stay, and are read as they were" {
-  tab = open_tab("/")
-  bring_in(tab, "dues.box", dues)
+  tab = open_file("dues.box", dues)
   find_all(tab)
   tab.click("Mark")
   tab.reload()
@@ -57,12 +58,6 @@ const pier_rows: List<Text> = [
   "2 ORDER 12/91 12 Jun 1991 5 Proposed",
 ]
 
-fn open_pier() -> BrowserTab {
-  tab = open_tab("/")
-  bring_in(tab, "pier.txt", pier)
-  tab
-}
-
 // Each of the open scan's marks, as in "DATE 9 May 1991".
 fn marks_of(tab: BrowserTab) -> List<Text> {
   kinds = tags(tab)
@@ -71,8 +66,7 @@ fn marks_of(tab: BrowserTab) -> List<Text> {
 
 test "five sheets of ordinary office paper are three documents, with no findings" {
   set_time_limit(60s)
-  tab = open_pier()
-  find_all(tab)
+  tab = open_text(pier, name: "pier.txt")
   expect tab.has_text(css(".toast"), "Found 15 marks.")
   find_all(tab)
   expect tab.has_text(css(".toast"), "Found nothing more.")
@@ -94,7 +88,7 @@ test "five sheets of ordinary office paper are three documents, with no findings
 
 test "the references that she clicks are kept, even the other party's" {
   set_time_limit(60s)
-  tab = open_pier()
+  tab = open_file("pier.txt", pier)
   click_paper(tab, 100.0, 120.0)
   expect marks_of(tab) == ["REFERENCE Your ref: MT/204/91"]
   tab.click("Open scan 5")
@@ -108,7 +102,7 @@ test "the references that she clicks are kept, even the other party's" {
 
 test "a paragraph's number that she marks as a counter stays one, and is handed on" {
   set_time_limit(60s)
-  tab = open_pier()
+  tab = open_file("pier.txt", pier)
   tab.click("Counter")
   pick(tab, "3.")
   tab.click("Find typed marks")
@@ -126,10 +120,7 @@ test "a paragraph's number that she marks as a counter stays one, and is handed 
 }
 
 test "a notice with several references and dates is listed under its own" {
-  tab = open_tab("/")
-  notice = "NOTICE\nYOUR REF: MT/9\nOUR REF: HB/3    1ST JUNE 1991\nREF: HB/4\n22 JULY 1991"
-  bring_in(tab, "notice.txt", notice)
-  find_all(tab)
+  tab = open_text("NOTICE⏎YOUR REF: MT/9⏎OUR REF: HB/3    1ST JUNE 1991⏎REF: HB/4⏎22 JULY 1991")
   expect tab.has_text(css(".toast"), "Found 3 marks.")
   expect rows(tab) == ["1 NOTICE HB/3 1 Jun 1991 1 Confirmed"]
 }

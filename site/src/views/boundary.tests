@@ -1,5 +1,5 @@
 import test_tabs { BrowserTab, css, open_tab }
-import ../helpers { find_marks, folders, open_at, pick }
+import ../helpers { box_9, choose, find_marks, folders, open_at }
 
 with test_tabs
 
@@ -68,8 +68,7 @@ fn click_at_scan(tab: BrowserTab, scan: Int, button: Str) {
 
 test "a confirmed beginning stays when the scan before it is returned to the run" {
   tab = open_tab("/")
-  tab.click(css("#box"))
-  tab.click("Box 9: The Orlec pipeline, 1979")
+  choose(tab, box_9)
   tab.click("Set aside")
   find_marks(tab, [3])
   click_at_scan(tab, 2, "Confirm document 1")

@@ -1,9 +1,9 @@
 import csv
 import test_tabs { BrowserTab, css, open_tab }
 import ../boxes/box_file { SavedBox, write_saved }
-import ../helpers { bring_in, choose, find_all, find_marks, open_text, pick, rows }
 import ../rules/marks { Kind }
 import ../rules/work { Work }
+import ../helpers { box_9, choose, find_all, find_marks, open_file, open_text, pick, rows }
 import ../samples { mark_of }
 
 with test_tabs
@@ -11,8 +11,7 @@ with test_tabs
 // Works through the first box as a clerk would.
 fn divide_flood_box() -> BrowserTab {
   tab = open_tab("/")
-  tab.click("Divide")
-  tab.click("Find typed marks on every scan")
+  find_all(tab)
   tab.click("File scan 17 in document 2")
   tab.click("Open scan 8")
   pick(tab, "Page ? of 5")
@@ -28,14 +27,13 @@ fn divide_flood_box() -> BrowserTab {
 
   tab.click("Divide")
   tab.click("Confirm all")
-  tab.click("Contents")
   tab
 }
 
 test "the first box, divided and listed" {
   set_time_limit(60s)
   tab = divide_flood_box()
-  expect tab.texts(css("tbody tr")) == [
+  expect rows(tab) == [
     "1 FLOOD DAMAGE AT PUMP HOUSE 3 ENG/87/114 12 Mar 1987 1–2 Confirmed",
     "1.1 ANNEX A: SCHEDULE OF REPAIRS ENG/87/114-A 3 Confirmed",
     "1.2 ANNEX B: SITE PLAN ENG/87/114-B 4 Confirmed",
@@ -72,7 +70,7 @@ test "both boxes, listed from their typed marks alone" {
     "10 Untitled 24 Proposed",
   ]
 
-  choose(tab, "Box 9: The Orlec pipeline, 1979")
+  choose(tab, box_9)
   find_all(tab)
   expect rows(tab) == [
     "1 Untitled PLN/79/007 1 Proposed Sheet 1 is absent.",
@@ -116,9 +114,7 @@ test "a duplicate that's set aside is still listed, with what it duplicates" {
   tab = open_tab("/")
   find_marks(tab, [6, 7])
   tab.click("Set aside")
-  tab.click("Contents")
-  expect tab.texts(css("tbody tr")).last()
-    == "Loose sheet INS/87/031 7 Unplaced Scan 7 duplicates scan 6."
+  expect rows(tab).last() == "Loose sheet INS/87/031 7 Unplaced Scan 7 duplicates scan 6."
 }
 
 test "the table and both exports have every row, even when each scan has its own" {
@@ -226,8 +222,7 @@ test "the paper has all that the list has, whatever is long, in type of the usua
   set_time_limit(240s)
   parts = each(Part.all.map(part => List.filled(1, part)) + [Part.all])
   words = each("W".repeat(150), "Oak piles, ".repeat(100))
-  tab = open_tab("/")
-  bring_in(tab, "long.box", write_saved(box_with_long(parts, words)))
+  tab = open_file("long.box", write_saved(box_with_long(parts, words)))
   listed = rows(tab)
   expect printed_rows(tab) == listed
 

@@ -1,6 +1,8 @@
 import csv
 import test_tabs { BrowserTab, css, open_tab }
-import ../helpers { attach, file_in, find_marks, folders, open_marked, under_letter }
+import ../helpers {
+  attach, file_in, find_marks, folders, open_marked, ticked_choices, under_letter,
+}
 
 with test_tabs
 
@@ -89,23 +91,16 @@ test "a choice is pointed out while the other document is set aside" {
   expect folders(tab).has("4.2: 23") and lapses(tab).is_empty()
 }
 
-fn ticked(tab: BrowserTab) -> List<Text> {
-  tab.click(css("#parent"))
-  found = tab.texts(css("[role=menuitemradio][aria-checked=true]"))
-  tab.press("escape")
-  found
-}
-
 test "the menu ticks nothing while the choice of a document to go under has lapsed" {
   set_time_limit(60s)
   tab = open_marked(23)
   attach(tab, "Under 4 MEMORANDUM")
-  expect ticked(tab) == ["Under 4 MEMORANDUM"]
+  expect ticked_choices(tab) == ["Under 4 MEMORANDUM"]
   for button in ["Open scan 11", "Set aside", "Open scan 23"] { tab.click(button) }
-  expect ticked(tab).is_empty()
+  expect ticked_choices(tab).is_empty()
 
   attach(tab, "On its own")
-  expect ticked(tab) == ["On its own"]
+  expect ticked_choices(tab) == ["On its own"]
 }
 
 test "a choice to stand alone is pointed out when its scan joins an attachment" {

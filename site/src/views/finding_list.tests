@@ -1,5 +1,5 @@
-import test_tabs { css, open_tab, role }
-import ../helpers { open_text, rows, find_marks, folders, pick }
+import test_tabs { css, open_tab }
+import ../helpers { file_in, find_marks, folders, open_text, pick, rows }
 
 with test_tabs
 
@@ -64,8 +64,7 @@ test "a stray is filed in the document itself, and not with another scan that's 
   find_marks(tab, [16, 17, 18, 19, 5, 6, 7, 9])
   expect tab.texts(css("[aria-label='Document 2'] .absent")) == ["1 of 3–4 absent"]
   tab.click("Open scan 24")
-  tab.click("File in")
-  tab.click(role(:menuitem, "2 REPORT OF INSPECTION"))
+  file_in(tab, "2 REPORT OF INSPECTION")
   tab.click("File scan 17 in document 2")
   expect folders(tab)[3] == "2: 5 6 7 8 17 9 24"
 }

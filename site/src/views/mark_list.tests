@@ -1,5 +1,5 @@
 import test_tabs { TabStorageArea, css, open_tab, wait }
-import ../helpers { find_marks, folders, open_at, pick, tags }
+import ../helpers { box_9, choose, find_all, find_marks, folders, open_at, pick, position, tags }
 
 with test_tabs
 
@@ -43,7 +43,7 @@ test "Undo turns back to the scan that it changes" {
   pick(tab, "24 March 1987")
   tab.click("Next scan")
   tab.click("Undo")
-  expect tab.texts(css("#position")) == ["Scan 5 of 24"]
+  expect position(tab) == "Scan 5 of 24"
 }
 
 test "two tabs share the work, and neither can undo the other's" {
@@ -91,12 +91,10 @@ test "a tab that slept through another's save doesn't overwrite it" {
 
 test "an enclosure is found even if a seal beside it was marked first" {
   tab = open_tab("/")
-  tab.click(css("#box"))
-  tab.click("Box 9: The Orlec pipeline, 1979")
+  choose(tab, box_9)
   tab.click("Open scan 2")
   pick(tab, "MINISTRY OF PUBLIC WORKS WATER")
-  tab.click("Divide")
-  tab.click("Find typed marks on every scan")
+  find_all(tab)
   expect folders(tab)[1..3] == ["2: 2", "2.1: 3 4 5"]
 }
 

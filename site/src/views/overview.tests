@@ -1,12 +1,11 @@
 import test_tabs { css, open_tab }
-import ../helpers { folders }
+import ../helpers { find_all, folders }
 
 with test_tabs
 
 test "typed marks divide most of the box" {
   tab = open_tab("/")
-  tab.click("Divide")
-  tab.click("Find typed marks on every scan")
+  find_all(tab)
   expect folders(tab) == [
     "1: 1 2", "1.1: 3", "1.2: 4", "2: 5 6 7 8 9", "3: 10", "4: 11", "5: 12 13 14 15", "6: 16",
     "7: 17", "8: 18 19", "4.1: 20 21 22", "9: 23", "10: 24",
@@ -20,7 +19,7 @@ test "a cut and a join are confirmed, so marks that come later leave them" {
   tab.click("Divide")
   tab.click("Cut before scan 7")
   tab.click("Join scan 4 to the document before")
-  tab.click("Find typed marks on every scan")
+  find_all(tab)
   expect folders(tab)[..4] == ["1: 1 2", "1.1: 3 4", "2: 5 6", "3: 7 8 9"]
 }
 

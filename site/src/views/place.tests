@@ -1,4 +1,4 @@
-import test_tabs { BrowserTab, css, open_tab, role }
+import test_tabs { BrowserTab, css, open_tab }
 import ../helpers { attach, file_in, folders, open_at, open_marked, pile, under_letter }
 
 with test_tabs
@@ -10,8 +10,7 @@ test "a scan goes to the pile, into another document, and back to where it was" 
   expect pile(tab) == ["6"] and folders(tab)[3].starts_with("2: 5 7 8")
   expect tab.is_visible("It's on the unplaced pile.")
 
-  tab.click("File in")
-  tab.click(role(:menuitem, "1.2 ANNEX B: SITE PLAN"))
+  file_in(tab, "1.2 ANNEX B: SITE PLAN")
   expect pile(tab).is_empty() and folders(tab)[2] == "1.2: 4 6"
   expect tab.texts(css(".flag")) == ["filed here"]
 
@@ -37,8 +36,7 @@ test "the clerk can detach an attachment, put it under another, or leave it to t
     ("Under 1.1 ANNEX A: SCHEDULE OF REPAIRS", "1.1.1: 4"),
     ("As the marks propose", "1.2: 4"),
   ] {
-    tab.click(css("#parent"))
-    tab.click(choice)
+    attach(tab, choice)
     expect folders(tab)[2] == folder
   }
 }
@@ -54,8 +52,7 @@ test "a note stays with its scan, even if it's left half typed" {
 
 test "a filed scan stays in its document when that one's first scan is set aside" {
   tab = open_at(24)
-  tab.click("File in")
-  tab.click(role(:menuitem, "1 FLOOD DAMAGE AT PUMP HOUSE 3"))
+  file_in(tab, "1 FLOOD DAMAGE AT PUMP HOUSE 3")
   tab.click("Open scan 1")
   tab.click("Set aside")
   expect folders(tab)[0] == "1: 2 24" and pile(tab) == ["1"]
@@ -95,8 +92,7 @@ test "a scan that's filed from earlier in the box doesn't stand for its document
   tab.click("Open scan 24")
   file_in(tab, "5 CONTRACT FOR WORKS")
   tab.click("Open scan 23")
-  tab.click(css("#parent"))
-  tab.click("Under 5 CONTRACT FOR WORKS")
+  attach(tab, "Under 5 CONTRACT FOR WORKS")
 
   // The invoice that scan 11 mentions is the first attachment.
   expect folders(tab).has("5: 16 11 24") and folders(tab).last() == "5.2: 23"
