@@ -1,5 +1,5 @@
 // Steps that the page tests share. Scans are numbered from 1, as they are on the page.
-import test_tabs { BrowserTab, css, open_tab, role }
+import test_tabs { BrowserTab, css, open_tab, role, wait }
 import ./samples { scanned }
 
 pub const box_14 = "Box 14: The flood at Pump House 3, 1987"
@@ -103,9 +103,26 @@ pub fn bring_in(tab: BrowserTab, name: Str, contents: [u8]) {
   choose_file(tab, "Bring in a box…", name, contents)
 }
 
+// Tries a file, and checks that it changes nothing, and that its message stays until it's
+// dismissed.
+pub fn refusal(tab: BrowserTab, name: Str, contents: [u8], item: Str = "Bring in a box…") -> Text {
+  before = tab.screen()
+  choose_file(tab, item, name, contents)
+  wait(60s)
+  message = tab.texts(css(".toast[data-kind=error]")).join("")
+  tab.click("Dismiss")
+  expect tab.screen() == before
+  Text(message.trim_suffix(" ×"))
+}
+
 pub fn start_over(tab: BrowserTab) {
   choose(tab, "Start this box over…")
   tab.click("Start over")
+}
+
+pub fn remove_open_box(tab: BrowserTab) {
+  choose(tab, "Remove this box…")
+  tab.click("Remove")
 }
 
 pub fn saved_file(tab: BrowserTab) -> List<u8> {

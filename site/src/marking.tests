@@ -1,6 +1,7 @@
-import test_tabs { BrowserTab, css }
+import test_tabs { BrowserTab, css, open_tab }
 import ./helpers {
-  box_name, bring_in, click_paper, find_all, open_file, open_text, pick, rows, saved_file, tags,
+  box_9, box_name, bring_in, choose, click_paper, find_all, folders, open_file, open_text, pick,
+  rows, saved_file, tags,
 }
 import ./samples { scanned }
 
@@ -123,4 +124,13 @@ test "a notice with several references and dates is listed under its own" {
   tab = open_text("NOTICE⏎YOUR REF: MT/9⏎OUR REF: HB/3    1ST JUNE 1991⏎REF: HB/4⏎22 JULY 1991")
   expect tab.has_text(css(".toast"), "Found 3 marks.")
   expect rows(tab) == ["1 NOTICE HB/3 1 Jun 1991 1 Confirmed"]
+}
+
+test "an enclosure is found even if a seal beside it was marked first" {
+  tab = open_tab("/")
+  choose(tab, box_9)
+  tab.click("Open scan 2")
+  pick(tab, "MINISTRY OF PUBLIC WORKS WATER")
+  find_all(tab)
+  expect folders(tab)[1..3] == ["2: 2", "2.1: 3 4 5"]
 }

@@ -37,3 +37,11 @@ pub const harbour = scanned("""
   ␌
 
   """)
+
+// Its list, once the typed marks have been found.
+pub const harbour_rows: List<Text> = [
+  "1 DREDGING OF THE NORTH BASIN HB/91/7 4 May 1991 1 Proposed",
+  "1.1 ANNEX A: SOUNDINGS HB/91/7-A 2–4 Proposed Sheet 2 is absent. Scan 4 duplicates scan 3.",
+  "2 Untitled 5 Proposed",
+  "3 ŘÁD PŘÍSTAVU HB/91/9 9 May 1991 6 Proposed",
+]

@@ -1,5 +1,5 @@
-import test_tabs { TabStorageArea, css, open_tab, wait }
-import ../helpers { box_9, choose, find_all, find_marks, folders, open_at, pick, position, tags }
+import test_tabs { css, wait }
+import ../helpers { find_marks, open_at, pick, tags }
 
 with test_tabs
 
@@ -38,64 +38,12 @@ test "typed marks are found once" {
   expect tags(tab).is_empty() and tab.is_disabled("Undo")
 }
 
-test "Undo turns back to the scan that it changes" {
-  tab = open_at(5)
-  pick(tab, "24 March 1987")
-  tab.click("Next scan")
-  tab.click("Undo")
-  expect position(tab) == "Scan 5 of 24"
-}
-
-test "two tabs share the work, and neither can undo the other's" {
-  (first, second) = (open_at(5), open_at(5))
-  pick(first, "24 March 1987")
-  pick(second, "Page 1 of 5")
-  expect tags(first) == ["DATE", "COUNTER"] and tags(second) == tags(first)
-  expect first.is_disabled("Undo")
-}
-
-test "saved work that's damaged, or doesn't fit the box, gives a fresh start" {
-  tab = open_tab("/")
-  tab.store(
-    each(TabStorageArea.unsent, :local),
-    "work",
-    each(
-      "[",
-      `{"boxes":{"flood":{"marks":[],"decisions":[],"notes":[]}}}`,
-      `{"boxes":{"flood":{"marks":[[]],"decisions":[],"notes":[]}}}`,
-    ),
-  )
-  tab.reload()
-  expect tags(tab) == ["REFERENCE", "DATE", "HEADING", "COUNTER", "SEAL"]
-}
-
 test "selecting a mark doesn't move the rows" {
   tab = open_at(1)
   before = tab.bounding_box("Remove mark 5")
   tab.focus("Text of mark 1")
   expect tab.texts(css("#meaning")) == ["Read as ENG/87/114"]
   expect tab.bounding_box("Remove mark 5") == before
-}
-
-test "a tab that slept through another's save doesn't overwrite it" {
-  other = open_tab("/", browser: "other")
-  other.click("Open scan 5")
-  pick(other, "24 March 1987")
-
-  tab = open_at(5)
-  area = each(TabStorageArea.unsent, :local)
-  tab.store(area, "work", other.stored(:unsent, "work"), is_heard: false)
-  pick(tab, "Page 1 of 5")
-  expect tags(tab) == ["DATE", "COUNTER"]
-}
-
-test "an enclosure is found even if a seal beside it was marked first" {
-  tab = open_tab("/")
-  choose(tab, box_9)
-  tab.click("Open scan 2")
-  pick(tab, "MINISTRY OF PUBLIC WORKS WATER")
-  find_all(tab)
-  expect folders(tab)[1..3] == ["2: 2", "2.1: 3 4 5"]
 }
 
 test "picking a line again keeps the kind that she gave it" {

@@ -1,5 +1,5 @@
 import test_tabs { css, open_tab }
-import ../helpers { find_all, folders }
+import ../helpers { box_9, choose, find_all, folders, open_at, pick }
 
 with test_tabs
 
@@ -38,4 +38,26 @@ test "a thumbnail opens its scan for marking" {
   tab.click("Divide")
   tab.click("Open scan 11")
   expect tab.has_text(css("#scan"), "MEMORANDUM")
+}
+
+test "the second box, with its nested attachment, its repeats and its lookalike permits" {
+  tab = open_at(1)
+  choose(tab, box_9)
+  tab.click("Open scan 5")
+  pick(tab, "Sheet ? of 3")
+  tab.type("Text of mark 1", "Sheet 2 of 3")
+  find_all(tab)
+  expect folders(tab)
+    == ["1: 1", "2: 2", "2.1: 3 4 5", "2.1.1: 6", "3: 7 8 9 10", "4: 11", "5: 12", "6: 13 14 15"]
+  expect tab.texts(css(".findings span")) == [
+    "Sheet 1 is absent.",
+    "No attachment matches “Enc. Conditions of grant”.",
+    "The sheets were scanned out of order.",
+    "Scan 9 duplicates scan 7.",
+    "Scan 10 duplicates scan 8.",
+    "2 of sheets 2–4 are absent.",
+  ]
+
+  tab.click("Contents")
+  expect tab.texts(css(".totals dd")) == ["15", "8", "2", "3", "2", "0"]
 }

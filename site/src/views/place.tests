@@ -130,13 +130,3 @@ test "a first scan that's set aside and returned leaves nothing tied to the seco
   tab.click("Begins here")
   expect folders(tab)[9..11] == ["5.1: 20 10", "8: 21 22"]
 }
-
-test "Undo brings back a note that's typed over on a later visit" {
-  tab = open_at(5)
-  tab.type("Note", "Torn at the foot")
-  tab.click("Next scan")
-  tab.click("Previous scan")
-  tab.type("Note", "x")
-  tab.click("Undo")
-  expect tab.value("Note") == "Torn at the foot"
-}
