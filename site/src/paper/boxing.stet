@@ -1,6 +1,9 @@
 // Turns a box that's drawn on a scan into a mark: what's written inside, and what it seems to be.
+import ../rules/counters { read_counter }
+import ../rules/dates { read_date }
 import ../rules/marks { Area, Kind, Mark }
-import ../rules/reading { illegible, is_code, plain_words, read_counter, read_date, serial_number }
+import ../rules/references { is_code, serial_number }
+import ../rules/words { illegible, plain_words }
 import ./scan { Face, Phrase, Scan, Seal, Word, area_within_paper, scaled }
 
 // The space that a mark leaves round its words.

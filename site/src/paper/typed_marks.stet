@@ -1,9 +1,9 @@
 // Finds the marks that a machine could be sure of. Handwriting, blots and seals need the clerk.
 import unicode
+import ../rules/counters { is_bare_counter, is_labeled_counter }
 import ../rules/marks { Mark, is_used }
-import ../rules/reading {
-  is_bare_counter, is_labeled_counter, is_other_reference, plain_words, serial_number,
-}
+import ../rules/references { is_other_reference, serial_number }
+import ../rules/words { plain_words }
 import ../rules/work { Work }
 import ./boxing { has_reference_label, mark_phrase }
 import ./scan { Phrase, Scan }

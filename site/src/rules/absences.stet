@@ -1,5 +1,5 @@
 // Works out which sheets of a document weren't scanned, from the counters of those that were.
-import ./reading { Counter, SheetNumber }
+import ./counters { Counter, SheetNumber }
 
 // `count` of the sheets numbered `from` to `to` are absent. That's fewer than all of them if scans
 // without a counter lie in the gap, since nothing says which sheets those are.

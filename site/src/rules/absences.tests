@@ -1,4 +1,4 @@
-import ./reading { read_counter }
+import ./counters { read_counter }
 
 // An empty text stands for a scan with no counter.
 fn labels(run: [Str], filed: [Str] = []) -> List<Text> {

@@ -3,7 +3,8 @@
 import unicode
 import ./decisions { Filing }
 import ./division { Document }
-import ./reading { is_whole_number, plain_words, reference_words, references_in }
+import ./references { references_in }
+import ./words { is_whole_number, plain_words, reference_words }
 
 // What matters about a document for this. `filing` is the clerk's choice.
 pub data Label {

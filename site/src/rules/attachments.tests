@@ -1,4 +1,4 @@
-import ./reading { read_reference }
+import ./references { read_reference }
 
 const letter = Label { scans: [0, 1], mentions: ["Annex A: Costs", "Annex B", "invoice K-44."] }
 const annex_a = Label { heading: "ANNEX A - Schedule of costs" }

@@ -1,9 +1,10 @@
 // Weighs the marks on either side of each gap, to propose whether a document begins there.
+import ./counters { Counter }
 import ./decisions { Decision, Ruling, is_in_run, ruling_before }
 import ./division { begins_document }
 import ./marks { Facts }
-import ./reading { Counter, plain_words }
 import ./repeats { compare }
+import ./words { plain_words }
 
 // A positive weight speaks for a boundary, and a negative one against it.
 pub table Clue    | weight: Int | label: Str {

@@ -1,5 +1,5 @@
 import time
-import ./reading { read_counter }
+import ./counters { read_counter }
 
 fn sheet(counter: Str, reference: Text? = none) -> Facts {
   Facts { counter: read_counter(counter), reference }

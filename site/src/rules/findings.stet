@@ -1,11 +1,11 @@
 // What's amiss in a document, or worth telling whoever reads the contents list.
 import ./absences { Absence, absences_ignore_order, are_absences_of, find_absences }
 import ./attachments { Label, answers, is_for_another }
+import ./counters { Counter }
 import ./decisions { Decision, is_in_run }
 import ./division { Document }
 import ./lapses { Lapse }
 import ./marks { Facts }
-import ./reading { Counter }
 import ./repeats { Likeness, are_duplicates, compare, lookalike_of, original_of }
 
 pub type Finding =

@@ -2,7 +2,9 @@
 // decisions, so no change to a mark can alter one.
 import json { Json }
 import time
-import ./reading { Counter, read_counter, read_date, read_reference }
+import ./counters { Counter, read_counter }
+import ./dates { read_date }
+import ./references { read_reference }
 
 pub table Kind | label: Str {
   heading      | "Heading"

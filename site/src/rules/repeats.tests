@@ -1,4 +1,4 @@
-import ./reading { Counter }
+import ./counters { Counter }
 
 const sheet = Facts { counter: Counter { number: 2, total: 3 }, reference: "A/1", text: "Pay 40" }
 

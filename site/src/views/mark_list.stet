@@ -3,10 +3,13 @@ import icons { Icon }
 import widgets/menus
 import ../marking
 import ../paper/boxing { mark_phrase, mark_seal }
+import ../rules/counters { read_counter }
+import ../rules/dates { read_date }
 import ../rules/marks { Kind, Mark, is_used }
-import ../rules/reading { illegible, read_counter, read_date, read_reference }
-import ../state
+import ../rules/references { read_reference }
 import ../rules/wording { date_text }
+import ../rules/words { illegible }
+import ../state
 
 pub view MarkList() {
   <section class="panel" aria-label="Marks">
