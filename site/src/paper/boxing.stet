@@ -1,6 +1,7 @@
 // Turns a box that's drawn on a scan into a mark: what's written inside, and what it seems to be.
 import ../rules/counters { read_counter }
 import ../rules/dates { read_date }
+import ../rules/labels { is_mention_label, shows_reference }
 import ../rules/marks { Area, Kind, Mark }
 import ../rules/references { is_code, serial_number }
 import ../rules/words { illegible, plain_words }
@@ -9,7 +10,8 @@ import ./scan { Face, Phrase, Scan, Seal, Word, area_within_paper, scaled }
 // The space that a mark leaves round its words.
 const padding = 3
 
-const mention_words: List<Text> = ["enc", "encl", "enclosed", "annex", "appendix", "attached"]
+// Besides its label, these words suggest that a line mentions an attachment.
+const mention_words: List<Text> = ["enclosed", "annex", "appendix", "attached"]
 
 // The mark closes in on the words that are mostly inside `area`. A seal that's mostly inside is
 // taken alone, unless she has asked for a kind that's written and there's writing there too.
@@ -90,11 +92,9 @@ fn guess_kind(text: Str, face: Face) -> Kind {
   if serial_number(filled) is not none { return :reference }
   if read_counter(filled) is not none { return :counter }
   if words.first() == "of" and read_counter("1 {filled}") is not none { return :counter }
-  if words.any(word => mention_words.has(word)) { return :mention }
+  if words.any(word => is_mention_label(word) or mention_words.has(word)) { return :mention }
   has_code = words.size <= 3 and words.any(word => is_code(word))
-  if has_code and has_reference_label(words) { return :reference }
+  if has_code and words.any(word => shows_reference(word)) { return :reference }
   if read_date(filled) is not none { return :date }
   if has_code { :reference } else { :heading }
 }
-
-pub fn has_reference_label(words: [Text]) -> Bool { words.has("ref") or words.has("no") }

@@ -1,11 +1,12 @@
 // Finds the marks that a machine could be sure of. Handwriting, blots and seals need the clerk.
 import unicode
 import ../rules/counters { is_bare_counter, is_labeled_counter }
+import ../rules/labels { is_mention_label, shows_reference }
 import ../rules/marks { Mark, is_used }
 import ../rules/references { is_other_reference, serial_number }
 import ../rules/words { plain_words }
 import ../rules/work { Work }
-import ./boxing { has_reference_label, mark_phrase }
+import ./boxing { mark_phrase }
 import ./scan { Phrase, Scan }
 
 // Adds the typed marks of `scan`, which is at `at` in the box, and returns how many there were.
@@ -128,9 +129,9 @@ fn typed_mark(phrase: Phrase) -> Mark? {
   words = plain_words(phrase.text)
   is_sure = match mark.kind {
     :heading => phrase.face is :title | :typed_title
-    :mention => words.first() == "enc" or words.first() == "encl"
+    :mention => words.first() is some(word) and is_mention_label(word)
     :date => words.size <= 3
-    :reference => has_reference_label(words) or serial_number(mark.text) is not none
+    :reference => words.any(word => shows_reference(word)) or serial_number(mark.text) is not none
     :counter => true
     :seal => false
   }

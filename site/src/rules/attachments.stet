@@ -3,6 +3,7 @@
 import unicode
 import ./decisions { Filing }
 import ./division { Document }
+import ./labels { is_number_label }
 import ./references { references_in }
 import ./words { is_whole_number, plain_words, reference_words }
 
@@ -114,7 +115,12 @@ pub fn is_for_another(mention: Str, label: Label) -> Bool {
   marked = reference_words(label.reference else return not in_heading.is_empty())
 
   // A marked reference has to be given whole, apart from the name in "Invoice No. 17/91".
-  number = if marked.find("NO") is some(at) { marked[at + 1..] } else { marked[..] }
+  number = if marked.find_where(word => is_number_label(word)) is some(at) {
+    marked[at + 1..]
+  } else {
+    marked[..]
+  }
+
   not (has_phrase(reference_words(mention), number) and number.any(word => given.has(word)))
 }
 

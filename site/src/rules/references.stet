@@ -1,9 +1,8 @@
 // Reads a marked reference, and finds the references that other text gives.
 import unicode
 import ./dates { is_date }
-import ./words {
-  has_digit, illegible, is_whole_number, reference_labels, reference_words, tokens, trim_reference,
-}
+import ./labels { is_number_label, is_reference_label, label_word }
+import ./words { has_digit, illegible, is_whole_number, reference_words, tokens, trim_reference }
 
 const label_ends = ascii_set(": \t\r\n")
 
@@ -24,7 +23,7 @@ fn without_label(text: Str) -> Str {
   loop {
     (word, after) = rest.cut_in(label_ends)
     bare = trim_reference(word)
-    if not bare.is_empty() and not reference_labels.has(bare.lower_ascii()) { return rest }
+    if not bare.is_empty() and not is_reference_label(bare) { return rest }
     rest = after else return ""
   }
 }
@@ -33,7 +32,7 @@ fn without_label(text: Str) -> Str {
 pub fn serial_number(text: Str) -> Str? {
   start = try text.bytes.find_where(byte => byte.is_digit())
   parts = tokens(text)
-  if parts.first() == "no" and parts[1..].all(part => is_whole_number(part)) {
+  if is_number_label(try parts.first()) and parts[1..].all(part => is_whole_number(part)) {
     text[start..]
   } else {
     none
@@ -42,9 +41,10 @@ pub fn serial_number(text: Str) -> Str? {
 
 // "Your ref" brings in the other party's number. "Your reference" may also begin a sentence.
 pub fn is_other_reference(text: Str) -> Bool {
-  match tokens(text) {
-    ["your", "ref", ..] => true
-    ["your", "reference", ..] => has_digit(text)
+  [first, second, ..] = tokens(text) else return false
+  match (label_word(first), label_word(second)) {
+    (some(:your), some(:ref)) => true
+    (some(:your), some(:reference)) => has_digit(text)
     else => false
   }
 }
@@ -55,7 +55,7 @@ pub fn references_in(text: Str) -> List<Text> {
   words = reference_words(text)
   var found = List<Text>()
   for at, word in words {
-    is_number = at > 0 and words[at - 1] == "NO" and has_digit(word)
+    is_number = at > 0 and is_number_label(words[at - 1]) and has_digit(word)
     if is_number or (is_code(word) and not is_date(word)) { found.push(word) }
   }
 

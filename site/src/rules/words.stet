@@ -6,12 +6,12 @@
 //     plain_words       prose, and the name of a document   ref  hb/7(a
 //     reference_words   a reference, or the search for one  REF  HB/7(A)
 import unicode
+import ./labels { is_number_label, label_word }
 
 // This stands for a character that couldn't be made out. Nothing is read from text that has one,
 // since "Page ? of 4" would otherwise pass for page 4.
 pub const illegible = '?'
 
-pub const reference_labels: List<Text> = ["our", "your", "ref", "reference", "no", "file"]
 const brackets: List<(Char, Char)> = [('(', ')'), ('[', ']'), ('{', '}'), ('<', '>')]
 const printers_signs = "“”„‘’‚«»‹›–—…".char_list()
 
@@ -51,8 +51,8 @@ pub fn reference_words(text: Str) -> List<Text> {
 // "No.12", "No12" and "Ref:HB/7" begin with a label, but "NO/12" doesn't.
 fn runs_into(label: Str, rest: Str) -> Bool {
   match rest.get(0) {
-    some('.' | ':') => label is "ENC" | "ENCL" or reference_labels.has(label.lower_ascii())
-    some('0'..='9') => label == "NO"
+    some('.' | ':') => label_word(label) is not none
+    some('0'..='9') => is_number_label(label)
     else => false
   }
 }
