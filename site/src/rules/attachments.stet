@@ -1,41 +1,41 @@
 // Works out which documents belong under others, by matching what one mentions with what another
 // is called. Documents are known here by their position in the box.
 import unicode
-import ./decisions { Filing }
-import ./division { Document }
+import ./decisions { Decision, Filing }
+import ./division { Document, document_named_by }
 import ./labels { is_number_label }
 import ./references { references_in }
+import ./summary { Summary }
 import ./words { is_whole_number, plain_words, reference_words }
-
-// What matters about a document for this. `filing` is the clerk's choice.
-pub data Label {
-  first: Size = 0,
-  scans: List<Size> = [],
-  heading: Text? = none,
-  reference: Text? = none,
-  mentions: List<Text> = [],
-  filing: Filing = :as_proposed,
-}
 
 const attachment_words: List<Text> = ["annex", "appendix", "attachment", "enclosure", "schedule"]
 
-// The document that each one is attached to.
-pub fn find_parents(labels: [Label]) -> List<Size?> {
-  claim result.size == labels.size and point_back(result)
-  claim every index, label in labels {
-    follows_choice(documents_of(labels)[..index], label.filing, result[index])
+// The document that each one is attached to. `summaries` has one for each document.
+pub fn find_parents(
+  documents: [Document],
+  summaries: [Summary],
+  decisions: [Decision],
+) -> List<Size?> {
+  require summaries.size == documents.size
+  claim result.size == documents.size and point_back(result)
+  claim every index, document in documents {
+    follows_choice(documents[..index], decisions[document.first].filing, result[index])
   }
 
   // The marks only put a document under one that has a mention which may be of it.
-  claim every index, label in labels {
-    if label.filing is :as_proposed and result[index] is some(parent) {
-      not is_ruled_out(label, labels[parent].mentions)
+  claim every index, document in documents {
+    if decisions[document.first].filing is :as_proposed and result[index] is some(parent) {
+      not is_ruled_out(summaries[index], summaries[parent].mentions)
     }
   }
 
   var parents = List<Size?>()
-  for index in 0..labels.size {
-    parents.push(parent_of(labels[..index], parents, labels[index]))
+  for index, document in documents {
+    parents.push(match decisions[document.first].filing {
+      :alone => none
+      :under(scan) => document_named_by(documents[..index], scan)
+      :as_proposed => propose_parent(summaries[..index], parents, summaries[index])
+    })
   }
 
   parents
@@ -64,38 +64,22 @@ pub spec fn follows_choice(earlier: [Document], filing: Filing, parent: Size?) -
   }
 }
 
-spec fn is_ruled_out(label: Label, mentions: [Text]) -> Bool {
-  mentions.all(mention => is_for_another(mention, label))
-}
-
-pub spec fn documents_of(labels: [Label]) -> [Document] {
-  labels.map(label => Document { first: label.first, scans: label.scans })
-}
-
-fn parent_of(earlier: [Label], parents: [Size?], label: Label) -> Size? {
-  claim if result is some(parent) { parent < earlier.size }
-  claim follows_choice(documents_of(earlier), label.filing, result)
-
-  match label.filing {
-    :alone => none
-    :under(scan) => earlier.find_where(other => other.first == scan)
-      else earlier.find_where(other => other.scans.any(it => it == scan))
-    :as_proposed => propose_parent(earlier, parents, label)
-  }
+spec fn is_ruled_out(summary: Summary, mentions: [Text]) -> Bool {
+  mentions.all(mention => is_for_another(mention, summary))
 }
 
 // A reference names one document wherever it lies. A name such as "Annex A" is used by many, so it
 // only counts straight after the document that mentions it, or after that one's other attachments.
-fn propose_parent(earlier: [Label], parents: [Size?], label: Label) -> Size? {
+fn propose_parent(earlier: [Summary], parents: [Size?], summary: Summary) -> Size? {
   claim if result is some(parent) { parent < earlier.size }
 
-  reference = reference_words(label.reference else "")
+  reference = reference_words(summary.reference else "")
   var open = if earlier.is_empty() { none } else { Size.of(earlier.size - 1) }
   for index in reverse 0..earlier.size {
     mentions = earlier[index].mentions
-    if mentions.any(mention => cites(mention, label, reference)) { return index }
+    if mentions.any(mention => cites(mention, summary, reference)) { return index }
     if open == index {
-      if mentions.any(mention => names(mention, label)) { return index }
+      if mentions.any(mention => names(mention, summary)) { return index }
       open = parents[index]
     }
   }
@@ -104,15 +88,15 @@ fn propose_parent(earlier: [Label], parents: [Size?], label: Label) -> Size? {
 }
 
 // Whether a document is the one that a mention speaks of.
-pub fn answers(label: Label, mention: Str) -> Bool {
-  cites(mention, label, reference_words(label.reference else "")) or names(mention, label)
+pub fn answers(summary: Summary, mention: Str) -> Bool {
+  cites(mention, summary, reference_words(summary.reference else "")) or names(mention, summary)
 }
 
 // Whether the mention gives a reference, and the document has only others.
-pub fn is_for_another(mention: Str, label: Label) -> Bool {
-  (given, in_heading) = (references_in(mention), references_in(label.heading else ""))
+pub fn is_for_another(mention: Str, summary: Summary) -> Bool {
+  (given, in_heading) = (references_in(mention), references_in(summary.heading else ""))
   if given.is_empty() or in_heading.any(reference => given.has(reference)) { return false }
-  marked = reference_words(label.reference else return not in_heading.is_empty())
+  marked = reference_words(summary.reference else return not in_heading.is_empty())
 
   // A marked reference has to be given whole, apart from the name in "Invoice No. 17/91".
   number = if marked.find_where(word => is_number_label(word)) is some(at) {
@@ -125,11 +109,11 @@ pub fn is_for_another(mention: Str, label: Label) -> Bool {
 }
 
 // `reference` has the words of the document's marked one.
-fn cites(mention: Str, label: Label, reference: [Text]) -> Bool {
+fn cites(mention: Str, summary: Summary, reference: [Text]) -> Bool {
   // Every mention is tried on every later document, so most are ruled out without being read.
   unicode.upper(mention).contains(reference.last() else return false)
     and has_phrase(reference_words(mention), reference)
-    and not is_for_another(mention, label)
+    and not is_for_another(mention, summary)
     and not is_mere_figure(reference, mention)
 }
 
@@ -139,11 +123,11 @@ fn is_mere_figure(words: [Text], mention: Str) -> Bool {
 }
 
 // "Annex A" is matched by those two words alone, and any other heading has to be mentioned whole.
-fn names(mention: Str, label: Label) -> Bool {
-  heading = plain_words(label.heading else return false)
+fn names(mention: Str, summary: Summary) -> Bool {
+  heading = plain_words(summary.heading else return false)
   is_lettered = heading.size > 2 and attachment_words.has(heading[0]) and heading[1] != "of"
   has_phrase(plain_words(mention), if is_lettered { heading[..2] } else { heading[..] })
-    and not is_for_another(mention, label)
+    and not is_for_another(mention, summary)
 }
 
 fn has_phrase(words: [Text], phrase: [Text]) -> Bool {

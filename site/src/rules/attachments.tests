@@ -1,37 +1,46 @@
 import ./references { read_reference }
 
-const letter = Label { scans: [0, 1], mentions: ["Annex A: Costs", "Annex B", "invoice K-44."] }
-const annex_a = Label { heading: "ANNEX A - Schedule of costs" }
-const annex_b = Label { heading: "Annex B" }
-const memo = Label { heading: "Memorandum" }
+const letter = Summary { mentions: ["Annex A: Costs", "Annex B", "invoice K-44."] }
+const annex_a = Summary { heading: "ANNEX A - Schedule of costs" }
+const annex_b = Summary { heading: "Annex B" }
+const memo = Summary { heading: "Memorandum" }
+
+// Each document has two scans. `chosen` has the clerk's choice for each, if she has made any.
+fn parents_of(summaries: [Summary], chosen: [Filing] = []) -> List<Size?> {
+  documents =
+    List.filled_by(summaries.size, at => Document { first: at * 2, scans: [at * 2, at * 2 + 1] })
+  var decisions = List.filled(summaries.size * 2, Decision {})
+  for at, filing in chosen { decisions[at * 2].filing = filing }
+  find_parents(documents, summaries, decisions)
+}
 
 test "annexes go under the letter that they follow" {
-  expect find_parents([letter, annex_a, annex_b, memo]) == [none, 0, 0, none]
-  expect find_parents([letter, Label { heading: "Annex C" }]) == [none, none]
+  expect parents_of([letter, annex_a, annex_b, memo]) == [none, 0, 0, none]
+  expect parents_of([letter, Summary { heading: "Annex C" }]) == [none, none]
 }
 
 test "a name doesn't reach past an unrelated document, but a reference does" {
-  expect find_parents([letter, memo, annex_a, Label { reference: "K-44" }]) == [none, none, none, 0]
+  expect parents_of([letter, memo, annex_a, Summary { reference: "K-44" }]) == [none, none, none, 0]
 }
 
 test "part of a reference isn't a match" {
-  expect find_parents([letter, Label { reference: each("K-4", "K-447", "") }]) == [none, none]
+  expect parents_of([letter, Summary { reference: each("K-4", "K-447", "") }]) == [none, none]
 }
 
 test "an attachment can have attachments of its own" {
-  annex = Label { ..annex_a, mentions: ["Enc. site plan"] }
-  parents = find_parents([letter, annex, Label { heading: "Site plan" }, annex_b, memo])
+  annex = Summary { ..annex_a, mentions: ["Enc. site plan"] }
+  parents = parents_of([letter, annex, Summary { heading: "Site plan" }, annex_b, memo])
   expect parents == [none, 0, 1, 0, none]
   expect number_documents(parents) == [[1], [1, 1], [1, 1, 1], [1, 2], [2]]
 }
 
 test "the clerk's choice comes before the marks" {
-  chosen = [letter, Label { ..annex_a, filing: :alone }, Label { ..memo, filing: :under(1) }]
-  expect find_parents(chosen) == [none, none, 0]
+  expect parents_of([letter, annex_a, memo], chosen: [:as_proposed, :alone, :under(1)])
+    == [none, none, 0]
 }
 
 test "a document can't be put under itself" {
-  expect find_parents([Label { ..letter, filing: :under(0) }]) == [none]
+  expect parents_of([letter], chosen: [:under(0)]) == [none]
 }
 
 // These are all different, though many are alike. Some are only references after "No.".
@@ -70,8 +79,8 @@ test "a mention that gives a reference takes just the documents that have it, wh
 ) {
   if wanted.needs_label and not wording.has_label { return }
   mention = "Enc. Invoice {wording.before}{wanted.text}{wording.after}"
-  invoices = codes.map(code => Label { heading: "INVOICE", reference: read_reference(code.text) })
-  parents = find_parents([Label { mentions: [mention] }] + invoices)
+  invoices = codes.map(code => Summary { heading: "INVOICE", reference: read_reference(code.text) })
+  parents = parents_of([Summary { mentions: [mention] }] + invoices)
   for at, code in codes {
     expect (parents[at + 1] == 0) == (code == wanted)
     expect answers(invoices[at], mention) == (code == wanted)
@@ -85,7 +94,7 @@ test "a heading's reference counts as a marked one does, and either is enough" (
 ) {
   // A heading's reference is one word, so it can't tell these two apart.
   if in_heading is some(:copy_two | :copy_three) { return }
-  annex = Label {
+  annex = Summary {
     heading: if in_heading is some(code) { "ANNEX NO. {code.text}" } else { "ANNEX" },
     reference: read_reference(marked?.text else ""),
   }
@@ -97,6 +106,6 @@ test "a heading's reference counts as a marked one does, and either is enough" (
 test "a mention that gives no reference matches by name, and never by a figure in it" (code: Code) {
   mention = each("Enc. Survey of 12 April 1991", "Encl. 2 copies of the survey", "Survey, 4-Mar-87")
   reference = read_reference(code.text)
-  expect answers(Label { heading: "SURVEY", reference }, mention)
-  expect not answers(Label { heading: "ORDER", reference }, mention)
+  expect answers(Summary { heading: "SURVEY", reference }, mention)
+  expect not answers(Summary { heading: "ORDER", reference }, mention)
 }

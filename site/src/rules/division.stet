@@ -8,6 +8,13 @@ pub data Document { first: Size, scans: List<Size> }
 
 pub data Division { documents: List<Document>, unplaced: List<Size> }
 
+// The position of the document that a choice of attachment means by this scan. One that has only
+// filed scans left is still named by the scan where it began.
+pub fn document_named_by(documents: [Document], scan: Int) -> Size? {
+  documents.find_where(document => document.first == scan)
+    else documents.find_where(document => document.scans.any(it => it == scan))
+}
+
 // Every scan is listed exactly once: in one document, or in the unplaced pile.
 pub spec fn places_each_once(division: Division, size: Int) -> Bool {
   every scan in 0..size {

@@ -1,12 +1,13 @@
 // What's amiss in a document, or worth telling whoever reads the contents list.
 import ./absences { Absence, absences_ignore_order, are_absences_of, find_absences }
-import ./attachments { Label, answers, is_for_another }
+import ./attachments { answers, is_for_another }
 import ./counters { Counter }
 import ./decisions { Decision, is_in_run }
 import ./division { Document }
 import ./lapses { Lapse }
 import ./marks { Facts }
 import ./repeats { Likeness, are_duplicates, compare, lookalike_of, original_of }
+import ./summary { Summary }
 
 pub type Finding =
   | absent(Absence)
@@ -48,39 +49,41 @@ fn difference(likeness: Likeness) -> Str {
 pub fn find_findings(
   facts: [Facts],
   decisions: [Decision],
-  label: Label,
-  attached: [Label],
+  scans: [Size],
+  summary: Summary,
+  attached: [Summary],
   loose: [Size],
 ) -> List<Finding> {
   claim result.all(finding => is_fair(facts, finding))
-  claim reports_absences(facts, label.scans, result)
+  claim reports_absences(facts, scans, result)
 
   // However they came to be attached, documents with other references hide no missing enclosure.
-  claim every mention in label.mentions {
+  claim every mention in summary.mentions {
     if attached.all(it => is_for_another(mention, it)) { result.has(:no_attachment(mention)) }
   }
 
-  absent_findings(facts, decisions, label, loose)
-    + order_findings(facts, decisions, label.scans)
-    + repeat_findings(facts, label.scans)
-    + attachment_findings(label, attached)
+  absent_findings(facts, decisions, scans, summary, loose)
+    + order_findings(facts, decisions, scans)
+    + repeat_findings(facts, scans)
+    + attachment_findings(summary, attached)
 }
 
 fn absent_findings(
   facts: [Facts],
   decisions: [Decision],
-  label: Label,
+  scans: [Size],
+  summary: Summary,
   loose: [Size],
 ) -> List<Finding> {
   claim result.all(finding => finding is :absent(_) | :stray(_))
-  claim reports_absences(facts, label.scans, result)
+  claim reports_absences(facts, scans, result)
 
-  elsewhere = loose.filter(scan => not label.scans.has(scan))
-  sheets = label.scans.filter(scan => facts[scan].may_be_sheet())
+  elsewhere = loose.filter(scan => not scans.has(scan))
+  sheets = scans.filter(scan => facts[scan].may_be_sheet())
   counters =
     sheets.sorted_by(scan => not is_in_run(decisions, scan)).map(scan => facts[scan].counter)
   absences = find_absences(counters, sheets.count(scan => is_in_run(decisions, scan)))
-  proof absences_ignore_order(counters, counters_of(facts, label.scans), absences)
+  proof absences_ignore_order(counters, counters_of(facts, scans), absences)
 
   var findings = List<Finding>()
   for at, absence in absences {
@@ -88,7 +91,7 @@ fn absent_findings(
 
     findings.push(:absent(absence))
     strays = elsewhere
-      .filter(scan => would_fill(facts[scan], label, absence))
+      .filter(scan => would_fill(facts[scan], summary, absence))
       .map(scan => Finding.stray(scan))
     proof adds_no_absence(findings, strays)
     findings.append(strays)
@@ -138,9 +141,9 @@ pub fn loose_scans(facts: [Facts], documents: [Document]) -> List<Size> {
   })
 }
 
-fn would_fill(scan: Facts, label: Label, absence: Absence) -> Bool {
+fn would_fill(scan: Facts, summary: Summary, absence: Absence) -> Bool {
   scan.reference is not none
-    and scan.reference == label.reference
+    and scan.reference == summary.reference
     and scan.counter is some(counter)
     and absence.covers(counter.number)
 }
@@ -178,7 +181,7 @@ pub spec fn is_fair(facts: [Facts], finding: Finding) -> Bool {
   }
 }
 
-fn attachment_findings(label: Label, attached: [Label]) -> List<Finding> {
-  unanswered = label.mentions.filter(mention => not attached.any(it => answers(it, mention)))
+fn attachment_findings(summary: Summary, attached: [Summary]) -> List<Finding> {
+  unanswered = summary.mentions.filter(mention => not attached.any(it => answers(it, mention)))
   unanswered.map(mention => Finding.no_attachment(mention))
 }

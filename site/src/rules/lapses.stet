@@ -1,7 +1,7 @@
 // Finds the clerk's choices of attachment that no longer hold. Nothing can tell whether she would
 // still want one, so it's pointed out for her to answer.
 import ./decisions { Decision, Filing, is_in_run }
-import ./division { Document }
+import ./division { Document, document_named_by }
 import ./wording { number_text }
 
 // Where she put the scan's document, as that place is known now.
@@ -43,7 +43,7 @@ pub fn find_lapses(
     chosen: Chosen = match decisions[scan].filing {
       :as_proposed => continue
       :alone => if parent is none { continue } else { :alone }
-      :under(other) => match named_by(documents, other) {
+      :under(other) => match document_named_by(documents, other) {
         some(named) if named == index or named == parent => continue
         some(named) => :document(numbers[named], named < index)
         none => :unplaced(other)
@@ -54,12 +54,6 @@ pub fn find_lapses(
   }
 
   lapses
-}
-
-// A document that has only filed scans left is still named by the scan where it began.
-fn named_by(documents: [Document], scan: Int) -> Size? {
-  documents.find_where(document => document.first == scan)
-    else documents.find_where(document => document.scans.any(it => it == scan))
 }
 
 // The document at `index` is where she chose, or has become one with what she attached it to.

@@ -1,8 +1,6 @@
 // Puts the rules together: from the scans' text and the clerk's work, to all that the page shows.
 import time
-import ./attachments {
-  Label, are_numbers_for, documents_of, point_back, find_parents, follows_choice, number_documents,
-}
+import ./attachments { are_numbers_for, point_back, find_parents, follows_choice, number_documents }
 import ./clues { Seam, find_seams }
 import ./confirmed {
   confirmed_is_fixed, fixed_is_kept, fixed_outlasts_growth, is_confirmed, stays_fixed,
@@ -15,6 +13,7 @@ import ./findings { Finding, find_findings, is_fair, loose_scans, reports_absenc
 import ./lapses { find_lapses, is_in_effect }
 import ./marks { Facts, are_from, facts_of }
 import ./repeats { original_of }
+import ./summary { Summary, summarize }
 import ./wording { number_text }
 import ./work { Work }
 
@@ -189,63 +188,38 @@ fn describe(facts: [Facts], decisions: [Decision], documents: [Document]) -> Lis
   claim are_attached(result, decisions)
   claim hide_no_choice(result, decisions)
 
-  labels = documents.map(document => label_of(facts, decisions, document))
-  parents = find_parents(labels)
+  summaries = documents.map(document => summarize(facts, document))
+  parents = find_parents(documents, summaries, decisions)
   numbers = number_documents(parents)
   loose = loose_scans(facts, documents)
   var entries = List<Entry>()
   for index, document in documents {
-    label = labels[index]
-    found = find_findings(facts, decisions, label, attached_to(labels, parents, index), loose)
+    summary = summaries[index]
+    attached = attached_to(summaries, parents, index)
+    found = find_findings(facts, decisions, document.scans, summary, attached, loose)
     lapsed = find_lapses(decisions, documents, numbers, index, parents[index])
       .map(lapse => Finding.lapsed(lapse))
     entries.push(Entry {
       document,
       number: numbers[index],
       parent: parents[index],
-      heading: label.heading,
-      reference: label.reference,
-      date: own_scans_first(document).filter_map(scan => facts[scan].date).first(),
+      heading: summary.heading,
+      reference: summary.reference,
+      date: summary.date,
       is_confirmed: is_confirmed(decisions, document),
       findings: found + lapsed,
     })
   }
 
-  prove documents_of(labels) == documents
   prove entries.map(entry => entry.parent) == parents
   prove entries.map(entry => entry.number) == numbers
   entries
 }
 
-fn label_of(facts: [Facts], decisions: [Decision], document: Document) -> Label {
-  claim result.first == document.first and result.scans == document.scans
-  claim result.filing == decisions[document.first].filing
-
-  scans = own_scans_first(document)
-  var mentions = List<Text>()
-  for mention in scans.flat_map(scan => facts[scan].mentions) {
-    if not mentions.has(mention) { mentions.push(mention) }
-  }
-
-  Label {
-    first: document.first,
-    scans: document.scans,
-    heading: scans.filter_map(scan => facts[scan].heading).first(),
-    reference: scans.filter_map(scan => facts[scan].reference).first(),
-    mentions,
-    filing: decisions[document.first].filing,
-  }
-}
-
-// A scan that's filed here from earlier in the box shouldn't give the document its title.
-fn own_scans_first(document: Document) -> List<Size> {
-  document.scans.sorted_by(scan => scan < document.first)
-}
-
-fn attached_to(labels: [Label], parents: [Size?], parent: Size) -> List<Label> {
-  var attached = List<Label>()
-  for index, label in labels {
-    if parents[index] == parent { attached.push(label) }
+fn attached_to(summaries: [Summary], parents: [Size?], parent: Size) -> List<Summary> {
+  var attached = List<Summary>()
+  for index, summary in summaries {
+    if parents[index] == parent { attached.push(summary) }
   }
 
   attached
