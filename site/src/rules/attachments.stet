@@ -1,14 +1,9 @@
-// Works out which documents belong under others, by matching what one mentions with what another
-// is called. Documents are known here by their position in the box.
-import unicode
+// Works out which documents belong under others, from the clerk's choices and from what each
+// mentions. Documents are known here by their position in the box.
 import ./decisions { Decision, Filing }
 import ./division { Document, document_named_by }
-import ./labels { is_number_label }
-import ./references { references_in }
+import ./mentions { marked_words, matches_by_name, matches_by_reference, references_agree }
 import ./summary { Summary }
-import ./words { is_whole_number, plain_words, reference_words }
-
-const attachment_words: List<Text> = ["annex", "appendix", "attachment", "enclosure", "schedule"]
 
 // The document that each one is attached to. `summaries` has one for each document.
 pub fn find_parents(
@@ -25,7 +20,7 @@ pub fn find_parents(
   // The marks only put a document under one that has a mention which may be of it.
   claim every index, document in documents {
     if decisions[document.first].filing is :as_proposed and result[index] is some(parent) {
-      not is_ruled_out(summaries[index], summaries[parent].mentions)
+      summaries[parent].mentions.any(mention => references_agree(mention, summaries[index]))
     }
   }
 
@@ -64,79 +59,23 @@ pub spec fn follows_choice(earlier: [Document], filing: Filing, parent: Size?) -
   }
 }
 
-spec fn is_ruled_out(summary: Summary, mentions: [Text]) -> Bool {
-  mentions.all(mention => is_for_another(mention, summary))
-}
-
 // A reference names one document wherever it lies. A name such as "Annex A" is used by many, so it
 // only counts straight after the document that mentions it, or after that one's other attachments.
 fn propose_parent(earlier: [Summary], parents: [Size?], summary: Summary) -> Size? {
   claim if result is some(parent) { parent < earlier.size }
 
-  reference = reference_words(summary.reference else "")
+  marked = marked_words(summary)
   var open = if earlier.is_empty() { none } else { Size.of(earlier.size - 1) }
   for index in reverse 0..earlier.size {
     mentions = earlier[index].mentions
-    if mentions.any(mention => cites(mention, summary, reference)) { return index }
+    if mentions.any(mention => matches_by_reference(mention, summary, marked)) { return index }
     if open == index {
-      if mentions.any(mention => names(mention, summary)) { return index }
+      if mentions.any(mention => matches_by_name(mention, summary)) { return index }
       open = parents[index]
     }
   }
 
   none
-}
-
-// Whether a document is the one that a mention speaks of.
-pub fn answers(summary: Summary, mention: Str) -> Bool {
-  cites(mention, summary, reference_words(summary.reference else "")) or names(mention, summary)
-}
-
-// Whether the mention gives a reference, and the document has only others.
-pub fn is_for_another(mention: Str, summary: Summary) -> Bool {
-  (given, in_heading) = (references_in(mention), references_in(summary.heading else ""))
-  if given.is_empty() or in_heading.any(reference => given.has(reference)) { return false }
-  marked = reference_words(summary.reference else return not in_heading.is_empty())
-
-  // A marked reference has to be given whole, apart from the name in "Invoice No. 17/91".
-  number = if marked.find_where(word => is_number_label(word)) is some(at) {
-    marked[at + 1..]
-  } else {
-    marked[..]
-  }
-
-  not (has_phrase(reference_words(mention), number) and number.any(word => given.has(word)))
-}
-
-// `reference` has the words of the document's marked one.
-fn cites(mention: Str, summary: Summary, reference: [Text]) -> Bool {
-  // Every mention is tried on every later document, so most are ruled out without being read.
-  unicode.upper(mention).contains(reference.last() else return false)
-    and has_phrase(reference_words(mention), reference)
-    and not is_for_another(mention, summary)
-    and not is_mere_figure(reference, mention)
-}
-
-// The 12 of "12 April" is no reference, though a document may be No. 12.
-fn is_mere_figure(words: [Text], mention: Str) -> Bool {
-  words.all(word => is_whole_number(word)) and references_in(mention).is_empty()
-}
-
-// "Annex A" is matched by those two words alone, and any other heading has to be mentioned whole.
-fn names(mention: Str, summary: Summary) -> Bool {
-  heading = plain_words(summary.heading else return false)
-  is_lettered = heading.size > 2 and attachment_words.has(heading[0]) and heading[1] != "of"
-  has_phrase(plain_words(mention), if is_lettered { heading[..2] } else { heading[..] })
-    and not is_for_another(mention, summary)
-}
-
-fn has_phrase(words: [Text], phrase: [Text]) -> Bool {
-  if phrase.is_empty() { return false }
-  for at in 0..=words.size - phrase.size {
-    if words[at..at + phrase.size] == phrase { return true }
-  }
-
-  false
 }
 
 // Numbers the documents as a contents list does: [2, 1] is the first attachment of the second.

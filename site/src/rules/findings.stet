@@ -1,11 +1,11 @@
 // What's amiss in a document, or worth telling whoever reads the contents list.
 import ./absences { Absence, absences_ignore_order, are_absences_of, find_absences }
-import ./attachments { answers, is_for_another }
 import ./counters { Counter }
 import ./decisions { Decision, is_in_run }
 import ./division { Document }
 import ./lapses { Lapse }
 import ./marks { Facts }
+import ./mentions { matches, references_agree }
 import ./repeats { Likeness, are_duplicates, compare, lookalike_of, original_of }
 import ./summary { Summary }
 
@@ -59,7 +59,7 @@ pub fn find_findings(
 
   // However they came to be attached, documents with other references hide no missing enclosure.
   claim every mention in summary.mentions {
-    if attached.all(it => is_for_another(mention, it)) { result.has(:no_attachment(mention)) }
+    if not attached.any(it => references_agree(mention, it)) { result.has(:no_attachment(mention)) }
   }
 
   absent_findings(facts, decisions, scans, summary, loose)
@@ -182,6 +182,6 @@ pub spec fn is_fair(facts: [Facts], finding: Finding) -> Bool {
 }
 
 fn attachment_findings(summary: Summary, attached: [Summary]) -> List<Finding> {
-  unanswered = summary.mentions.filter(mention => not attached.any(it => answers(it, mention)))
+  unanswered = summary.mentions.filter(mention => not attached.any(it => matches(mention, it)))
   unanswered.map(mention => Finding.no_attachment(mention))
 }
