@@ -23,10 +23,10 @@ claim never uses Work.take_out except [deciding.place]
 claim never uses Work.put_back except [deciding.place]
 
 // Nor does one make or forget a choice of attachment.
-claim never uses Work.file except [deciding.file, deciding.apply_choice]
+claim never uses Work.attach except [deciding.attach, deciding.apply_choice]
 
 claim never uses Work.drop_choice except [
-  deciding.file,
+  deciding.attach,
   deciding.apply_choice,
   deciding.drop_choice,
 ]

@@ -1,6 +1,6 @@
 // The clerk's decisions about boundaries and documents, each as one step that can be undone.
-import ./rules/choosing { choose_filing }
-import ./rules/decisions { Filing, Place, Ruling }
+import ./rules/choosing { choose_attachment }
+import ./rules/decisions { Attachment, Place, Ruling }
 import ./rules/division { Document }
 import ./rules/moving { move_scan }
 import ./state
@@ -23,9 +23,9 @@ pub fn place(scan: Size, wanted: Place) {
   state.change(work => move_scan(edit work, texts, scan, wanted))
 }
 
-pub fn file(document: Document, filing: Filing) {
+pub fn attach(document: Document, attachment: Attachment) {
   texts = state.box.texts
-  state.change(work => choose_filing(edit work, texts, document, filing))
+  state.change(work => choose_attachment(edit work, texts, document, attachment))
 }
 
 pub fn apply_choice(document: Document, scan: Size) {

@@ -7,7 +7,7 @@ import ./scanned_box { Records, ScannedBox }
 fn small_box() -> SavedBox {
   var box = read_file("Řád.txt", "ŘÁD\u{c}Page 2")
   box.work.write_note(1, "Asked the \"pilot\"\n")
-  box.work.file(1, :under(0))
+  box.work.attach(1, :under(0))
   box
 }
 
@@ -63,7 +63,7 @@ test "a saved box that the page couldn't work on is refused, though its checksum
   var box = small_box()
   match each(0..9) {
     0 => box.work = Work(3)
-    1 => box.work.file(1, :under(2))
+    1 => box.work.attach(1, :under(2))
     2 => box.work.place(1, :filed_with(-1))
     3 => box.source = :recognized([["a"], ["a".repeat(201)]])
     4 => box.source = made_up(phrase, example_size: 3)

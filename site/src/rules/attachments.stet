@@ -1,6 +1,6 @@
 // Works out which documents belong under others, from the clerk's choices and from what each
 // mentions. Documents are known here by their position in the box.
-import ./decisions { Decision, Filing }
+import ./decisions { Attachment, Decision }
 import ./division { Document, document_named_by }
 import ./mentions { marked_words, matches_by_name, matches_by_reference, references_agree }
 import ./summary { Summary }
@@ -14,19 +14,19 @@ pub fn find_parents(
   require summaries.size == documents.size
   claim result.size == documents.size and point_back(result)
   claim every index, document in documents {
-    follows_choice(documents[..index], decisions[document.first].filing, result[index])
+    follows_choice(documents[..index], decisions[document.first].attachment, result[index])
   }
 
   // The marks only put a document under one that has a mention which may be of it.
   claim every index, document in documents {
-    if decisions[document.first].filing is :as_proposed and result[index] is some(parent) {
+    if decisions[document.first].attachment is :as_proposed and result[index] is some(parent) {
       summaries[parent].mentions.any(mention => references_agree(mention, summaries[index]))
     }
   }
 
   var parents = List<Size?>()
   for index, document in documents {
-    parents.push(match decisions[document.first].filing {
+    parents.push(match decisions[document.first].attachment {
       :alone => none
       :under(scan) => document_named_by(documents[..index], scan)
       :as_proposed => propose_parent(summaries[..index], parents, summaries[index])
@@ -45,8 +45,8 @@ pub spec fn point_back(parents: [Size?]) -> Bool {
 
 // The clerk's choice comes before the marks. She names the other document by the scan where it
 // begins, and if no document begins there any longer, it's the one that has that scan.
-pub spec fn follows_choice(earlier: [Document], filing: Filing, parent: Size?) -> Bool {
-  match filing {
+pub spec fn follows_choice(earlier: [Document], attachment: Attachment, parent: Size?) -> Bool {
+  match attachment {
     :as_proposed => true
     :alone => parent is none
     :under(scan) => if earlier.any(other => other.first == scan) {

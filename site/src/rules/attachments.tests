@@ -4,11 +4,11 @@ const annex_b = Summary { heading: "Annex B" }
 const memo = Summary { heading: "Memorandum" }
 
 // Each document has two scans. `chosen` has the clerk's choice for each, if she has made any.
-pub fn parents_of(summaries: [Summary], chosen: [Filing] = []) -> List<Size?> {
+pub fn parents_of(summaries: [Summary], chosen: [Attachment] = []) -> List<Size?> {
   documents =
     List.filled_by(summaries.size, at => Document { first: at * 2, scans: [at * 2, at * 2 + 1] })
   var decisions = List.filled(summaries.size * 2, Decision {})
-  for at, filing in chosen { decisions[at * 2].filing = filing }
+  for at, attachment in chosen { decisions[at * 2].attachment = attachment }
   find_parents(documents, summaries, decisions)
 }
 

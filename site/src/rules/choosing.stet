@@ -1,14 +1,19 @@
 // Makes a choice of attachment for a whole document.
-import ./decisions { Filing }
+import ./decisions { Attachment }
 import ./division { Document }
 import ./survey { survey_box }
 import ./work { Work }
 
 // This answers the choices in the document that had lapsed, and replaces those that would lapse
 // because of it. `texts` has all that's written on each scan.
-pub fn choose_filing(edit work: Work, texts: [Text], document: Document, filing: Filing) {
+pub fn choose_attachment(
+  edit work: Work,
+  texts: [Text],
+  document: Document,
+  attachment: Attachment,
+) {
   drop_lapsed_inside(edit work, texts, document)
-  work.file(document.first, filing)
+  work.attach(document.first, attachment)
   drop_lapsed_inside(edit work, texts, document)
 }
 

@@ -3,9 +3,9 @@
 import csv
 import ../boxes/box_file { SavedBox, read_file, write_saved }
 import ../samples { mark_of }
-import ./choosing { choose_filing }
+import ./choosing { choose_attachment }
 import ./contents { as_csv, as_text, contents }
-import ./decisions { Filing, Place, Ruling, is_in_run }
+import ./decisions { Attachment, Place, Ruling, is_in_run }
 import ./lapses { Lapse }
 import ./marks { Kind }
 import ./moving { move_scan }
@@ -28,7 +28,7 @@ table Sign    | kind: Kind | text: Str {
 
 type Choice = as_proposed | alone | under(Scan)
 
-fn filing_for(choice: Choice) -> Filing {
+fn attachment_for(choice: Choice) -> Attachment {
   match choice {
     :as_proposed => :as_proposed
     :alone => :alone
@@ -65,7 +65,7 @@ fn take_step(edit work: Work, survey: Survey, step: Step) {
     }
     :return_to_run(scan) => move_scan(edit work, texts, scan, :in_run)
     :attach(scan, choice) => if survey.entry_of(scan) is some(entry) {
-      choose_filing(edit work, texts, entry.document, filing_for(choice))
+      choose_attachment(edit work, texts, entry.document, attachment_for(choice))
     }
     :apply(scan) => if survey.entry_of(scan) is some(entry)
         and lapses_of(entry).any(lapse => lapse.scan == scan and lapse.can_apply()) {
@@ -174,9 +174,9 @@ type AnnexStep = set_aside(AnnexScan) | return_to_run(AnnexScan) | attach | deta
 
 test "a choice that she makes while the first scan is away outranks both earlier ones" {
   var work = letter_and_annex()
-  for scan in [1, 2] { work.file(scan, :alone) }
+  for scan in [1, 2] { work.attach(scan, :alone) }
   move_scan(edit work, texts, 1, :unplaced)
-  work.file(2, :under(0))
+  work.attach(2, :under(0))
   move_scan(edit work, texts, 1, :in_run)
   annex = survey_box(texts, work).entries[1]
   expect annex.label() == "1.1" and annex.findings.is_empty()
@@ -191,9 +191,9 @@ test "a document is where she last attached it, whichever of its scans come and 
     match step {
       :set_aside(scan) => if annex.scans.size > 1 { move_scan(edit work, texts, scan, :unplaced) }
       :return_to_run(scan) => move_scan(edit work, texts, scan, :in_run)
-      :attach => work.file(annex.first, :under(0))
-      :detach => work.file(annex.first, :alone)
-      :leave_to_marks => work.file(annex.first, :as_proposed)
+      :attach => work.attach(annex.first, :under(0))
+      :detach => work.attach(annex.first, :alone)
+      :leave_to_marks => work.attach(annex.first, :as_proposed)
     }
 
     if step is not :set_aside(_) | :return_to_run(_) { is_attached = step is :attach }
@@ -203,8 +203,8 @@ test "a document is where she last attached it, whichever of its scans come and 
 
 test "a choice for the whole document outranks one that attached a part to the rest" {
   var work = letter_and_annex()
-  work.file(2, :under(1))
-  work.file(1, :under(0))
+  work.attach(2, :under(1))
+  work.attach(1, :under(0))
   move_scan(edit work, texts, 1, :unplaced)
   annex = survey_box(texts, work).entries[1]
   expect annex.label() == "1.1" and annex.findings.is_empty()
@@ -212,8 +212,8 @@ test "a choice for the whole document outranks one that attached a part to the r
 
 test "a choice isn't within its document just because the scan that it names is filed there" {
   var work = letter_and_annex()
-  work.file(2, :under(0))
-  work.file(1, :alone)
+  work.attach(2, :under(0))
+  work.attach(1, :alone)
   move_scan(edit work, texts, 4, :filed_with(0))
   move_scan(edit work, texts, 0, :filed_with(1))
   move_scan(edit work, texts, 1, :unplaced)
@@ -226,8 +226,8 @@ test "a document whose scans all leave and return, in any order, is still attach
   lapsed_on: AnnexScan?,
 ) {
   var work = letter_and_annex()
-  if lapsed_on is some(scan) { work.file(scan, :alone) }
-  work.file(1, :under(0))
+  if lapsed_on is some(scan) { work.attach(scan, :alone) }
+  work.attach(1, :under(0))
   for scan in leaving + [1, 2, 3] { move_scan(edit work, texts, scan, :unplaced) }
   for scan in returning + [1, 2, 3] { move_scan(edit work, texts, scan, :in_run) }
   expect survey_box(texts, work).entries[1].label() == "1.1"
@@ -238,10 +238,10 @@ test "scans that leave a document and return leave no trace in the work" (
   is_reversed: Bool,
 ) {
   var work = letter_and_annex()
-  work.file(1, :under(0))
+  work.attach(1, :under(0))
   move_scan(edit work, texts, 4, :filed_with(1))
   move_scan(edit work, texts, 5, :in_run)
-  work.file(5, :under(1))
+  work.attach(5, :under(1))
 
   before = copy work
   for scan in leaving { move_scan(edit work, texts, scan, :unplaced) }
@@ -267,9 +267,9 @@ fn named_by(survey: Survey, scan: Int) -> Entry? {
 }
 
 // What she has to be told about the choice on a scan of this entry, if anything.
-fn warning_for(survey: Survey, entry: Entry, scan: Size, filing: Filing) -> Text? {
+fn warning_for(survey: Survey, entry: Entry, scan: Size, attachment: Attachment) -> Text? {
   parent = entry.parent.map(at => survey.entries[at])
-  done = match filing {
+  done = match attachment {
     :as_proposed => return none
     :alone => if parent is none { return none } else { "set on its own by hand" }
     :under(named) => match named_by(survey, named) {
@@ -293,7 +293,7 @@ test "each choice in the run is either in effect or pointed out in the list" (
       none => List<Text>()
       some(entry) => entry.document.scans
         .filter(scan => is_in_run(work.decisions, scan))
-        .filter_map(scan => warning_for(survey, entry, scan, work.decisions[scan].filing))
+        .filter_map(scan => warning_for(survey, entry, scan, work.decisions[scan].attachment))
     }
 
     expect row.notes.lines().map(it => Text(it)).filter(it => it.contains("by hand")) == expected
@@ -308,15 +308,15 @@ fn replaces(step: Step, work: Work, survey: Survey, scan: Size) -> Bool {
     :drop(other) => scan == other
     // A document's own choice outranks one that only attached a part of it to the rest.
     :set_aside(moved) | :file_in(moved, _) => survey.entry_of(scan)?.document.first == moved
-      and work.decisions[moved].filing is not :as_proposed
-      and work.decisions[scan].filing is :under(named)
+      and work.decisions[moved].attachment is not :as_proposed
+      and work.decisions[scan].attachment is :under(named)
       and are_together(survey, scan, named)
     else => false
   }
 }
 
 // A choice may come to name another scan of the same document, but never its own scan.
-fn is_same_choice(was: Filing, now: Filing, scan: Size, surveys: [Survey]) -> Bool {
+fn is_same_choice(was: Attachment, now: Attachment, scan: Size, surveys: [Survey]) -> Bool {
   was == now
     or (was is :under(named)
       and now is :under(renamed)
@@ -334,14 +334,18 @@ test "a choice is kept until she replaces it, or takes its scan out of the run" 
     take_step(edit work, before, step)
     after = survey_box(texts, work)
     for scan, was in earlier.decisions {
-      if was.filing is :as_proposed or replaces(step, earlier, before, scan) { continue }
+      if was.attachment is :as_proposed or replaces(step, earlier, before, scan) { continue }
       if was.place is not :in_run or not is_in_run(work.decisions, scan) { continue }
 
       // A scan that returns to begin the document may take its choice over.
       first = after.entry_of(scan)?.document.first else panic("it's in the run")
-      is_taken_over = step == :return_to_run(first) and work.decisions[scan].filing is :as_proposed
-      holder = if is_taken_over and was.filing != :under(first) { first } else { scan }
-      expect is_same_choice(was.filing, work.decisions[holder].filing, holder, [before, after])
+      is_taken_over =
+        step == :return_to_run(first) and work.decisions[scan].attachment is :as_proposed
+      holder = if is_taken_over and was.attachment != :under(first) { first } else { scan }
+      expect is_same_choice(was.attachment, work.decisions[holder].attachment, holder, [
+        before,
+        after,
+      ])
     }
   }
 }
@@ -377,8 +381,8 @@ test "an answer settles its choice, and changes no document's scans or standing"
       }
 
       // Applying is offered just when it would put the document there.
-      filing = work.decisions[lapse.scan].filing
-      warning = warning_for(applied, applied.entries[at], lapse.scan, filing)
+      attachment = work.decisions[lapse.scan].attachment
+      warning = warning_for(applied, applied.entries[at], lapse.scan, attachment)
       expect lapse.can_apply() == (warning is none)
       expect lapses_of(dropped.entries[at]).all(other => other.scan != lapse.scan)
     }
@@ -394,18 +398,20 @@ test "the menu answers a document's lapsed choices, and keeps those that agree w
   before = survey_box(texts, work)
   entry = before.entry_of(picked) else return
   earlier = before.division.documents.filter(other => other.first < entry.document.first)
-  for filing in earlier.map(other => Filing.under(other.first)) + [:as_proposed, :alone] {
+  for attachment in earlier.map(other => Attachment.under(other.first)) + [:as_proposed, :alone] {
     var chosen = copy work
-    choose_filing(edit chosen, texts, entry.document, filing)
+    choose_attachment(edit chosen, texts, entry.document, attachment)
     after = survey_box(texts, chosen)
     now = after.entry_of(picked) else panic("a choice moves no scan")
-    expect lapses_of(now).is_empty() and chosen.decisions[entry.document.first].filing == filing
+    expect lapses_of(now).is_empty()
+      and chosen.decisions[entry.document.first].attachment == attachment
     for scan in entry.document.scans.filter(it => it != entry.document.first) {
-      was = work.decisions[scan].filing
+      was = work.decisions[scan].attachment
       is_answered = is_in_run(work.decisions, scan)
         and (warning_for(before, entry, scan, was) is not none
           or warning_for(after, now, scan, was) is not none)
-      expect chosen.decisions[scan].filing == if is_answered { Filing.as_proposed } else { was }
+      expect chosen.decisions[scan].attachment
+        == if is_answered { Attachment.as_proposed } else { was }
     }
   }
 }

@@ -14,7 +14,7 @@ fn rows_for(work: Work) -> List<Row> {
 
 test "an attachment is listed under its parent, wherever it lies, and 10 comes after 9" {
   var work = cut_apart(12)
-  work.file(11, :under(0))
+  work.attach(11, :under(0))
   work.place(3, :unplaced)
   expect rows_for(work).map(row => "{row.number}:{row.scans}")
     == ["1:1", "1.1:12", "2:2", "3:3", "4:5", "5:6", "6:7", "7:8", "8:9", "9:10", "10:11", ":4"]
@@ -30,7 +30,7 @@ test "joining two documents keeps the notes on both" {
 
 test "the text has attachments indented, and notes under their documents" {
   var work = cut_apart(3)
-  work.file(1, :under(0))
+  work.attach(1, :under(0))
   work.write_note(1, "Torn")
   work.place(2, :unplaced)
   expect as_text("Box 1", rows_for(work)) == """

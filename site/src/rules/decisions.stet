@@ -11,32 +11,33 @@ pub type Place = in_run | unplaced | filed_with(Int)
 
 // Where a document that begins at this scan belongs. `under` names a scan of the other document,
 // so that the choice outlasts a change in how that one is divided.
-pub type Filing = as_proposed | alone | under(Int)
+pub type Attachment = as_proposed | alone | under(Int)
 
 pub data Decision {
   ruling: Ruling = :open,
   place: Place = :in_run,
-  filing: Filing = :as_proposed,
-  // She has taken back a choice of filing, which isn't the same as never having made one.
+  attachment: Attachment = :as_proposed,
+  // She has taken back a choice of attachment, which isn't the same as never having made one.
   is_handed_back: Bool = false,
   // The choice is only for the part of a document from this scan on, so an earlier scan that
   // returns to the run doesn't take it over.
   only_from: Int? = none,
 }
 
-pub Decision is Json
+// Saved work has the name that the field first had.
+pub Decision is Json { attachment as "filing" }
 
-pub fn Decision.has_choice(self) -> Bool { @filing is not :as_proposed or @is_handed_back }
+pub fn Decision.has_choice(self) -> Bool { @attachment is not :as_proposed or @is_handed_back }
 
 // Whether the choice would also be for a document that began at this earlier scan.
 pub fn Decision.has_choice_for(self, first: Size) -> Bool {
-  @has_choice() and @filing != :under(first) and not (@only_from is some(from) and first < from)
+  @has_choice() and @attachment != :under(first) and not (@only_from is some(from) and first < from)
 }
 
 // Whether it names only scans that a box of this size has.
 pub fn Decision.is_within(self, size: Size) -> Bool {
   (@place is not :filed_with(other) or 0 <= other < size)
-    and (@filing is not :under(parent) or 0 <= parent < size)
+    and (@attachment is not :under(parent) or 0 <= parent < size)
     and (@only_from is not some(first) or 0 <= first < size)
 }
 
@@ -49,7 +50,7 @@ pub fn Decision.retied(self, from: Int, to: Int) -> Decision {
   Decision {
     ..self,
     place: if @place == :filed_with(from) { :filed_with(to) } else { @place },
-    filing: if @filing == :under(from) { :under(to) } else { @filing },
+    attachment: if @attachment == :under(from) { :under(to) } else { @attachment },
   }
 }
 

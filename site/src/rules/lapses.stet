@@ -1,6 +1,6 @@
 // Finds the clerk's choices of attachment that no longer hold. Nothing can tell whether she would
 // still want one, so it's pointed out for her to answer.
-import ./decisions { Decision, Filing, is_in_run }
+import ./decisions { Attachment, Decision, is_in_run }
 import ./division { Document, document_named_by }
 import ./wording { number_text }
 
@@ -32,7 +32,7 @@ pub fn find_lapses(
 ) -> List<Lapse> {
   claim every scan in documents[index].scans {
     if is_in_run(decisions, scan) {
-      is_in_effect(decisions[scan].filing, documents, index, parent)
+      is_in_effect(decisions[scan].attachment, documents, index, parent)
         or result.any(lapse => lapse.scan == scan)
     }
   }
@@ -40,7 +40,7 @@ pub fn find_lapses(
   var lapses = List<Lapse>()
   for scan in documents[index].scans {
     if not is_in_run(decisions, scan) { continue }
-    chosen: Chosen = match decisions[scan].filing {
+    chosen: Chosen = match decisions[scan].attachment {
       :as_proposed => continue
       :alone => if parent is none { continue } else { :alone }
       :under(other) => match document_named_by(documents, other) {
@@ -58,12 +58,12 @@ pub fn find_lapses(
 
 // The document at `index` is where she chose, or has become one with what she attached it to.
 pub spec fn is_in_effect(
-  filing: Filing,
+  attachment: Attachment,
   documents: [Document],
   index: Size,
   parent: Size?,
 ) -> Bool {
-  match filing {
+  match attachment {
     :as_proposed => true
     :alone => parent is none
     :under(scan) => any at, other in documents {

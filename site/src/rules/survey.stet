@@ -101,7 +101,7 @@ pub spec fn are_attached(entries: [Entry], decisions: [Decision]) -> Bool {
     and are_numbers_for(parents, entries.map(entry => entry.number))
     and every index, document in documents {
       document.first < decisions.size
-        and follows_choice(documents[..index], decisions[document.first].filing, parents[index])
+        and follows_choice(documents[..index], decisions[document.first].attachment, parents[index])
     }
 }
 
@@ -111,7 +111,7 @@ pub spec fn hide_no_choice(entries: [Entry], decisions: [Decision]) -> Bool {
   every index, entry in entries {
     every scan in entry.document.scans {
       if is_in_run(decisions, scan) {
-        is_in_effect(decisions[scan].filing, documents, index, entry.parent)
+        is_in_effect(decisions[scan].attachment, documents, index, entry.parent)
           or entry.findings.any(finding => finding is :lapsed(lapse) and lapse.scan == scan)
       }
     }

@@ -68,7 +68,7 @@ test "a document that has only filed scans left keeps its attachment" {
   (texts, start) = marked([("", "A", "1"), ("", "B", "1"), ("", "C", "1"), ("", "D", "1")])
   var work = start
   work.place(3, :filed_with(1))
-  work.file(2, :under(1))
+  work.attach(2, :under(1))
   work.take_out(Document { first: 1, scans: [1, 3] }, 1, each(Place.unplaced, :filed_with(0)))
   entries = survey_box(texts, work).entries
   expect entries.map(entry => entry.label()) == ["1", "2", "2.1"]

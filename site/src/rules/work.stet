@@ -3,7 +3,7 @@ import json { Json }
 import ./confirmed { is_confirmed, is_settled }
 import ./confirming { can_reopen, confirm, confirms, reopen, spares_others }
 import ./decisions {
-  Decision, Filing, Place, Ruling, is_in_run, previous_in_run, rule, ruling_before,
+  Attachment, Decision, Place, Ruling, is_in_run, previous_in_run, rule, ruling_before,
 }
 import ./division { Document, is_whole }
 import ./marks { Mark }
@@ -23,16 +23,19 @@ pub type Work {
   claim every method except [place, take_out, put_back] {
     places(@decisions) == places((old self).decisions)
   }
-  // And no mark, note or ruling changes a choice of filing.
-  claim every method except [file, apply_choice, drop_choice, take_out, put_back] {
-    filings(@decisions) == filings((old self).decisions)
+  // And no mark, note or ruling changes a choice of attachment.
+  claim every method except [attach, apply_choice, drop_choice, take_out, put_back] {
+    attachments(@decisions) == attachments((old self).decisions)
   }
 
 pub Work is Json
 
 spec fn rulings(decisions: [Decision]) -> [Ruling] { decisions.map(decision => decision.ruling) }
 spec fn places(decisions: [Decision]) -> [Place] { decisions.map(decision => decision.place) }
-spec fn filings(decisions: [Decision]) -> [Filing] { decisions.map(decision => decision.filing) }
+
+spec fn attachments(decisions: [Decision]) -> [Attachment] {
+  decisions.map(decision => decision.attachment)
+}
 
 pub fn Work.new(size: Size) -> Work {
   Work {
@@ -153,10 +156,10 @@ pub fn Work.take_out(edit self, document: Document, scan: Size, place: Place) {
   // No other scan loses its choice, unless that was within the document, and this one's replaces
   // it.
   claim every other, was in old @decisions {
-    now = @decisions[other].filing
-    is_kept(was.filing, now, document)
-      or (is_within(was.filing, document)
-        and now == old @decisions[scan].filing
+    now = @decisions[other].attachment
+    is_kept(was.attachment, now, document)
+      or (is_within(was.attachment, document)
+        and now == old @decisions[scan].attachment
         and now is not :as_proposed)
   }
 
@@ -176,7 +179,7 @@ pub fn Work.take_out(edit self, document: Document, scan: Size, place: Place) {
 }
 
 // Returns a scan to the run, where it will be in `document`. If it's the first there, it takes over
-// the document's choice of filing and all that's tied to it, which undoes `take_out`.
+// the document's choice of attachment and all that's tied to it, which undoes `take_out`.
 pub fn Work.put_back(edit self, document: Document, scan: Size) {
   require document.scans.has(scan)
   claim @decisions[scan].place is :in_run
@@ -193,10 +196,10 @@ pub fn Work.put_back(edit self, document: Document, scan: Size) {
   // No other scan loses its choice, unless this one takes it over.
   claim every other, was in old @decisions {
     other == scan
-      or is_kept(was.filing, @decisions[other].filing, document)
+      or is_kept(was.attachment, @decisions[other].attachment, document)
       or (scan == document.first
         and document.scans.has(other)
-        and @decisions[scan].filing == was.filing)
+        and @decisions[scan].attachment == was.attachment)
   }
 
   @place(scan, :in_run)
@@ -211,12 +214,12 @@ pub fn Work.put_back(edit self, document: Document, scan: Size) {
 }
 
 // A choice is as it was, or names another scan of the same document.
-spec fn is_kept(was: Filing, now: Filing, document: Document) -> Bool {
+spec fn is_kept(was: Attachment, now: Attachment, document: Document) -> Bool {
   was is :as_proposed or now == was or (is_within(was, document) and is_within(now, document))
 }
 
-spec fn is_within(filing: Filing, document: Document) -> Bool {
-  filing is :under(scan) and document.scans.any(it => it == scan)
+spec fn is_within(attachment: Attachment, document: Document) -> Bool {
+  attachment is :under(scan) and document.scans.any(it => it == scan)
 }
 
 // The scan that stands for a document while this one is out of the run.
@@ -227,9 +230,10 @@ fn Work.heir_of(self, document: Document, scan: Size) -> Size? {
 // When a first scan leaves, its heir's own choice holds again. But one that only attached the heir
 // to the rest of the document gives way to a choice for the whole.
 fn Work.keeps_own_choice(self, document: Document, heir: Size) -> Bool {
-  match @decisions[heir].filing {
+  match @decisions[heir].attachment {
     :as_proposed => false
-    :under(other) if @names(other, document) => @decisions[document.first].filing is :as_proposed
+    :under(other) if @names(other, document) =>
+      @decisions[document.first].attachment is :as_proposed
     else => true
   }
 }
@@ -242,9 +246,9 @@ fn Work.names(self, scan: Int, document: Document) -> Bool {
 
 // Ties to `to` whatever was tied to `from`, except that no scan is attached to itself.
 fn retie(edit decisions: List<Decision>, from: Size, to: Size) {
-  own = decisions[to].filing
+  own = decisions[to].attachment
   decisions = decisions.map(decision => decision.retied(from, to))
-  decisions[to].filing = own
+  decisions[to].attachment = own
 }
 
 fn limit_choice(edit decisions: List<Decision>, scan: Size) {
@@ -259,10 +263,10 @@ fn forget_choice(edit decisions: List<Decision>, scan: Size) {
   decisions[scan] = decisions[scan].with_choice_of(Decision {})
 }
 
-pub fn Work.file(edit self, first: Size, filing: Filing) {
+pub fn Work.attach(edit self, first: Size, attachment: Attachment) {
   edit decision = @decisions[first]
-  decision.is_handed_back = filing is :as_proposed and decision.has_choice()
-  decision.filing = filing
+  decision.is_handed_back = attachment is :as_proposed and decision.has_choice()
+  decision.attachment = attachment
   decision.only_from = none
 }
 
@@ -270,24 +274,26 @@ pub fn Work.file(edit self, first: Size, filing: Filing) {
 pub fn Work.apply_choice(edit self, first: Size, scan: Size) {
   claim @marks == old @marks
   claim every other, was in old @decisions {
-    left = if other == scan { Filing.as_proposed } else { was.filing }
-    @decisions[other].filing == if other == first { old @decisions[scan].filing } else { left }
+    left = if other == scan { Attachment.as_proposed } else { was.attachment }
+    @decisions[other].attachment
+      == if other == first { old @decisions[scan].attachment } else { left }
   }
 
-  filing = @decisions[scan].filing
+  attachment = @decisions[scan].attachment
   @drop_choice(scan)
-  @file(first, filing)
+  @attach(first, attachment)
 }
 
 pub fn Work.drop_choice(edit self, scan: Size) {
   claim @marks == old @marks
   claim every other, was in old @decisions {
-    @decisions[other].filing == if other == scan { Filing.as_proposed } else { was.filing }
+    @decisions[other].attachment
+      == if other == scan { Attachment.as_proposed } else { was.attachment }
   }
 
   // A first scan that's set aside may have a copy, which mustn't come again when it returns.
   @decisions[scan].is_handed_back = true
-  @decisions[scan].filing = :as_proposed
+  @decisions[scan].attachment = :as_proposed
 }
 
 pub fn Work.rule(edit self, scan: Size, ruling: Ruling) {

@@ -68,12 +68,12 @@ test "work is read back as it was saved" (steps: List<Step>) {
 
 test "what was tied to a document stays with it when its first scan is set aside" {
   var work = Work(5)
-  work.file(0, :alone)
+  work.attach(0, :alone)
   work.place(2, :filed_with(0))
-  work.file(4, :under(0))
+  work.attach(4, :under(0))
   work.take_out(Document { first: 0, scans: [0, 1, 2] }, 0, :unplaced)
-  expect work.decisions[1].filing == :alone
-  expect work.decisions[2].place == :filed_with(1) and work.decisions[4].filing == :under(1)
+  expect work.decisions[1].attachment == :alone
+  expect work.decisions[2].place == :filed_with(1) and work.decisions[4].attachment == :under(1)
 }
 
 test "work that an earlier version saved still opens, with its choices" {
@@ -81,13 +81,13 @@ test "work that an earlier version saved still opens, with its choices" {
     + `{"ruling":"open","place":"in_run","filing":"as_proposed"},`
     + `{"ruling":"open","place":"in_run","filing":{"under":0},"is_handed_back":false}]}`
   work = json.decode<Work>(saved)
-  expect work.decisions == [Decision {}, Decision { filing: :under(0) }]
+  expect work.decisions == [Decision {}, Decision { attachment: :under(0) }]
 }
 
 test "each state of a choice is saved in the words that it always was, and reads back" {
   var work = Work(5)
   for scan in 1..5 {
-    work.file(scan, if scan == 1 { :alone } else { :under(0) })
+    work.attach(scan, if scan == 1 { :alone } else { :under(0) })
   }
 
   for scan in [3, 4] {
@@ -95,7 +95,7 @@ test "each state of a choice is saved in the words that it always was, and reads
   }
 
   work.drop_choice(3)
-  work.file(4, :as_proposed)
+  work.attach(4, :as_proposed)
 
   saved = `{"marks":[[],[],[],[],[]],"decisions":[`
     + `{"ruling":"open","place":"in_run","filing":"as_proposed","is_handed_back":false},`

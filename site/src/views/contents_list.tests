@@ -199,7 +199,7 @@ fn box_with_long(parts: [Part], words: Str) -> SavedBox {
       :box_name => {}
       :number => for scan in 40..size {
         work.rule(scan, :cut)
-        work.file(scan, :under(scan - 1))
+        work.attach(scan, :under(scan - 1))
       }
       :title => add_mark(edit work, :heading, words)
       :reference => add_mark(edit work, :reference, words)

@@ -72,7 +72,7 @@ fn why_no_reopen(first: Size) -> Text {
 
 view ParentChoice(entry: Entry) {
   live document = entry.document
-  live filing = state.work.decisions[@document.first].filing
+  live attachment = state.work.decisions[@document.first].attachment
   live parent = entry.parent.map(index => state.survey.entries[index])
   live has_lapsed_under = entry.findings.any(it => it is :lapsed(lapse) and lapse.chosen != :alone)
 
@@ -85,22 +85,22 @@ view ParentChoice(entry: Entry) {
       <Icon name={icons.chevron_down}/>
     }
     <menus.RadioItem
-      checked={@filing is :as_proposed}
-      on.click={deciding.file(@document, :as_proposed)}
+      checked={@attachment is :as_proposed}
+      on.click={deciding.attach(@document, :as_proposed)}
     >
       "As the marks propose"
     </menus.RadioItem>
     <menus.RadioItem
-      checked={@filing is not :as_proposed and @parent is none and not @has_lapsed_under}
-      on.click={deciding.file(@document, :alone)}
+      checked={@attachment is not :as_proposed and @parent is none and not @has_lapsed_under}
+      on.click={deciding.attach(@document, :alone)}
     >
       "On its own"
     </menus.RadioItem>
     for other in state.survey.entries key other.document.first {
       if other.document.first < @document.first {
         <menus.RadioItem
-          checked={@filing is :under(_) and @parent == other}
-          on.click={deciding.file(@document, :under(other.document.first))}
+          checked={@attachment is :under(_) and @parent == other}
+          on.click={deciding.attach(@document, :under(other.document.first))}
         >
           "Under {other.label()} {other.title()}"
         </menus.RadioItem>
