@@ -1,6 +1,7 @@
 // The clerk's decisions about boundaries and documents, each as one step that can be undone.
+import ./rules/choice { Attachment }
 import ./rules/choosing { choose_attachment }
-import ./rules/decisions { Attachment, Place, Ruling }
+import ./rules/decisions { Place, Ruling }
 import ./rules/division { Document }
 import ./rules/moving { move_scan }
 import ./state

@@ -100,7 +100,7 @@ fn read_saved(file: [u8]) -> SavedBox? {
 // A checksum can be made for anything, so this is all that the page relies on in a box.
 fn SavedBox.is_sound(self) -> Bool {
   size = @work.size()
-  not @name.is_empty() and @work.decisions.all(it => it.is_within(size)) and match @source {
+  not @name.is_empty() and @work.decisions.all(it => it.fits_box(size)) and match @source {
     :made_up(records) => records.scans.size == size
       and 1 <= size <= max_scans
       and records.example_size <= size

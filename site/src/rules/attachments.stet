@@ -1,6 +1,7 @@
 // Works out which documents belong under others, from the clerk's choices and from what each
 // mentions. Documents are known here by their position in the box.
-import ./decisions { Attachment, Decision }
+import ./choice { Attachment }
+import ./decisions { Decision }
 import ./division { Document, document_named_by }
 import ./mentions { marked_words, matches_by_name, matches_by_reference, references_agree }
 import ./summary { Summary }
@@ -14,19 +15,25 @@ pub fn find_parents(
   require summaries.size == documents.size
   claim result.size == documents.size and point_back(result)
   claim every index, document in documents {
-    follows_choice(documents[..index], decisions[document.first].attachment, result[index])
+    document.first < decisions.size
+      and follows_choice(
+        documents[..index],
+        decisions[document.first].choice.attachment,
+        result[index],
+      )
   }
 
   // The marks only put a document under one that has a mention which may be of it.
   claim every index, document in documents {
-    if decisions[document.first].attachment is :as_proposed and result[index] is some(parent) {
+    if decisions[document.first].choice.attachment is :as_proposed
+        and result[index] is some(parent) {
       summaries[parent].mentions.any(mention => references_agree(mention, summaries[index]))
     }
   }
 
   var parents = List<Size?>()
   for index, document in documents {
-    parents.push(match decisions[document.first].attachment {
+    parents.push(match decisions[document.first].choice.attachment {
       :alone => none
       :under(scan) => document_named_by(documents[..index], scan)
       :as_proposed => propose_parent(summaries[..index], parents, summaries[index])

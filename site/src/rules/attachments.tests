@@ -8,7 +8,7 @@ pub fn parents_of(summaries: [Summary], chosen: [Attachment] = []) -> List<Size?
   documents =
     List.filled_by(summaries.size, at => Document { first: at * 2, scans: [at * 2, at * 2 + 1] })
   var decisions = List.filled(summaries.size * 2, Decision {})
-  for at, attachment in chosen { decisions[at * 2].attachment = attachment }
+  for at, attachment in chosen { decisions[at * 2].choice.attachment = attachment }
   find_parents(documents, summaries, decisions)
 }
 

@@ -1,5 +1,5 @@
 // Makes a choice of attachment for a whole document.
-import ./decisions { Attachment }
+import ./choice { Attachment }
 import ./division { Document }
 import ./survey { survey_box }
 import ./work { Work }

@@ -3,9 +3,10 @@
 import csv
 import ../boxes/box_file { SavedBox, read_file, write_saved }
 import ../samples { mark_of }
+import ./choice { Attachment }
 import ./choosing { choose_attachment }
 import ./contents { as_csv, as_text, contents }
-import ./decisions { Attachment, Place, Ruling, is_in_run }
+import ./decisions { Place, Ruling, is_in_run }
 import ./lapses { Lapse }
 import ./marks { Kind }
 import ./moving { move_scan }
@@ -293,7 +294,9 @@ test "each choice in the run is either in effect or pointed out in the list" (
       none => List<Text>()
       some(entry) => entry.document.scans
         .filter(scan => is_in_run(work.decisions, scan))
-        .filter_map(scan => warning_for(survey, entry, scan, work.decisions[scan].attachment))
+        .filter_map(
+          scan => warning_for(survey, entry, scan, work.decisions[scan].choice.attachment)
+        )
     }
 
     expect row.notes.lines().map(it => Text(it)).filter(it => it.contains("by hand")) == expected
@@ -308,8 +311,8 @@ fn replaces(step: Step, work: Work, survey: Survey, scan: Size) -> Bool {
     :drop(other) => scan == other
     // A document's own choice outranks one that only attached a part of it to the rest.
     :set_aside(moved) | :file_in(moved, _) => survey.entry_of(scan)?.document.first == moved
-      and work.decisions[moved].attachment is not :as_proposed
-      and work.decisions[scan].attachment is :under(named)
+      and work.decisions[moved].choice.attachment is not :as_proposed
+      and work.decisions[scan].choice.attachment is :under(named)
       and are_together(survey, scan, named)
     else => false
   }
@@ -334,18 +337,20 @@ test "a choice is kept until she replaces it, or takes its scan out of the run" 
     take_step(edit work, before, step)
     after = survey_box(texts, work)
     for scan, was in earlier.decisions {
-      if was.attachment is :as_proposed or replaces(step, earlier, before, scan) { continue }
+      if was.choice.attachment is :as_proposed or replaces(step, earlier, before, scan) { continue }
       if was.place is not :in_run or not is_in_run(work.decisions, scan) { continue }
 
       // A scan that returns to begin the document may take its choice over.
       first = after.entry_of(scan)?.document.first else panic("it's in the run")
       is_taken_over =
-        step == :return_to_run(first) and work.decisions[scan].attachment is :as_proposed
-      holder = if is_taken_over and was.attachment != :under(first) { first } else { scan }
-      expect is_same_choice(was.attachment, work.decisions[holder].attachment, holder, [
-        before,
-        after,
-      ])
+        step == :return_to_run(first) and work.decisions[scan].choice.attachment is :as_proposed
+      holder = if is_taken_over and was.choice.attachment != :under(first) { first } else { scan }
+      expect is_same_choice(
+        was.choice.attachment,
+        work.decisions[holder].choice.attachment,
+        holder,
+        [before, after],
+      )
     }
   }
 }
@@ -381,7 +386,7 @@ test "an answer settles its choice, and changes no document's scans or standing"
       }
 
       // Applying is offered just when it would put the document there.
-      attachment = work.decisions[lapse.scan].attachment
+      attachment = work.decisions[lapse.scan].choice.attachment
       warning = warning_for(applied, applied.entries[at], lapse.scan, attachment)
       expect lapse.can_apply() == (warning is none)
       expect lapses_of(dropped.entries[at]).all(other => other.scan != lapse.scan)
@@ -404,13 +409,13 @@ test "the menu answers a document's lapsed choices, and keeps those that agree w
     after = survey_box(texts, chosen)
     now = after.entry_of(picked) else panic("a choice moves no scan")
     expect lapses_of(now).is_empty()
-      and chosen.decisions[entry.document.first].attachment == attachment
+      and chosen.decisions[entry.document.first].choice.attachment == attachment
     for scan in entry.document.scans.filter(it => it != entry.document.first) {
-      was = work.decisions[scan].attachment
+      was = work.decisions[scan].choice.attachment
       is_answered = is_in_run(work.decisions, scan)
         and (warning_for(before, entry, scan, was) is not none
           or warning_for(after, now, scan, was) is not none)
-      expect chosen.decisions[scan].attachment
+      expect chosen.decisions[scan].choice.attachment
         == if is_answered { Attachment.as_proposed } else { was }
     }
   }

@@ -157,7 +157,7 @@ pub proof fn stays_fixed(before: [Decision], after: [Decision], document: Docume
 // Scans that are added to the run leave a fixed document as it is, if a settled last scan is cut
 // off from them.
 pub proof fn fixed_outlasts_growth(before: [Decision], after: [Decision], document: Document) {
-  require is_fixed(document, before) and before.all(decision => decision.is_within(before.size))
+  require is_fixed(document, before) and before.all(decision => decision.fits_box(before.size))
   require before.size <= after.size and every scan, decision in after {
     if scan < before.size { decision == before[scan] } else { decision.place is :in_run }
   }

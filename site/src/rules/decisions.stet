@@ -1,6 +1,7 @@
 // What the clerk has decided about each scan, as opposed to what her marks suggest. Scans are known
 // by their position in the box, counting from 0.
 import json { Json }
+import ./choice { Attachment, Choice }
 
 // Her word on the gap just before a scan. An open gap is left to the marks.
 pub type Ruling = open | cut | joined
@@ -9,49 +10,38 @@ pub type Ruling = open | cut | joined
 // the document stays where it stood, and holds just what was filed in it.
 pub type Place = in_run | unplaced | filed_with(Int)
 
-// Where a document that begins at this scan belongs. `under` names a scan of the other document,
-// so that the choice outlasts a change in how that one is divided.
-pub type Attachment = as_proposed | alone | under(Int)
+// `choice` is for a document that begins at this scan.
+pub data Decision { ruling: Ruling = :open, place: Place = :in_run, choice: Choice = Choice {} }
 
-pub data Decision {
+// Saved work has a choice's fields among the decision's own. A `format.Flat` would write them so
+// too, but then a saved box couldn't be proved to read back.
+data SavedDecision {
   ruling: Ruling = :open,
   place: Place = :in_run,
-  attachment: Attachment = :as_proposed,
-  // She has taken back a choice of attachment, which isn't the same as never having made one.
+  filing: Attachment = :as_proposed,
   is_handed_back: Bool = false,
-  // The choice is only for the part of a document from this scan on, so an earlier scan that
-  // returns to the run doesn't take it over.
   only_from: Int? = none,
 }
 
-// Saved work has the name that the field first had.
-pub Decision is Json { attachment as "filing" }
+pub SavedDecision is Json
 
-pub fn Decision.has_choice(self) -> Bool { @attachment is not :as_proposed or @is_handed_back }
+pub Decision is StandIn {
+  fn stand_in(self) -> SavedDecision {
+    Choice { attachment, is_handed_back, only_from } = @choice
+    SavedDecision { ruling: @ruling, place: @place, filing: attachment, is_handed_back, only_from }
+  }
 
-// Whether the choice would also be for a document that began at this earlier scan.
-pub fn Decision.has_choice_for(self, first: Size) -> Bool {
-  @has_choice() and @attachment != :under(first) and not (@only_from is some(from) and first < from)
+  fn from_stand_in(take value: SavedDecision) -> Decision? {
+    SavedDecision { ruling, place, filing, is_handed_back, only_from } = value
+    Decision { ruling, place, choice: Choice { attachment: filing, is_handed_back, only_from } }
+  }
 }
 
 // Whether it names only scans that a box of this size has.
-pub fn Decision.is_within(self, size: Size) -> Bool {
+pub fn Decision.fits_box(self, size: Size) -> Bool {
   (@place is not :filed_with(other) or 0 <= other < size)
-    and (@attachment is not :under(parent) or 0 <= parent < size)
-    and (@only_from is not some(first) or 0 <= first < size)
-}
-
-pub fn Decision.with_choice_of(self, other: Decision) -> Decision {
-  Decision { ..other, ruling: @ruling, place: @place }
-}
-
-// The same decision, naming the scan `to` wherever it named `from`.
-pub fn Decision.retied(self, from: Int, to: Int) -> Decision {
-  Decision {
-    ..self,
-    place: if @place == :filed_with(from) { :filed_with(to) } else { @place },
-    attachment: if @attachment == :under(from) { :under(to) } else { @attachment },
-  }
+    and (@choice.attachment is not :under(parent) or 0 <= parent < size)
+    and (@choice.only_from is not some(first) or 0 <= first < size)
 }
 
 pub fn is_in_run(decisions: [Decision], scan: Int) -> Bool {

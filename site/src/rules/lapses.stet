@@ -1,6 +1,7 @@
 // Finds the clerk's choices of attachment that no longer hold. Nothing can tell whether she would
 // still want one, so it's pointed out for her to answer.
-import ./decisions { Attachment, Decision, is_in_run }
+import ./choice { Attachment }
+import ./decisions { Decision, is_in_run }
 import ./division { Document, document_named_by }
 import ./wording { number_text }
 
@@ -32,7 +33,7 @@ pub fn find_lapses(
 ) -> List<Lapse> {
   claim every scan in documents[index].scans {
     if is_in_run(decisions, scan) {
-      is_in_effect(decisions[scan].attachment, documents, index, parent)
+      is_in_effect(decisions[scan].choice.attachment, documents, index, parent)
         or result.any(lapse => lapse.scan == scan)
     }
   }
@@ -40,7 +41,7 @@ pub fn find_lapses(
   var lapses = List<Lapse>()
   for scan in documents[index].scans {
     if not is_in_run(decisions, scan) { continue }
-    chosen: Chosen = match decisions[scan].attachment {
+    chosen: Chosen = match decisions[scan].choice.attachment {
       :as_proposed => continue
       :alone => if parent is none { continue } else { :alone }
       :under(other) => match document_named_by(documents, other) {

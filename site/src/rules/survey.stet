@@ -101,7 +101,11 @@ pub spec fn are_attached(entries: [Entry], decisions: [Decision]) -> Bool {
     and are_numbers_for(parents, entries.map(entry => entry.number))
     and every index, document in documents {
       document.first < decisions.size
-        and follows_choice(documents[..index], decisions[document.first].attachment, parents[index])
+        and follows_choice(
+          documents[..index],
+          decisions[document.first].choice.attachment,
+          parents[index],
+        )
     }
 }
 
@@ -111,7 +115,7 @@ pub spec fn hide_no_choice(entries: [Entry], decisions: [Decision]) -> Bool {
   every index, entry in entries {
     every scan in entry.document.scans {
       if is_in_run(decisions, scan) {
-        is_in_effect(decisions[scan].attachment, documents, index, entry.parent)
+        is_in_effect(decisions[scan].choice.attachment, documents, index, entry.parent)
           or entry.findings.any(finding => finding is :lapsed(lapse) and lapse.scan == scan)
       }
     }
@@ -155,7 +159,7 @@ pub proof fn confirmed_outlasts_added_scans(
     later.decisions[scan].place == was.place and later.decisions[scan].ruling == was.ruling
   }
 
-  require work.decisions.all(decision => decision.is_within(work.size()))
+  require work.decisions.all(decision => decision.fits_box(work.size()))
   claim if survey_box(texts, work) returns before and survey_box(more_texts, later) returns after {
     if before.entries.has(entry) and entry.is_confirmed {
       after.entries.any(it => it.document == entry.document and it.is_confirmed)

@@ -1,11 +1,11 @@
 // All that a clerk has done to one box. This is what's saved, and what Undo steps through.
 import json { Json }
+import ./choice { Attachment }
 import ./confirmed { is_confirmed, is_settled }
 import ./confirming { can_reopen, confirm, confirms, reopen, spares_others }
-import ./decisions {
-  Attachment, Decision, Place, Ruling, is_in_run, previous_in_run, rule, ruling_before,
-}
+import ./decisions { Decision, Place, Ruling, is_in_run, previous_in_run, rule, ruling_before }
 import ./division { Document, is_whole }
+import ./handover { hand_over, take_back }
 import ./marks { Mark }
 
 // Each list has an entry for every scan.
@@ -34,7 +34,7 @@ spec fn rulings(decisions: [Decision]) -> [Ruling] { decisions.map(decision => d
 spec fn places(decisions: [Decision]) -> [Place] { decisions.map(decision => decision.place) }
 
 spec fn attachments(decisions: [Decision]) -> [Attachment] {
-  decisions.map(decision => decision.attachment)
+  decisions.map(decision => decision.choice.attachment)
 }
 
 pub fn Work.new(size: Size) -> Work {
@@ -156,25 +156,14 @@ pub fn Work.take_out(edit self, document: Document, scan: Size, place: Place) {
   // No other scan loses its choice, unless that was within the document, and this one's replaces
   // it.
   claim every other, was in old @decisions {
-    now = @decisions[other].attachment
-    is_kept(was.attachment, now, document)
-      or (is_within(was.attachment, document)
-        and now == old @decisions[scan].attachment
+    now = @decisions[other].choice.attachment
+    is_kept(was.choice.attachment, now, document)
+      or (is_under_own_scan(was.choice.attachment, document)
+        and now == old @decisions[scan].choice.attachment
         and now is not :as_proposed)
   }
 
-  if is_in_run(@decisions, scan) and @heir_of(document, scan) is some(other) {
-    if scan != document.first {
-      limit_choice(edit @decisions, scan)
-    } else if @keeps_own_choice(document, other) {
-      limit_choice(edit @decisions, other)
-    } else {
-      copy_choice(edit @decisions, scan, other)
-    }
-
-    retie(edit @decisions, scan, other)
-  }
-
+  hand_over(edit @decisions, document, scan)
   @place(scan, place)
 }
 
@@ -196,90 +185,42 @@ pub fn Work.put_back(edit self, document: Document, scan: Size) {
   // No other scan loses its choice, unless this one takes it over.
   claim every other, was in old @decisions {
     other == scan
-      or is_kept(was.attachment, @decisions[other].attachment, document)
+      or is_kept(was.choice.attachment, @decisions[other].choice.attachment, document)
       or (scan == document.first
         and document.scans.has(other)
-        and @decisions[scan].attachment == was.attachment)
+        and @decisions[scan].choice.attachment == was.choice.attachment)
   }
 
   @place(scan, :in_run)
-  if scan != document.first { return forget_choice(edit @decisions, scan) }
-  heir = @heir_of(document, scan) else return
-  if @decisions[heir].has_choice_for(scan) {
-    copy_choice(edit @decisions, heir, scan)
-    forget_choice(edit @decisions, heir)
-  }
-
-  retie(edit @decisions, heir, scan)
+  take_back(edit @decisions, document, scan)
 }
 
 // A choice is as it was, or names another scan of the same document.
 spec fn is_kept(was: Attachment, now: Attachment, document: Document) -> Bool {
-  was is :as_proposed or now == was or (is_within(was, document) and is_within(now, document))
+  was is :as_proposed
+    or now == was
+    or (is_under_own_scan(was, document) and is_under_own_scan(now, document))
 }
 
-spec fn is_within(attachment: Attachment, document: Document) -> Bool {
+// The choice only attaches one part of the document to another.
+spec fn is_under_own_scan(attachment: Attachment, document: Document) -> Bool {
   attachment is :under(scan) and document.scans.any(it => it == scan)
 }
 
-// The scan that stands for a document while this one is out of the run.
-fn Work.heir_of(self, document: Document, scan: Size) -> Size? {
-  document.scans.first_where(other => other != scan and is_in_run(@decisions, other))
-}
-
-// When a first scan leaves, its heir's own choice holds again. But one that only attached the heir
-// to the rest of the document gives way to a choice for the whole.
-fn Work.keeps_own_choice(self, document: Document, heir: Size) -> Bool {
-  match @decisions[heir].attachment {
-    :as_proposed => false
-    :under(other) if @names(other, document) =>
-      @decisions[document.first].attachment is :as_proposed
-    else => true
-  }
-}
-
-// A scan that's filed here still names the document that it left, if that has filed scans.
-fn Work.names(self, scan: Int, document: Document) -> Bool {
-  document.scans.any(it => it == scan)
-    and (is_in_run(@decisions, scan) or @decisions.all(it => it.place != :filed_with(scan)))
-}
-
-// Ties to `to` whatever was tied to `from`, except that no scan is attached to itself.
-fn retie(edit decisions: List<Decision>, from: Size, to: Size) {
-  own = decisions[to].attachment
-  decisions = decisions.map(decision => decision.retied(from, to))
-  decisions[to].attachment = own
-}
-
-fn limit_choice(edit decisions: List<Decision>, scan: Size) {
-  if decisions[scan].has_choice() { decisions[scan].only_from = scan }
-}
-
-fn copy_choice(edit decisions: List<Decision>, from: Size, to: Size) {
-  decisions[to] = decisions[to].with_choice_of(decisions[from])
-}
-
-fn forget_choice(edit decisions: List<Decision>, scan: Size) {
-  decisions[scan] = decisions[scan].with_choice_of(Decision {})
-}
-
 pub fn Work.attach(edit self, first: Size, attachment: Attachment) {
-  edit decision = @decisions[first]
-  decision.is_handed_back = attachment is :as_proposed and decision.has_choice()
-  decision.attachment = attachment
-  decision.only_from = none
+  @decisions[first].choice = @decisions[first].choice.replaced_by(attachment)
 }
 
 // Makes the choice on a scan the choice for the whole document that begins at `first`.
 pub fn Work.apply_choice(edit self, first: Size, scan: Size) {
   claim @marks == old @marks
   claim every other, was in old @decisions {
-    left = if other == scan { Attachment.as_proposed } else { was.attachment }
-    @decisions[other].attachment
-      == if other == first { old @decisions[scan].attachment } else { left }
+    left = if other == scan { Attachment.as_proposed } else { was.choice.attachment }
+    @decisions[other].choice.attachment
+      == if other == first { old @decisions[scan].choice.attachment } else { left }
   }
 
-  attachment = @decisions[scan].attachment
+  attachment = @decisions[scan].choice.attachment
   @drop_choice(scan)
   @attach(first, attachment)
 }
@@ -287,13 +228,11 @@ pub fn Work.apply_choice(edit self, first: Size, scan: Size) {
 pub fn Work.drop_choice(edit self, scan: Size) {
   claim @marks == old @marks
   claim every other, was in old @decisions {
-    @decisions[other].attachment
-      == if other == scan { Attachment.as_proposed } else { was.attachment }
+    @decisions[other].choice.attachment
+      == if other == scan { Attachment.as_proposed } else { was.choice.attachment }
   }
 
-  // A first scan that's set aside may have a copy, which mustn't come again when it returns.
-  @decisions[scan].is_handed_back = true
-  @decisions[scan].attachment = :as_proposed
+  @decisions[scan].choice = @decisions[scan].choice.dropped()
 }
 
 pub fn Work.rule(edit self, scan: Size, ruling: Ruling) {

@@ -1,4 +1,5 @@
 import ../samples { mark_of }
+import ./choice { Choice }
 import ./division { divide }
 
 type Scan = Int where 0 <= it < 6
@@ -72,8 +73,9 @@ test "what was tied to a document stays with it when its first scan is set aside
   work.place(2, :filed_with(0))
   work.attach(4, :under(0))
   work.take_out(Document { first: 0, scans: [0, 1, 2] }, 0, :unplaced)
-  expect work.decisions[1].attachment == :alone
-  expect work.decisions[2].place == :filed_with(1) and work.decisions[4].attachment == :under(1)
+  expect work.decisions[1].choice.attachment == :alone
+  expect work.decisions[2].place == :filed_with(1)
+    and work.decisions[4].choice.attachment == :under(1)
 }
 
 test "work that an earlier version saved still opens, with its choices" {
@@ -81,7 +83,7 @@ test "work that an earlier version saved still opens, with its choices" {
     + `{"ruling":"open","place":"in_run","filing":"as_proposed"},`
     + `{"ruling":"open","place":"in_run","filing":{"under":0},"is_handed_back":false}]}`
   work = json.decode<Work>(saved)
-  expect work.decisions == [Decision {}, Decision { attachment: :under(0) }]
+  expect work.decisions == [Decision {}, Decision { choice: Choice { attachment: :under(0) } }]
 }
 
 test "each state of a choice is saved in the words that it always was, and reads back" {

@@ -72,7 +72,7 @@ fn why_no_reopen(first: Size) -> Text {
 
 view ParentChoice(entry: Entry) {
   live document = entry.document
-  live attachment = state.work.decisions[@document.first].attachment
+  live attachment = state.work.decisions[@document.first].choice.attachment
   live parent = entry.parent.map(index => state.survey.entries[index])
   live has_lapsed_under = entry.findings.any(it => it is :lapsed(lapse) and lapse.chosen != :alone)
 
