@@ -5,11 +5,14 @@ import widgets/tooltips
 import ./boxes/box_file { SavedBox }
 import ./commands
 import ./deciding
+import ./editing
+import ./opening
 import ./rules/work { Work }
 import ./shelf
 import ./state
-import ./views/help { Help }
+import ./stores
 import ./views/contents_list { ContentsList }
+import ./views/help { Help }
 import ./views/overview { Overview }
 import ./views/top_bar { TopBar }
 import ./views/workbench { Workbench }
@@ -31,6 +34,9 @@ claim never uses Work.drop_choice except [
   deciding.drop_choice,
 ]
 
+// A handler only saves work as a step of Undo.
+claim never uses stores.save except [editing.change, editing.undo_change, editing.redo_change]
+
 // A box is only removed once she has said so.
 claim before shelf.remove(_) { dialog.confirm returned true }
 
@@ -39,11 +45,11 @@ claim before shelf.add_scans(_, _) { dialog.confirm returned true }
 claim never uses SavedBox.add_scans except [shelf.add_scans]
 
 view Page() {
-  if state.is_opening { <p class="empty" role="status">"Opening the box…"</p> } else { <Office/> }
+  if opening.is_waiting { <p class="empty" role="status">"Opening the box…"</p> } else { <Office/> }
 }
 
 view Office() {
-  <div class="app" on.keydown={commands.press(event)} on.focusin={state.end_typing()}>
+  <div class="app" on.keydown={commands.press(event)} on.focusin={editing.end_typing()}>
     <TopBar/>
     <main>
       <tabs.Panel id="screens" class="screen" key={(state.box_id, state.screen)}>

@@ -1,6 +1,7 @@
 // The keyboard's shortcuts. One list serves both the keys and the help sheet.
 import widgets/shortcuts { Command }
 import ./deciding
+import ./editing
 import ./marking { Tool }
 import ./rules/decisions { Ruling, is_in_run }
 import ./state
@@ -66,8 +67,8 @@ pub fn run(chosen: Action) {
     :rule(ruling) => if is_in_run(state.work.decisions, scan) { deciding.rule(scan, ruling) }
     :confirm => if state.survey.entry_of(scan)?.document is some(it) { deciding.confirm(it) }
     :set_aside => deciding.place(scan, :unplaced)
-    :undo => state.undo_change()
-    :redo => state.redo_change()
+    :undo => editing.undo_change()
+    :redo => editing.redo_change()
     :help => @shows_help = true
   }
 }

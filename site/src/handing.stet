@@ -3,8 +3,11 @@ import widgets/dialog
 import widgets/toasts
 import ./boxes/box_file { SavedBox, check_room, extension, read_batch, read_file, write_saved }
 import ./boxes/refusal { Refusal }
+import ./editing
+import ./opening
 import ./shelf
 import ./state
+import ./stores
 
 pub action bring_in(file: File) {
   queue if running
@@ -19,7 +22,7 @@ fn take_in(file: File) {
   bytes = await Files.read_bytes(file) else fail Refusal.unreadable
   var box = read_file(Files.name(file), bytes)
   id = await shelf.add(edit box)
-  state.open_box(:brought(id))
+  opening.open_box(:brought(id))
 }
 
 // A box that scans can be added to.
@@ -56,7 +59,7 @@ fn batch_for(box: Target, file: File) -> List<List<Text>> {
 fn add_batch(id: Str, batch: [List<Text>]) {
   grown = await shelf.add_scans(id, batch)
   (first, end) = (grown.work.size() - batch.size, grown.work.size())
-  state.open_added(id, grown, first)
+  opening.open_added(id, grown, first)
   toasts.show(if batch.size == 1 { "Added scan {end}" } else { "Added scans {first + 1}–{end}" })
 }
 
@@ -65,7 +68,7 @@ fn refuse_batch(file: File, refusal: Refusal) {
 }
 
 pub fn save_to_file() {
-  box = SavedBox { name: state.box.name, source: state.box.source, work: state.newest_work() }
+  box = SavedBox { name: state.box.name, source: state.box.source, work: editing.newest_work() }
   Files.download(
     Files.from_bytes(box.name + extension, "application/octet-stream", write_saved(box))
   )
@@ -84,7 +87,7 @@ pub action ask_to_remove(id: Text, name: Text) {
   ) {
     await shelf.in_turn(id, () => {
       if await shelf.remove(id) {
-        state.forget_work(id)
+        stores.forget(id)
       } else {
         toasts.show("The browser wouldn't remove {name}.", kind: :error, duration: 0s)
       }

@@ -1,5 +1,7 @@
 // The tool in the clerk's hand, and what she does with it to the open scan.
 import widgets/toasts
+import ./boxes/boxes { BoxId }
+import ./editing
 import ./paper/typed_marks { add_typed_marks }
 import ./rules/marks { Area, Kind, Mark }
 import ./state
@@ -9,7 +11,7 @@ pub type Tool = guess | mark(Kind) | pan
 pub var tool = Tool.guess
 
 // A mark is remembered by its scan and its area, since its index changes as others come and go.
-var chosen: (state.BoxId, Size, Area)? = none
+var chosen: (BoxId, Size, Area)? = none
 
 pub live sheet = state.box.scans[state.scan]
 pub live marks = state.work.marks[state.scan]
@@ -35,30 +37,30 @@ pub fn add(found: Mark?) {
   boxed = found else return toasts.show("There's no writing or seal inside that box.")
   mark = @marks.first_where(made => made.area == boxed.area) else boxed
   (scan, kind) = (state.scan, @wanted_kind else mark.kind)
-  state.change(work => work.add_mark(scan, Mark { ..mark, kind }))
+  editing.change(work => work.add_mark(scan, Mark { ..mark, kind }))
   select(mark)
 }
 
 pub fn change_kind(index: Size, kind: Kind) {
   (scan, mark) = (state.scan, Mark { ..@marks[index], kind })
-  state.change(work => work.replace_mark(scan, index, mark))
+  editing.change(work => work.replace_mark(scan, index, mark))
 }
 
 pub fn correct(index: Size, text: Str) {
   (scan, mark) = (state.scan, Mark { ..@marks[index], text })
-  state.change(work => work.replace_mark(scan, index, mark), field: "mark {scan} {index}")
+  editing.change(work => work.replace_mark(scan, index, mark), field: "mark {scan} {index}")
 }
 
 pub fn remove(index: Size) {
   scan = state.scan
-  state.change(work => work.remove_mark(scan, index))
+  editing.change(work => work.remove_mark(scan, index))
 }
 
 // Marks what's cleanly typed on the scans from `start` up to `end`, as one step.
 pub fn find_typed(start: Size, end: Size) {
   sheets = state.box.scans
   var count = 0
-  state.change(work => {
+  editing.change(work => {
     for scan in start..end { count += add_typed_marks(edit work, scan, sheets[scan]) }
   })
 

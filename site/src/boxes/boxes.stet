@@ -9,6 +9,9 @@ pub table BoxName | code: Str | subject: Str {
   pipeline        | "Box 9"   | "The Orlec pipeline, 1979"
 }
 
+// A box that was brought in is known by its id on the shelf.
+pub type BoxId = built_in(BoxName) | brought(Text)
+
 const flood_script: Str = embed "flood.txt"
 const pipeline_script: Str = embed "pipeline.txt"
 const flood_scans = type_up(flood_script)

@@ -3,9 +3,12 @@ import uploads
 import widgets/dialog
 import widgets/menus
 import widgets/tabs
-import ../boxes/boxes { BoxName }
+import ../bookmark { Screen }
+import ../boxes/boxes { BoxId, BoxName }
 import ../commands
+import ../editing
 import ../handing
+import ../opening
 import ../shelf
 import ../state
 
@@ -15,7 +18,7 @@ pub view TopBar() {
     <tabs.Tabs
       id="screens"
       aria-label="Steps"
-      items={state.Screen.all}
+      items={Screen.all}
       selected={state.screen}
       on.select={state.show(value)}
     >
@@ -28,8 +31,8 @@ pub view TopBar() {
         class="ghost icon"
         aria-label="Undo"
         data-tip="Undo"
-        disabled={not state.can_undo}
-        on.click={state.undo_change()}
+        disabled={not editing.can_undo}
+        on.click={editing.undo_change()}
       >
         <Icon name={icons.undo_2}/>
       </button>
@@ -37,8 +40,8 @@ pub view TopBar() {
         class="ghost icon"
         aria-label="Redo"
         data-tip="Redo"
-        disabled={not state.can_redo}
-        on.click={state.redo_change()}
+        disabled={not editing.can_redo}
+        on.click={editing.redo_change()}
       >
         <Icon name={icons.redo_2}/>
       </button>
@@ -108,8 +111,8 @@ view BoxMenu() {
   </uploads.FileButton>
 }
 
-view BoxChoice(id: state.BoxId, children: view()) {
-  <menus.RadioItem checked={id == state.box_id} on.click={state.open_box(id)}>
+view BoxChoice(id: BoxId, children: view()) {
+  <menus.RadioItem checked={id == state.box_id} on.click={opening.open_box(id)}>
     children()
   </menus.RadioItem>
 }
@@ -126,6 +129,6 @@ action ask_to_start_over() {
     accept: "Start over",
     is_destructive: true,
   ) {
-    if state.box_id == asked_of { state.start_over() }
+    if state.box_id == asked_of { editing.start_over() }
   }
 }
