@@ -18,6 +18,7 @@ pub type Scale = Int where 1 <= it <= full_scale
 
 pub fn scaled(length: Int, scale: Scale) -> Int { length * scale / full_scale }
 
+// `typed_title` looks just like `typed`. It tells which piece of recognized text is the heading.
 pub table Face | size: Int | advance: F64 {
   typed        | 15        | 9.0
   typed_title  | 15        | 9.0
@@ -44,7 +45,7 @@ pub type SealShape = round | oblong
 // `x` and `y` are its middle.
 pub data Seal { x: Int, y: Int, shape: SealShape, legend: Text, detail: Text }
 
-// Recognized text is typed on plain paper.
+// Plain paper is kept for recognized text.
 pub type Stock = white | buff | carbon | lined | plain
 pub type Drawing = site_plan | route_map
 
@@ -109,6 +110,9 @@ pub fn Phrase.words(self) -> List<Word> {
 
   words
 }
+
+// Whether it's a scanner's recognized text, and not one of the made-up records.
+pub fn Scan.is_recognized(self) -> Bool { @stock is :plain }
 
 // A sheet is shrunk as a whole.
 pub fn Scan.scale(self) -> Scale { @phrases.first()?.scale else full_scale }

@@ -9,6 +9,9 @@ import ../rules/work { Work }
 import ./boxing { mark_phrase }
 import ./scan { Phrase, Scan }
 
+// A heading is looked for in this many written lines of recognized text.
+const heading_lines = 10
+
 // Adds the typed marks of `scan`, which is at `at` in the box, and returns how many there were.
 pub fn add_typed_marks(edit work: Work, at: Size, scan: Scan) -> Size {
   // No mark that's there is removed, changed or superseded, on this scan or another.
@@ -48,7 +51,7 @@ spec fn only_adds(before: [Mark], after: [Mark]) -> Bool {
 
 // Leaves out anything that would repeat or supersede one of the marks that she has made.
 pub fn find_typed_marks(scan: Scan, made: [Mark]) -> List<Mark> {
-  claim every found in result { scan.stock is not :plain or is_no_stray_figure(scan, found) }
+  claim every found in result { not scan.is_recognized() or is_no_stray_figure(scan, found) }
 
   sure_marks(scan).filter(found => not made.any(mark => clashes(scan, mark, found)))
 }
@@ -60,7 +63,7 @@ fn clashes(scan: Scan, mark: Mark, found: Mark) -> Bool {
 
 // A "?" in recognized text leaves a date or a counter as unsure as a blot does.
 fn sure_marks(scan: Scan) -> List<Mark> {
-  typed = if scan.stock is :plain {
+  typed = if scan.is_recognized() {
     recognized_marks(scan)
   } else {
     scan.phrases.filter_map(typed_mark)
@@ -79,8 +82,8 @@ spec fn is_no_stray_figure(scan: Scan, mark: Mark) -> Bool {
   }
 }
 
-// Recognized text has one face for everything, so only a piece's form and its place can tell it
-// from a table's cell.
+// A table's cells have no face of their own in recognized text, so only a piece's form and its
+// place can tell it from one. The heading has already been picked out.
 fn recognized_marks(scan: Scan) -> List<Mark> {
   claim every mark in result { is_no_stray_figure(scan, mark) }
 
@@ -104,8 +107,27 @@ fn recognized_marks(scan: Scan) -> List<Mark> {
   marks
 }
 
-// Recognized text has no bold type to show which piece is the heading.
-pub fn could_be_heading(piece: Phrase) -> Bool {
+// Recognized text has no bold type to show its heading, so that's the last piece near the top that
+// could be one. It's picked as the sheet is set, and is given a heading's face, so that a click or
+// a box takes it for the heading too, as in a made-up record.
+pub fn pick_out_heading(edit pieces: [Phrase]) {
+  if pieces[..end_of_lines(pieces, heading_lines)].find_last_where(could_be_heading) is some(at) {
+    pieces[at].face = :typed_title
+  }
+}
+
+// How many pieces there are in the first `count` written lines.
+fn end_of_lines(pieces: [Phrase], count: Int) -> Size {
+  var lines = 0
+  for at, piece in pieces {
+    if at == 0 or piece.y != pieces[at - 1].y { lines += 1 }
+    if lines > count { return at }
+  }
+
+  pieces.size
+}
+
+fn could_be_heading(piece: Phrase) -> Bool {
   is_in_capitals = piece.text.chars.all(sign => unicode.upper_char(sign) == sign)
   is_in_capitals
     and has_four_capitals(piece.text)

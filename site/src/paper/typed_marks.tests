@@ -30,6 +30,23 @@ fn found_on(lines: [Text]) -> List<Text> {
   find_typed_marks(typeset(lines), []).map(mark => "{mark.kind.name}: {mark.text}")
 }
 
+fn found(text: Str) -> List<Text> { found_on(text.split('\n').list().map(line => Text(line))) }
+
+test "the heading is the last piece near the top that's in capitals and has a word of four letters" {
+  expect found("KORVAT BOARD\nŘÁD PŘÍSTAVU  Draft\nTO ALL\nA.B.C.D\n港港港港")
+    == ["heading: ŘÁD PŘÍSTAVU"]
+  expect found("ANNEX A: SOUNDINGS\nPAGE 1 OF 3\n4 JUNE 1991\nOUR REF: PORT/1\nENC. CHART") == [
+    "heading: ANNEX A: SOUNDINGS", "counter: PAGE 1 OF 3", "date: 4 JUNE 1991",
+    "reference: OUR REF: PORT/1", "mention: ENC. CHART",
+  ]
+  expect found("a\n\n".repeat(9) + "ПРИКАЗ\nELEVENTH") == ["heading: ПРИКАЗ"]
+  expect found("R\u{30c}A\u{301}D\nORDER of the day").is_empty()
+}
+
+test "what a scanner couldn't make out is left for the clerk" {
+  expect found("WHO PAYS?\nPAGE ? OF 3\n?\n1? May 1991") == ["heading: WHO PAYS?"]
+}
+
 test "a piece that says it's a counter is found wherever it stands" {
   piece = each("Page 2", "SHEET 2 OF 3", "p. 2", "Sheet No. 2", "- 2 -", "–2–")
   expect found_on(["Minutes", "Dues    {piece}", "Signed"]) == ["counter: {piece}"]

@@ -4,15 +4,12 @@ import ./scan {
   Face, Phrase, Scale, Scan, columns_of, first_baseline, full_scale, last_baseline, left_margin,
   line_height, right_margin, scaled,
 }
-import ./typed_marks { could_be_heading }
+import ./typed_marks { pick_out_heading }
 
 const tab_stop = 8
 
 // A line of 200 wide characters takes this many. Only tabs can make one longer.
 const most_columns = 400
-
-// A heading is looked for in this many written lines.
-const heading_lines = 10
 
 // Words with single spaces between them, from the column `start` up to `end`.
 data Piece { start: Int, end: Int, text: Text }
@@ -43,11 +40,7 @@ pub fn typeset(lines: [Text]) -> Scan {
     phrases.append(set_row(row, first_baseline + at * scaled(line_height, scale), scale))
   }
 
-  near_top = rows.map(row => row.size).filter(size => size > 0).first_items(heading_lines).sum()
-  if phrases[..near_top].find_last_where(could_be_heading) is some(at) {
-    phrases[at].face = :typed_title
-  }
-
+  pick_out_heading(edit phrases)
   Scan { stock: :plain, phrases }
 }
 

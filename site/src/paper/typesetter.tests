@@ -1,15 +1,10 @@
 import ./boxing { mark_at, mark_in }
 import ./scan { area_within_paper }
-import ./typed_marks { find_typed_marks }
 
 fn sheet(text: Str) -> Scan { typeset(text.split('\n').list().map(line => Text(line))) }
 
 fn places(text: Str) -> List<(Int, Int, Text)> {
   sheet(text).phrases.map(phrase => (phrase.x, phrase.y, phrase.text))
-}
-
-fn found(text: Str) -> List<Text> {
-  find_typed_marks(sheet(text), []).map(mark => "{mark.kind.name}: {mark.text}")
 }
 
 test "a tab or two spaces begin a piece, in the column that it has in the file" {
@@ -23,21 +18,6 @@ test "a sheet is shrunk only if it wouldn't fit" {
     text => sheet(text).phrases[0].scale
   )
   expect scale_of == [15, 14, 15, 14]
-}
-
-test "the heading is the last piece near the top that's in capitals and has a word of four letters" {
-  expect found("KORVAT BOARD\nŘÁD PŘÍSTAVU  Draft\nTO ALL\nA.B.C.D\n港港港港")
-    == ["heading: ŘÁD PŘÍSTAVU"]
-  expect found("ANNEX A: SOUNDINGS\nPAGE 1 OF 3\n4 JUNE 1991\nOUR REF: PORT/1\nENC. CHART") == [
-    "heading: ANNEX A: SOUNDINGS", "counter: PAGE 1 OF 3", "date: 4 JUNE 1991",
-    "reference: OUR REF: PORT/1", "mention: ENC. CHART",
-  ]
-  expect found("a\n\n".repeat(9) + "ПРИКАЗ\nELEVENTH") == ["heading: ПРИКАЗ"]
-  expect found("R\u{30c}A\u{301}D\nORDER of the day").is_empty()
-}
-
-test "what a scanner couldn't make out is left for the clerk" {
-  expect found("WHO PAYS?\nPAGE ? OF 3\n?\n1? May 1991") == ["heading: WHO PAYS?"]
 }
 
 table Token  | text: Str {

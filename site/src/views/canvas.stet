@@ -125,7 +125,7 @@ fn click(point: Point) {
 fn has_tag_beside(mark: Mark) -> Bool {
   area = mark.area
   end = area.right + scaled(90, marking.sheet.scale())
-  if marking.sheet.stock is not :plain { return mark.kind is :mention and end < paper_width }
+  if not marking.sheet.is_recognized() { return mark.kind is :mention and end < paper_width }
   end < paper_width
     and not marking.sheet.phrases.any(
       it => area.top < it.y <= area.bottom and area.right <= it.x < end

@@ -88,7 +88,7 @@ fn meaning(mark: Mark) -> Text? {
 
 fn advice(mark: Mark) -> Str {
   if mark.text.has(illegible) {
-    if marking.sheet.stock is :plain { return "Type what the “?” stands for." }
+    if marking.sheet.is_recognized() { return "Type what the “?” stands for." }
     return "A blot hides the “?”. Look closely, and type it in."
   }
 

@@ -7,7 +7,7 @@ import ./drawings { DrawingPicture }
 
 // `children` are drawn on the paper, and slant with it.
 pub view Picture(sheet: Scan, index: Size, is_thumbnail: Bool = false, children: view(), ...svg) {
-  live slant = if sheet.stock is :plain { 0.0 } else { F64(index * 7 % 9 - 4) * 0.13 }
+  live slant = if sheet.is_recognized() { 0.0 } else { F64(index * 7 % 9 - 4) * 0.13 }
 
   <svg class="picture" viewBox="0 0 {paper_width} {paper_height}" ...>
     <rect class="bed" width={paper_width} height={paper_height}/>
@@ -18,10 +18,10 @@ pub view Picture(sheet: Scan, index: Size, is_thumbnail: Bool = false, children:
           <line class="feint" x1="1" x2={paper_width - 1} y1={y} y2={y}/>
         }
       }
-      if sheet.stock is not :plain { <Wear index={index}/> }
+      if not sheet.is_recognized() { <Wear index={index}/> }
       for y in sheet.rulings { <line class="ruling" x1="62" x2="556" y1={y} y2={y}/> }
       if sheet.drawing is some(drawing) { <DrawingPicture drawing={drawing}/> }
-      if is_thumbnail and sheet.stock is :plain {
+      if is_thumbnail and sheet.is_recognized() {
         <path class="strokes" d={strokes(sheet)} stroke-width={F64(sheet.scale()) * 0.45}/>
       } else {
         for at, phrase in sheet.phrases key at { <Writing phrase={phrase}/> }
