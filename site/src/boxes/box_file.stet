@@ -43,8 +43,10 @@ fn trimmed(file: [u8]) -> [u8] { (file.strip_prefix("\u{feff}") else file).trim(
 pub fn read_batch(file_name: Str, file: [u8]) -> List<List<Text>> {
   claim if succeeds { read_recognized(file) == result }
 
-  box = read_file(file_name, file)
-  if box.source is :recognized(scans) and not looks_saved(file_name, trimmed(file)) { return scans }
+  if not looks_saved(file_name, trimmed(file)) { return read_recognized(file) }
+
+  // A saved box can't be added, but a damaged one is refused as it is when it's brought in.
+  if read_saved(trimmed(file)) is none { fail Refusal.damaged }
   fail Refusal.saved_box
 }
 
