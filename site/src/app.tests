@@ -1,7 +1,38 @@
 import test_tabs { css, open_tab }
-import ./helpers { bring_in, find_all }
+import ./helpers { bring_in, find_all, open_file, rows }
 
 with test_tabs
+
+test "the example in README.md runs as it's shown" {
+  set_time_limit(60s)
+  pier = """
+    REPAIRS TO THE PIER
+    Ref: HB/91/7    4 May 1991
+    Enc. Survey SV/91/3
+    Page 1 of 1
+    ~
+    ~
+    SURVEY
+    Ref: SV/91/3    2 May 1991
+    Page 1 of 3
+    ~
+    Ref: SV/91/3
+    Page 3 of 3
+    ~
+    INVOICE
+    No. 17/91       3 June 1991
+
+    """
+  tab = open_file("pier.txt", pier.replace("~", "\u{c}"))
+  find_all(tab)
+  for button in ["Open scan 2", "Set aside", "Divide", "Confirm all"] { tab.click(button) }
+  expect rows(tab) == [
+    "1 REPAIRS TO THE PIER HB/91/7 4 May 1991 1 Confirmed",
+    "1.1 SURVEY SV/91/3 2 May 1991 3–4 Confirmed Sheet 2 is absent.",
+    "2 INVOICE 17/91 3 Jun 1991 5 Confirmed",
+    "Blank sheet 2 Unplaced",
+  ]
+}
 
 test "every screen fits a phone" {
   tab = open_tab("/")

@@ -1,5 +1,5 @@
 import test_tabs { BrowserTab, css, open_tab }
-import ../helpers { attach, file_in, folders, open_at, open_marked, pile, under_letter }
+import ../helpers { attach, file_in, folders, open_at, open_marked, open_text, pile, under_letter }
 
 with test_tabs
 
@@ -129,4 +129,26 @@ test "a first scan that's set aside and returned leaves nothing tied to the seco
   tab.click("Next scan")
   tab.click("Begins here")
   expect folders(tab)[9..11] == ["5.1: 20 10", "8: 21 22"]
+}
+
+test "filed scans follow a returning scan, even into a confirmed document that it lies inside" {
+  set_time_limit(60s)
+  tab = open_text("MEMO⏎Ref: A/1␌ORDER⏎No. 12␌Ref: A/1␌Slip")
+  tab.click("Open scan 4")
+  file_in(tab, "2 ORDER")
+  for button in ["Open scan 2", "Set aside"] { tab.click(button) }
+  expect folders(tab) == ["1: 1 3", "2: 4"] and tab.texts(css(".standing"))[1] == "Confirmed"
+
+  is_memo_confirmed = each(false, true)
+  if is_memo_confirmed {
+    for button in ["Open scan 1", "Confirm document 1", "Open scan 2"] { tab.click(button) }
+  }
+
+  tab.click("Return to the run")
+  confirmed = tab.texts(css(".folder.confirmed h3 b"))
+  if is_memo_confirmed {
+    expect folders(tab) == ["1: 1 2 3 4"] and confirmed == ["1"]
+  } else {
+    expect folders(tab) == ["1: 1", "2: 2 4", "3: 3"] and confirmed.is_empty()
+  }
 }
