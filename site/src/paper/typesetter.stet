@@ -26,6 +26,7 @@ spec fn phrase_words(phrase: Phrase) -> [List<u8>] { phrase.text.parts(' ') }
 
 pub fn typeset(lines: [Text]) -> Scan {
   claim has_words_of(result, lines)
+  claim result.is_recognized()
 
   var rows = lines.map(line => pieces_of(line, has_tab_stops: true))
   if widest(rows) > most_columns {
